@@ -1,0 +1,18 @@
+const point_two_bars = Cut { snips: [:point, :bar, :bar] }
+
+test "a cut repeats until the depth runs out, even in the middle of a point" {
+  expect point_two_bars.steps(5, false) == [:onto_point, :off_point, :bar, :bar, :onto_point]
+}
+
+test "from a knot, a cut starts halfway through its first point" {
+  expect point_two_bars.steps(5, true) == [:off_point, :bar, :bar, :onto_point, :off_point]
+  expect Cut { snips: [:bar, :point] }.steps(3, true) == [:off_point, :bar, :onto_point]
+}
+
+test "a cut of all bars is the same from a knot" {
+  expect Cut { snips: [:bar] }.steps(3, each(true, false)) == [:bar, :bar, :bar]
+}
+
+test "whole repeats have all their bars, wherever they start" (cut: Cut, starts_on_knot: Bool) {
+  expect bars_in(cut.steps(3 * cut.repeat().size, starts_on_knot)) == 3 * cut.count(:bar)
+}
