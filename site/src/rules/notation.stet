@@ -1,0 +1,112 @@
+// Cuts as they're written in a net yard: "1P2B", "AB", or "(1P1B)×3 1P2B".
+import ./cut { Cut, Snip }
+import ./halves
+import ./runs { runs_of }
+
+// No edge is deep enough to use a longer repeat.
+const most_snips = halves.most_meshes * halves.one_mesh
+
+pub table NotationError | advice: Str {
+  blank                 | "Type a cut, such as 1P2B."
+  unknown_letter        | "Use P for a point and B for a bar, as in 1P2B."
+  missing_letter        | "A number needs P or B after it, as in 1P2B."
+  zero                  | "Leave out anything that's cut 0 times."
+  brackets              | "Write a repeat inside a cut like this: (1P1B)x3 1P2B."
+  too_long              | "One repeat can have up to {most_snips} points and bars."
+}
+
+pub fn parse(typed: Str) -> Cut fails NotationError {
+  text = typed.trim().upper_ascii().replace("×", "X")
+  match text {
+    "AP" | "AN" => return Cut { snips: [:point] }
+    "AB" => return Cut { snips: [:bar] }
+    else => {}
+  }
+
+  var reader = Reader { rest: text.bytes }
+  var snips = reader.read_runs()
+  while reader.accept('(') {
+    group = reader.read_runs()
+    if group.is_empty() { fail NotationError.brackets }
+    add_repeated(edit snips, group, reader.read_group_end())
+    add_repeated(edit snips, reader.read_runs(), 1)
+  }
+
+  if not reader.rest.is_empty() { fail NotationError.brackets }
+  if snips.is_empty() { fail NotationError.blank }
+  Cut { snips }
+}
+
+fn add_repeated(edit snips: List<Snip>, group: [Snip], times: Int) {
+  if snips.size + group.size * times > most_snips { fail NotationError.too_long }
+  for _ in 0..times { snips.extend(group) }
+}
+
+const separators = ascii_set(" \t,+")
+const digits = ascii_set("0123456789")
+
+type Reader { rest: [u8] }
+
+fn Reader.skip_separators(edit self) { @rest = @rest[@rest.skip(0, separators)..] }
+
+fn Reader.accept(edit self, wanted: u8) -> Bool {
+  @skip_separators()
+  if @rest.first() != wanted { return false }
+  @rest = @rest[1..]
+  true
+}
+
+fn Reader.read_number(edit self) -> Int? {
+  @skip_separators()
+  end = @rest.skip(0, digits)
+  if end == 0 { return none }
+
+  number = @rest[..end].utf8_lossy().to_int() else fail NotationError.too_long
+  if number == 0 { fail NotationError.zero }
+  if number > most_snips { fail NotationError.too_long }
+  @rest = @rest[end..]
+  number
+}
+
+// Net plans that follow ISO 1532 write N for a point.
+fn Reader.read_letter(edit self) -> Snip? {
+  if @accept('P') or @accept('N') { return :point }
+  if @accept('B') { return :bar }
+  none
+}
+
+// Reads runs such as "1P 2B", up to a bracket or the end.
+fn Reader.read_runs(edit self) -> List<Snip> {
+  var snips = List<Snip>()
+  loop {
+    times = @read_number()
+    snip = @read_letter() else {
+      if @rest.first() is some(next) and next is not '(' | ')' { fail NotationError.unknown_letter }
+      if times is not none { fail NotationError.missing_letter }
+      return snips
+    }
+
+    add_repeated(edit snips, [snip], times else 1)
+  }
+}
+
+// Reads the ")x3" after a group, and returns its number.
+fn Reader.read_group_end(edit self) -> Int {
+  if not (@accept(')') and (@accept('X') or @accept('*'))) { fail NotationError.brackets }
+  times = @read_number() else fail NotationError.brackets
+
+  // With no space, "x31P" could mean three repeats or thirty-one.
+  if @rest.first() is some('P' | 'N' | 'B') { fail NotationError.brackets }
+  times
+}
+
+pub fn show(cut: Cut) -> Text {
+  if cut.count(:bar) == 0 { return "AP" }
+  if cut.count(:point) == 0 { return "AB" }
+
+  runs = runs_of(cut.snips).map(run => "{run.times}{run.item.letter}")
+  pairs = runs.chunks(2).map(pair => pair.join(""))
+  runs_of(pairs)
+    .map(run => if run.times == 1 { run.item } else { "({run.item})×{run.times}" })
+    .join(" ")
+}

@@ -1,0 +1,38 @@
+fn letters(typed: Str) -> Text { parse(typed).snips.map(snip => snip.letter).join("") }
+
+expect letters(each("1P2B", "1n2b", " 1 P, 2 B ", "PBB", "P2B")) == "PBB"
+expect letters(each("AP", "an", "P")) == "P"
+expect letters("ab") == "B"
+expect letters("2P1B + 1P1B") == "PPBPB"
+expect letters(each("1B (1P1B)x2 2P", "1B(PB)×2 2P", "B (1P 1B) * 2, 2P")) == "BPBPBPP"
+expect letters("12P").size == 12
+
+expect parse(each("", " , ")) fails NotationError.blank
+expect parse(each("1T2B", "1.5P", "-1P", "A", "AB 1P", "പ")) fails NotationError.unknown_letter
+expect parse(each("1P2", "3", "3(PB)")) fails NotationError.missing_letter
+expect parse(each("0P2B", "(PB)x0")) fails NotationError.zero
+
+expect parse(
+  each("(1P", "1P)", "(PB)", "()x2", "((P)x2)x2", "(PB)x31P")
+) fails NotationError.brackets
+
+expect parse(
+  each("2001P", "2000P1B", "(50P)x41", "99999999999999999999B")
+) fails NotationError.too_long
+
+expect show(parse("PBB")) == "1P2B"
+expect show(parse("3P")) == "AP"
+expect show(parse("BB")) == "AB"
+expect show(parse("PBPBPBPBBP")) == "(1P1B)×3 1P2B 1P"
+
+test "a cut that's written down and read back cuts the same edge" (cut: Cut, on_knot: Bool) {
+  depth = 5 * cut.snips.size
+  expect parse(show(cut)).steps(depth, on_knot) == cut.steps(depth, on_knot)
+}
+
+test "whatever is typed is read or refused" (keys: List<u8>) {
+  alphabet = "0129PBNA()x ,"
+  typed = keys.map(key => alphabet[Int(key) % alphabet.size]).utf8_lossy()
+  cut = parse(typed) catch _ { return }
+  expect cut.snips.size <= 2000
+}
