@@ -1,0 +1,59 @@
+// A panel of netting. Its rows of knots are numbered from 0 at the top, half a mesh apart.
+import ./cut { bars_in }
+import ./edge { Edge, EdgePlan }
+import ./halves { Count, one_mesh }
+
+pub data Plan { top: Count, depth: Count, left: EdgePlan, right: EdgePlan }
+
+// The top row is counted from the left, so an odd half mesh is at its right end.
+pub fn ends_in_half_mesh(top: Count) -> Bool { top % 2 == 1 }
+
+// The width of a row as a foreman works it out, by counting the bars above it on each side.
+pub spec fn Plan.counted_width(self, row: Int) -> Int {
+  left_bars = bars_in(@left.cut.steps(@depth, false)[..row])
+  right_bars = bars_in(@right.cut.steps(@depth, @top % 2 == 1)[..row])
+  left_gain = if @left.lean == :outward { left_bars } else { -left_bars }
+  right_gain = if @right.lean == :outward { right_bars } else { -right_bars }
+  @top + left_gain + right_gain
+}
+
+// `row` is the first that has less than a mesh between the two edges.
+pub data EdgesMeet { row: Int }
+
+pub type Panel {
+  pub readonly top: Count,
+  pub readonly depth: Count,
+  pub readonly left: Edge,
+  pub readonly right: Edge,
+}
+  // Both edges go all the way down, and they never meet or cross.
+  claim @left.steps.size == @depth and @right.steps.size == @depth
+  claim every row in 0..=@depth { @top - @left.insets[row] - @right.insets[row] >= one_mesh }
+
+pub fn Panel.new(plan: Plan) -> Panel fails EdgesMeet {
+  claim succeeds == every row in 0..=plan.depth { plan.counted_width(row) >= one_mesh }
+  claim if succeeds { result.plan() == plan }
+  claim if succeeds {
+    every row in 0..=plan.depth { result.width_at(row) == plan.counted_width(row) }
+  }
+
+  left = Edge(plan.left, plan.depth, false)
+  right = Edge(plan.right, plan.depth, ends_in_half_mesh(plan.top))
+  for row in 0..=plan.depth {
+    if plan.top - left.insets[row] - right.insets[row] < one_mesh { fail EdgesMeet { row } }
+  }
+
+  Panel { top: plan.top, depth: plan.depth, left, right }
+}
+
+pub fn Panel.plan(self) -> Plan {
+  Plan { top: @top, depth: @depth, left: @left.plan, right: @right.plan }
+}
+
+// Where each edge crosses a row, in half meshes from the top left corner.
+pub fn Panel.left_at(self, row: Int) -> Int { @left.insets[row] }
+pub fn Panel.right_at(self, row: Int) -> Int { @top - @right.insets[row] }
+
+pub fn Panel.width_at(self, row: Int) -> Int { @right_at(row) - @left_at(row) }
+
+pub fn Panel.finish(self) -> Int { @width_at(@depth) }

@@ -1,0 +1,30 @@
+// Panels for other files' tests. Sizes are in meshes, and cuts are in notation.
+import ./edge { EdgePlan, Lean }
+import ./halves
+import ./notation
+import ./panel { Panel, Plan }
+
+pub fn plan_of(
+  top: Str,
+  depth: Str,
+  left: Str,
+  right: Str,
+  left_lean: Lean = :inward,
+  right_lean: Lean = :inward,
+) -> Plan {
+  Plan {
+    top: halves.parse(top),
+    depth: halves.parse(depth),
+    left: EdgePlan { cut: notation.parse(left), lean: left_lean },
+    right: EdgePlan { cut: notation.parse(right), lean: right_lean },
+  }
+}
+
+pub type SmallCount = Int where 2 <= it <= 40
+
+// A plan that's small enough to check a knot at a time.
+pub data SmallPlan { top: SmallCount, depth: SmallCount, left: EdgePlan, right: EdgePlan }
+
+pub fn SmallPlan.panel(self) -> Panel? {
+  Panel(Plan { top: @top, depth: @depth, left: @left, right: @right }) catch _ { return none }
+}
