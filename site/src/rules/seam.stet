@@ -1,0 +1,108 @@
+// A seam between two edges. Each mesh of the shorter edge is joined to the next mesh of the longer
+// one, or to its next two together. The meshes of each edge are numbered from 1.
+
+pub type Meshes = Size where it >= 1
+
+// An odd half mesh at the end of an edge is taken up like a whole one, so that it isn't left loose.
+pub fn meshes_to_join(halves: Size) -> Meshes {
+  require halves >= 1
+  claim halves <= 2 * result <= halves + 1
+
+  (halves + 1) / 2
+}
+
+// The first and last meshes that one join takes from the longer edge.
+pub data Join { first: Int, last: Int }
+
+pub fn Join.is_double(self) -> Bool { @last > @first }
+
+pub type Seam {
+  pub readonly longer: Meshes,
+  pub readonly shorter: Meshes,
+  pub readonly joins: List<Join>,
+}
+  // Each mesh of the shorter edge has one join, which takes one mesh or two of the longer.
+  claim @joins.size == @shorter
+  claim every join in @joins { join.last == join.first or join.last == join.first + 1 }
+  // The longer edge is used from end to end, with no mesh skipped and none taken twice.
+  claim @joins[0].first == 1 and @joins[@shorter - 1].last == @longer
+  claim every at in 1..@shorter { @joins[at].first == @joins[at - 1].last + 1 }
+  // Each join is as near to its fair place on the longer edge as whole meshes allow.
+  claim every at, join in @joins {
+    is_nearest(join.first - 1, at * @longer, @shorter)
+      and is_nearest(join.last, (at + 1) * @longer, @shorter)
+  }
+
+// Whether `whole` is the fraction above / below, rounded to the nearest whole number.
+spec fn is_nearest(whole: Int, above: Int, below: Int) -> Bool {
+  -below < 2 * (whole * below - above) <= below
+}
+
+// Even with every join doubled, some of the longer edge would be left over.
+pub data TooUnequal { longer: Int, shorter: Int }
+
+pub fn Seam.new(one: Meshes, other: Meshes) -> Seam fails TooUnequal {
+  claim succeeds == (one <= 2 * other and other <= 2 * one)
+  claim if succeeds {
+    result.longer == max(one, other) and result.shorter == min(one, other)
+  }
+
+  (longer, shorter) = (max(one, other), min(one, other))
+  if longer > 2 * shorter { fail TooUnequal { longer, shorter } }
+
+  joins = List.filled_by(shorter, at => Join {
+    first: used_by(at, longer, shorter) + 1,
+    last: used_by(at + 1, longer, shorter),
+  })
+
+  Seam { longer, shorter, joins }
+}
+
+// How many meshes of the longer edge the first joins use. Rounding to the nearest, and not down,
+// keeps the doubles away from both ends.
+fn used_by(joins: Size, longer: Meshes, shorter: Meshes) -> Int {
+  claim is_nearest(result, joins * longer, shorter)
+
+  (2 * joins * longer + shorter) / (2 * shorter)
+}
+
+pub fn Seam.doubles(self) -> Int {
+  claim result == doubles_in(@joins)
+
+  proof doubles_take_up_the_slack(self, 0, @shorter)
+  @longer - @shorter
+}
+
+spec fn doubles_in(joins: [Join]) -> Int { joins.count(join => join.last == join.first + 1) }
+
+// This is what "as evenly as possible" means. Take any two stretches of a seam that have the same
+// number of joins, and one has at most one double more than the other.
+pub proof fn doubles_are_even(seam: Seam, one: Size, other: Size, length: Size) {
+  require length >= 1, one + length <= seam.shorter, other + length <= seam.shorter
+  claim doubles_in(seam.joins[one..one + length])
+    <= doubles_in(seam.joins[other..other + length]) + 1
+
+  doubles_are_fair(seam, one, length)
+  doubles_are_fair(seam, other, length)
+}
+
+// Every stretch is less than one double away from its share of them.
+proof fn doubles_are_fair(seam: Seam, from: Size, length: Size) {
+  require length >= 1, from + length <= seam.shorter
+
+  spec doubles = doubles_in(seam.joins[from..from + length])
+  claim -seam.shorter
+    < doubles * seam.shorter - length * (seam.longer - seam.shorter)
+    < seam.shorter
+
+  doubles_take_up_the_slack(seam, from, length)
+}
+
+// A stretch has a double for each mesh by which its longer side exceeds its shorter.
+proof fn doubles_take_up_the_slack(seam: Seam, from: Size, length: Size) {
+  require length >= 1, from + length <= seam.shorter
+  claim doubles_in(seam.joins[from..from + length])
+    == seam.joins[from + length - 1].last - seam.joins[from].first + 1 - length
+
+  if length > 1 { doubles_take_up_the_slack(seam, from, length - 1) }
+}
