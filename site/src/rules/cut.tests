@@ -14,5 +14,7 @@ test "a cut of all bars is the same from a knot" {
 }
 
 test "whole repeats have all their bars, wherever they start" (cut: Cut, starts_on_knot: Bool) {
-  expect bars_in(cut.steps(3 * cut.repeat().size, starts_on_knot)) == 3 * cut.count(:bar)
+  repeats = 2000 / cut.repeat().size
+  depth = Count.of(repeats * cut.repeat().size) else return
+  expect bars_in(cut.steps(depth, starts_on_knot)) == repeats * cut.count(:bar)
 }

@@ -1,5 +1,6 @@
 // One side of a panel, followed from its top corner to its bottom corner.
 import ./cut { Cut, Step, bars_in }
+import ./halves { Count }
 
 // Which way the bars slant: into the panel, which narrows it, or out of it, which widens it.
 pub type Lean = inward | outward
@@ -21,7 +22,7 @@ pub type Edge {
   claim @insets.size == @steps.size + 1
   claim every row, inset in @insets { inset == @plan.lean.loss(bars_in(@steps[..row])) }
 
-pub fn Edge.new(plan: EdgePlan, depth: Size, starts_on_knot: Bool) -> Edge {
+pub fn Edge.new(plan: EdgePlan, depth: Count, starts_on_knot: Bool) -> Edge {
   claim result.plan == plan and result.steps == plan.cut.steps(depth, starts_on_knot)
 
   steps = plan.cut.steps(depth, starts_on_knot)

@@ -1,10 +1,6 @@
 // Cuts as they're written in a net yard: "1P2B", "AB", or "(1P1B)×3 1P2B".
-import ./cut { Cut, Snip }
-import ./halves
+import ./cut { Cut, Snip, most_snips }
 import ./runs { runs_of }
-
-// No edge is deep enough to use a longer repeat.
-const most_snips = halves.most_meshes * halves.one_mesh
 
 pub table NotationError | advice: Str {
   blank                 | "Type a cut, such as 1P2B."

@@ -26,8 +26,7 @@ expect show(parse("BB")) == "AB"
 expect show(parse("PBPBPBPBBP")) == "(1P1B)×3 1P2B 1P"
 
 test "a cut that's written down and read back cuts the same edge" (cut: Cut, on_knot: Bool) {
-  depth = 5 * cut.snips.size
-  expect parse(show(cut)).steps(depth, on_knot) == cut.steps(depth, on_knot)
+  expect parse(show(cut)).steps(2000, on_knot) == cut.steps(2000, on_knot)
 }
 
 test "whatever is typed is read or refused" (keys: List<u8>) {

@@ -40,7 +40,9 @@ pub fn Panel.new(plan: Plan) -> Panel fails EdgesMeet {
   left = Edge(plan.left, plan.depth, false)
   right = Edge(plan.right, plan.depth, ends_in_half_mesh(plan.top))
   for row in 0..=plan.depth {
-    if plan.top - left.insets[row] - right.insets[row] < one_mesh { fail EdgesMeet { row } }
+    width = plan.top - left.insets[row] - right.insets[row]
+    prove width == plan.counted_width(row)
+    if width < one_mesh { fail EdgesMeet { row } }
   }
 
   Panel { top: plan.top, depth: plan.depth, left, right }

@@ -1,0 +1,72 @@
+// Finds a repeating cut that has a given number of bars in a given depth.
+import ./cut { Cut, Snip, bars_in }
+import ./halves { Count }
+
+// A short repeat is the easiest to keep in mind, so this tries those first. A repeat that's as deep
+// as the whole edge always works.
+pub fn cut_with(bars: Size, depth: Count, starts_on_knot: Bool) -> Cut {
+  require bars <= depth
+  claim bars_in(result.steps(depth, starts_on_knot)) == bars
+
+  if bars == depth { return Cut { snips: [:bar] } }
+
+  for repeat_depth in 2..depth {
+    for cut in cuts_near(bars * repeat_depth / depth, repeat_depth) {
+      if bars_in(cut.steps(depth, starts_on_knot)) == bars { return cut }
+    }
+  }
+
+  single_repeat(bars, depth, starts_on_knot)
+}
+
+// The evenly mixed cuts whose repeat has this depth, and this many bars or one more.
+fn cuts_near(bars: Size, repeat_depth: Size) -> List<Cut> {
+  points = (repeat_depth - bars) / 2
+  if points < 1 { return [] }
+
+  fitting_bars = repeat_depth - 2 * points
+  [mix(points, fitting_bars, true), mix(points, fitting_bars, false)]
+}
+
+// If the depth leaves an odd half point, that has to fall at the top of an edge that starts on a
+// knot, and otherwise at the bottom.
+fn single_repeat(bars: Size, depth: Count, starts_on_knot: Bool) -> Cut {
+  require bars < depth
+  claim bars_in(result.steps(depth, starts_on_knot)) == bars
+
+  cut = mix((depth - bars + 1) / 2, bars, starts_on_knot)
+  spec repeat = cut.repeat()
+  spec steps = cut.steps(depth, starts_on_knot)
+  prove repeat.size == depth or repeat.size == depth + 1
+  prove if not starts_on_knot { steps == repeat[..depth] }
+  prove if starts_on_knot { repeat.find(:off_point) == 1 }
+  prove if starts_on_knot and repeat.size > depth { steps == repeat[1..] }
+  prove if starts_on_knot and repeat.size == depth { steps == repeat[1..] + repeat[..1] }
+  cut
+}
+
+// Shares the bars out among the points, so that the edge keeps close to a straight line.
+fn mix(points: Size, bars: Size, is_point_first: Bool) -> Cut {
+  require points >= 1
+  claim result.count(:point) == points and result.count(:bar) == bars
+  claim result.snips[if is_point_first { 0 } else { result.snips.size - 1 }] == :point
+
+  var snips = List<Snip>(), placed = 0
+  for done in 0..points {
+    invariant placed == done * bars / points
+    invariant snips.count(snip => snip == :point) == done
+      and snips.count(snip => snip == :bar) == placed
+    invariant snips.size == done + placed
+    invariant if done > 0 {
+      snips[if is_point_first { 0 } else { snips.size - 1 }] == :point
+    }
+
+    due = (done + 1) * bars / points
+    if is_point_first { snips.push(:point) }
+    snips.extend(List.filled(due - placed, Snip.bar))
+    if not is_point_first { snips.push(:point) }
+    placed = due
+  }
+
+  Cut { snips }
+}
