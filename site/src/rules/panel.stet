@@ -26,7 +26,9 @@ pub type Panel {
   pub readonly left: Edge,
   pub readonly right: Edge,
 }
-  // Both edges go all the way down, and they never meet or cross.
+  // Both edges follow their cuts all the way down, and they never meet or cross.
+  claim @left.steps == @left.plan.cut.steps(@depth, false)
+  claim @right.steps == @right.plan.cut.steps(@depth, ends_in_half_mesh(@top))
   claim @left.steps.size == @depth and @right.steps.size == @depth
   claim every row in 0..=@depth { @top - @left.insets[row] - @right.insets[row] >= one_mesh }
 

@@ -1,0 +1,47 @@
+import ./notation
+import ./samples { SmallCount }
+
+fn taper_of(top: Str, depth: Str, finish: Str, recut: Recut = :both) -> Taper {
+  Taper { top: halves.parse(top), depth: halves.parse(depth), finish: halves.parse(finish), recut }
+}
+
+fn cuts_for(taper: Taper) -> Text {
+  plan = taper.solve().plan()
+  [plan.left, plan.right].map(edge => "{notation.show(edge.cut)} {edge.lean.name}").join(", ")
+}
+
+const all_bars_in = EdgePlan { cut: notation.parse("AB"), lean: :inward }
+
+expect cuts_for(taper_of("100", "60", "40")) == "1P2B inward, 1P2B inward"
+expect cuts_for(taper_of("100", "60", "140")) == "1P1B outward, 1P1B outward"
+expect cuts_for(taper_of("100", "60", "100")) == "AP inward, AP inward"
+expect cuts_for(taper_of("30", "10", "10")) == "AB inward, AB inward"
+
+test "one edge makes up for what the other already does" {
+  expect cuts_for(taper_of("100", "60", "20", :left(all_bars_in))) == "1P1B inward, AB inward"
+  expect cuts_for(taper_of("100", "60", "70", :right(all_bars_in))) == "AB inward, 1P2B outward"
+}
+
+test "half a mesh more than all bars can do is refused" {
+  taper = taper_of("30", "10", each("9½", "50½"))
+  expect taper.solve() fails :too_steep(Reach { narrowest: 20, widest: 100 })
+}
+
+test "one edge can only do half as much" {
+  taper = taper_of("30", "10", "30½", :left(all_bars_in))
+  expect taper.solve() fails :too_steep(Reach { narrowest: 20, widest: 60 })
+}
+
+test "a new edge isn't allowed to run into the one that's kept" {
+  notched = EdgePlan { cut: notation.parse("8B8P"), lean: :inward }
+  expect taper_of("3", "12", "3", :right(notched)).solve() fails :pinched(_)
+}
+
+test "a taper on both edges is shared as equally as it can be" (
+  top: SmallCount,
+  depth: SmallCount,
+  finish: SmallCount,
+) {
+  panel = Taper { top, depth, finish, recut: :both }.solve() catch _ { return }
+  expect (panel.left.loss() - panel.right.loss()).abs() <= 1
+}
