@@ -3,6 +3,12 @@ import ./cut { bars_in }
 import ./edge { Edge, EdgePlan }
 import ./halves { Count, one_mesh }
 
+// `outward` is the way that leads out of the panel, where 1 is to the right.
+pub table Side | label: Str | outward: Int {
+  left         | "Left"     | -1
+  right        | "Right"    | 1
+}
+
 pub data Plan { top: Count, depth: Count, left: EdgePlan, right: EdgePlan }
 
 // The top row is counted from the left, so an odd half mesh is at its right end.
@@ -52,6 +58,10 @@ pub fn Panel.new(plan: Plan) -> Panel fails EdgesMeet {
 
 pub fn Panel.plan(self) -> Plan {
   Plan { top: @top, depth: @depth, left: @left.plan, right: @right.plan }
+}
+
+pub fn Panel.edge(self, side: Side) -> read Edge {
+  if side == :left { @left } else { @right }
 }
 
 // Where each edge crosses a row, in half meshes from the top left corner.
