@@ -37,8 +37,3 @@ pub fn Edge.new(plan: EdgePlan, depth: Count, starts_on_knot: Bool) -> Edge {
 
 // The half meshes of width that the whole edge takes off. It's negative if the edge adds width.
 pub fn Edge.loss(self) -> Int { @insets[@steps.size] }
-
-pub fn Edge.bars(self) -> Int { bars_in(@steps) }
-
-// An edge can begin or end in the middle of a point, so points are counted in halves.
-pub fn Edge.half_points(self) -> Int { @steps.size - @bars() }

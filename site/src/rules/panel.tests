@@ -17,7 +17,7 @@ test "the usual cutting rates lose what the net maker's tables say" {
 test "a point keeps the width for a mesh, and each bar takes off a half" {
   panel = Panel(plan_of("10", "3½", "1P2B", "AP"))
   expect List.filled_by(8, row => panel.width_at(row)) == [20, 20, 20, 19, 18, 18, 18, 17]
-  expect (panel.left.half_points(), panel.left.bars(), panel.left.loss()) == (4, 3, 3)
+  expect (panel.left.steps.size, bars_in(panel.left.steps), panel.left.loss()) == (7, 3, 3)
 }
 
 test "an edge that leans out adds width" {

@@ -1,0 +1,62 @@
+import test_tabs { css, open_tab, role }
+import ../reading { strokes, type_panel }
+
+with test_tabs
+
+test "the figures follow what's typed" {
+  tab = open_tab("/")
+  type_panel(tab, "40.5", "9", "1p1b", "1P4B")
+  expect tab.texts(css(".figures dd"))
+    == ["31½ meshes", "Loses 3", "6 points, 6 bars", "Loses 6", "3 points, 12 bars"]
+  expect tab.texts(css(".dimension text")) == ["40½ meshes", "31½ meshes", "9 deep"]
+
+  tab.type("Right edge slant", "Widens")
+  tab.click("AP on the left")
+  tab.type("Depth", "9½")
+  expect tab.value("Left edge cut") == "AP"
+  expect tab.texts(css(".figures dd"))
+    == ["46½ meshes", "Straight", "9½ points, 0 bars", "Gains 6", "3½ points, 12 bars"]
+}
+
+// The panel, with its bar knots as b and its point knot as p:
+//   b o o
+//    b o p
+//     o o
+test "the drawing has the knots, twine and cut ends of a panel that was drawn by hand" {
+  tab = open_tab("/")
+  type_panel(tab, "3", "1", "AB", "AP")
+  expect strokes(tab, ".panel-drawing .knots") == [[8, 0, 41], [16, 10, 49], [24, 20, 41]]
+  expect tab.attribute(css(".panel-drawing .knots"), "stroke-dasharray") == "0 16"
+  expect strokes(tab, ".panel-drawing .twine").sorted() == [
+    [8, 0, 24, 20],
+    [24, 0, 16, 10],
+    [24, 0, 40, 20],
+    [40, 0, 24, 20],
+    [40, 0, 48, 10],
+    [48, 10, 40, 20],
+  ]
+  expect strokes(tab, ".panel-drawing .snip-bar .loose-ends") == [[8, 0, -4, 5], [16, 10, -4, 5]]
+  expect strokes(tab, ".panel-drawing .snip-point .loose-ends") == [[48, 10, 4, -5], [48, 10, 4, 5]]
+}
+
+test "a slip is explained under its field, and no stale drawing is left up" {
+  tab = open_tab("/")
+  type_panel(tab, "20.3", "10", "1P2", "AP")
+  expect tab.texts(css("#top-problem"))
+    == ["Count in whole or half meshes, such as 24, 24.5 or 24½."]
+  expect tab.texts(css("#cut-left-problem")) == ["A number needs P or B after it, as in 1P2B."]
+  expect tab.count(css(".panel-drawing, #finish")) == 0
+
+  type_panel(tab, "20", "10", "1P2B", "AP")
+  expect tab.texts(css("#finish")) == ["15 meshes"]
+  expect tab.count(css("[aria-invalid=true]")) == 0
+}
+
+test "cuts that meet are refused, with the deepest panel that they allow" {
+  tab = open_tab("/")
+  type_panel(tab, "10", "20", "AB", "AB")
+  expect tab.has_text(role(:alert), "At 5 meshes down, there's less than one mesh")
+  tab.click("Stop at 4½ deep")
+  expect tab.value("Depth") == "4½"
+  expect tab.texts(css("#finish")) == ["1 mesh"]
+}

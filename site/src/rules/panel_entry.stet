@@ -1,0 +1,57 @@
+// A panel as it was typed. The text is kept, right or wrong, and everything else is worked out.
+import ./edge { EdgePlan, Lean }
+import ./halves { Count }
+import ./notation
+import ./panel { Panel, Plan, Side }
+
+pub data EdgeEntry { cut: Text, lean: Lean = :inward }
+
+pub data PanelEntry {
+  key id: Int,
+  name: Text,
+  top: Text,
+  depth: Text,
+  left: EdgeEntry,
+  right: EdgeEntry,
+}
+
+pub type Outcome = unreadable | edges_meet(row: Int) | ready(Panel)
+
+pub fn count_in(typed: Str) -> Count? {
+  halves.parse(typed) catch _ { return none }
+}
+
+pub fn EdgeEntry.plan(self) -> EdgePlan? {
+  cut = notation.parse(@cut) catch _ { return none }
+  EdgePlan { cut, lean: @lean }
+}
+
+pub fn PanelEntry.edge(self, side: Side) -> edit EdgeEntry {
+  if side == :left { @left } else { @right }
+}
+
+fn PanelEntry.plan(self) -> Plan? {
+  Plan {
+    top: try count_in(@top),
+    depth: try count_in(@depth),
+    left: try @left.plan(),
+    right: try @right.plan(),
+  }
+}
+
+pub fn PanelEntry.outcome(self) -> Outcome {
+  plan = @plan() else return :unreadable
+  panel = Panel(plan) catch meeting { return :edges_meet(meeting.row) }
+  :ready(panel)
+}
+
+pub type PanelChange = top(Text) | depth(Text) | cut(Side, Text) | lean(Side, Lean)
+
+pub fn PanelEntry.apply(edit self, change: PanelChange) {
+  match change {
+    :top(text) => @top = text
+    :depth(text) => @depth = text
+    :cut(side, text) => @edge(side).cut = text
+    :lean(side, lean) => @edge(side).lean = lean
+  }
+}

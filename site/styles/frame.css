@@ -1,0 +1,85 @@
+/* The page's frame, and the parts that every screen uses. */
+:root {
+  --font-heading: "Iowan Old Style", Charter, Georgia, "Liberation Serif", serif;
+  --sand: #f3eee2;
+  --problem: #b3261e;
+  --sea: #0b2f3a;
+  --sea-line: #ffffff1f;
+  --sea-muted: #9fc3c8;
+  --twine: #8fd3c7;
+  --knot: #e4f6f0;
+  --point: #ffd35c;
+  --bar: #ff7d66;
+}
+
+@media screen and (prefers-color-scheme: dark) {
+  :root { --sand: #080f11; --problem: #ffb4a9 }
+}
+
+html, body { background: var(--sand) }
+
+.app { max-width: 84rem; margin-inline: auto; padding: 1rem 1.5rem 3rem }
+
+.masthead { display: flex; flex-wrap: wrap; align-items: center; gap: 0.75rem; margin-bottom: 1rem }
+.masthead > svg {
+  box-sizing: content-box;
+  width: 1.5rem;
+  height: 1.5rem;
+  padding: 0.65rem;
+  border-radius: 0.7rem;
+  background: var(--sea);
+  color: var(--point);
+}
+.masthead hgroup { flex: 1 1 14rem; display: block }
+.masthead h1 { margin: 0; font-size: 1.6rem; line-height: 1.1 }
+.masthead p { margin: 0; color: var(--muted-foreground) }
+
+.bench { display: grid; grid-template-columns: 22rem minmax(0, 1fr); gap: 1rem; align-items: start }
+.controls { display: grid; grid-template-columns: minmax(0, 1fr); gap: 1rem }
+.controls .card { --gap: 0.8rem; padding: 1rem }
+.controls h2 { font-size: 1.2rem }
+.pair { display: grid; grid-template-columns: 1fr 1fr; gap: 0.6rem; align-items: start }
+.controls :is(input, select) { width: 100%; min-width: 0 }
+.controls label { gap: 0.3rem; line-height: inherit }
+
+.notation { font-family: ui-monospace, "DejaVu Sans Mono", monospace }
+.problem { display: block; color: var(--problem) }
+.problem:not(:empty) { margin-top: 0.25rem }
+
+/* Netting is drawn pale on dark water. */
+.sea { overflow: hidden; border-radius: 0.8rem; background: var(--sea); color: #f2faf8 }
+
+.figures {
+  display: flex;
+  flex-wrap: wrap;
+  gap: 0.5rem 2.5rem;
+  margin: 0;
+  padding: 0.9rem 1.25rem;
+  border-bottom: 1px solid var(--sea-line);
+}
+.figures > div { display: block }
+.figures dt, .figures dd.detail { color: var(--sea-muted); font-size: 0.82rem; font-weight: 400 }
+.figures dd { margin: 0; font-size: 1.1rem; font-weight: 600; line-height: 1.35 }
+.figures .main-figure { margin-right: auto }
+.figures .main-figure dd { font: 700 2.2rem/1.15 var(--font-heading) }
+
+.nothing-drawn {
+  display: grid;
+  place-content: center;
+  justify-items: center;
+  gap: 0.7rem;
+  min-height: 28rem;
+  padding: 2rem;
+  text-align: center;
+}
+.nothing-drawn > svg { width: 2.2rem; height: 2.2rem; color: var(--sea-muted) }
+.nothing-drawn.refused > svg { color: var(--bar) }
+.nothing-drawn h3 { font-size: 1.4rem }
+.nothing-drawn p { max-width: 30rem; color: var(--sea-muted) }
+
+@media (max-width: 56rem) {
+  .app { padding-inline: 0.75rem }
+  .bench { grid-template-columns: minmax(0, 1fr) }
+  .figures .main-figure { flex-basis: 100% }
+  .nothing-drawn { min-height: 14rem }
+}

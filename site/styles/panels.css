@@ -1,0 +1,7 @@
+/* The Panels screen. */
+.edge-fields { display: grid; gap: 0.4rem }
+.cut-and-lean { display: grid; grid-template-columns: 1fr 6.8rem; gap: 0.6rem; align-items: start }
+.cut-and-lean select { line-height: inherit; margin-top: calc(1lh + 0.3rem) }
+.usual-cuts { display: flex; gap: 0.25rem }
+.usual-cuts button { flex: 1; padding-inline: 0; font-size: 0.78rem }
+.usual-cuts [aria-pressed="true"] { background: var(--primary); color: var(--primary-foreground) }
