@@ -1,6 +1,7 @@
 import icons { Icon }
 import ./panels/panel_form { PanelForm }
 import ./panels/preview { Preview }
+import ./panels/taper_finder { TaperFinder }
 import ./yard
 
 view Page() {
@@ -15,6 +16,7 @@ view Page() {
     <main class="bench">
       <div class="controls">
         <section class="card stack"><PanelForm entry={yard.entry}/></section>
+        <TaperFinder entry={yard.entry}/>
       </div>
       <Preview entry={yard.entry}/>
     </main>

@@ -5,3 +5,8 @@
 .usual-cuts { display: flex; gap: 0.25rem }
 .usual-cuts button { flex: 1; padding-inline: 0; font-size: 0.78rem }
 .usual-cuts [aria-pressed="true"] { background: var(--primary); color: var(--primary-foreground) }
+
+.suggestion { display: grid; gap: 0.4rem }
+.suggestion p { display: grid; grid-template-columns: 2.6rem 1fr auto; gap: 0.5rem; align-items: baseline }
+.suggestion strong { font-size: 1.05rem }
+.refusal { padding-left: 0.7rem; border-left: 3px solid; color: var(--problem) }

@@ -3,6 +3,7 @@ import ./edge { EdgePlan, Lean }
 import ./halves { Count }
 import ./notation
 import ./panel { Panel, Plan, Side }
+import ./taper { Recut, Taper }
 
 pub data EdgeEntry { cut: Text, lean: Lean = :inward }
 
@@ -26,6 +27,15 @@ pub fn EdgeEntry.plan(self) -> EdgePlan? {
   EdgePlan { cut, lean: @lean }
 }
 
+pub fn EdgeEntry.of(plan: EdgePlan) -> EdgeEntry {
+  EdgeEntry { cut: notation.show(plan.cut), lean: plan.lean }
+}
+
+// Whether the two are the same, however they're spelled.
+pub fn EdgeEntry.is_cut_like(self, other: EdgeEntry) -> Bool {
+  @plan().map(EdgeEntry.of) == other.plan().map(EdgeEntry.of)
+}
+
 pub fn PanelEntry.edge(self, side: Side) -> edit EdgeEntry {
   if side == :left { @left } else { @right }
 }
@@ -45,7 +55,34 @@ pub fn PanelEntry.outcome(self) -> Outcome {
   :ready(panel)
 }
 
-pub type PanelChange = top(Text) | depth(Text) | cut(Side, Text) | lean(Side, Lean)
+pub table Edges | label: Str {
+  both          | "Both edges"
+  left          | "Left edge only"
+  right         | "Right edge only"
+}
+
+// This is none if something that the taper depends on can't be read.
+pub fn PanelEntry.taper(self, finish: Str, edges: Edges) -> Taper? {
+  recut: Recut = match edges {
+    :both => :both
+    :left => :left(try @right.plan())
+    :right => :right(try @left.plan())
+  }
+
+  Taper {
+    top: try count_in(@top),
+    depth: try count_in(@depth),
+    finish: try count_in(finish),
+    recut,
+  }
+}
+
+pub type PanelChange =
+  | top(Text)
+  | depth(Text)
+  | cut(Side, Text)
+  | lean(Side, Lean)
+  | edges(left: EdgeEntry, right: EdgeEntry)
 
 pub fn PanelEntry.apply(edit self, change: PanelChange) {
   match change {
@@ -53,5 +90,6 @@ pub fn PanelEntry.apply(edit self, change: PanelChange) {
     :depth(text) => @depth = text
     :cut(side, text) => @edge(side).cut = text
     :lean(side, lean) => @edge(side).lean = lean
+    :edges(left, right) => (@left, @right) = (left, right)
   }
 }

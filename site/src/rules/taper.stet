@@ -49,6 +49,13 @@ pub fn Taper.reach(self) -> Reach {
   Reach { narrowest: uncut - most_bars, widest: uncut + most_bars }
 }
 
+// The least depth in which both edges together can make this taper.
+pub fn Taper.least_depth(self) -> Int {
+  claim 2 * (result - 1) < (@top - @finish).abs() <= 2 * result
+
+  (@top - @finish).abs().ceil_div(2)
+}
+
 // A taper is only called too steep if no panel of points and bars, however cut, has that taper.
 pub proof fn every_panel_is_within_reach(taper: Taper, panel: Panel) {
   require taper.is_met_by(panel)

@@ -1,0 +1,91 @@
+// Suggests the cuts for a wanted finishing width.
+import ../rules/halves { one_mesh }
+import ../rules/notation
+import ../rules/panel { Panel, Side }
+import ../rules/panel_entry { EdgeEntry, Edges, PanelEntry }
+import ../rules/taper { Reach, Taper }
+import ../typed_fields { Field, count_problem }
+import ../wording
+import ../yard
+
+type Answer = waiting(Text) | refused(Text) | found(Panel)
+
+pub view TaperFinder(entry: PanelEntry) {
+  var wanted = ""
+  var edges = Edges.both
+  live answer = answer_for(entry, @wanted, @edges)
+
+  <section class="card stack taper-finder">
+    <h2>"Find the cut for a taper"</h2>
+    <div class="pair">
+      <Field
+        id="wanted"
+        label="Width to finish at"
+        inputmode="decimal"
+        text={@wanted}
+        problem={if @wanted.is_blank() { none } else { count_problem(@wanted) }}
+        on.type={@wanted = value}
+      />
+      <label>
+        "Taper on"
+        <select value={edit @edges}>
+          for choice in Edges.all { <option value={choice.name}>{choice.label}</option> }
+        </select>
+      </label>
+    </div>
+    <div id="taper-answer" aria-live="polite">
+      match @answer {
+        :waiting(hint) => <p class="muted">{hint}</p>
+        :refused(reason) => <p class="refusal">{reason}</p>
+        :found(panel) => <Suggestion entry={entry} panel={panel}/>
+      }
+    </div>
+  </section>
+}
+
+view Suggestion(entry: PanelEntry, panel: Panel) {
+  (left, right) = (EdgeEntry.of(panel.left.plan), EdgeEntry.of(panel.right.plan))
+  is_in_use = entry.left.is_cut_like(left) and entry.right.is_cut_like(right)
+
+  <div class="suggestion">
+    for side in Side.all {
+      edge = panel.edge(side)
+      <p>
+        <span>{side.label}</span>
+        <strong class="notation">{notation.show(edge.plan.cut)}</strong>
+        <small>{wording.loss(edge.loss())}</small>
+      </p>
+    }
+    <button
+      class="primary"
+      disabled={is_in_use}
+      on.click={yard.change_panel(entry.id, :edges(left, right))}
+    >
+      if is_in_use { "These cuts are in use" } else { "Use these cuts" }
+    </button>
+  </div>
+}
+
+fn answer_for(entry: PanelEntry, wanted: Str, edges: Edges) -> Answer {
+  if wanted.is_blank() {
+    return :waiting("Count the meshes along the bottom of the gap, and type that width.")
+  }
+
+  taper = entry.taper(wanted, edges) else return :waiting("Mend the fields that are marked first.")
+  panel = taper.solve() catch refusal {
+    return :refused(match refusal {
+      :too_steep(reach) => explain_too_steep(taper, reach)
+      :pinched(row) => "An even cut would run into the other edge, {halves.with_unit(row)} down."
+    })
+  }
+
+  :found(panel)
+}
+
+fn explain_too_steep(taper: Taper, reach: Reach) -> Text {
+  limit = if taper.finish < reach.narrowest { reach.narrowest } else { reach.widest }
+  reason = "That taper can't be cut. Even all bars would finish at {halves.with_unit(limit)}."
+  if taper.recut is not :both { return reason }
+
+  "{reason} It needs a depth of at least {halves.show(taper.least_depth())}."
+}

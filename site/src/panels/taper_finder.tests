@@ -1,0 +1,68 @@
+import test_tabs { css, open_tab }
+import ../reading { type_panel }
+
+with test_tabs
+
+test "a suggested cut changes nothing until it's used, and then gives the wanted width" {
+  tab = open_tab("/")
+  type_panel(tab, "50", "18", "AP", "AP")
+  tab.type("Width to finish at", "26")
+  expect tab.texts(css(".suggestion strong, .suggestion small"))
+    == ["1P4B", "Loses 12", "1P4B", "Loses 12"]
+  expect tab.texts(css("#finish")) == ["50 meshes"]
+
+  tab.click("Use these cuts")
+  expect tab.value("Right edge cut") == "1P4B"
+  expect tab.texts(css("#finish")) == ["26 meshes"]
+  expect tab.is_disabled("These cuts are in use")
+}
+
+test "awkward tapers come out exactly, narrower or wider" {
+  tab = open_tab("/")
+  type_panel(tab, "61½", "37½", "AP", "AP")
+  for wanted in ["1½", "17", "61", "62", "98½", "136½"] {
+    tab.type("Width to finish at", wanted)
+    tab.click("Use these cuts")
+    expect tab.texts(css("#finish")) == ["{wanted} meshes"]
+  }
+}
+
+test "a taper on one edge leaves the other's cut alone" {
+  tab = open_tab("/")
+  type_panel(tab, "50", "18", "AB", "AB")
+  tab.type("Width to finish at", "26")
+  tab.type("Taper on", "Right edge only")
+  tab.click("Use these cuts")
+  expect (tab.value("Left edge cut"), tab.value("Right edge cut")) == ("AB", "1P1B")
+
+  tab.type("Width to finish at", "35")
+  tab.type("Taper on", "Left edge only")
+  tab.click("Use these cuts")
+  expect (tab.value("Left edge cut"), tab.value("Right edge cut")) == ("1P2B", "1P1B")
+}
+
+test "an impossible taper is refused, with what would work" {
+  tab = open_tab("/")
+  type_panel(tab, "50", "10", "AP", "AP")
+  tab.type("Width to finish at", "71")
+  expect tab.has_text(css("#taper-answer"), "Even all bars would finish at 70 meshes.")
+  tab.type("Width to finish at", "25½")
+  expect tab.texts(css("#taper-answer")) == [
+    "That taper can't be cut. Even all bars would finish at 30 meshes. It needs a depth of at least 12½.",
+  ]
+  expect not tab.is_visible("Use these cuts")
+
+  tab.type("Depth", "12½")
+  expect tab.is_visible("Use these cuts")
+}
+
+test "a taper can be found before the cuts are typed, unless it has to keep one" {
+  tab = open_tab("/")
+  type_panel(tab, "50", "18", "", "")
+  tab.type("Width to finish at", "32")
+  tab.type("Taper on", "Left edge only")
+  expect tab.is_visible("Mend the fields that are marked first.")
+  tab.type("Taper on", "Both edges")
+  tab.click("Use these cuts")
+  expect tab.texts(css("#finish")) == ["32 meshes"]
+}
