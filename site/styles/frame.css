@@ -19,6 +19,8 @@
 html, body { background: var(--sand) }
 
 .app { max-width: 84rem; margin-inline: auto; padding: 1rem 1.5rem 3rem }
+.app :is(p, h2, h3) { margin: 0 }
+.app h2 { font-family: var(--font-heading) }
 
 .masthead { display: flex; flex-wrap: wrap; align-items: center; gap: 0.75rem; margin-bottom: 1rem }
 .masthead > svg {
@@ -48,6 +50,8 @@ html, body { background: var(--sand) }
 
 /* Netting is drawn pale on dark water. */
 .sea { overflow: hidden; border-radius: 0.8rem; background: var(--sea); color: #f2faf8 }
+.sea button { border-color: transparent; background: #ffffff1f; color: inherit }
+.sea button:enabled:hover { background: #ffffff33 }
 
 .figures {
   display: flex;
@@ -62,6 +66,10 @@ html, body { background: var(--sand) }
 .figures dd { margin: 0; font-size: 1.1rem; font-weight: 600; line-height: 1.35 }
 .figures .main-figure { margin-right: auto }
 .figures .main-figure dd { font: 700 2.2rem/1.15 var(--font-heading) }
+
+.key { display: flex; flex-wrap: wrap; gap: 0.2rem 1.5rem; margin: 0; padding: 0.6rem 1.25rem; list-style: none }
+.key li { margin: 0; color: var(--sea-muted); font-size: 0.85rem }
+.key b { margin-right: 0.45rem }
 
 .nothing-drawn {
   display: grid;

@@ -10,3 +10,18 @@
 .suggestion p { display: grid; grid-template-columns: 2.6rem 1fr auto; gap: 0.5rem; align-items: baseline }
 .suggestion strong { font-size: 1.05rem }
 .refusal { padding-left: 0.7rem; border-left: 3px solid; color: var(--problem) }
+
+.cutting-guides { display: grid; grid-template-columns: repeat(auto-fit, minmax(min(100%, 23rem), 1fr)) }
+.cutting-guide {
+  display: grid;
+  grid-template-columns: 1fr 1fr;
+  gap: 1rem;
+  align-items: center;
+  padding: 1rem;
+  border-top: 1px solid var(--sea-line);
+}
+.cutting-guide > div { display: grid; gap: 0.3rem; min-width: 0 }
+.cutting-guide h3, .whereabouts { color: var(--sea-muted); font: 400 0.85rem/1.3 var(--font-sans); letter-spacing: 0 }
+.cutting-guide input { width: 100%; margin-block: 0.4rem; accent-color: var(--twine) }
+.instruction { font: 700 1.25rem/1.2 var(--font-heading) }
+.steppers { display: grid; grid-template-columns: auto 1fr; gap: 0.4rem }

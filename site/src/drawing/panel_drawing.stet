@@ -3,13 +3,14 @@ import extra/zoomable { Zoomable }
 import ../rules/cut { Snip }
 import ../rules/halves
 import ../rules/panel { Panel }
-import ../rules/twine { LooseEnd }
+import ../rules/twine { Knot, LooseEnd }
 import ./fit { Fit, sheet_height, sheet_width }
 import ./paths
 
 const dimension_gap = 24.0
 
-pub view PanelDrawing(panel: Panel) {
+// `knives` are the knots that the cutter has reached, which get a ring.
+pub view PanelDrawing(panel: Panel, knives: [Knot]) {
   live fit = Fit(paths.bounds(panel))
 
   <Zoomable label="Panel drawing" most={@fit.closest_zoom()}>
@@ -20,8 +21,16 @@ pub view PanelDrawing(panel: Panel) {
       aria-label={describe(panel)}
     >
       <g transform="translate({@fit.origin_x} {@fit.origin_y}) scale({@fit.scale})">
-        <Netting panel={panel}/>
+        <g id="netting"><Netting panel={panel}/></g>
       </g>
+      for at, knot in knives key at {
+        <circle
+          class="knife"
+          cx={@fit.x(knot.x)}
+          cy={@fit.y(knot.row)}
+          r={max(9.0, 8.0 * @fit.scale)}
+        />
+      }
       <Width panel={panel} fit={@fit} row={0}/>
       <Width panel={panel} fit={@fit} row={panel.depth}/>
       <Depth panel={panel} fit={@fit}/>

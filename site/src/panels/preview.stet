@@ -2,10 +2,12 @@
 import icons { Icon }
 import ../drawing/panel_drawing { PanelDrawing }
 import ../rules/halves { Count }
-import ../rules/panel { Panel, Side }
+import ../rules/panel { Panel, Side, ends_in_half_mesh }
 import ../rules/panel_entry { PanelEntry }
+import ../rules/twine
 import ../wording
 import ../yard
+import ./cutting_guide { CuttingGuide }
 
 pub view Preview(entry: PanelEntry) {
   live outcome = entry.outcome()
@@ -14,7 +16,7 @@ pub view Preview(entry: PanelEntry) {
     match @outcome {
       :ready(panel) => {
         <Figures panel={panel}/>
-        <PanelDrawing panel={panel}/>
+        <CuttingFloor key={panel.plan()} panel={panel}/>
       }
       :edges_meet(row) => <EdgesMeet id={entry.id} row={row}/>
       :unreadable => {
@@ -42,6 +44,29 @@ view Figures(panel: Panel) {
       </div>
     }
   </dl>
+}
+
+view CuttingFloor(panel: Panel) {
+  var left_number = 1
+  var right_number = 1
+  live left_cuts = twine.knife_cuts(panel, :left)
+  live right_cuts = twine.knife_cuts(panel, :right)
+
+  <PanelDrawing
+    panel={panel}
+    knives={[@left_cuts[@left_number - 1].knot, @right_cuts[@right_number - 1].knot]}
+  />
+  <ul class="key">
+    <li><b class="snip-point">"P"</b>"A point goes one mesh straight down."</li>
+    <li><b class="snip-bar">"B"</b>"A bar goes half a mesh down and half across."</li>
+    if ends_in_half_mesh(panel.top) {
+      <li><b>"½"</b>"The odd half mesh is at the top right, so that edge starts on a knot."</li>
+    }
+  </ul>
+  <div class="cutting-guides">
+    <CuttingGuide panel={panel} side={:left} cuts={@left_cuts} number={edit @left_number}/>
+    <CuttingGuide panel={panel} side={:right} cuts={@right_cuts} number={edit @right_number}/>
+  </div>
 }
 
 view EdgesMeet(id: Int, row: Int) {

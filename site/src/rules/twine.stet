@@ -4,6 +4,7 @@
 // place in a row, and each row is shifted by one from the row above.
 import ./cut { Snip }
 import ./panel { Panel, Side }
+import ./runs { runs_of }
 
 pub data Knot { x: Int, row: Int }
 
@@ -92,4 +93,13 @@ pub fn loose_ends(panel: Panel, side: Side) -> List<LooseEnd> {
 pub fn end_knot(panel: Panel, side: Side, row: Int) -> Knot {
   ends = knots_in(panel, row)
   Knot { x: if side == :left { ends.first } else { ends.last }, row }
+}
+
+// One use of the knife. A point at a corner has only one leg to cut, so it's half a point.
+pub data KnifeCut { knot: Knot, snip: Snip, legs: Int }
+
+// An edge's cuts, from the top down.
+pub fn knife_cuts(panel: Panel, side: Side) -> List<KnifeCut> {
+  at_each_knot = runs_of(loose_ends(panel, side).map(end => (end.knot, end.snip)))
+  at_each_knot.map(run => KnifeCut { knot: run.item.0, snip: run.item.1, legs: run.times })
 }

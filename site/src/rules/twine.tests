@@ -61,3 +61,9 @@ test "a point cuts two legs of its knot, and a bar cuts one" (plan: SmallPlan, s
     expect ends.count(other => other.knot == end.knot) == if is_whole_point { 2 } else { 1 }
   }
 }
+
+test "the knife makes the cuts that were written, over and over" (plan: SmallPlan) {
+  panel = plan.panel() else return
+  written = plan.left.cut.snips
+  for at, made in knife_cuts(panel, :left) { expect made.snip == written[at % written.size] }
+}

@@ -1,0 +1,54 @@
+// Keeps the cutter's place along one edge, a cut at a time.
+import icons { Icon }
+import ../drawing/close_up { CloseUp }
+import ../rules/halves
+import ../rules/panel { Panel, Side }
+import ../rules/twine { KnifeCut }
+
+// `number` counts the edge's cuts from 1.
+pub view CuttingGuide(panel: Panel, side: Side, cuts: [KnifeCut], edit number: Int) {
+  cut = cuts[@number - 1]
+
+  <section class="cutting-guide guide-{side.name}" aria-label="Cutting the {side.name} edge">
+    <CloseUp side={side} cuts={cuts} current={@number - 1}/>
+    <div>
+      <h3>"{side.label} edge, cut {@number} of {cuts.size}"</h3>
+      <p class="instruction snip-{cut.snip.name}" aria-live="polite">{instruction(cut)}</p>
+      <p class="whereabouts">{whereabouts(panel, cut.knot.row)}</p>
+      <input
+        type="range"
+        aria-label="Place on the {side.name} edge"
+        min="1"
+        max={cuts.size}
+        value={edit @number}
+      />
+      <div class="steppers">
+        <button
+          class="icon"
+          aria-label="Previous cut on the {side.name}"
+          disabled={@number == 1}
+          on.click={@number -= 1}
+        >
+          <Icon name={icons.chevron_up}/>
+        </button>
+        <button
+          aria-label="Next cut on the {side.name}"
+          disabled={@number == cuts.size}
+          on.click={@number += 1}
+        >
+          <Icon name={icons.scissors}/>"Next cut"
+        </button>
+      </div>
+    </div>
+  </section>
+}
+
+fn instruction(cut: KnifeCut) -> Text {
+  if cut.snip == :bar { return "Bar: cut one leg" }
+  if cut.legs == 2 { "Point: cut two legs" } else { "Half point: cut one leg" }
+}
+
+fn whereabouts(panel: Panel, row: Int) -> Text {
+  depth = if row == 0 { "Top row" } else { "{halves.show(row)} down" }
+  "{depth}, {halves.with_unit(panel.width_at(row))} across"
+}

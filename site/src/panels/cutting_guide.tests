@@ -1,0 +1,49 @@
+import test_tabs { BrowserTab, css, open_tab }
+import ../reading { type_panel }
+
+with test_tabs
+
+fn guide(tab: BrowserTab, side: Str) -> Text {
+  tab.texts(css(".guide-{side} h3, .guide-{side} p")).join(" | ")
+}
+
+test "the guide goes down an edge a cut at a time" {
+  tab = open_tab("/")
+  type_panel(tab, "10", "2½", "1P2B", "AP")
+  expect tab.texts(css(".guide-left text")) == ["P", "B", "B", "P"]
+  expect guide(tab, "left")
+    == "Left edge, cut 1 of 4 | Point: cut two legs | ½ down, 10 meshes across"
+  expect tab.is_disabled("Previous cut on the left")
+
+  tab.click("Next cut on the left")
+  tab.click("Next cut on the left")
+  expect guide(tab, "left")
+    == "Left edge, cut 3 of 4 | Bar: cut one leg | 1½ down, 9½ meshes across"
+  expect ["cx", "cy"].map(name => tab.attribute(css(".guide-left .knife"), name) else "")
+    == ["16", "30"]
+
+  tab.click("Next cut on the left")
+  expect guide(tab, "left")
+    == "Left edge, cut 4 of 4 | Half point: cut one leg | 2½ down, 9 meshes across"
+  expect tab.is_disabled("Next cut on the left")
+  expect guide(tab, "right").starts_with("Right edge, cut 1 of 3")
+}
+
+test "a changed panel is cut from the top again" {
+  tab = open_tab("/")
+  type_panel(tab, "30", "10", "1P2B", "AP")
+  tab.type("Place on the left edge", "15")
+  expect guide(tab, "left").starts_with("Left edge, cut 15 of 15")
+  tab.type("Depth", "2")
+  expect guide(tab, "left").starts_with("Left edge, cut 1 of 3")
+}
+
+test "a top that ends in a half mesh starts its right edge with half a point" {
+  tab = open_tab("/")
+  type_panel(tab, "10½", "2", "1P2B", "1P2B")
+  expect guide(tab, "right")
+    == "Right edge, cut 1 of 4 | Half point: cut one leg | Top row, 10½ meshes across"
+  expect tab.has_text(css(".key"), "odd half mesh")
+  tab.type("Top width", "10")
+  expect not tab.has_text(css(".key"), "odd half mesh")
+}
