@@ -1,7 +1,6 @@
 import icons { Icon }
-import ./panels/panel_form { PanelForm }
-import ./panels/preview { Preview }
-import ./panels/taper_finder { TaperFinder }
+import widgets/toasts
+import ./panels/panels_screen { PanelsScreen }
 import ./yard
 
 view Page() {
@@ -13,12 +12,12 @@ view Page() {
         <p>"Count the meshes, write the cut, see every knot."</p>
       </hgroup>
     </header>
-    <main class="bench">
-      <div class="controls">
-        <section class="card stack"><PanelForm entry={yard.entry}/></section>
-        <TaperFinder entry={yard.entry}/>
-      </div>
-      <Preview entry={yard.entry}/>
-    </main>
+    if yard.is_unreadable {
+      <p class="alert warning" role="alert">
+        "Your saved work couldn't be read, so this is the example net."
+      </p>
+    }
+    <main><PanelsScreen/></main>
+    <toasts.ToastList/>
   </div>
 }

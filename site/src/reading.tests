@@ -15,3 +15,5 @@ pub fn strokes(tab: BrowserTab, selector: Str) -> List<List<Int>> {
   pieces = spaced.split('M').list().filter(piece => not piece.is_empty())
   pieces.map(piece => piece.words().list().map(word => word.to_int() else panic("not a number")))
 }
+
+pub fn open_tile(tab: BrowserTab, title: Str) { tab.click(css(".tile strong", text: title)) }

@@ -36,9 +36,28 @@ html, body { background: var(--sand) }
 .masthead h1 { margin: 0; font-size: 1.6rem; line-height: 1.1 }
 .masthead p { margin: 0; color: var(--muted-foreground) }
 
+/* A rack has a tile for each panel or seam, and the one that's open is on the bench below it. */
+.rack { display: flex; gap: 0.6rem; overflow-x: auto; margin: -3px -3px 0.6rem; padding: 3px 3px 0.4rem }
+.rack .tile {
+  display: flex;
+  flex: none;
+  align-items: center;
+  gap: 0.7rem;
+  width: auto;
+  min-height: 3.4rem;
+  padding: 0.4rem 0.9rem;
+  border: 1px solid var(--border);
+  border-radius: 0.7rem;
+  background: var(--card);
+  text-align: left;
+}
+.rack .tile[aria-pressed="true"] { border-color: var(--primary-text); box-shadow: 0 0 0 1px var(--primary-text) }
+.rack .tile.add { border: 1px dashed var(--muted-foreground); background: none; color: var(--primary-text) }
+.tile :is(strong, small) { display: block; line-height: 1.3 }
+.tile small { color: var(--muted-foreground) }
+
 .bench { display: grid; grid-template-columns: 22rem minmax(0, 1fr); gap: 1rem; align-items: start }
-.controls { display: grid; grid-template-columns: minmax(0, 1fr); gap: 1rem }
-.controls .card { --gap: 0.8rem; padding: 1rem }
+.controls { --gap: 0.8rem; padding: 1rem }
 .controls h2 { font-size: 1.2rem }
 .pair { display: grid; grid-template-columns: 1fr 1fr; gap: 0.6rem; align-items: start }
 .controls :is(input, select) { width: 100%; min-width: 0 }

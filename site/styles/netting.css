@@ -26,3 +26,6 @@
 @media screen and (max-width: 36rem) {
   .panel-drawing text { font-size: 30px }
 }
+
+.silhouette { display: grid; flex: none; place-content: center; color: var(--problem) }
+.app .silhouette { width: 2.6rem; height: 2.1rem; fill: var(--primary-text) }

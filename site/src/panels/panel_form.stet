@@ -1,3 +1,4 @@
+import icons { Icon }
 import ../rules/edge { Lean }
 import ../rules/panel { Side }
 import ../rules/panel_entry { EdgeEntry, PanelEntry }
@@ -12,23 +13,44 @@ table lean_label(lean: Lean) -> Str {
 }
 
 pub view PanelForm(entry: PanelEntry) {
-  <div class="pair">
-    <CountField
-      id="top"
-      label="Top width"
-      text={entry.top}
-      on.type={yard.change_panel(entry.id, :top(value))}
-    />
-    <CountField
-      id="depth"
-      label="Depth"
-      text={entry.depth}
-      on.type={yard.change_panel(entry.id, :depth(value))}
-    />
-  </div>
-  for side in Side.all {
-    <EdgeFields id={entry.id} side={side} edge={entry.edge(side)}/>
-  }
+  <section class="card stack controls" aria-label="Counts and cuts">
+    <div class="name-and-remove">
+      <label>
+        "Name"
+        <input
+          id="name"
+          maxlength="40"
+          autocomplete="off"
+          value={entry.name}
+          on.input={yard.change_panel(entry.id, :name(value))}
+        />
+      </label>
+      <button
+        class="ghost icon"
+        aria-label="Remove {entry.title()}"
+        on.click={yard.remove_panel(entry)}
+      >
+        <Icon name={icons.trash_2}/>
+      </button>
+    </div>
+    <div class="pair">
+      <CountField
+        id="top"
+        label="Top width"
+        text={entry.top}
+        on.type={yard.change_panel(entry.id, :top(value))}
+      />
+      <CountField
+        id="depth"
+        label="Depth"
+        text={entry.depth}
+        on.type={yard.change_panel(entry.id, :depth(value))}
+      />
+    </div>
+    for side in Side.all {
+      <EdgeFields id={entry.id} side={side} edge={entry.edge(side)}/>
+    }
+  </section>
 }
 
 view EdgeFields(id: Int, side: Side, edge: EdgeEntry) {

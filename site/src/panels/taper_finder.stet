@@ -15,7 +15,7 @@ pub view TaperFinder(entry: PanelEntry) {
   var edges = Edges.both
   live answer = answer_for(entry, @wanted, @edges)
 
-  <section class="card stack taper-finder">
+  <section class="card stack controls">
     <h2>"Find the cut for a taper"</h2>
     <div class="pair">
       <Field

@@ -36,6 +36,10 @@ pub fn EdgeEntry.is_cut_like(self, other: EdgeEntry) -> Bool {
   @plan().map(EdgeEntry.of) == other.plan().map(EdgeEntry.of)
 }
 
+pub fn PanelEntry.title(self) -> Text {
+  if @name.is_blank() { "Unnamed panel" } else { @name.trim() }
+}
+
 pub fn PanelEntry.edge(self, side: Side) -> edit EdgeEntry {
   if side == :left { @left } else { @right }
 }
@@ -78,6 +82,7 @@ pub fn PanelEntry.taper(self, finish: Str, edges: Edges) -> Taper? {
 }
 
 pub type PanelChange =
+  | name(Text)
   | top(Text)
   | depth(Text)
   | cut(Side, Text)
@@ -86,6 +91,7 @@ pub type PanelChange =
 
 pub fn PanelEntry.apply(edit self, change: PanelChange) {
   match change {
+    :name(text) => @name = text
     :top(text) => @top = text
     :depth(text) => @depth = text
     :cut(side, text) => @edge(side).cut = text
