@@ -2,5 +2,6 @@
 @import "./styles/frame.css";
 @import "./styles/netting.css";
 @import "./styles/panels.css";
+@import "./styles/seams.css";
 
 @palette { color: #0b6470 }

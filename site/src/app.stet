@@ -1,7 +1,16 @@
 import icons { Icon }
+import widgets/tabs
 import widgets/toasts
 import ./panels/panels_screen { PanelsScreen }
+import ./seams/seams_screen { SeamsScreen }
 import ./yard
+
+table Screen | label: Str {
+  panels     | "Panels"
+  seams      | "Seams"
+}
+
+var screen = Screen.panels
 
 view Page() {
   <div class="app">
@@ -11,13 +20,29 @@ view Page() {
         <h1>"Net Panel Cutting"</h1>
         <p>"Count the meshes, write the cut, see every knot."</p>
       </hgroup>
+      <tabs.Tabs
+        id="screens"
+        aria-label="Screens"
+        items={Screen.all}
+        selected={@screen}
+        on.select={@screen = value}
+      >
+        view label(choice) { {choice.label} }
+      </tabs.Tabs>
     </header>
     if yard.is_unreadable {
       <p class="alert warning" role="alert">
         "Your saved work couldn't be read, so this is the example net."
       </p>
     }
-    <main><PanelsScreen/></main>
+    <main>
+      <tabs.Panel id="screens">
+        match @screen {
+          :panels => <PanelsScreen/>
+          :seams => <SeamsScreen/>
+        }
+      </tabs.Panel>
+    </main>
     <toasts.ToastList/>
   </div>
 }

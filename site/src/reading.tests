@@ -1,5 +1,5 @@
 // Helpers for page tests, which read the drawings back from their paths.
-import test_tabs { BrowserTab, css }
+import test_tabs { BrowserTab, css, open_tab }
 
 pub fn type_panel(tab: BrowserTab, top: Str, depth: Str, left: Str, right: Str) {
   tab.type("Top width", top)
@@ -17,3 +17,15 @@ pub fn strokes(tab: BrowserTab, selector: Str) -> List<List<Int>> {
 }
 
 pub fn open_tile(tab: BrowserTab, title: Str) { tab.click(css(".tile strong", text: title)) }
+
+// Opens the page at a seam between two edges that were counted by hand.
+pub fn open_seam_of(first: Str, second: Str) -> BrowserTab {
+  tab = open_tab("/")
+  tab.click("Seams")
+  for (which, meshes) in [("First", first), ("Second", second)] {
+    tab.type("{which} piece", "Old net")
+    tab.type("{which} edge, in meshes", meshes)
+  }
+
+  tab
+}

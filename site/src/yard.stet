@@ -5,16 +5,23 @@ import widgets/toasts
 import ./rules/example
 import ./rules/job { Removed }
 import ./rules/panel_entry { PanelChange, PanelEntry }
+import ./rules/seam_entry { EdgeChange, SeamEntry, Which }
 
 live store = storage.slot("job", example.trawl)
 
 var open_panel_id = 0
+var open_seam_id = 0
 
 pub live is_unreadable = @store.is_unreadable
 pub live panels = @store.value.panels
 
 pub live open_panel: PanelEntry? =
   @panels.first_where(entry => entry.id == @open_panel_id) else @panels.first()
+
+pub live seams = @store.value.seams
+
+pub live open_seam: SeamEntry? =
+  @seams.first_where(entry => entry.id == @open_seam_id) else @seams.first()
 
 pub fn show_panel(id: Int) { @open_panel_id = id }
 
@@ -32,6 +39,22 @@ pub fn remove_panel(entry: PanelEntry) {
   offer_undo("Removed {entry.title()}.", removed)
 }
 
+pub fn show_seam(id: Int) { @open_seam_id = id }
+
+pub fn add_seam() {
+  panel_id = @open_panel?.id
+  @open_seam_id = @store.change(saved => saved.add_seam(panel_id))
+}
+
+pub fn change_seam(id: Int, which: Which, change: EdgeChange) {
+  @store.change(saved => saved.change_seam(id, which, change))
+}
+
+pub fn remove_seam(id: Int) {
+  removed = @store.change(saved => saved.remove_seam(id)) else return
+  offer_undo("Removed the seam.", removed)
+}
+
 action offer_undo(notice: Text, removed: Removed) {
   overlap if running
 
@@ -39,6 +62,7 @@ action offer_undo(notice: Text, removed: Removed) {
     @store.change(saved => saved.restore(removed))
     match removed {
       :panel(_, entry) => show_panel(entry.id)
+      :seam(_, entry) => show_seam(entry.id)
     }
   }
 }

@@ -35,6 +35,7 @@ html, body { background: var(--sand) }
 .masthead hgroup { flex: 1 1 14rem; display: block }
 .masthead h1 { margin: 0; font-size: 1.6rem; line-height: 1.1 }
 .masthead p { margin: 0; color: var(--muted-foreground) }
+.masthead [role="tab"] { font-size: 1.05rem }
 
 /* A rack has a tile for each panel or seam, and the one that's open is on the bench below it. */
 .rack { display: flex; gap: 0.6rem; overflow-x: auto; margin: -3px -3px 0.6rem; padding: 3px 3px 0.4rem }
@@ -59,6 +60,8 @@ html, body { background: var(--sand) }
 .bench { display: grid; grid-template-columns: 22rem minmax(0, 1fr); gap: 1rem; align-items: start }
 .controls { --gap: 0.8rem; padding: 1rem }
 .controls h2 { font-size: 1.2rem }
+.name-and-remove { display: grid; grid-template-columns: 1fr auto; gap: 0.4rem; align-items: end }
+.name-and-remove h2 { align-self: center }
 .pair { display: grid; grid-template-columns: 1fr 1fr; gap: 0.6rem; align-items: start }
 .controls :is(input, select) { width: 100%; min-width: 0 }
 .controls label { gap: 0.3rem; line-height: inherit }

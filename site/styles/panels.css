@@ -4,7 +4,6 @@
   .preview { grid-row: span 2 }
 }
 
-.name-and-remove { display: grid; grid-template-columns: 1fr auto; gap: 0.4rem; align-items: end }
 .edge-fields { display: grid; gap: 0.4rem }
 .cut-and-lean { display: grid; grid-template-columns: 1fr 6.8rem; gap: 0.6rem; align-items: start }
 .cut-and-lean select { line-height: inherit; margin-top: calc(1lh + 0.3rem) }

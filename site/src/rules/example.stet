@@ -1,6 +1,7 @@
 // The first visit shows part of a small trawl, so that there's something to look at and change.
 import ./job { Job }
 import ./panel_entry { EdgeEntry, PanelEntry }
+import ./seam_entry { SeamEdge, SeamEntry }
 
 const belly_edge = EdgeEntry { cut: "1P2B" }
 const throat_edge = EdgeEntry { cut: "2P1B" }
@@ -32,5 +33,13 @@ pub const trawl = Job {
       right: EdgeEntry { cut: "AB", lean: :outward },
     },
   ],
-  next_id: 4,
+  seams: [
+    SeamEntry {
+      id: 4,
+      first: SeamEdge { panel_id: 1, border: :bottom },
+      second: SeamEdge { panel_id: 2 },
+    },
+    SeamEntry { id: 5, first: SeamEdge { counted: "45" }, second: SeamEdge { panel_id: 1 } },
+  ],
+  next_id: 6,
 }

@@ -2,16 +2,15 @@
 import json { Json }
 import ./halves
 import ./panel_entry { EdgeEntry, PanelChange, PanelEntry }
+import ./seam_entry { EdgeChange, SeamEdge, SeamEntry, Which }
 
-pub data Job { panels: List<PanelEntry> = [], next_id: Int = 1 }
+pub data Job { panels: List<PanelEntry> = [], seams: List<SeamEntry> = [], next_id: Int = 1 }
 pub Job is Json
 
 fn Job.new_id(edit self) -> Int {
   @next_id += 1
   @next_id - 1
 }
-
-pub fn Job.panel(self, id: Int) -> read PanelEntry? { @panels.first_where(entry => entry.id == id) }
 
 // Adds a straight panel that starts as wide as the one `above` finishes, and returns its id.
 pub fn Job.add_panel(edit self, above: PanelEntry?) -> Int {
@@ -43,16 +42,36 @@ pub fn Job.change_panel(edit self, id: Int, change: PanelChange) {
   }
 }
 
-// What Undo needs to put something back.
-pub type Removed = panel(position: Size, entry: PanelEntry)
+// Adds a seam from the old net to the top of a panel, and returns its id.
+pub fn Job.add_seam(edit self, panel_id: Int?) -> Int {
+  id = @new_id()
+  @seams.push(SeamEntry { id, first: SeamEdge {}, second: SeamEdge { panel_id } })
+  id
+}
 
+pub fn Job.change_seam(edit self, id: Int, which: Which, change: EdgeChange) {
+  for edit entry in @seams {
+    if entry.id == id { entry.edge(which).apply(change) }
+  }
+}
+
+// What Undo needs to put something back.
+pub type Removed = panel(position: Size, entry: PanelEntry) | seam(position: Size, entry: SeamEntry)
+
+// The panel's seams stay, so that they can be moved to another panel.
 pub fn Job.remove_panel(edit self, id: Int) -> Removed? {
   position = try @panels.find_where(entry => entry.id == id)
   :panel(position, @panels.remove(position))
 }
 
+pub fn Job.remove_seam(edit self, id: Int) -> Removed? {
+  position = try @seams.find_where(entry => entry.id == id)
+  :seam(position, @seams.remove(position))
+}
+
 pub fn Job.restore(edit self, removed: Removed) {
   match removed {
     :panel(position, entry) => @panels.insert(min(position, @panels.size), entry)
+    :seam(position, entry) => @seams.insert(min(position, @seams.size), entry)
   }
 }

@@ -1,0 +1,38 @@
+import ../rules/seam_entry { Joining }
+import ../rules/seam_pattern { Pattern }
+
+// How to sew a seam, in words.
+pub view JoiningPattern(joining: Joining) {
+  seam = joining.seam
+
+  <div class="joining-pattern">
+    if seam.doubles() == 0 {
+      <p class="lead">"Join mesh for mesh, with no doubles."</p>
+    } else {
+      pattern = Pattern(seam)
+      <p class="lead">
+        if pattern.repeats == 1 { "Sew this once" } else { "Sew this {pattern.repeats} times" }
+      </p>
+      <ol class="phrases">
+        for at, run in pattern.phrases key at {
+          <li>
+            {run.item.words()} if run.times > 1 { <b>" × {run.times}"</b> }
+          </li>
+        }
+      </ol>
+      pairs = seam.joins.filter(join => join.is_double()).map(join => "{join.first}+{join.last}")
+      <p class="doubled">"{joining.longer.title}: take up together meshes {pairs.join(", ")}."</p>
+    }
+    for at, edge in [joining.longer, joining.shorter] key at {
+      if edge.length % 2 == 1 {
+        <p class="half-note">"{edge.title} has an odd half mesh. Take it up like a whole one."</p>
+      }
+      if edge.has_split_mesh {
+        <p class="half-note">
+          "{edge.title} has a half mesh at each end. Tie the first in with the starting knot, "
+          "and count from the next."
+        </p>
+      }
+    }
+  </div>
+}

@@ -1,0 +1,40 @@
+import icons { Icon }
+import ../rules/seam_entry { SeamEntry, SeamOutcome }
+import ../yard
+import ./seam_form { SeamForm }
+import ./seam_preview { SeamPreview }
+
+pub view SeamsScreen() {
+  <div class="rack" role="group" aria-label="Seams in this net">
+    for entry in yard.seams { <SeamTile entry={entry}/> }
+    <button class="plain tile add" on.click={yard.add_seam()}>
+      <Icon name={icons.plus}/>"Add a seam"
+    </button>
+  </div>
+  if yard.open_seam is some(entry) {
+    <div class="bench" key={entry.id}>
+      <SeamForm entry={entry}/>
+      <SeamPreview entry={entry}/>
+    </div>
+  } else {
+    <p class="empty">"There are no seams. Add one, and choose its two edges."</p>
+  }
+}
+
+view SeamTile(entry: SeamEntry) {
+  <button
+    class="plain tile"
+    aria-pressed={yard.open_seam?.id == entry.id}
+    on.click={yard.show_seam(entry.id)}
+  >
+    <span>
+      <strong>{entry.title(yard.panels)}</strong>
+      <small>{summary(entry.outcome(yard.panels))}</small>
+    </span>
+  </button>
+}
+
+fn summary(outcome: SeamOutcome) -> Text {
+  :ready(joining) = outcome else return "Can't be joined yet"
+  "{joining.seam.longer} onto {joining.seam.shorter}"
+}

@@ -1,0 +1,76 @@
+import test_tabs { BrowserTab, css, open_tab, role }
+import ../reading { open_seam_of, open_tile }
+
+with test_tabs
+
+fn figures(tab: BrowserTab) -> Text { tab.texts(css(".figures dt, .figures dd")).join(" | ") }
+
+test "a seam says which meshes to take up together" {
+  tab = open_seam_of("15", "18")
+  expect figures(tab) == "In 15 joins | 3 doubles | Old net | 18 meshes | Old net | 15 meshes"
+  expect tab.is_visible("Sew this 3 times")
+  expect tab.texts(css(".phrases li")) == ["2 single, 1 double", "2 single"]
+  expect tab.texts(css(".doubled")) == ["Old net: take up together meshes 3+4, 9+10, 15+16."]
+}
+
+test "an odd half mesh is joined too" {
+  tab = open_seam_of("9½", "7")
+  expect tab.is_visible("Sew this once")
+  expect tab.texts(css(".phrases li")) == ["1 single, 1 double × 3", "1 single"]
+  expect tab.is_visible("Old net has an odd half mesh. Take it up like a whole one.")
+}
+
+test "equal edges need no doubles" {
+  expect open_seam_of("12", "12").is_visible("Join mesh for mesh, with no doubles.")
+}
+
+test "an edge that's more than twice the other is refused" {
+  tab = open_seam_of("10", "21")
+  expect tab.has_text(role(:alert), "takes up only 20 of the 21 meshes")
+  expect tab.count(css(".phrases")) == 0
+  tab.type("Second edge, in meshes", "20")
+  expect tab.texts(css(".phrases li")) == ["1 double"]
+}
+
+test "a seam follows its panels as they're recut" {
+  tab = open_tab("/")
+  tab.type("Depth", "8½")
+  tab.click("Seams")
+  expect figures(tab)
+    == "In 18 joins | 10 doubles | Belly bottom | 28 meshes | Throat top | 18 meshes"
+  expect tab.has_text(css(".half-note"), "Belly bottom has a half mesh at each end.")
+  expect tab.texts(css(".tile small")) == ["28 onto 18", "45 onto 36"]
+
+  tab.type("First edge", "Side")
+  tab.type("Second piece", "Wing")
+  tab.type("Second edge", "Bottom")
+  expect figures(tab) == "In 9 joins | 5 doubles | Wing bottom | 14 meshes | Belly side | 8½ meshes"
+}
+
+test "a seam waits for a removed panel, and Undo brings both back" {
+  tab = open_tab("/")
+  tab.click("Remove Belly")
+  tab.click("Seams")
+  expect tab.is_visible("Removed panel to Throat top")
+  expect tab.is_visible("The first edge needs a count, or a panel that can be cut.")
+  tab.click("Undo")
+  expect tab.is_visible("4 doubles")
+}
+
+test "seams can be removed, put back and added" {
+  tab = open_tab("/")
+  tab.click("Seams")
+  open_tile(tab, "Old net to Belly top")
+  tab.click("Remove this seam")
+  tab.click("Undo")
+  expect tab.is_visible("9 doubles")
+
+  tab.click("Remove this seam")
+  tab.click("Remove this seam")
+  expect tab.is_visible("There are no seams. Add one, and choose its two edges.")
+  tab.click("Add a seam")
+  tab.type("First edge, in meshes", "40")
+  tab.reload()
+  tab.click("Seams")
+  expect tab.texts(css(".tile small")) == ["40 onto 36"]
+}
