@@ -71,7 +71,7 @@ html, body { background: var(--sand) }
 .problem:not(:empty) { margin-top: 0.25rem }
 
 /* Netting is drawn pale on dark water. */
-.sea { overflow: hidden; border-radius: 0.8rem; background: var(--sea); color: #f2faf8 }
+.sea { overflow: clip; border-radius: 0.8rem; background: var(--sea); color: #f2faf8 }
 .sea button { border-color: transparent; background: #ffffff1f; color: inherit }
 .sea button:enabled:hover { background: #ffffff33 }
 
@@ -92,6 +92,11 @@ html, body { background: var(--sand) }
 .key { display: flex; flex-wrap: wrap; gap: 0.2rem 1.5rem; margin: 0; padding: 0.6rem 1.25rem; list-style: none }
 .key li { margin: 0; color: var(--sea-muted); font-size: 0.85rem }
 .key b { margin-right: 0.45rem }
+
+.sea section h3, .whereabouts { color: var(--sea-muted); font: 400 0.85rem/1.3 var(--font-sans); letter-spacing: 0 }
+.instruction { font: 700 1.25rem/1.2 var(--font-heading) }
+.stepper { display: grid; grid-template-columns: auto 1fr; gap: 0.4rem }
+.stepper input { grid-column: 1 / -1; width: 100%; margin-block: 0.3rem }
 
 .nothing-drawn {
   display: grid;

@@ -13,7 +13,7 @@
 .dimension path { fill: none; stroke: var(--sea-muted) }
 .dimension text { fill: var(--knot); text-anchor: middle }
 
-.knife { fill: none; stroke: #fff; stroke-width: 1.5; vector-effect: non-scaling-stroke }
+.knife, .needle { fill: none; stroke: #fff; stroke-width: 1.5; vector-effect: non-scaling-stroke }
 
 .close-up { width: 100%; border-radius: 0.5rem; background: #00000040 }
 .close-up text { fill: currentColor; font-size: 7.5px; font-weight: 700; text-anchor: middle; dominant-baseline: central }

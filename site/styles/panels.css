@@ -26,7 +26,3 @@
   border-top: 1px solid var(--sea-line);
 }
 .cutting-guide > div { display: grid; gap: 0.3rem; min-width: 0 }
-.cutting-guide h3, .whereabouts { color: var(--sea-muted); font: 400 0.85rem/1.3 var(--font-sans); letter-spacing: 0 }
-.cutting-guide input { width: 100%; margin-block: 0.4rem; accent-color: var(--twine) }
-.instruction { font: 700 1.25rem/1.2 var(--font-heading) }
-.steppers { display: grid; grid-template-columns: auto 1fr; gap: 0.4rem }

@@ -4,6 +4,7 @@ import ../drawing/close_up { CloseUp }
 import ../rules/halves
 import ../rules/panel { Panel, Side }
 import ../rules/twine { KnifeCut }
+import ../stepper { Stepper }
 
 // `number` counts the edge's cuts from 1.
 pub view CuttingGuide(panel: Panel, side: Side, cuts: [KnifeCut], edit number: Int) {
@@ -15,30 +16,14 @@ pub view CuttingGuide(panel: Panel, side: Side, cuts: [KnifeCut], edit number: I
       <h3>"{side.label} edge, cut {@number} of {cuts.size}"</h3>
       <p class="instruction snip-{cut.snip.name}" aria-live="polite">{instruction(cut)}</p>
       <p class="whereabouts">{whereabouts(panel, cut.knot.row)}</p>
-      <input
-        type="range"
-        aria-label="Place on the {side.name} edge"
-        min="1"
-        max={cuts.size}
-        value={edit @number}
-      />
-      <div class="steppers">
-        <button
-          class="icon"
-          aria-label="Previous cut on the {side.name}"
-          disabled={@number == 1}
-          on.click={@number -= 1}
-        >
-          <Icon name={icons.chevron_up}/>
-        </button>
-        <button
-          aria-label="Next cut on the {side.name}"
-          disabled={@number == cuts.size}
-          on.click={@number += 1}
-        >
-          <Icon name={icons.scissors}/>"Next cut"
-        </button>
-      </div>
+      <Stepper
+        number={edit @number}
+        last={cuts.size}
+        label="Place on the {side.name} edge"
+        step="cut on the {side.name}"
+      >
+        <Icon name={icons.scissors}/>"Next cut"
+      </Stepper>
     </div>
   </section>
 }

@@ -5,6 +5,7 @@ import ../rules/seam { TooUnequal }
 import ../rules/seam_entry { Joining, SeamEntry }
 import ../yard
 import ./joining_pattern { JoiningPattern }
+import ./sewing_guide { SewingGuide }
 
 pub view SeamPreview(entry: SeamEntry) {
   live outcome = entry.outcome(yard.panels)
@@ -14,6 +15,12 @@ pub view SeamPreview(entry: SeamEntry) {
       :ready(joining) => {
         <Figures joining={joining}/>
         <JoiningPattern joining={joining}/>
+        <SewingGuide key={(joining.seam.longer, joining.seam.shorter)} seam={joining.seam}/>
+        <ul class="key">
+          <li><b>"Above"</b>{joining.longer.title}</li>
+          <li><b>"Below"</b>{joining.shorter.title}</li>
+          <li><b class="double">"Yellow"</b>"Two meshes taken up together"</li>
+        </ul>
       }
       :too_unequal(edges) => <Refusal edges={edges}/>
       :uncounted(which) => {

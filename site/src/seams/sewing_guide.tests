@@ -1,0 +1,35 @@
+import test_tabs { css }
+import ../reading { open_seam_of, strokes }
+
+with test_tabs
+
+fn numbers_to(last: Size) -> List<Text> { List.filled_by(last, at => "{at + 1}") }
+
+test "the drawing has every mesh of both edges once, with the doubles in their places" {
+  tab = open_seam_of("18", "15")
+  expect tab.texts(css(".longer-edge text")) == numbers_to(18)
+  expect tab.texts(css(".shorter-edge text")) == numbers_to(15)
+  expect tab.texts(css(".double .longer-edge text")) == ["3", "4", "9", "10", "15", "16"]
+  expect tab.texts(css(".double .shorter-edge text")) == ["3", "8", "13"]
+}
+
+test "the twine ties both meshes of a double to one mesh below" {
+  tab = open_seam_of("4", "3")
+  expect strokes(tab, ".double .joining-twine") == [[40, 88, 60, 64, 80, 88]]
+  expect tab.count(css(".double .longer-edge .mesh[d^='M60 64L']")) == 2
+  expect strokes(tab, ".double .shorter-edge .mesh")[0][..2] == [80, 88]
+}
+
+test "the guide goes along a seam a join at a time, and starts again if the seam changes" {
+  tab = open_seam_of("18", "15")
+  tab.type("Place on the seam", "8")
+  expect tab.is_visible("Double: take up 9 and 10 together")
+  tab.click("Next join")
+  expect tab.is_visible("Join 9 of 15") and tab.is_visible("Single: take up mesh 11")
+  expect tab.texts(css(".join:has(.needle) text")) == ["11", "9"]
+
+  tab.type("Place on the seam", "15")
+  expect tab.is_disabled("Next join")
+  tab.type("Second edge, in meshes", "10")
+  expect tab.is_visible("Join 1 of 10")
+}
