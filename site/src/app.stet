@@ -3,11 +3,13 @@ import widgets/tabs
 import widgets/toasts
 import ./panels/panels_screen { PanelsScreen }
 import ./seams/seams_screen { SeamsScreen }
+import ./sheet/sheet_screen { SheetScreen }
 import ./yard
 
 table Screen | label: Str {
   panels     | "Panels"
   seams      | "Seams"
+  sheet      | "Cutting sheet"
 }
 
 var screen = Screen.panels
@@ -40,6 +42,7 @@ view Page() {
         match @screen {
           :panels => <PanelsScreen/>
           :seams => <SeamsScreen/>
+          :sheet => <SheetScreen/>
         }
       </tabs.Panel>
     </main>

@@ -1,0 +1,94 @@
+// Every panel and seam on one page, to print and take out to the net.
+import fields
+import icons { Icon }
+import extra/data_table
+import ../rules/edge { Edge }
+import ../rules/halves
+import ../rules/notation
+import ../rules/panel_entry { PanelEntry }
+import ../rules/seam_entry { SeamEntry }
+import ../drawing/silhouette { Silhouette }
+import ../seams/joining_pattern { JoiningPattern }
+import ../wording
+import ../yard
+
+pub data Line { id: Int }
+pub Line is fields.Fields
+
+const headings = [
+  ("panel", "Panel"), ("top", "Top width"), ("depth", "Depth"), ("left", "Left edge"),
+  ("right", "Right edge"), ("finish", "Finishing width"),
+]
+
+pub view SheetScreen() {
+  <article class="card sheet">
+    <header>
+      <h2>"Panels to cut " <small class="muted">"in meshes"</small></h2>
+      <button class="primary" on.click={Window.print()}><Icon name={icons.printer}/>"Print"</button>
+    </header>
+    <PanelTable/>
+    <h2>"Seams to sew"</h2>
+    if yard.seams.is_empty() { <p class="muted">"There are no seams."</p> }
+    for entry in yard.seams { <SeamNote entry={entry}/> }
+  </article>
+}
+
+view PanelTable() {
+  live columns = headings.map(
+    ((field, label)) => data_table.column(field, label, sortable: false, has_data: false)
+  )
+  live lines = yard.panels.map(entry => Line { id: entry.id })
+  live table = data_table.table(@lines, line => "{line.id}", @columns, is_paged: false)
+
+  <data_table.Table table={@table} label="Panels to cut" empty="There are no panels.">
+    view cell(line, field) {
+      if yard.panels.first_where(entry => entry.id == line.id) is some(entry) {
+        <Cell entry={entry} field={field}/>
+      }
+    }
+  </data_table.Table>
+}
+
+view Cell(entry: PanelEntry, field: Str) {
+  live outcome = entry.outcome()
+
+  if field == "panel" {
+    <span class="named-shape">
+      <Silhouette outcome={@outcome}/><strong>{entry.title()}</strong>
+    </span>
+  } else if @outcome is :ready(panel) {
+    match field {
+      "top" => <strong>{halves.show(panel.top)}</strong>
+      "depth" => <strong>{halves.show(panel.depth)}</strong>
+      "left" => <EdgeCell edge={panel.left}/>
+      "right" => <EdgeCell edge={panel.right}/>
+      else => <strong>{halves.show(panel.finish())}</strong>
+    }
+  } else if field == "top" {
+    <span class="problem">"Can't be cut yet"</span>
+  }
+}
+
+view EdgeCell(edge: Edge) {
+  <span class="edge-cell">
+    <strong class="notation">{notation.show(edge.plan.cut)}</strong>
+    <small>"{wording.loss(edge.loss())}: {wording.tally(edge.steps)}"</small>
+    if edge.steps.first() == :off_point { <small>"Start halfway through the first point."</small> }
+  </span>
+}
+
+view SeamNote(entry: SeamEntry) {
+  live outcome = entry.outcome(yard.panels)
+
+  <section class="seam-note">
+    <h3>
+      {entry.title(yard.panels)}
+      if @outcome is :ready(joining) { ", {joining.seam.longer} onto {joining.seam.shorter}" }
+    </h3>
+    if @outcome is :ready(joining) {
+      <JoiningPattern joining={joining}/>
+    } else {
+      <p class="problem">"Can't be joined yet"</p>
+    }
+  </section>
+}

@@ -1,0 +1,31 @@
+import test_tabs { css, open_tab }
+import ../reading { open_tile, type_panel }
+
+with test_tabs
+
+test "the sheet has every panel's counts and cuts, and every seam's pattern" {
+  tab = open_tab("/")
+  open_tile(tab, "Wing")
+  type_panel(tab, "6.5", "12", "pb", "1n2b")
+  tab.click("Cutting sheet")
+  expect tab.texts(css("tbody strong")).chunks(6).map(row => row.join(" "))
+    == ["Belly 36 14 1P2B 1P2B 22", "Throat 18 15 2P1B 2P1B 12", "Wing 6½ 12 1P1B 1P2B 8½"]
+  expect tab.texts(css("tbody small"))[4..] == [
+    "Loses 4: 8 points, 8 bars",
+    "Gains 6: 6 points, 12 bars",
+    "Start halfway through the first point.",
+  ]
+  expect tab.texts(css(".seam-note h3"))
+    == ["Belly bottom to Throat top, 22 onto 18", "Old net to Belly top, 45 onto 36"]
+  expect tab.texts(css(".doubled"))[0]
+    == "Belly bottom: take up together meshes 3+4, 8+9, 14+15, 19+20."
+}
+
+test "the sheet gives no figures for what can't be cut or joined" {
+  tab = open_tab("/")
+  tab.type("Depth", "90")
+  tab.click("Cutting sheet")
+  expect tab.texts(css(".problem"))
+    == ["Can't be cut yet", "Can't be joined yet", "Can't be joined yet"]
+  expect tab.texts(css("tbody strong"))[..2] == ["Belly", "Throat"]
+}
