@@ -16,6 +16,7 @@ pub view Preview(entry: PanelEntry) {
     match @outcome {
       :ready(panel) => {
         <Figures panel={panel}/>
+        <Legend panel={panel}/>
         <CuttingFloor key={panel.plan()} panel={panel}/>
       }
       :edges_meet(row) => <EdgesMeet id={entry.id} row={row}/>
@@ -46,6 +47,16 @@ view Figures(panel: Panel) {
   </dl>
 }
 
+view Legend(panel: Panel) {
+  <ul class="key">
+    <li><b class="snip-point">"P"</b>"A point goes one mesh straight down."</li>
+    <li><b class="snip-bar">"B"</b>"A bar goes half a mesh down and half across."</li>
+    if ends_in_half_mesh(panel.top) {
+      <li><b>"½"</b>"The odd half mesh is at the top right, so that edge starts on a knot."</li>
+    }
+  </ul>
+}
+
 view CuttingFloor(panel: Panel) {
   var left_number = 1
   var right_number = 1
@@ -56,13 +67,6 @@ view CuttingFloor(panel: Panel) {
     panel={panel}
     knives={[@left_cuts[@left_number - 1].knot, @right_cuts[@right_number - 1].knot]}
   />
-  <ul class="key">
-    <li><b class="snip-point">"P"</b>"A point goes one mesh straight down."</li>
-    <li><b class="snip-bar">"B"</b>"A bar goes half a mesh down and half across."</li>
-    if ends_in_half_mesh(panel.top) {
-      <li><b>"½"</b>"The odd half mesh is at the top right, so that edge starts on a knot."</li>
-    }
-  </ul>
   <div class="cutting-guides">
     <CuttingGuide panel={panel} side={:left} cuts={@left_cuts} number={edit @left_number}/>
     <CuttingGuide panel={panel} side={:right} cuts={@right_cuts} number={edit @right_number}/>

@@ -16,7 +16,11 @@ pub view JoiningPattern(joining: Joining) {
       <ol class="phrases">
         for at, run in pattern.phrases key at {
           <li>
-            {run.item.words()} if run.times > 1 { <b>" × {run.times}"</b> }
+            if run.times == 1 {
+              {run.item.words()}
+            } else {
+              "({run.item.words()}) " <b>"× {run.times}"</b>
+            }
           </li>
         }
       </ol>

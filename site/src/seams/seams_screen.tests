@@ -16,7 +16,7 @@ test "a seam says which meshes to take up together" {
 test "an odd half mesh is joined too" {
   tab = open_seam_of("9½", "7")
   expect tab.is_visible("Sew this once")
-  expect tab.texts(css(".phrases li")) == ["1 single, 1 double × 3", "1 single"]
+  expect tab.texts(css(".phrases li")) == ["(1 single, 1 double) × 3", "1 single"]
   expect tab.is_visible("Old net has an odd half mesh. Take it up like a whole one.")
 }
 
