@@ -29,3 +29,13 @@ pub fn open_seam_of(first: Str, second: Str) -> BrowserTab {
 
   tab
 }
+
+// The strokes of every path in a group.
+pub fn group_strokes(tab: BrowserTab, selector: Str) -> List<List<Int>> {
+  var found = List<List<Int>>()
+  for number in 1..=tab.count(css("{selector} path")) {
+    found.append(strokes(tab, "{selector} path:nth-child({number})"))
+  }
+
+  found
+}

@@ -72,8 +72,8 @@ html, body { background: var(--sand) }
 
 /* Netting is drawn pale on dark water. */
 .sea { overflow: clip; border-radius: 0.8rem; background: var(--sea); color: #f2faf8 }
-.sea button { border-color: transparent; background: #ffffff1f; color: inherit }
-.sea button:enabled:hover { background: #ffffff33 }
+.sea button { border-color: transparent; background: #284852; color: inherit }
+.sea button:enabled:hover { background: #3b5a63 }
 
 .figures {
   display: flex;

@@ -1,14 +1,16 @@
 /* Twine and knots. Widths are in the units of drawing/paths.stet, so they scale with the mesh. */
 .twine, .knots, .loose-ends, .cut-knots { fill: none; stroke-linecap: round; stroke-linejoin: round }
-.outline { fill: var(--twine); fill-opacity: 0.08 }
+.outline { fill: var(--twine); fill-opacity: var(--outline-opacity, 0.08) }
 .twine { stroke: var(--twine); stroke-width: 0.9 }
-.knots { stroke: var(--knot); stroke-width: 2.8 }
+.knots { display: var(--knots-display, inline); stroke: var(--knot); stroke-width: 2.8 }
 .loose-ends { stroke: currentColor; stroke-width: 1.3 }
 .cut-knots { stroke: currentColor; stroke-width: 4.4 }
 .snip-point { color: var(--point) }
 .snip-bar { color: var(--bar) }
 
 .panel-drawing { display: block; width: 100% }
+/* These are inherited, so that the close-ups of the same netting still show its knots. */
+.distant { --knots-display: none; --outline-opacity: 0.25 }
 .panel-drawing text { font-size: 17px; font-weight: 600 }
 .dimension path { fill: none; stroke: var(--sea-muted) }
 .dimension text { fill: var(--knot); text-anchor: middle }
@@ -24,6 +26,8 @@
 }
 
 @media screen and (max-width: 36rem) {
+  /* The zoom buttons get a strip of their own. */
+  .panel-drawing { margin-bottom: 2.5rem }
   .panel-drawing text { font-size: 30px }
 }
 

@@ -29,3 +29,7 @@ pub fn Fit.y(self, row: Int) -> F64 { @origin_y + F64(row * paths.down) * @scale
 
 // The zoom at which single knots are easy to count.
 pub fn Fit.closest_zoom(self) -> F64 { max(2.0, largest_scale / @scale) }
+
+// Knots that are far smaller than a pixel can't be seen, and a million of them take seconds to
+// paint.
+pub fn Fit.can_show_knots(self, zoom: F64) -> Bool { @scale * zoom >= 0.3 }

@@ -1,5 +1,5 @@
 // A whole panel, knot by knot, with its dimensions.
-import extra/zoomable { Zoomable }
+import extra/zoomable { Zoom, Zoomable }
 import ../rules/cut { Snip }
 import ../rules/halves
 import ../rules/panel { Panel }
@@ -11,11 +11,13 @@ const dimension_gap = 24.0
 
 // `knives` are the knots that the cutter has reached, which get a ring.
 pub view PanelDrawing(panel: Panel, knives: [Knot]) {
+  var zoom = Zoom.new()
   live fit = Fit(paths.bounds(panel))
 
-  <Zoomable label="Panel drawing" most={@fit.closest_zoom()}>
+  <Zoomable label="Panel drawing" zoom={edit @zoom} most={@fit.closest_zoom()}>
     <svg
       class="panel-drawing"
+      class.distant={not @fit.can_show_knots(@zoom.scale)}
       viewBox="0 0 {sheet_width} {sheet_height}"
       role="img"
       aria-label={describe(panel)}
@@ -43,10 +45,16 @@ fn describe(panel: Panel) -> Text {
   "A panel {halves.with_unit(panel.depth)} deep, with {top} at the top and {finish} at the finish"
 }
 
+// Each strand and row is a path of its own, so that the browser can skip those that are out of
+// sight. Chromium also gives up on a path with a million dots, and paints a solid line.
 view Netting(panel: Panel) {
   <path class="outline" d={paths.outline(panel)}/>
-  <path class="twine" d={paths.strands(panel)}/>
-  <path class="knots" d={paths.knot_rows(panel)} stroke-dasharray="0 {2 * paths.across}"/>
+  <g class="twine">
+    for at, strand in paths.strands(panel) key at { <path d={strand}/> }
+  </g>
+  <g class="knots" stroke-dasharray="0 {2 * paths.across}">
+    for row, knots in paths.knot_rows(panel) key row { <path d={knots}/> }
+  </g>
   <CutEnds ends={twine.loose_ends(panel, :left) + twine.loose_ends(panel, :right)}/>
 }
 

@@ -1,29 +1,26 @@
 // Turns a panel's knots and twine into SVG paths.
-import ../rules/panel { Panel, Side }
+import ../rules/panel { Panel }
 import ../rules/twine { Knot, LooseEnd }
 
 // The size of half a mesh. Netting hangs with its diamonds a little taller than they're wide.
 pub const across = 8
 pub const down = 10
 
-pub fn place(x: Int, row: Int) -> Text { "{x * across} {row * down}" }
+fn place(x: Int, row: Int) -> Text { "{x * across} {row * down}" }
 
-pub fn line(from: Knot, to: Knot) -> Text { "M{place(from.x, from.row)}L{place(to.x, to.row)}" }
+fn line(from: Knot, to: Knot) -> Text { "M{place(from.x, from.row)}L{place(to.x, to.row)}" }
 
-pub fn strands(panel: Panel) -> Text {
-  twine.strands(panel).map(strand => line(strand.top, strand.bottom)).join("")
+pub fn strands(panel: Panel) -> List<Text> {
+  twine.strands(panel).map(strand => line(strand.top, strand.bottom))
 }
 
 // A line along each row, for a stroke that has one dot to a mesh. Each line goes a little past its
 // last knot, since a browser may leave out a dot that's at the very end.
-pub fn knot_rows(panel: Panel) -> Text {
-  var path = ""
-  for row in 0..=panel.depth {
+pub fn knot_rows(panel: Panel) -> List<Text> {
+  List.filled_by(panel.depth + 1, row => {
     knots = twine.knots_in(panel, row)
-    path.add("M{place(knots.first, row)}H{knots.last * across + 1}")
-  }
-
-  path
+    "M{place(knots.first, row)}H{knots.last * across + 1}"
+  })
 }
 
 // The knife goes through the middle of a leg, so half of it is left.

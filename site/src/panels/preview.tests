@@ -1,5 +1,5 @@
-import test_tabs { css, open_tab, role }
-import ../reading { strokes, type_panel }
+import test_tabs { css, open_tab, role, wait }
+import ../reading { group_strokes, strokes, type_panel }
 
 with test_tabs
 
@@ -25,9 +25,9 @@ test "the figures follow what's typed" {
 test "the drawing has the knots, twine and cut ends of a panel that was drawn by hand" {
   tab = open_tab("/")
   type_panel(tab, "3", "1", "AB", "AP")
-  expect strokes(tab, ".panel-drawing .knots") == [[8, 0, 41], [16, 10, 49], [24, 20, 41]]
+  expect group_strokes(tab, ".panel-drawing .knots") == [[8, 0, 41], [16, 10, 49], [24, 20, 41]]
   expect tab.attribute(css(".panel-drawing .knots"), "stroke-dasharray") == "0 16"
-  expect strokes(tab, ".panel-drawing .twine").sorted() == [
+  expect group_strokes(tab, ".panel-drawing .twine").sorted() == [
     [8, 0, 24, 20],
     [24, 0, 16, 10],
     [24, 0, 40, 20],
@@ -59,4 +59,16 @@ test "cuts that meet are refused, with the deepest panel that they allow" {
   tab.click("Stop at 4½ deep")
   expect tab.value("Depth") == "4½"
   expect tab.texts(css("#finish")) == ["1 mesh"]
+}
+
+test "the largest panel has a path for each row, and its knots show once it's zoomed in" {
+  set_time_limit(120s)
+  tab = open_tab("/")
+  type_panel(tab, "1000", "1000", "AP", "AP")
+  expect tab.texts(css("#finish")) == ["1000 meshes"]
+  expect tab.count(css(".distant")) == 1
+  for _ in 0..4 { tab.click("Zoom in") }
+  wait(1s)
+  expect tab.count(css(".distant")) == 0
+  expect strokes(tab, ".knots path:last-child") == [[8, 20_000, 15_993]]
 }
