@@ -20,6 +20,7 @@ html, body { background: var(--sand) }
 
 .app { max-width: 84rem; margin-inline: auto; padding: 1rem 1.5rem 3rem }
 .app :is(p, h2, h3) { margin: 0 }
+.app :is(p, h3, dt, li) { overflow-wrap: anywhere }
 .app h2 { font-family: var(--font-heading) }
 
 .masthead { display: flex; flex-wrap: wrap; align-items: center; gap: 0.75rem; margin-bottom: 1rem }

@@ -6,7 +6,7 @@ pub const sheet_height = 540.0
 
 const side_margin = 80.0
 const top_margin = 66.0
-const largest_scale = 5.0
+const largest_scale = 3.4
 
 pub data Fit { scale: F64, origin_x: F64, origin_y: F64, leftmost: F64 }
 
