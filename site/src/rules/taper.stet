@@ -17,6 +17,7 @@ pub type Refusal = too_steep(Reach) | pinched(row: Int)
 pub fn Taper.solve(self) -> Panel fails Refusal {
   claim if succeeds { @is_met_by(result) }
   claim if @recut is :both { succeeds == ((@top - @finish).abs() <= 2 * @depth) }
+  claim (fails :too_steep(_)) == not (@reach().narrowest <= @finish <= @reach().widest)
 
   reach = @reach()
   if not (reach.narrowest <= @finish <= reach.widest) { fail Refusal.too_steep(reach) }
