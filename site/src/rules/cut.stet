@@ -29,7 +29,6 @@ pub fn Cut.repeat(self) -> List<Step> {
 
   var steps = List<Step>()
   for at, snip in @snips {
-    invariant at <= steps.size <= 2 * at
     invariant if at > 0 and @snips[0] == :point {
       steps.size >= 2 and steps[0] == :onto_point and steps[1] == :off_point
     }

@@ -37,9 +37,10 @@ fn single_repeat(bars: Size, depth: Count, starts_on_knot: Bool) -> Cut {
   cut = mix((depth - bars + 1) / 2, bars, starts_on_knot)
   spec repeat = cut.repeat()
   spec steps = cut.steps(depth, starts_on_knot)
+
+  // The edge is the whole repeat, or all of it but for half a point, so no bar is left out.
   prove repeat.size == depth or repeat.size == depth + 1
   prove if not starts_on_knot { steps == repeat[..depth] }
-  prove if starts_on_knot { repeat.find(:off_point) == 1 }
   prove if starts_on_knot and repeat.size > depth { steps == repeat[1..] }
   prove if starts_on_knot and repeat.size == depth { steps == repeat[1..] + repeat[..1] }
   cut

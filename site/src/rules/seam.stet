@@ -82,6 +82,7 @@ pub proof fn doubles_are_even(seam: Seam, one: Size, other: Size, length: Size) 
   claim doubles_in(seam.joins[one..one + length])
     <= doubles_in(seam.joins[other..other + length]) + 1
 
+  // Both stretches are less than one away from the same share, so they're less than two apart.
   doubles_are_fair(seam, one, length)
   doubles_are_fair(seam, other, length)
 }
