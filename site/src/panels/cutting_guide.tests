@@ -47,3 +47,13 @@ test "a top that ends in a half mesh starts its right edge with half a point" {
   tab.type("Top width", "10")
   expect not tab.has_text(css(".key"), "odd half mesh")
 }
+
+// At the largest scale this panel is 544 by 170, and its center is at 450, 270.
+test "the whole panel and the close-up both follow the knife" {
+  tab = open_tab("/")
+  type_panel(tab, "10", "2½", "1P2B", "AP")
+  tab.click("Next cut on the right")
+  expect tab.count(css(".panel-drawing .knife[cx='178'][cy='219']")) == 1
+  expect tab.count(css(".panel-drawing .knife[cx='722'][cy='287']")) == 1
+  expect tab.count(css(".guide-right .carriage[style*='-144px -30px']")) == 1
+}

@@ -1,5 +1,5 @@
 import test_tabs { BrowserTab, css, open_tab }
-import ../reading { open_tile }
+import ../reading { open_tile, strokes, type_panel }
 
 with test_tabs
 
@@ -69,4 +69,11 @@ test "saved work that can't be read doesn't stop the page" {
   tab.reload()
   expect names(tab) == ["Belly", "Throat", "Wing"]
   expect tab.is_visible("Your saved work couldn't be read, so this is the example net.")
+}
+
+test "a tile shows its panel's shape" {
+  tab = open_tab("/")
+  type_panel(tab, "4", "1", "1B1P", "AB")
+  expect strokes(tab, "[aria-pressed=true] .silhouette path")
+    == [[0, 0, 8, 10, 8, 20, 48, 20, 56, 10, 64, 0]]
 }

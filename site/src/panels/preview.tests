@@ -72,3 +72,11 @@ test "the largest panel has a path for each row, and its knots show once it's zo
   expect tab.count(css(".distant")) == 0
   expect strokes(tab, ".knots path:last-child") == [[8, 20_000, 15_993]]
 }
+
+// At the largest scale, half a mesh is 27.2 wide. The panel's top is centered on 450.
+test "each width's line spans its own row" {
+  tab = open_tab("/")
+  type_panel(tab, "3", "1", "AB", "AP")
+  expect tab.texts(css(".dimension path[d^='M368.'][d*='H531.'] + text")) == ["3 meshes"]
+  expect tab.texts(css(".dimension path[d^='M422.'][d*='H531.'] + text")) == ["2 meshes"]
+}

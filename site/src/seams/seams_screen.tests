@@ -45,6 +45,8 @@ test "a seam follows its panels as they're recut" {
   tab.type("Second piece", "Wing")
   tab.type("Second edge", "Bottom")
   expect figures(tab) == "In 9 joins | 5 doubles | Wing bottom | 14 meshes | Belly side | 8½ meshes"
+  expect tab.has_text(css(".key li:nth-child(1)"), "Wing bottom")
+  expect tab.has_text(css(".key li:nth-child(2)"), "Belly side")
 }
 
 test "a seam waits for a removed panel, and Undo brings both back" {
