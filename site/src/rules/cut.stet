@@ -20,8 +20,27 @@ pub fn bars_in(steps: [Step]) -> Int { steps.count(step => step == :bar) }
 
 pub fn Cut.count(self, kind: Snip) -> Int { @snips.count(snip => snip == kind) }
 
+// One repeat as it's written, with two steps for each point and one for each bar.
+pub spec fn Cut.written_steps(self) -> [Step] { @snips.flat_map(steps_of) }
+
+spec fn steps_of(snip: Snip) -> List<Step> {
+  if snip == :point { [:onto_point, :off_point] } else { [:bar] }
+}
+
+// The step that the written cut calls for below a row, however deep the edge is. Only bars come
+// before the first point, so its position among the snips is also its position among the steps.
+pub spec fn Cut.step_below(self, row: Int, starts_on_knot: Bool) -> Step {
+  skipped = if starts_on_knot and @snips.find(:point) is some(first) { first + 1 } else { 0 }
+  @written_steps()[(skipped + row).floor_mod(@written_steps().size)]
+}
+
+pub spec fn Cut.bars_above(self, row: Int, starts_on_knot: Bool) -> Int {
+  range_list(0, row).count(above => @step_below(above, starts_on_knot) == :bar)
+}
+
 // The steps of one repeat.
 pub fn Cut.repeat(self) -> List<Step> {
+  claim result == @written_steps()
   claim result.size == 2 * @count(:point) + @count(:bar) and result.size > 0
   claim bars_in(result) == @count(:bar)
   claim if @snips[0] == :point { result[0] == :onto_point and result[1] == :off_point }
@@ -49,8 +68,19 @@ pub fn Cut.repeat(self) -> List<Step> {
 // put every point where the netting has no knot.
 pub fn Cut.steps(self, depth: Count, starts_on_knot: Bool) -> List<Step> {
   claim result.size == depth
+  claim every row, step in result { step == @step_below(row, starts_on_knot) }
+  claim every row in 0..=depth { bars_in(result[..row]) == @bars_above(row, starts_on_knot) }
 
   repeat = @repeat()
+  proof first_point_is_found(@snips)
   start = if starts_on_knot { repeat.find(:off_point) else 0 } else { 0 }
   List.filled_by(depth, row => repeat[(start + row) % repeat.size])
+}
+
+// The first step off a point is the second half of the first point that's written.
+proof fn first_point_is_found(snips: [Snip]) {
+  spec found = snips.flat_map(steps_of).find(:off_point)
+  claim if snips.find(:point) is some(first) { found == some(first + 1) } else { found is none }
+
+  if snips.size > 0 { first_point_is_found(snips[1..]) }
 }

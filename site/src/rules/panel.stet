@@ -1,5 +1,4 @@
 // A panel of netting. Its rows of knots are numbered from 0 at the top, half a mesh apart.
-import ./cut { bars_in }
 import ./edge { Edge, EdgePlan }
 import ./halves { Count, one_mesh }
 
@@ -16,8 +15,8 @@ pub fn ends_in_half_mesh(top: Count) -> Bool { top % 2 == 1 }
 
 // The width of a row as a foreman works it out, by counting the bars above it on each side.
 pub spec fn Plan.counted_width(self, row: Int) -> Int {
-  left_bars = bars_in(@left.cut.steps(@depth, false)[..row])
-  right_bars = bars_in(@right.cut.steps(@depth, @top % 2 == 1)[..row])
+  left_bars = @left.cut.bars_above(row, false)
+  right_bars = @right.cut.bars_above(row, @top % 2 == 1)
   left_gain = if @left.lean == :outward { left_bars } else { -left_bars }
   right_gain = if @right.lean == :outward { right_bars } else { -right_bars }
   @top + left_gain + right_gain

@@ -1,3 +1,4 @@
+import ./cut { bars_in }
 import ./samples { plan_of }
 
 fn finish_of(plan: Plan) -> Text { halves.show(Panel(plan).finish()) }

@@ -1,4 +1,5 @@
 // Panels for other files' tests. Sizes are in meshes, and cuts are in notation.
+import ./cut { Cut, Snip }
 import ./edge { EdgePlan, Lean }
 import ./halves
 import ./notation
@@ -27,4 +28,17 @@ pub data SmallPlan { top: SmallCount, depth: SmallCount, left: EdgePlan, right: 
 
 pub fn SmallPlan.panel(self) -> Panel? {
   Panel(Plan { top: @top, depth: @depth, left: @left, right: @right }) catch _ { return none }
+}
+
+// Every cut of up to this many snips, leaning each way.
+pub fn short_edges(most_snips: Size) -> List<EdgePlan> {
+  var edges = List<EdgePlan>()
+  for size in 1..=most_snips {
+    for bits in 0..(1 << size) {
+      snips = List.filled_by(size, at => Snip.all[(bits >> at) & 1])
+      for lean in Lean.all { edges.push(EdgePlan { cut: Cut { snips }, lean }) }
+    }
+  }
+
+  edges
 }

@@ -1,4 +1,4 @@
-import ./samples { SmallPlan, plan_of }
+import ./samples { SmallPlan, plan_of, short_edges }
 
 fn picture(panel: Panel) -> List<Text> {
   List.filled_by(panel.depth + 1, row => {
@@ -62,8 +62,51 @@ test "a point cuts two legs of its knot, and a bar cuts one" (plan: SmallPlan, s
   }
 }
 
-test "the knife makes the cuts that were written, over and over" (plan: SmallPlan) {
+// Each snip and the legs that it cuts, as a cutter would read them off, until the depth runs out.
+fn read_off(written: [Snip], depth: Int, starts_on_knot: Bool) -> List<(Snip, Int)> {
+  var made = List<(Snip, Int)>(), next = 0, rows_left = depth
+  if starts_on_knot and written.find(:point) is some(first) {
+    made.push((:point, 1))
+    (next, rows_left) = (first + 1, depth - 1)
+  }
+
+  while rows_left > 0 {
+    if next == written.size { next = 0 }
+    legs = if written[next] == :point { min(2, rows_left) } else { 1 }
+    made.push((written[next], legs))
+    next += 1
+    rows_left -= legs
+  }
+
+  made
+}
+
+fn expect_cut_as_written(plan: SmallPlan) {
   panel = plan.panel() else return
-  written = plan.left.cut.snips
-  for at, made in knife_cuts(panel, :left) { expect made.snip == written[at % written.size] }
+  expect knife_cuts(panel, :left).map(made => (made.snip, made.legs))
+    == read_off(plan.left.cut.snips, plan.depth, false)
+  expect knife_cuts(panel, :right).map(made => (made.snip, made.legs))
+    == read_off(plan.right.cut.snips, plan.depth, plan.top % 2 == 1)
+}
+
+test "the knife makes the cuts that were written, over and over" (plan: SmallPlan) {
+  expect_cut_as_written(plan)
+}
+
+test "the knife follows every short cut, on either edge, and from a knot too" {
+  for edge in short_edges(5) {
+    for top in [39, 40] {
+      for depth in 2..=18 {
+        expect_cut_as_written(SmallPlan { top, depth, left: edge, right: edge })
+      }
+    }
+  }
+}
+
+test "from a knot, the knife leaves out the bars that are written before the first point" {
+  cuts = knife_cuts(Panel(plan_of("10½", "4", "AP", "2B1P1B")), :right)
+  expect cuts.map(made => "{made.snip.letter}{made.legs} at {made.knot.x},{made.knot.row}") == [
+    "P1 at 21,0", "B1 at 20,1", "B1 at 19,2", "B1 at 18,3", "P2 at 18,5", "B1 at 17,6",
+    "B1 at 16,7",
+  ]
 }
