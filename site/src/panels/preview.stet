@@ -1,8 +1,8 @@
 // What a panel's counts and cuts come to: its drawing and its figures, or why it can't be cut.
 import icons { Icon }
 import ../drawing/panel_drawing { PanelDrawing }
-import ../rules/halves { Count }
-import ../rules/panel { Panel, Side, ends_in_half_mesh }
+import ../rules/halves
+import ../rules/panel { Panel, Side, depth_to_stop_at, ends_in_half_mesh }
 import ../rules/panel_entry { PanelEntry }
 import ../rules/twine
 import ../wording
@@ -78,7 +78,7 @@ view EdgesMeet(id: Int, row: Int) {
     <Icon name={icons.triangle_alert}/>
     <h3>"These cuts run out of netting"</h3>
     <p>"At {halves.with_unit(row)} down, there's less than one mesh between the edges."</p>
-    if Count.of(row - 1) is some(deepest) {
+    if depth_to_stop_at(row) is some(deepest) {
       <button on.click={yard.change_panel(id, :depth(halves.show(deepest)))}>
         "Stop at {halves.show(deepest)} deep"
       </button>

@@ -61,6 +61,24 @@ test "cuts that meet are refused, with the deepest panel that they allow" {
   expect tab.texts(css("#finish")) == ["1 mesh"]
 }
 
+test "cuts that meet and part again are stopped above the first place that they meet" {
+  tab = open_tab("/")
+  type_panel(tab, "2½", "20", "4B4P", "4P4B")
+  tab.type("Right edge slant", "Widens")
+  expect tab.has_text(role(:alert), "At 2 meshes down")
+  tab.click("Stop at 1½ deep")
+  expect tab.texts(css("#finish")) == ["1 mesh"]
+}
+
+test "no depth is offered if the cuts meet within the first mesh" {
+  tab = open_tab("/")
+  type_panel(tab, "3", "20", "AB", "AB")
+  expect tab.texts(css(".refused button")) == ["Stop at 1 deep"]
+  tab.type("Top width", "2½")
+  expect tab.has_text(role(:alert), "At 1 mesh down")
+  expect tab.count(css(".refused button")) == 0
+}
+
 test "the largest panel has a path for each row, and its knots show once it's zoomed in" {
   set_time_limit(120s)
   tab = open_tab("/")

@@ -22,8 +22,29 @@ pub spec fn Plan.counted_width(self, row: Int) -> Int {
   @top + left_gain + right_gain
 }
 
-// `row` is the first that has less than a mesh between the two edges.
+// Every row has at least a mesh between the two edges.
+pub spec fn Plan.can_be_cut(self) -> Bool {
+  every row in 0..=@depth { @counted_width(row) >= one_mesh }
+}
+
+// This row is the first that has less than a mesh between the two edges.
+pub spec fn Plan.runs_out_at(self, row: Int) -> Bool {
+  0 < row <= @depth
+    and @counted_width(row) < one_mesh
+    and every above in 0..row { @counted_width(above) >= one_mesh }
+}
+
 pub data EdgesMeet { row: Int }
+
+// The depth to offer for cuts whose edges meet at this row, if that leaves a panel at all.
+pub fn depth_to_stop_at(row: Int) -> Count? { Count.of(row - 1) }
+
+// The same cuts make a panel of the depth that's offered, or any less, and of no other.
+pub proof fn offered_depth_is_the_deepest(plan: Plan, row: Int, depth: Count) {
+  require plan.runs_out_at(row)
+  claim Plan { ..plan, depth }.can_be_cut()
+    == (depth_to_stop_at(row) is some(offered) and depth <= offered)
+}
 
 pub type Panel {
   pub readonly top: Count,
@@ -38,7 +59,8 @@ pub type Panel {
   claim every row in 0..=@depth { @top - @left.insets[row] - @right.insets[row] >= one_mesh }
 
 pub fn Panel.new(plan: Plan) -> Panel fails EdgesMeet {
-  claim succeeds == every row in 0..=plan.depth { plan.counted_width(row) >= one_mesh }
+  claim succeeds == plan.can_be_cut()
+  claim if fails meeting { plan.runs_out_at(meeting.row) }
   claim if succeeds { result.plan() == plan }
   claim if succeeds {
     every row in 0..=plan.depth { result.width_at(row) == plan.counted_width(row) }
