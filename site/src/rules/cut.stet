@@ -23,15 +23,22 @@ pub fn Cut.count(self, kind: Snip) -> Int { @snips.count(snip => snip == kind) }
 // One repeat as it's written, with two steps for each point and one for each bar.
 pub spec fn Cut.written_steps(self) -> [Step] { @snips.flat_map(steps_of) }
 
-spec fn steps_of(snip: Snip) -> List<Step> {
+pub spec fn steps_of(snip: Snip) -> List<Step> {
   if snip == :point { [:onto_point, :off_point] } else { [:bar] }
 }
 
-// The step that the written cut calls for below a row, however deep the edge is. Only bars come
-// before the first point, so its position among the snips is also its position among the steps.
-pub spec fn Cut.step_below(self, row: Int, starts_on_knot: Bool) -> Step {
+// How many steps into its repeat an edge is at a row. Only bars come before the first point, so its
+// position among the snips is also its position among the steps.
+pub spec fn Cut.place_at(self, row: Int, starts_on_knot: Bool) -> Int {
+  claim 0 <= result < @written_steps().size
+
   skipped = if starts_on_knot and @snips.find(:point) is some(first) { first + 1 } else { 0 }
-  @written_steps()[(skipped + row).floor_mod(@written_steps().size)]
+  (skipped + row).floor_mod(@written_steps().size)
+}
+
+// The step that the written cut calls for below a row, however deep the edge is.
+pub spec fn Cut.step_below(self, row: Int, starts_on_knot: Bool) -> Step {
+  @written_steps()[@place_at(row, starts_on_knot)]
 }
 
 pub spec fn Cut.bars_above(self, row: Int, starts_on_knot: Bool) -> Int {

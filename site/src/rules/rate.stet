@@ -1,12 +1,16 @@
 // Finds a repeating cut that has a given number of bars in a given depth.
 import ./cut { Cut, Snip, bars_in }
 import ./halves { Count }
+import ./straightness { Band, even_cut_is_straight, is_even, is_straight }
 
 // A short repeat is the easiest to keep in mind, so this tries those first. A repeat that's as deep
 // as the whole edge always works.
 pub fn cut_with(bars: Size, depth: Count, starts_on_knot: Bool) -> Cut {
   require bars <= depth
   claim bars_in(result.steps(depth, starts_on_knot)) == bars
+  claim is_straight(result, depth, starts_on_knot) by {
+    even_cut_is_straight(result, depth, starts_on_knot)
+  }
 
   if bars == depth { return Cut { snips: [:bar] } }
 
@@ -21,6 +25,8 @@ pub fn cut_with(bars: Size, depth: Count, starts_on_knot: Bool) -> Cut {
 
 // The evenly mixed cuts whose repeat has this depth, and this many bars or one more.
 fn cuts_near(bars: Size, repeat_depth: Size) -> List<Cut> {
+  claim every cut in result { is_even(cut.written_steps()) }
+
   points = (repeat_depth - bars) / 2
   if points < 1 { return [] }
 
@@ -33,6 +39,7 @@ fn cuts_near(bars: Size, repeat_depth: Size) -> List<Cut> {
 fn single_repeat(bars: Size, depth: Count, starts_on_knot: Bool) -> Cut {
   require bars < depth
   claim bars_in(result.steps(depth, starts_on_knot)) == bars
+  claim is_even(result.written_steps())
 
   cut = mix((depth - bars + 1) / 2, bars, starts_on_knot)
   spec repeat = cut.repeat()
@@ -51,7 +58,11 @@ fn mix(points: Size, bars: Size, is_point_first: Bool) -> Cut {
   require points >= 1
   claim result.count(:point) == points and result.count(:bar) == bars
   claim result.snips[if is_point_first { 0 } else { result.snips.size - 1 }] == :point
+  claim is_even(result.written_steps())
 
+  // A point puts the edge behind its slope, and the bars that go with it never quite make that up.
+  spec most = if is_point_first { 0 } else { 2 * bars }
+  spec band = Band { points, bars, least: most - 2 * (bars + points), most }
   var snips = List<Snip>(), placed = 0
   for done in 0..points {
     invariant placed == done * bars / points
@@ -62,12 +73,19 @@ fn mix(points: Size, bars: Size, is_point_first: Bool) -> Cut {
       snips[if is_point_first { 0 } else { snips.size - 1 }] == :point
     }
 
+    invariant band.holds(snips) and band.drift_after(snips) == 2 * (placed * points - done * bars)
+
     due = (done + 1) * bars / points
+    run = List.filled(due - placed, Snip.bar)
+    proof band.add_point(snips)
     if is_point_first { snips.push(:point) }
-    snips.extend(List.filled(due - placed, Snip.bar))
+    proof band.add_bars(snips, run)
+    snips.extend(run)
+    proof band.add_point(snips)
     if not is_point_first { snips.push(:point) }
     placed = due
   }
 
+  proof band.makes_even(snips)
   Cut { snips }
 }

@@ -25,15 +25,15 @@ fn furthest_from_straight(bars: Size, depth: Size, starts_on_knot: Bool) -> Int 
   furthest
 }
 
-test "a suggested edge keeps within a mesh and a half of a straight line" {
+test "a suggested edge keeps within a mesh of a straight line" {
   starts_on_knot = each(false, true)
   for depth in 2..=80 {
     for bars in 0..=depth {
-      expect furthest_from_straight(bars, depth, starts_on_knot) <= 3 * depth
+      expect furthest_from_straight(bars, depth, starts_on_knot) < 2 * depth
     }
   }
 }
 
 test "so does the deepest edge" {
-  expect furthest_from_straight(each(1, 3, 667, 1001, 1999), 2000, false) <= 3 * 2000
+  expect furthest_from_straight(each(1, 3, 667, 1001, 1999), 2000, false) < 2 * 2000
 }

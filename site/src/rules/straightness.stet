@@ -1,0 +1,133 @@
+// What it means for an edge to be straight, and why an evenly mixed cut is. Only proofs use this.
+import ./cut { Cut, Snip, Step, steps_of }
+import ./halves { one_mesh }
+
+// In every row, the edge is less than a mesh from the straight line between its two corners. Both
+// sides are multiplied by the depth, so that they're whole numbers.
+pub spec fn is_straight(cut: Cut, depth: Int, starts_on_knot: Bool) -> Bool {
+  bars = cut.bars_above(depth, starts_on_knot)
+  every row in 0..=depth {
+    (cut.bars_above(row, starts_on_knot) * depth - row * bars).abs() < one_mesh * depth
+  }
+}
+
+// How far these steps get ahead of a slope of so many bars in so many rows, multiplied by the rows.
+spec fn drift(steps: [Step], bars: Int, rows: Int) -> Int {
+  steps.count(step => step == :bar) * rows - steps.size * bars
+}
+
+spec fn drift_within(repeat: [Step], done: Int) -> Int {
+  drift(repeat[..done], repeat.count(step => step == :bar), repeat.size)
+}
+
+// Along one repeat, the edge's drift from the repeat's own slope varies by less than a mesh.
+pub spec fn is_even(repeat: [Step]) -> Bool {
+  every one in 0..=repeat.size {
+    every other in 0..=repeat.size {
+      drift_within(repeat, one) - drift_within(repeat, other) < one_mesh * repeat.size
+    }
+  }
+}
+
+pub proof fn even_cut_is_straight(cut: Cut, depth: Int, starts_on_knot: Bool) {
+  require depth > 0, is_even(cut.written_steps())
+  claim is_straight(cut, depth, starts_on_knot)
+
+  spec repeat = cut.written_steps()
+  spec bars = cut.bars_above(depth, starts_on_knot)
+  drift_repeats(cut, depth, starts_on_knot)
+  prove every row in 0..=depth {
+    (cut.bars_above(row, starts_on_knot) * depth - row * bars).abs() < one_mesh * depth
+  } by {
+    drift_repeats(cut, row, starts_on_knot)
+    near_both_corners(
+      row,
+      cut.bars_above(row, starts_on_knot),
+      depth,
+      bars,
+      repeat.size,
+      repeat.count(step => step == :bar),
+    )
+  }
+}
+
+// A whole repeat has no drift, so an edge's drift only depends on its place in the repeat.
+proof fn drift_repeats(cut: Cut, row: Int, starts_on_knot: Bool) {
+  require row >= 0
+
+  spec repeat = cut.written_steps()
+  claim cut.bars_above(row, starts_on_knot) * repeat.size - row * repeat.count(step => step == :bar)
+    == drift_within(repeat, cut.place_at(row, starts_on_knot))
+      - drift_within(repeat, cut.place_at(0, starts_on_knot))
+
+  if row > 0 {
+    drift_repeats(cut, row - 1, starts_on_knot)
+    spec place = cut.place_at(row - 1, starts_on_knot)
+    prove cut.place_at(row, starts_on_knot) == if place + 1 == repeat.size { 0 } else { place + 1 }
+    prove drift_within(repeat, cut.place_at(row, starts_on_knot)) == drift_within(repeat, place + 1)
+    prove cut.bars_above(row, starts_on_knot)
+      == cut.bars_above(row - 1, starts_on_knot) + Int(repeat[place] == :bar)
+  }
+}
+
+// Draw a line of any one slope through each corner. A place that's near both of those is also near
+// the line between the corners.
+proof fn near_both_corners(row: Int, inset: Int, depth: Int, loss: Int, rows: Int, bars: Int) {
+  require 0 <= row <= depth, depth > 0, rows > 0
+  require (inset * rows - row * bars).abs() < one_mesh * rows
+  require ((inset - loss) * rows - (row - depth) * bars).abs() < one_mesh * rows
+  claim (inset * depth - row * loss).abs() < one_mesh * depth
+
+  spec from_top = inset * rows - row * bars
+  spec from_bottom = (inset - loss) * rows - (row - depth) * bars
+  spec limit = one_mesh * rows - 1
+  prove -(depth - row) * limit <= (depth - row) * from_top <= (depth - row) * limit
+  prove -row * limit <= row * from_bottom <= row * limit
+  prove -depth * limit <= (inset * depth - row * loss) * rows <= depth * limit
+}
+
+// Limits on the drift of a repeat that's being built, which will have this many points and bars.
+pub spec data Band { points: Int, bars: Int, least: Int, most: Int }
+
+spec fn Band.drift(self, steps: [Step]) -> Int { drift(steps, @bars, 2 * @points + @bars) }
+
+pub spec fn Band.drift_after(self, snips: [Snip]) -> Int { @drift(snips.flat_map(steps_of)) }
+
+pub spec fn Band.holds(self, snips: [Snip]) -> Bool {
+  steps = snips.flat_map(steps_of)
+  every done in 0..=steps.size { @least <= @drift(steps[..done]) <= @most }
+}
+
+pub proof fn Band.add_point(self, snips: [Snip]) {
+  require @bars >= 0
+  claim @drift_after(snips + [:point]) == @drift_after(snips) - 2 * @bars
+  claim if @holds(snips) and @drift_after(snips + [:point]) >= @least { @holds(snips + [:point]) }
+}
+
+pub proof fn Band.add_bars(self, snips: [Snip], run: [Snip]) {
+  require @points >= 0, every snip in run { snip == :bar }
+  claim @drift_after(snips + run) == @drift_after(snips) + 2 * @points * run.size
+  claim if @holds(snips) and @drift_after(snips + run) <= @most { @holds(snips + run) }
+
+  if run.size > 0 {
+    @add_bars(snips, run[..run.size - 1])
+    prove (snips + run).flat_map(steps_of)
+      == (snips + run[..run.size - 1]).flat_map(steps_of) + [:bar]
+  }
+}
+
+pub proof fn Band.makes_even(self, snips: [Snip]) {
+  require @holds(snips), @most - @least < one_mesh * (2 * @points + @bars)
+  require snips.count(snip => snip == :point) == @points, snips.count(snip => snip == :bar) == @bars
+  claim is_even(snips.flat_map(steps_of))
+
+  steps_are_counted(snips)
+}
+
+proof fn steps_are_counted(snips: [Snip]) {
+  spec bars = snips.count(snip => snip == :bar)
+  claim snips.flat_map(steps_of).size == 2 * snips.count(snip => snip == :point) + bars
+  claim snips.flat_map(steps_of).count(step => step == :bar) == bars
+
+  if snips.size > 0 { steps_are_counted(snips[..snips.size - 1]) }
+}
