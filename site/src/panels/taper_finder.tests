@@ -56,6 +56,15 @@ test "an impossible taper is refused, with what would work" {
   expect tab.is_visible("Use these cuts")
 }
 
+test "a cut that would run into the kept edge is refused, with the depth where it would" {
+  tab = open_tab("/")
+  type_panel(tab, "3", "12", "8B8P", "AP")
+  tab.type("Width to finish at", "3")
+  tab.type("Taper on", "Right edge only")
+  expect tab.texts(css("#taper-answer"))
+    == ["An even cut would run into the other edge, 3½ meshes down."]
+}
+
 test "a taper can be found before the cuts are typed, unless it has to keep one" {
   tab = open_tab("/")
   type_panel(tab, "50", "18", "", "")

@@ -45,6 +45,13 @@ pub spec fn Cut.bars_above(self, row: Int, starts_on_knot: Bool) -> Int {
   range_list(0, row).count(above => @step_below(above, starts_on_knot) == :bar)
 }
 
+pub proof fn Cut.bars_add_up(self, upper: Int, lower: Int, starts_on_knot: Bool) {
+  require 0 <= upper <= lower
+  claim 0 <= @bars_above(upper, starts_on_knot) <= @bars_above(lower, starts_on_knot)
+
+  if upper < lower { @bars_add_up(upper, lower - 1, starts_on_knot) }
+}
+
 // The steps of one repeat.
 pub fn Cut.repeat(self) -> List<Step> {
   claim result == @written_steps()

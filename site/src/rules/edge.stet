@@ -12,6 +12,12 @@ pub fn Lean.loss(self, bars: Int) -> Int {
 
 pub data EdgePlan { cut: Cut, lean: Lean }
 
+// The half meshes of width that the written cut takes off above a row, or adds if it's negative.
+pub spec fn EdgePlan.loss_above(self, row: Int, starts_on_knot: Bool) -> Int {
+  bars = @cut.bars_above(row, starts_on_knot)
+  if @lean == :outward { -bars } else { bars }
+}
+
 pub type Edge {
   pub readonly plan: EdgePlan,
   pub readonly steps: List<Step>,

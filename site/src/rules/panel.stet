@@ -15,11 +15,7 @@ pub fn ends_in_half_mesh(top: Count) -> Bool { top % 2 == 1 }
 
 // The width of a row as a foreman works it out, by counting the bars above it on each side.
 pub spec fn Plan.counted_width(self, row: Int) -> Int {
-  left_bars = @left.cut.bars_above(row, false)
-  right_bars = @right.cut.bars_above(row, @top % 2 == 1)
-  left_gain = if @left.lean == :outward { left_bars } else { -left_bars }
-  right_gain = if @right.lean == :outward { right_bars } else { -right_bars }
-  @top + left_gain + right_gain
+  @top - @left.loss_above(row, false) - @right.loss_above(row, @top % 2 == 1)
 }
 
 // Every row has at least a mesh between the two edges.

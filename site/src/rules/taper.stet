@@ -1,8 +1,9 @@
 // Works out the cuts that bring a panel to a wanted finishing width.
 import ./edge { Edge, EdgePlan }
-import ./halves { Count }
+import ./halves { Count, one_mesh }
 import ./panel { EdgesMeet, Panel, Plan, ends_in_half_mesh }
 import ./rate
+import ./straightness { is_straight }
 
 // The edges that get a new cut. If only one does, the other keeps the cut that it has.
 pub type Recut = both | left(keeping: EdgePlan) | right(keeping: EdgePlan)
@@ -15,12 +16,31 @@ pub data Reach { narrowest: Int, widest: Int }
 pub type Refusal = too_steep(Reach) | pinched(row: Int)
 
 pub fn Taper.solve(self) -> Panel fails Refusal {
-  claim if succeeds { @is_met_by(result) }
+  claim if succeeds { @is_met_by(result) and @is_evenly_met_by(result.plan()) }
   claim if @recut is :both { succeeds == ((@top - @finish).abs() <= 2 * @depth) }
   claim (fails :too_steep(_)) == not (@reach().narrowest <= @finish <= @reach().widest)
+  claim if fails :too_steep(limits) { limits == @reach() }
+
+  // Within reach, it's refused just when the suggested cuts run out, and at the row where they do.
+  claim if @is_within_reach() { succeeds == @suggestion().can_be_cut() }
+  claim if fails :pinched(row) { @suggestion().runs_out_at(row) }
+
+  // Whatever cuts are suggested, a taper that has room to spare gets them.
+  claim if fails :pinched(row) { @needs_one_edge_to_make_room() and @is_tight_at(row) }
 
   reach = @reach()
   if not (reach.narrowest <= @finish <= reach.widest) { fail Refusal.too_steep(reach) }
+
+  plan = @suggestion()
+  Panel(plan) catch meeting {
+    proof only_a_tight_taper_runs_out(self, plan, meeting.row)
+    fail Refusal.pinched(meeting.row)
+  }
+}
+
+pub fn Taper.suggestion(self) -> Plan {
+  proved require @is_within_reach()
+  claim @is_evenly_met_by(result)
 
   loss = @top - @finish - @kept_loss()
   (left, right) = match @recut {
@@ -29,9 +49,50 @@ pub fn Taper.solve(self) -> Panel fails Refusal {
     :right(keeping) => (keeping, @right_losing(loss))
   }
 
-  Panel(Plan { top: @top, depth: @depth, left, right }) catch meeting {
-    fail Refusal.pinched(meeting.row)
+  Plan { top: @top, depth: @depth, left, right }
+}
+
+pub spec fn Taper.is_within_reach(self) -> Bool { @reach().narrowest <= @finish <= @reach().widest }
+
+// The plan finishes at the wanted width. Each new edge is straight, and two share the taper
+// equally.
+pub spec fn Taper.is_evenly_met_by(self, plan: Plan) -> Bool {
+  is_left_straight = is_straight(plan.left.cut, @depth, false)
+  is_right_straight = is_straight(plan.right.cut, @depth, @top % 2 == 1)
+  left_loss = plan.left.loss_above(@depth, false)
+  right_loss = plan.right.loss_above(@depth, @top % 2 == 1)
+  has_its_edges = match @recut {
+    :both => is_left_straight and is_right_straight and (left_loss - right_loss).abs() <= 1
+    :left(keeping) => is_left_straight and plan.right == keeping
+    :right(keeping) => is_right_straight and plan.left == keeping
   }
+
+  has_its_edges
+    and plan.top == @top
+    and plan.depth == @depth
+    and plan.counted_width(@depth) == @finish
+}
+
+// What the edge that's kept has taken off the width by this row.
+pub spec fn Taper.kept_loss_above(self, row: Int) -> Int {
+  match @recut {
+    :both => 0
+    :left(keeping) => keeping.loss_above(row, @top % 2 == 1)
+    :right(keeping) => keeping.loss_above(row, false)
+  }
+}
+
+// What's left for the new cuts to take off.
+pub spec fn Taper.new_loss(self) -> Int { @top - @finish - @kept_loss_above(@depth) }
+
+// One edge leans in so far that the panel would run out if the other didn't lean away from it.
+pub spec fn Taper.needs_one_edge_to_make_room(self) -> Bool {
+  @top - max(@kept_loss_above(@depth), @new_loss()) < one_mesh
+}
+
+// Even if the new edge were a ruled line, this row would be less than two meshes wide.
+pub spec fn Taper.is_tight_at(self, row: Int) -> Bool {
+  (@top - @kept_loss_above(row)) * @depth - @new_loss() * row < 2 * one_mesh * @depth
 }
 
 pub spec fn Taper.is_met_by(self, panel: Panel) -> Bool {
@@ -45,6 +106,10 @@ pub spec fn Taper.is_met_by(self, panel: Panel) -> Bool {
 }
 
 pub fn Taper.reach(self) -> Reach {
+  spec new_edges = if @recut is :both { 2 } else { 1 }
+  claim result.narrowest == @top - @kept_loss_above(@depth) - new_edges * @depth
+  claim result.widest == @top - @kept_loss_above(@depth) + new_edges * @depth
+
   uncut = @top - @kept_loss()
   most_bars = if @recut is :both { 2 * @depth } else { @depth }
   Reach { narrowest: uncut - most_bars, widest: uncut + most_bars }
@@ -61,6 +126,25 @@ pub fn Taper.least_depth(self) -> Int {
 pub proof fn every_panel_is_within_reach(taper: Taper, panel: Panel) {
   require taper.is_met_by(panel)
   claim taper.reach().narrowest <= taper.finish <= taper.reach().widest
+}
+
+proof fn only_a_tight_taper_runs_out(taper: Taper, plan: Plan, row: Int) {
+  require taper.is_evenly_met_by(plan), 0 <= row <= plan.depth, plan.counted_width(row) < one_mesh
+  claim taper.needs_one_edge_to_make_room() and taper.is_tight_at(row)
+
+  // An edge only ever leans one way, so it's furthest in at one of its corners.
+  plan.left.cut.bars_add_up(row, plan.depth, false)
+  plan.right.cut.bars_add_up(row, plan.depth, plan.top % 2 == 1)
+  prove taper.recut is not :both
+
+  // The new edge is less than a mesh inside the ruled line.
+  spec room = taper.top - taper.kept_loss_above(row)
+  spec new_inset = room - plan.counted_width(row)
+  prove new_inset * taper.depth - taper.new_loss() * row < one_mesh * taper.depth by {
+    cases taper.recut
+  }
+
+  prove room * taper.depth <= (new_inset + one_mesh) * taper.depth
 }
 
 fn Taper.kept_loss(self) -> Int {

@@ -34,7 +34,11 @@ test "one edge can only do half as much" {
 
 test "a new edge isn't allowed to run into the one that's kept" {
   notched = EdgePlan { cut: notation.parse("8B8P"), lean: :inward }
-  expect taper_of("3", "12", "3", :right(notched)).solve() fails :pinched(_)
+  expect taper_of("3", "12", "3", :right(notched)).solve() fails :pinched(7)
+  expect taper_of("3", "12", "3", :left(notched)).solve() fails :pinched(7)
+
+  // With half a mesh more, the narrowest row is exactly one mesh wide.
+  expect cuts_for(taper_of("3½", "12", "3½", :right(notched))) == "8B8P inward, 1P1B outward"
 }
 
 test "a taper on both edges is shared as equally as it can be" (
