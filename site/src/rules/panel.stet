@@ -57,10 +57,7 @@ pub type Panel {
 pub fn Panel.new(plan: Plan) -> Panel fails EdgesMeet {
   claim succeeds == plan.can_be_cut()
   claim if fails meeting { plan.runs_out_at(meeting.row) }
-  claim if succeeds { result.plan() == plan }
-  claim if succeeds {
-    every row in 0..=plan.depth { result.width_at(row) == plan.counted_width(row) }
-  }
+  claim if succeeds { result.is_cut_to(plan) }
 
   left = Edge(plan.left, plan.depth, false)
   right = Edge(plan.right, plan.depth, ends_in_half_mesh(plan.top))
@@ -71,6 +68,13 @@ pub fn Panel.new(plan: Plan) -> Panel fails EdgesMeet {
   }
 
   Panel { top: plan.top, depth: plan.depth, left, right }
+}
+
+pub spec fn Panel.is_cut_to(self, plan: Plan) -> Bool {
+  (@top, @depth, @left.plan, @right.plan) == (plan.top, plan.depth, plan.left, plan.right)
+    and @plan() == plan
+    and @finish() == plan.counted_width(plan.depth)
+    and every row in 0..=plan.depth { @width_at(row) == plan.counted_width(row) }
 }
 
 pub fn Panel.plan(self) -> Plan {

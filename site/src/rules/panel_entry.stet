@@ -44,7 +44,27 @@ pub fn PanelEntry.edge(self, side: Side) -> edit EdgeEntry {
   if side == :left { @left } else { @right }
 }
 
-fn PanelEntry.plan(self) -> Plan? {
+pub spec fn reads_as(typed: Str, count: Int) -> Bool {
+  halves.parse(typed) returns parsed and parsed == count
+}
+
+pub spec fn EdgeEntry.reads_as(self, plan: EdgePlan) -> Bool {
+  notation.parse(@cut) returns cut and cut == plan.cut and @lean == plan.lean
+}
+
+pub fn PanelEntry.plan(self) -> Plan? {
+  claim (result is not none)
+    == (halves.parse(@top) succeeds
+      and halves.parse(@depth) succeeds
+      and notation.parse(@left.cut) succeeds
+      and notation.parse(@right.cut) succeeds)
+  claim if result is some(plan) {
+    reads_as(@top, plan.top)
+      and reads_as(@depth, plan.depth)
+      and @left.reads_as(plan.left)
+      and @right.reads_as(plan.right)
+  }
+
   Plan {
     top: try count_in(@top),
     depth: try count_in(@depth),
@@ -54,6 +74,12 @@ fn PanelEntry.plan(self) -> Plan? {
 }
 
 pub fn PanelEntry.outcome(self) -> Outcome {
+  claim match result {
+    :unreadable => @plan() is none
+    :edges_meet(row) => @plan() is some(typed) and typed.runs_out_at(row)
+    :ready(made) => @plan() is some(typed) and typed.can_be_cut() and made.is_cut_to(typed)
+  }
+
   plan = @plan() else return :unreadable
   panel = Panel(plan) catch meeting { return :edges_meet(meeting.row) }
   :ready(panel)
@@ -67,6 +93,26 @@ pub table Edges | label: Str {
 
 // This is none if something that the taper depends on can't be read.
 pub fn PanelEntry.taper(self, finish: Str, edges: Edges) -> Taper? {
+  spec has_counts =
+    halves.parse(@top) succeeds and halves.parse(@depth) succeeds and halves.parse(finish) succeeds
+  claim (result is not none) == match edges {
+    :both => has_counts
+    :left => has_counts and notation.parse(@right.cut) succeeds
+    :right => has_counts and notation.parse(@left.cut) succeeds
+  }
+
+  claim if result is some(asked) {
+    reads_as(@top, asked.top) and reads_as(@depth, asked.depth) and reads_as(finish, asked.finish)
+  }
+
+  claim if result is some(asked) {
+    match asked.recut {
+      :both => edges == :both
+      :left(keeping) => edges == :left and @right.reads_as(keeping)
+      :right(keeping) => edges == :right and @left.reads_as(keeping)
+    }
+  }
+
   recut: Recut = match edges {
     :both => :both
     :left => :left(try @right.plan())
