@@ -1,6 +1,8 @@
 // Cuts as they're written in a net yard: "1P2B", "AB", or "(1P1B)×3 1P2B".
 import ./cut { Cut, Snip, most_snips }
-import ./runs { runs_of }
+import ./runs { repeated, runs_of }
+
+part proofs/notation_reading
 
 pub table NotationError | advice: Str {
   blank                 | "Type a cut, such as 1P2B."
@@ -12,6 +14,13 @@ pub table NotationError | advice: Str {
 }
 
 pub fn parse(typed: Str) -> Cut fails NotationError {
+  spec tidied = typed.trim().upper_ascii().replace("×", "X")
+  claim if tidied == "AP" { succeeds and result.snips == [:point] }
+  claim if tidied == "AB" { succeeds and result.snips == [:bar] }
+  claim if meaning(tidied) is some(meant) and 1 <= meant.size <= most_snips {
+    succeeds and result.snips == meant
+  }
+
   text = typed.trim().upper_ascii().replace("×", "X")
   match text {
     "AP" | "AN" => return Cut { snips: [:point] }
@@ -22,6 +31,10 @@ pub fn parse(typed: Str) -> Cut fails NotationError {
   var reader = Reader { rest: text.bytes }
   var snips = reader.read_runs()
   while reader.accept('(') {
+    invariant if meaning(text) is some(meant) and meant.size <= most_snips {
+      groups_at(reader.rest) is some(more) and snips + more == meant
+    }
+
     group = reader.read_runs()
     if group.is_empty() { fail NotationError.brackets }
     add_repeated(edit snips, group, reader.read_group_end())
@@ -34,6 +47,9 @@ pub fn parse(typed: Str) -> Cut fails NotationError {
 }
 
 fn add_repeated(edit snips: List<Snip>, group: [Snip], times: Int) {
+  claim succeeds == ((old snips).size + group.size * times <= most_snips)
+  claim if succeeds { snips == old snips + repeated(group, times) }
+
   if snips.size + group.size * times > most_snips { fail NotationError.too_long }
   for _ in 0..times { snips.extend(group) }
 }
@@ -53,6 +69,13 @@ fn Reader.accept(edit self, wanted: u8) -> Bool {
 }
 
 fn Reader.read_number(edit self) -> Int? {
+  spec start = unspaced(old @rest)
+  claim if number_at(start) is some((meant, after)) {
+    succeeds and result == some(meant) and @rest == after
+  }
+
+  claim if ends_runs(start) { succeeds and result is none and @rest == start }
+
   @skip_separators()
   end = @rest.skip(0, digits)
   if end == 0 { return none }
@@ -73,8 +96,17 @@ fn Reader.read_letter(edit self) -> Snip? {
 
 // Reads runs such as "1P 2B", up to a bracket or the end.
 fn Reader.read_runs(edit self) -> List<Snip> {
+  spec whole = runs_at(old @rest)
+  claim if whole is some((meant, after)) and meant.size <= most_snips {
+    succeeds and result == meant and @rest == after
+  }
+
   var snips = List<Snip>()
   loop {
+    invariant if whole is some((meant, after)) and meant.size <= most_snips {
+      runs_at(@rest) is some((more, end)) and snips + more == meant and end == after
+    }
+
     times = @read_number()
     snip = @read_letter() else {
       if @rest.first() is some(next) and next is not '(' | ')' { fail NotationError.unknown_letter }
@@ -88,6 +120,10 @@ fn Reader.read_runs(edit self) -> List<Snip> {
 
 // Reads the ")x3" after a group, and returns its number.
 fn Reader.read_group_end(edit self) -> Int {
+  claim if group_end_at(old @rest) is some((meant, after)) {
+    succeeds and result == meant and @rest == after
+  }
+
   if not (@accept(')') and (@accept('X') or @accept('*'))) { fail NotationError.brackets }
   times = @read_number() else fail NotationError.brackets
 
