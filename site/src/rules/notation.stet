@@ -1,8 +1,9 @@
 // Cuts as they're written in a net yard: "1P2B", "AB", or "(1P1B)×3 1P2B".
 import ./cut { Cut, Snip, most_snips }
-import ./runs { repeated, runs_of }
+import ./runs { Run, repeated, runs_of, spread }
 
 part proofs/notation_reading
+part proofs/notation_writing
 
 pub table NotationError | advice: Str {
   blank                 | "Type a cut, such as 1P2B."
@@ -132,13 +133,35 @@ fn Reader.read_group_end(edit self) -> Int {
   times
 }
 
+// A cut of only points or only bars is written as if its repeat had just one.
+pub spec fn as_written(cut: Cut) -> [Snip] {
+  if cut.count(:bar) == 0 { [:point] } else if cut.count(:point) == 0 { [:bar] } else { cut.snips }
+}
+
 pub fn show(cut: Cut) -> Text {
+  claim parse(result).snips == as_written(cut)
+
   if cut.count(:bar) == 0 { return "AP" }
   if cut.count(:point) == 0 { return "AB" }
 
-  runs = runs_of(cut.snips).map(run => "{run.times}{run.item.letter}")
-  pairs = runs.chunks(2).map(pair => pair.join(""))
-  runs_of(pairs)
-    .map(run => if run.times == 1 { run.item } else { "({run.item})×{run.times}" })
-    .join(" ")
+  runs = runs_of(cut.snips)
+  counts = runs.map(run => "{run.times}{run.item.letter}")
+  proof counts_spell_runs(runs, counts)
+
+  pairs = in_pairs(counts)
+  proof pairs_spell_counts(counts, pairs)
+
+  groups = runs_of(pairs)
+  words = groups.map(run => if run.times == 1 { run.item } else { "({run.item})×{run.times}" })
+  proof words_mean_groups(groups, words)
+
+  text = words.join(" ")
+  prove text.trim().upper_ascii() == text
+  text
+}
+
+fn in_pairs(counts: [Text]) -> List<Text> {
+  claim are_pairs_of(result, counts)
+
+  counts.chunks(2).map(pair => pair.join(""))
 }

@@ -29,6 +29,11 @@ test "a cut that's written down and read back cuts the same edge" (cut: Cut, on_
   expect parse(show(cut)).steps(2000, on_knot) == cut.steps(2000, on_knot)
 }
 
+test "the longest cuts read back too" {
+  typed = each("(1P1B)×1000", "1999P1B", "1B1999P", "1B2P (1B1P)×998 1B")
+  expect show(parse(typed)) == typed
+}
+
 test "whatever is typed is read or refused" (keys: List<u8>) {
   alphabet = "0129PBNA()x ,"
   typed = keys.map(key => alphabet[Int(key) % alphabet.size]).utf8_lossy()

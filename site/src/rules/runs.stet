@@ -6,10 +6,21 @@ pub spec fn repeated<T>(items: [T], times: Int) -> [T] {
   if times <= 0 { [] } else { repeated(items, times - 1) + items }
 }
 
+pub spec fn spread<T>(runs: [Run<T>]) -> [T] {
+  runs.flat_map(run => repeated([run.item], run.times))
+}
+
 // Gathers equal neighbors, so a, a, b becomes two of a and one of b.
 pub fn runs_of<T: Equal + Copy + Owned>(items: [T]) -> List<Run<T>> {
+  claim spread(result) == items
+  claim result.size <= items.size
+  claim every run in result { 1 <= run.times <= items.size and items.has(run.item) }
+
   var runs = List<Run<T>>()
-  for item in items {
+  for at, item in items {
+    invariant spread(runs) == items[..at] and runs.size <= at
+    invariant every run in runs { 1 <= run.times <= at and items.has(run.item) }
+
     if runs.last() is some(last) and last.item == item {
       runs[runs.size - 1].times += 1
     } else {
