@@ -3,7 +3,7 @@ import icons { Icon }
 import ../drawing/panel_drawing { PanelDrawing }
 import ../rules/halves
 import ../rules/panel { Panel, Side, depth_to_stop_at, ends_in_half_mesh }
-import ../rules/panel_entry { PanelEntry }
+import ../rules/panel_entry { PanelEntry, stop_at }
 import ../rules/twine
 import ../wording
 import ../yard
@@ -79,7 +79,7 @@ view EdgesMeet(id: Int, row: Int) {
     <h3>"These cuts run out of netting"</h3>
     <p>"At {halves.with_unit(row)} down, there's less than one mesh between the edges."</p>
     if depth_to_stop_at(row) is some(deepest) {
-      <button on.click={yard.change_panel(id, :depth(halves.show(deepest)))}>
+      <button on.click={yard.change_panel(id, stop_at(deepest))}>
         "Stop at {halves.show(deepest)} deep"
       </button>
     }

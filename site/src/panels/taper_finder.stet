@@ -2,7 +2,7 @@
 import ../rules/halves { one_mesh }
 import ../rules/notation
 import ../rules/panel { Panel, Side }
-import ../rules/panel_entry { EdgeEntry, Edges, PanelEntry }
+import ../rules/panel_entry { EdgeEntry, Edges, PanelEntry, use_cuts_of }
 import ../rules/taper { Reach, Taper }
 import ../typed_fields { Field, count_problem }
 import ../wording
@@ -59,7 +59,7 @@ view Suggestion(entry: PanelEntry, panel: Panel) {
     <button
       class="primary"
       disabled={is_in_use}
-      on.click={yard.change_panel(entry.id, :edges(left, right))}
+      on.click={yard.change_panel(entry.id, use_cuts_of(panel))}
     >
       if is_in_use { "These cuts are in use" } else { "Use these cuts" }
     </button>

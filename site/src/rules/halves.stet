@@ -17,9 +17,22 @@ pub table CountError | advice: Str {
 
 const half_endings: List<Text> = ["½", ".5", ".50", " 1/2"]
 
+// The whole meshes in digits, and then a sign for the odd half.
+pub spec fn written(halves: Int) -> [u8] {
+  signed_decimal(halves / 2) + if halves % 2 == 1 { "½" } else { "" }
+}
+
 // Reads a number of meshes, such as "24", "24.5", "24½" or "24 1/2".
 pub fn parse(typed: Str) -> Count fails CountError {
+  claim every count: Count {
+    if typed == written(count) { succeeds and result == count }
+  }
+
   if typed.is_blank() { fail CountError.blank }
+
+  prove every count: Count {
+    if typed == written(count) { typed.trim() == typed }
+  }
 
   (digits, half) = split_half(typed.trim())
   if not digits.bytes.all(byte => byte.is_digit()) { fail CountError.unreadable }
@@ -33,6 +46,12 @@ pub fn parse(typed: Str) -> Count fails CountError {
 
 // Returns the text of the whole meshes, and the number of halves that follow it.
 fn split_half(text: Str) -> (Str, Int) {
+  claim every count: Count {
+    if text == written(count) {
+      result.0 == signed_decimal(count / 2) and result.1 == count % 2
+    }
+  }
+
   for ending in half_endings {
     if text.strip_suffix(ending) is some(whole) { return (whole.trim(), 1) }
   }
@@ -43,6 +62,8 @@ fn split_half(text: Str) -> (Str, Int) {
 // Writes a number of half meshes as meshes, so 49 is "24½".
 pub fn show(halves: Int) -> Text {
   require halves >= 0
+  claim if halves != 1 { result == written(halves) }
+  claim if one_mesh <= halves <= most_meshes * one_mesh { parse(result) == halves }
 
   if halves == 1 { return "½" }
   if halves % 2 == 0 { "{halves / 2}" } else { "{halves / 2}½" }

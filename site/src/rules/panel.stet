@@ -92,3 +92,7 @@ pub fn Panel.right_at(self, row: Int) -> Int { @top - @right.insets[row] }
 pub fn Panel.width_at(self, row: Int) -> Int { @right_at(row) - @left_at(row) }
 
 pub fn Panel.finish(self) -> Int { @width_at(@depth) }
+
+pub proof fn every_panel_is_cut_to_its_plan(panel: Panel) {
+  claim panel.is_cut_to(panel.plan()) and panel.plan().can_be_cut()
+}

@@ -1,9 +1,12 @@
 // A panel as it was typed. The text is kept, right or wrong, and everything else is worked out.
+import ./cut { Cut, Snip, Step, steps_of }
 import ./edge { EdgePlan, Lean }
 import ./halves { Count }
 import ./notation
-import ./panel { Panel, Plan, Side }
+import ./panel { Panel, Plan, Side, depth_to_stop_at }
 import ./taper { Recut, Taper }
+
+part proofs/panel_entry
 
 pub data EdgeEntry { cut: Text, lean: Lean = :inward }
 
@@ -144,4 +147,60 @@ pub fn PanelEntry.apply(edit self, change: PanelChange) {
     :lean(side, lean) => @edge(side).lean = lean
     :edges(left, right) => (@left, @right) = (left, right)
   }
+}
+
+// What "Use these cuts" does.
+pub fn use_cuts_of(suggested: Panel) -> PanelChange {
+  :edges(EdgeEntry.of(suggested.left.plan), EdgeEntry.of(suggested.right.plan))
+}
+
+// What "Stop at … deep" does.
+pub fn stop_at(depth: Count) -> PanelChange { :depth(halves.show(depth)) }
+
+// A claim can't call `apply`, which edits its entry.
+pub fn changed(entry: PanelEntry, change: PanelChange) -> PanelEntry {
+  var after = entry
+  after.apply(change)
+  after
+}
+
+// From the width that's typed, through the cuts that are written into the fields, to the preview.
+pub proof fn used_cuts_finish_as_wanted(
+  entry: PanelEntry,
+  wanted: Str,
+  edges: Edges,
+  suggested: Panel,
+) {
+  require entry.taper(wanted, edges) is some(taper)
+    and taper.solve() returns solved
+    and solved == suggested
+
+  spec after = changed(entry, use_cuts_of(suggested))
+  claim after.outcome() is :ready(made) and reads_as(wanted, made.finish())
+  claim after.outcome() is :ready(made)
+    and made.top == suggested.top
+    and made.depth == suggested.depth
+    and is_same_edge(made.left.plan, suggested.left.plan)
+    and is_same_edge(made.right.plan, suggested.right.plan)
+
+  prove reads_as(entry.top, suggested.top) and reads_as(entry.depth, suggested.depth)
+  prove reads_as(wanted, suggested.finish())
+  panel_reads_back(after, suggested)
+}
+
+// The two take the same steps to any depth, though one's repeat may be longer.
+pub spec fn is_same_edge(one: EdgePlan, other: EdgePlan) -> Bool {
+  one.lean == other.lean and every row: Size {
+    every on_knot: Bool {
+      one.cut.step_below(row, on_knot) == other.cut.step_below(row, on_knot)
+        and one.cut.bars_above(row, on_knot) == other.cut.bars_above(row, on_knot)
+    }
+  }
+}
+
+pub proof fn stopping_short_gives_a_panel(entry: PanelEntry, row: Int, offered: Count) {
+  require entry.outcome() == :edges_meet(row), depth_to_stop_at(row) == some(offered)
+  claim changed(entry, stop_at(offered)).outcome() is :ready(made) and made.depth == offered
+
+  if entry.plan() is some(plan) { panel.offered_depth_is_the_deepest(plan, row, offered) }
 }

@@ -1,3 +1,5 @@
+import ./samples { SmallCount, SmallPlan }
+
 // No two of its fields are alike, so a mix-up between any of them shows.
 const wing = PanelEntry {
   id: 1,
@@ -6,12 +8,6 @@ const wing = PanelEntry {
   depth: "12",
   left: EdgeEntry { cut: "1P1B" },
   right: EdgeEntry { cut: "AB", lean: :outward },
-}
-
-fn changed(entry: PanelEntry, change: PanelChange) -> PanelEntry {
-  var after = entry
-  after.apply(change)
-  after
 }
 
 fn finish_of(entry: PanelEntry) -> Int? {
@@ -34,4 +30,47 @@ test "a slip in any field leaves no panel, but a taper only needs the cut that i
   expect entries.all(entry => entry.outcome() is :unreadable)
   expect entries.map(entry => Edges.all.filter(edges => entry.taper("9", edges) is not none))
     == [[], [], [:both, :left], [:both, :right]]
+}
+
+// Does what the taper finder does, and gives none if the taper is refused.
+fn finish_after_taper(entry: PanelEntry, wanted: Int, edges: Edges) -> Int? {
+  asked = entry.taper(halves.show(wanted), edges) else panic("a field can't be read")
+  suggested = asked.solve() catch _ { return none }
+  finish = finish_of(changed(entry, use_cuts_of(suggested))) else panic("the cuts made no panel")
+  finish
+}
+
+fn sized(top: Int, depth: Int) -> PanelEntry {
+  PanelEntry { ..wing, top: halves.show(top), depth: halves.show(depth) }
+}
+
+test "every small taper that bars can reach finishes as wanted, once its cuts are used" {
+  top = each(2, 3, 40, 41)
+  for depth in 2..=24 {
+    for wanted in 2..=top + 2 * depth + 1 {
+      expected = if (top - wanted).abs() <= 2 * depth { some(wanted) } else { none }
+      expect finish_after_taper(sized(top, depth), wanted, :both) == expected
+    }
+  }
+}
+
+test "so do the largest" {
+  wanted = each(2, 3, 777, 1998, 2000)
+  expect finish_after_taper(sized(each(1999, 2000), each(1999, 2000)), wanted, :both) == wanted
+}
+
+// The top is too wide for any cut of this depth to run into the other.
+test "so does a taper on one edge, whatever the other's cut" (
+  plan: SmallPlan,
+  bars: SmallCount,
+  lean: Lean,
+) {
+  var entry = sized(100 + plan.top, plan.depth)
+  entry.apply(:edges(EdgeEntry.of(plan.left), EdgeEntry.of(plan.right)))
+  for (side, edges) in [(Side.left, Edges.left), (Side.right, Edges.right)] {
+    uncut = finish_of(changed(entry, :cut(side, "AP"))) else panic("there's no panel")
+    wanted = uncut - lean.loss(bars)
+    expected = if bars <= plan.depth { some(wanted) } else { none }
+    expect finish_after_taper(entry, wanted, edges) == expected
+  }
 }

@@ -1,0 +1,76 @@
+part of panel_entry
+
+proof fn panel_reads_back(entry: PanelEntry, suggested: Panel) {
+  require reads_as(entry.top, suggested.top), reads_as(entry.depth, suggested.depth)
+  require entry.left == EdgeEntry.of(suggested.left.plan),
+    entry.right == EdgeEntry.of(suggested.right.plan)
+  claim entry.outcome() is :ready(made)
+    and made.finish() == suggested.finish()
+    and made.top == suggested.top
+    and made.depth == suggested.depth
+    and is_same_edge(made.left.plan, suggested.left.plan)
+    and is_same_edge(made.right.plan, suggested.right.plan)
+
+  edge_reads_back(suggested.left.plan)
+  edge_reads_back(suggested.right.plan)
+  panel.every_panel_is_cut_to_its_plan(suggested)
+  prove entry.plan() is not none
+  if entry.plan() is some(typed) {
+    prove is_same_edge(typed.left, suggested.left.plan)
+      and is_same_edge(typed.right, suggested.right.plan)
+    prove every row in 0..=typed.depth {
+      typed.counted_width(row) == suggested.plan().counted_width(row)
+    }
+
+    prove typed.can_be_cut()
+  }
+}
+
+proof fn edge_reads_back(plan: EdgePlan) {
+  claim EdgeEntry.of(plan).plan() is some(back) and is_same_edge(back, plan)
+
+  if EdgeEntry.of(plan).plan() is some(back) and back.cut != plan.cut {
+    prove every row: Size {
+      every on_knot: Bool {
+        back.cut.step_below(row, on_knot) == plan.cut.step_below(row, on_knot)
+          and back.cut.bars_above(row, on_knot) == plan.cut.bars_above(row, on_knot)
+      }
+    } by {
+      one_kind_of_snip(back.cut, back.cut.snips[0], row, on_knot)
+      one_kind_of_snip(plan.cut, back.cut.snips[0], row, on_knot)
+    }
+  }
+}
+
+// If a cut is all points or all bars, it doesn't matter how many of them are in its repeat.
+proof fn one_kind_of_snip(written: Cut, kind: Snip, row: Int, on_knot: Bool) {
+  require row >= 0, every snip in written.snips { snip == kind }
+  claim written.step_below(row, on_knot) == step_of_only(kind, row + Int(on_knot))
+  claim written.bars_above(row, on_knot) == if kind == :bar { row } else { 0 }
+
+  steps_alternate(written.snips, kind)
+  prove if kind == :point {
+    written.place_at(row, on_knot) % 2 == (row + Int(on_knot)) % 2
+  } by {
+    even_repeat_keeps_parity(row + Int(on_knot), written.snips.size)
+  }
+
+  if row > 0 { one_kind_of_snip(written, kind, row - 1, on_knot) }
+}
+
+proof fn even_repeat_keeps_parity(row: Int, points: Int) {
+  require row >= 0, points > 0
+  claim row.floor_mod(2 * points) % 2 == row % 2
+}
+
+spec fn step_of_only(kind: Snip, at: Int) -> Step {
+  if kind == :bar { :bar } else if at % 2 == 0 { :onto_point } else { :off_point }
+}
+
+proof fn steps_alternate(snips: [Snip], kind: Snip) {
+  require every snip in snips { snip == kind }
+  claim snips.flat_map(steps_of).size == if kind == :bar { snips.size } else { 2 * snips.size }
+  claim every at, step in snips.flat_map(steps_of) { step == step_of_only(kind, at) }
+
+  if snips.size > 0 { steps_alternate(snips[..snips.size - 1], kind) }
+}
