@@ -35,7 +35,7 @@ pub fn SeamEdge.apply(edit self, change: EdgeChange) {
   }
 }
 
-fn SeamEdge.title(self, panels: [PanelEntry]) -> Text {
+pub fn SeamEdge.title(self, panels: [PanelEntry]) -> Text {
   id = @panel_id else return "Old net"
   entry = panels.first_where(other => other.id == id) else return "Removed panel"
   "{entry.title()} {@border.name}"
@@ -48,7 +48,31 @@ pub fn SeamEntry.title(self, panels: [PanelEntry]) -> Text {
 // `length` is in half meshes. An edge of whole meshes may have one of them split between its ends.
 pub data Measured { title: Text, length: Size, has_split_mesh: Bool = false }
 
+// The half meshes along the edge that was chosen, worked out from what was typed. It's none if
+// that can't be read, or if its panel is gone or can't be cut.
+pub spec fn SeamEdge.counted_length(self, panels: [PanelEntry]) -> Int? {
+  id = @panel_id else return try count_in(@counted)
+  entry = try panels.first_where(other => other.id == id)
+  plan = try entry.plan()
+  if not plan.can_be_cut() { return none }
+  match @border {
+    :top => plan.top
+    :bottom => plan.counted_width(plan.depth)
+    :side => plan.depth
+  }
+}
+
+pub spec fn Measured.is_of(self, edge: SeamEdge, panels: [PanelEntry]) -> Bool {
+  @title == edge.title(panels) and edge.counted_length(panels) == some(@length)
+}
+
 fn SeamEdge.measure(self, panels: [PanelEntry]) -> Measured? {
+  claim if result is some(measured) {
+    measured.is_of(self, panels)
+  } else {
+    @counted_length(panels) is none
+  }
+
   title = @title(panels)
   id = @panel_id else return Measured { title, length: try count_in(@counted) }
   entry = try panels.first_where(other => other.id == id)
@@ -61,6 +85,9 @@ fn SeamEdge.measure(self, panels: [PanelEntry]) -> Measured? {
 }
 
 fn has_split_finish(panel: Panel) -> Bool {
+  // No knot of the bottom row is left loose. Each is joined, or tied in with the starting knot.
+  claim twine.knots_in(panel, panel.depth).size() == meshes_to_join(panel.finish()) + Int(result)
+
   twine.knots_in(panel, panel.depth).size() > meshes_to_join(panel.finish())
 }
 
@@ -73,6 +100,29 @@ pub fn SeamEntry.outcome(self, panels: [PanelEntry]) -> SeamOutcome {
   claim if result is :ready(joining) {
     joining.seam.longer == meshes_to_join(joining.longer.length)
       and joining.seam.shorter == meshes_to_join(joining.shorter.length)
+  }
+
+  spec first_length = @first.counted_length(panels)
+  spec second_length = @second.counted_length(panels)
+  claim (result is :uncounted(:first)) == (first_length is none)
+  claim (result is :uncounted(:second)) == (first_length is not none and second_length is none)
+
+  // Those are the two edges that were chosen, each under its own name.
+  claim if result is :ready(joining) {
+    joining.longer.length >= joining.shorter.length
+      and ((joining.longer.is_of(@first, panels) and joining.shorter.is_of(@second, panels))
+        or (joining.longer.is_of(@second, panels) and joining.shorter.is_of(@first, panels)))
+  }
+
+  // It's refused just when one has more than twice the other's meshes, with an odd half as one.
+  claim if first_length is some(one) and second_length is some(other) {
+    most = max(one, other).ceil_div(2)
+    fewest = min(one, other).ceil_div(2)
+    match result {
+      :ready(_) => most <= 2 * fewest
+      :too_unequal(edges) => most > 2 * fewest and edges.longer == most and edges.shorter == fewest
+      :uncounted(_) => false
+    }
   }
 
   first = @first.measure(panels) else return :uncounted(:first)

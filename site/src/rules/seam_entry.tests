@@ -29,3 +29,20 @@ test "a seam has no plan while its panel is gone or can't be cut" {
   expect entry.outcome([]) is :uncounted(:second)
   expect entry.outcome(panels_of_depth("99")) is :uncounted(:second)
 }
+
+test "an odd half counts as a whole mesh when a seam is refused" {
+  outcomes = ["14", "14½", "60", "60½"].map(counted => {
+    (hand, top) = (SeamEdge { counted }, belly(:top))
+    outcome = SeamEntry { id: 1, first: hand, second: top }.outcome(panels_of_depth("8"))
+    expect SeamEntry { id: 1, first: top, second: hand }.outcome(panels_of_depth("8")) == outcome
+    if outcome is :too_unequal(edges) {
+      "{edges.longer} to {edges.shorter}"
+    } else if outcome is :ready(_) {
+      "ready"
+    } else {
+      ""
+    }
+  })
+
+  expect outcomes == ["30 to 14", "ready", "ready", "61 to 30"]
+}
