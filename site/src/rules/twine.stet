@@ -6,9 +6,20 @@ import ./cut { Snip }
 import ./panel { Panel, Side }
 import ./runs { runs_of }
 
+part proofs/twine
+
 pub data Knot { x: Int, row: Int }
 
+// The top row and every second one below it have their knots at the odd places.
+pub spec fn is_knot(panel: Panel, x: Int, row: Int) -> Bool {
+  0 <= row <= panel.depth
+    and x.floor_mod(2) != row % 2
+    and panel.left.insets[row] <= x <= panel.top - panel.right.insets[row]
+}
+
 fn has_knot(panel: Panel, x: Int, row: Int) -> Bool {
+  claim result == is_knot(panel, x, row)
+
   0 <= row <= panel.depth and panel.left_at(row) <= x <= panel.right_at(row) and (x + row) % 2 != 0
 }
 
@@ -20,7 +31,7 @@ pub fn KnotRow.size(self) -> Int { (@last - @first) / 2 + 1 }
 pub fn knots_in(panel: Panel, row: Int) -> KnotRow {
   require 0 <= row <= panel.depth
   claim every x: Int {
-    has_knot(panel, x, row) == (result.first <= x <= result.last and (x - result.first) % 2 == 0)
+    is_knot(panel, x, row) == (result.first <= x <= result.last and (x - result.first) % 2 == 0)
   }
 
   // The drawing agrees with the count. Each knot is a mesh, or half of one if it's on the very
@@ -38,14 +49,65 @@ pub fn knots_in(panel: Panel, row: Int) -> KnotRow {
 // A straight run of bars. Drawing these in place of single bars keeps a large panel quick.
 pub data Strand { top: Knot, bottom: Knot }
 
+// How far a diagonal moves to the right in each row.
+pub type Slant = Int where it == 1 or it == -1
+
+// The place for one bar, going down from `top`. It has twine if there's a knot at both of its ends.
+pub data Leg { top: Knot, slant: Slant }
+
+pub spec fn has_twine(panel: Panel, leg: Leg) -> Bool {
+  is_knot(panel, leg.top.x, leg.top.row) and is_knot(panel, leg.top.x + leg.slant, leg.top.row + 1)
+}
+
+pub spec fn is_down_from(top: Knot, knot: Knot, slant: Int) -> Bool {
+  knot.row >= top.row
+    and knot.row - top.row == if slant == 1 { knot.x - top.x } else { top.x - knot.x }
+}
+
+pub spec fn Strand.is_diagonal(self) -> Bool {
+  @top != @bottom and (is_down_from(@top, @bottom, 1) or is_down_from(@top, @bottom, -1))
+}
+
+pub spec fn Strand.draws(self, leg: Leg) -> Bool {
+  is_down_from(@top, leg.top, leg.slant)
+    and is_down_from(leg.top, @bottom, leg.slant)
+    and leg.top != @bottom
+}
+
+pub spec fn times_drawn(drawn: [Strand], leg: Leg) -> Int {
+  drawn.count(strand => strand.draws(leg))
+}
+
 pub fn strands(panel: Panel) -> List<Strand> {
+  // Every bar between two knots is drawn once, and nothing else is drawn.
+  claim every strand in result { strand.is_diagonal() }
+  claim every leg: Leg { times_drawn(result, leg) == Int(has_twine(panel, leg)) }
+
   var found = List<Strand>()
-  for top in rim(panel) {
-    for slant in [1, -1] {
+  tops = rim(panel)
+  for at, top in tops {
+    invariant every strand in found { strand.is_diagonal() }
+    invariant every leg: Leg {
+      times_drawn(found, leg) == starts_among(panel, tops[..at], leg)
+    }
+
+    for turn, slant in [1, -1] {
+      invariant every strand in found { strand.is_diagonal() }
+      invariant every leg: Leg {
+        is_done = turn == 2 or (turn == 1 and leg.slant == 1)
+        times_drawn(found, leg)
+          == starts_among(panel, tops[..at], leg) + Int(is_done and starts_at(panel, top, leg))
+      }
+
       if has_knot(panel, top.x - slant, top.row - 1) { continue }
       bottom = follow(panel, top, slant)
+      proof strand_draws_its_own(panel, Strand { top, bottom }, slant)
       if bottom != top { found.push(Strand { top, bottom }) }
     }
+  }
+
+  prove every leg: Leg { starts_among(panel, tops, leg) == Int(has_twine(panel, leg)) } by {
+    strand_starts_on_rim(panel, leg)
   }
 
   found
@@ -53,9 +115,20 @@ pub fn strands(panel: Panel) -> List<Strand> {
 
 // The knots where a strand can start, which are those of the top row and the ends of the others.
 fn rim(panel: Panel) -> List<Knot> {
+  claim every knot in result { is_knot(panel, knot.x, knot.row) }
+  claim every knot: Knot {
+    if is_on_rim(panel, knot.x, knot.row) { result.count_of(knot) == 1 }
+  }
+
   top = knots_in(panel, 0)
   var knots = List.filled_by(top.size(), at => Knot { x: top.first + 2 * at, row: 0 })
-  for row in 1..=panel.depth {
+  proof top_row_has_each_once(knots, top.first)
+  for row in 1..panel.depth + 1 {
+    invariant every knot in knots { is_knot(panel, knot.x, knot.row) }
+    invariant every knot: Knot {
+      if is_on_rim(panel, knot.x, knot.row) { knots.count_of(knot) == Int(knot.row < row) }
+    }
+
     ends = knots_in(panel, row)
     knots.push(Knot { x: ends.first, row })
     if ends.last != ends.first { knots.push(Knot { x: ends.last, row }) }
@@ -64,10 +137,16 @@ fn rim(panel: Panel) -> List<Knot> {
   knots
 }
 
-// Goes down a diagonal to its last knot, moving `slant` to the right in each row.
-fn follow(panel: Panel, top: Knot, slant: Int) -> Knot {
+// Goes down a diagonal to its last knot.
+fn follow(panel: Panel, top: Knot, slant: Slant) -> Knot {
+  proved require is_knot(panel, top.x, top.row)
+  claim is_unbroken(panel, top, result, slant)
+    and not is_knot(panel, result.x + slant, result.row + 1)
+
   var end = top
   while has_knot(panel, end.x + slant, end.row + 1) {
+    invariant is_unbroken(panel, top, end, slant)
+
     end = Knot { x: end.x + slant, row: end.row + 1 }
   }
 

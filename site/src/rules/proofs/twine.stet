@@ -1,0 +1,92 @@
+// Why the strands draw each bar once: going up from a bar leads to just one knot, which is on the
+// rim.
+part of twine
+
+// A knot of the top row, or one with no neighbor on one side.
+spec fn is_on_rim(panel: Panel, x: Int, row: Int) -> Bool {
+  is_knot(panel, x, row)
+    and (row == 0 or not is_knot(panel, x - 2, row) or not is_knot(panel, x + 2, row))
+}
+
+spec fn x_along(from: Knot, row: Int, slant: Int) -> Int {
+  if slant == 1 { from.x + (row - from.row) } else { from.x - (row - from.row) }
+}
+
+spec fn is_unbroken(panel: Panel, top: Knot, bottom: Knot, slant: Int) -> Bool {
+  is_down_from(top, bottom, slant)
+    and every row in top.row..=bottom.row { is_knot(panel, x_along(top, row, slant), row) }
+}
+
+// Goes up a diagonal to its first knot.
+spec fn first_knot(panel: Panel, knot: Knot, slant: Slant) -> Knot {
+  decreases max(knot.row, 0)
+  claim not is_knot(panel, result.x - slant, result.row - 1)
+  claim if is_knot(panel, knot.x, knot.row) { is_unbroken(panel, result, knot, slant) }
+
+  if not is_knot(panel, knot.x - slant, knot.row - 1) { return knot }
+  first_knot(panel, Knot { x: knot.x - slant, row: knot.row - 1 }, slant)
+}
+
+spec fn starts_at(panel: Panel, top: Knot, leg: Leg) -> Bool {
+  has_twine(panel, leg) and first_knot(panel, leg.top, leg.slant) == top
+}
+
+spec fn starts_among(panel: Panel, tops: [Knot], leg: Leg) -> Int {
+  if has_twine(panel, leg) { tops.count_of(first_knot(panel, leg.top, leg.slant)) } else { 0 }
+}
+
+proof fn strand_draws_its_own(panel: Panel, strand: Strand, slant: Slant) {
+  require is_unbroken(panel, strand.top, strand.bottom, slant)
+  require not is_knot(panel, strand.top.x - slant, strand.top.row - 1)
+  require not is_knot(panel, strand.bottom.x + slant, strand.bottom.row + 1)
+  claim every leg: Leg {
+    strand.draws(leg) == (leg.slant == slant and starts_at(panel, strand.top, leg))
+  } by {
+    spec first = first_knot(panel, leg.top, leg.slant)
+    prove if strand.draws(leg) { leg.slant == slant and starts_at(panel, strand.top, leg) } by {
+      prove leg.slant == slant
+      prove is_knot(panel, x_along(strand.top, leg.top.row, slant), leg.top.row)
+      prove is_knot(panel, x_along(strand.top, leg.top.row + 1, slant), leg.top.row + 1)
+      prove if first.row > strand.top.row {
+        is_knot(panel, x_along(strand.top, first.row - 1, slant), first.row - 1)
+      }
+
+      prove if first.row < strand.top.row {
+        is_knot(panel, x_along(first, strand.top.row - 1, slant), strand.top.row - 1)
+      }
+    }
+
+    prove if leg.slant == slant and starts_at(panel, strand.top, leg) { strand.draws(leg) } by {
+      prove if leg.top.row > strand.bottom.row {
+        is_knot(panel, x_along(first, strand.bottom.row + 1, slant), strand.bottom.row + 1)
+      }
+    }
+  }
+}
+
+proof fn strand_starts_on_rim(panel: Panel, leg: Leg) {
+  spec first = first_knot(panel, leg.top, leg.slant)
+  claim if has_twine(panel, leg) { is_on_rim(panel, first.x, first.row) }
+
+  if has_twine(panel, leg) {
+    prove is_knot(panel, x_along(first, first.row, leg.slant), first.row)
+    if first.row > 0 { edges_move_by_halves(panel, first.row - 1) }
+  }
+}
+
+proof fn edges_move_by_halves(panel: Panel, row: Int) {
+  require 0 <= row < panel.depth
+  claim (panel.left.insets[row + 1] - panel.left.insets[row]).abs() <= 1
+  claim (panel.right.insets[row + 1] - panel.right.insets[row]).abs() <= 1
+}
+
+proof fn top_row_has_each_once(knots: [Knot], first: Int) {
+  require every at, knot in knots { knot.row == 0 and knot.x == first + 2 * at }
+  claim every knot: Knot {
+    knots.count_of(knot) == Int(
+      knot.row == 0 and first <= knot.x < first + 2 * knots.size and (knot.x - first) % 2 == 0
+    )
+  }
+
+  if knots.size > 0 { top_row_has_each_once(knots[..knots.size - 1], first) }
+}
