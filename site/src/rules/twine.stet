@@ -156,17 +156,46 @@ fn follow(panel: Panel, top: Knot, slant: Slant) -> Knot {
 // A leg of twine that the knife went through. It hangs from `knot`, and used to reach `lost_knot`.
 pub data LooseEnd { knot: Knot, lost_knot: Knot, snip: Snip }
 
-// Each step of an edge cuts one leg, which belongs to whichever of its two rows sticks out further.
-pub fn loose_ends(panel: Panel, side: Side) -> List<LooseEnd> {
-  List.filled_by(panel.depth, row => {
-    (upper, lower) = (end_knot(panel, side, row), end_knot(panel, side, row + 1))
-    (outer, inner) = if upper.x == lower.x + side.outward { (upper, lower) } else { (lower, upper) }
-    LooseEnd {
-      knot: outer,
-      lost_knot: Knot { x: outer.x + side.outward, row: inner.row },
-      snip: if panel.edge(side).steps[row] == :bar { :bar } else { :point },
+// A leg between this row and the next leads out of the panel on this side, from `knot` to `lost`.
+pub spec fn is_cut_through(panel: Panel, side: Side, row: Int, knot: Knot, lost: Knot) -> Bool {
+  is_knot(panel, knot.x, knot.row)
+    and not is_knot(panel, lost.x, lost.row)
+    and lost.x - knot.x == (if side == :left { -1 } else { 1 })
+    and min(knot.row, lost.row) == row
+    and max(knot.row, lost.row) == row + 1
+}
+
+// It's the only leg that's cut through below this row, and it's marked with the edge's step there.
+pub spec fn LooseEnd.is_below(self, panel: Panel, side: Side, row: Int) -> Bool {
+  steps = if side == :left { panel.left.steps } else { panel.right.steps }
+  is_cut_through(panel, side, row, @knot, @lost_knot)
+    and (@snip == :bar) == (steps[row] == :bar)
+    and every other: LooseEnd {
+      if is_cut_through(panel, side, row, other.knot, other.lost_knot) { other.knot == @knot }
     }
-  })
+}
+
+pub fn loose_ends(panel: Panel, side: Side) -> List<LooseEnd> {
+  claim result.size == panel.depth
+  claim every row, end in result { end.is_below(panel, side, row) }
+
+  List.filled_by(panel.depth, row => loose_end_below(panel, side, row))
+}
+
+// Each step of an edge cuts one leg, which belongs to whichever of its two rows sticks out further.
+fn loose_end_below(panel: Panel, side: Side, row: Int) -> LooseEnd {
+  require 0 <= row < panel.depth
+  claim result.is_below(panel, side, row)
+
+  proof edges_move_by_halves(panel, row)
+  (upper, lower) = (end_knot(panel, side, row), end_knot(panel, side, row + 1))
+  prove (upper.x - lower.x).abs() == 1
+  (outer, inner) = if upper.x == lower.x + side.outward { (upper, lower) } else { (lower, upper) }
+  LooseEnd {
+    knot: outer,
+    lost_knot: Knot { x: outer.x + side.outward, row: inner.row },
+    snip: if panel.edge(side).steps[row] == :bar { :bar } else { :point },
+  }
 }
 
 pub fn end_knot(panel: Panel, side: Side, row: Int) -> Knot {

@@ -50,7 +50,7 @@ test "the strands draw every bar once, and nothing else" (plan: SmallPlan) {
   expect drawn.sorted() == every_bar(panel)
 }
 
-test "a point cuts two legs of its knot, and a bar cuts one" (plan: SmallPlan, side: Side) {
+fn expect_legs_cut(plan: SmallPlan, side: Side) {
   panel = plan.panel() else return
   ends = loose_ends(panel, side)
   for end in ends {
@@ -59,6 +59,17 @@ test "a point cuts two legs of its knot, and a bar cuts one" (plan: SmallPlan, s
 
     is_whole_point = end.snip == :point and 0 < end.knot.row < panel.depth
     expect ends.count(other => other.knot == end.knot) == if is_whole_point { 2 } else { 1 }
+  }
+}
+
+test "a point cuts two legs of its knot, and a bar cuts one" (plan: SmallPlan, side: Side) {
+  expect_legs_cut(plan, side)
+}
+
+test "that holds for every short cut, and from a knot too" {
+  (top, depth, side) = (each(39, 40), each(17, 18), each(Side.left, Side.right))
+  for edge in short_edges(5) {
+    expect_legs_cut(SmallPlan { top, depth, left: edge, right: edge }, side)
   }
 }
 
