@@ -11,7 +11,8 @@ pub fn type_panel(tab: BrowserTab, top: Str, depth: Str, left: Str, right: Str) 
 // The numbers in each piece of a path, so "M8 0L16 10" is [8, 0, 16, 10].
 pub fn strokes(tab: BrowserTab, selector: Str) -> List<List<Int>> {
   path = tab.attribute(css(selector), "d") else panic("that isn't a path")
-  spaced = path.replace("L", " ").replace("l", " ").replace("H", " ").replace("Z", "")
+  spaced =
+    path.replace("L", " ").replace("l", " ").replace("H", " ").replace("h", " ").replace("Z", "")
   pieces = spaced.split('M').list().filter(piece => not piece.is_empty())
   pieces.map(piece => piece.words().list().map(word => word.to_int() else panic("not a number")))
 }
