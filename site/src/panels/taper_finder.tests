@@ -41,6 +41,30 @@ test "a taper on one edge leaves the other's cut alone" {
   expect (tab.value("Left edge cut"), tab.value("Right edge cut")) == ("1P2B", "1P1B")
 }
 
+test "a taper on one edge finishes as wanted, and the other keeps its slant" {
+  (recut, kept) = each(("Left", "Right"), ("Right", "Left"))
+  tab = open_tab("/")
+  type_panel(tab, each("30", "30½"), "11½", "2B1P", "2B1P")
+  tab.type("{kept} edge slant", "Widens")
+  tab.type("Taper on", "{recut} edge only")
+  for wanted in ["25½", "33", "47"] {
+    tab.type("Width to finish at", wanted)
+    tab.click("Use these cuts")
+    expect tab.texts(css("#finish")) == ["{wanted} meshes"]
+    expect (tab.value("{kept} edge cut"), tab.value("{kept} edge slant")) == ("2B1P", "outward")
+  }
+}
+
+test "cuts are in use however they're spelled, but not if one slants the other way" {
+  tab = open_tab("/")
+  type_panel(tab, "50", "18", "1n 4b", "PBBBB")
+  tab.type("Width to finish at", "26")
+  expect tab.is_disabled("These cuts are in use")
+  tab.type(each("Left edge slant", "Right edge slant"), "Widens")
+  tab.click("Use these cuts")
+  expect tab.texts(css("#finish")) == ["26 meshes"]
+}
+
 test "an impossible taper is refused, with what would work" {
   tab = open_tab("/")
   type_panel(tab, "50", "10", "AP", "AP")
