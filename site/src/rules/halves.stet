@@ -30,10 +30,6 @@ pub fn parse(typed: Str) -> Count fails CountError {
 
   if typed.is_blank() { fail CountError.blank }
 
-  prove every count: Count {
-    if typed == written(count) { typed.trim() == typed }
-  }
-
   (digits, half) = split_half(typed.trim())
   if not digits.bytes.all(byte => byte.is_digit()) { fail CountError.unreadable }
   if digits.is_empty() { fail CountError.too_few }

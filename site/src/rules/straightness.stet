@@ -83,7 +83,6 @@ proof fn near_both_corners(row: Int, inset: Int, depth: Int, loss: Int, rows: In
   spec limit = one_mesh * rows - 1
   prove -(depth - row) * limit <= (depth - row) * from_top <= (depth - row) * limit
   prove -row * limit <= row * from_bottom <= row * limit
-  prove -depth * limit <= (inset * depth - row * loss) * rows <= depth * limit
 }
 
 // Limits on the drift of a repeat that's being built, which will have this many points and bars.

@@ -87,12 +87,13 @@ pub fn strands(panel: Panel) -> List<Strand> {
   tops = rim(panel)
   for at, top in tops {
     invariant every strand in found { strand.is_diagonal() }
+
+    // A bar is drawn when the loop reaches the first knot of its diagonal.
     invariant every leg: Leg {
       times_drawn(found, leg) == starts_among(panel, tops[..at], leg)
     }
 
     for turn, slant in [1, -1] {
-      invariant every strand in found { strand.is_diagonal() }
       invariant every leg: Leg {
         is_done = turn == 2 or (turn == 1 and leg.slant == 1)
         times_drawn(found, leg)
@@ -145,8 +146,6 @@ fn follow(panel: Panel, top: Knot, slant: Slant) -> Knot {
 
   var end = top
   while has_knot(panel, end.x + slant, end.row + 1) {
-    invariant is_unbroken(panel, top, end, slant)
-
     end = Knot { x: end.x + slant, row: end.row + 1 }
   }
 

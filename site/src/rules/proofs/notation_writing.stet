@@ -37,14 +37,11 @@ proof fn count_reads_back(times: Int, snip: Snip) {
   claim is_plain(text) and spelled(text) == repeated([snip], times)
 
   number_reads_back(times, snip.letter)
-  prove unspaced(text) == text
 }
 
 proof fn number_reads_back(number: Int, rest: [u8]) {
   require 1 <= number <= most_snips, rest.size == 0 or rest[0] is not '0'..='9'
   claim number_at(signed_decimal(number) + rest) == some((number, rest))
-
-  prove (signed_decimal(number) + rest).skip(0, digits) == signed_decimal(number).size
 }
 
 spec fn are_pairs_of(pairs: [Text], counts: [Text]) -> Bool {
@@ -62,12 +59,7 @@ proof fn pairs_spell_counts(counts: [Text], pairs: [Text]) {
     runs_read_on(counts[0], counts[1])
     prove is_plain(pairs[0]) and spelled(pairs[0]) == spelled(counts[0]) + spelled(counts[1])
     pairs_spell_counts(counts[2..], pairs[1..])
-    first_is_spelled_first(pairs)
     first_is_spelled_first(counts)
-    first_is_spelled_first(counts[1..])
-    prove counts[1..][1..] == counts[2..]
-  } else {
-    prove pairs == counts
   }
 }
 
@@ -97,10 +89,6 @@ proof fn runs_read_on(text: [u8], next: [u8]) {
 
   if text.size > 0 {
     spec end = text.skip(0, digits)
-    prove unspaced(text) == text and unspaced(text + next) == text + next
-    prove end < text.size and (text + next).skip(0, digits) == end
-    prove (text + next)[..end] == text[..end]
-    prove (text + next)[end..][1..] == text[end..][1..] + next
     runs_read_on(text[end..][1..], next)
   }
 }
@@ -138,18 +126,12 @@ proof fn words_mean_groups(groups: [Run<Text>], words: [Text]) {
     space_is_skipped(with_x(words[1..].join(" ")))
   }
 
-  prove words.join(" ") == words[0] + rest
-  prove meaning(with_x(rest)) == some(all_spelled(spread(groups[1..])))
   sign_is_replaced(first.item, first.times, rest)
   word_reads_on(first.item, first.times, with_x(rest))
   first_is_spread_first(groups)
 }
 
-proof fn space_is_skipped(text: [u8]) {
-  claim meaning(" " + text) == meaning(text)
-
-  prove unspaced(" " + text) == unspaced(text)
-}
+proof fn space_is_skipped(text: [u8]) { claim meaning(" " + text) == meaning(text) }
 
 proof fn word_reads_on(pair: [u8], times: Int, rest: [u8]) {
   require is_plain(pair), 1 <= times <= most_snips, rest.size == 0 or rest[0] == ' '
@@ -175,7 +157,6 @@ proof fn sign_is_replaced(pair: [u8], times: Int, rest: [u8]) {
   claim with_x(word_for(pair, times, "×") + rest) == word_for(pair, times, "X") + with_x(rest)
   claim is_tidy(word_for(pair, times, "×"))
 
-  ascii_is_kept(pair, rest)
   ascii_is_kept("(" + pair + ")", "×" + signed_decimal(times) + rest)
   prove with_x("×" + signed_decimal(times) + rest) == "X" + with_x(signed_decimal(times) + rest)
   ascii_is_kept(signed_decimal(times), rest)

@@ -1,3 +1,4 @@
+// Why cuts that are written into the fields make the panel that they came from.
 part of panel_entry
 
 proof fn panel_reads_back(entry: PanelEntry, suggested: Panel) {
@@ -14,7 +15,6 @@ proof fn panel_reads_back(entry: PanelEntry, suggested: Panel) {
   edge_reads_back(suggested.left.plan)
   edge_reads_back(suggested.right.plan)
   panel.every_panel_is_cut_to_its_plan(suggested)
-  prove entry.plan() is not none
   if entry.plan() is some(typed) {
     prove is_same_edge(typed.left, suggested.left.plan)
       and is_same_edge(typed.right, suggested.right.plan)
@@ -49,18 +49,7 @@ proof fn one_kind_of_snip(written: Cut, kind: Snip, row: Int, on_knot: Bool) {
   claim written.bars_above(row, on_knot) == if kind == :bar { row } else { 0 }
 
   steps_alternate(written.snips, kind)
-  prove if kind == :point {
-    written.place_at(row, on_knot) % 2 == (row + Int(on_knot)) % 2
-  } by {
-    even_repeat_keeps_parity(row + Int(on_knot), written.snips.size)
-  }
-
   if row > 0 { one_kind_of_snip(written, kind, row - 1, on_knot) }
-}
-
-proof fn even_repeat_keeps_parity(row: Int, points: Int) {
-  require row >= 0, points > 0
-  claim row.floor_mod(2 * points) % 2 == row % 2
 }
 
 spec fn step_of_only(kind: Snip, at: Int) -> Step {

@@ -41,26 +41,6 @@ proof fn strand_draws_its_own(panel: Panel, strand: Strand, slant: Slant) {
   require not is_knot(panel, strand.bottom.x + slant, strand.bottom.row + 1)
   claim every leg: Leg {
     strand.draws(leg) == (leg.slant == slant and starts_at(panel, strand.top, leg))
-  } by {
-    spec first = first_knot(panel, leg.top, leg.slant)
-    prove if strand.draws(leg) { leg.slant == slant and starts_at(panel, strand.top, leg) } by {
-      prove leg.slant == slant
-      prove is_knot(panel, x_along(strand.top, leg.top.row, slant), leg.top.row)
-      prove is_knot(panel, x_along(strand.top, leg.top.row + 1, slant), leg.top.row + 1)
-      prove if first.row > strand.top.row {
-        is_knot(panel, x_along(strand.top, first.row - 1, slant), first.row - 1)
-      }
-
-      prove if first.row < strand.top.row {
-        is_knot(panel, x_along(first, strand.top.row - 1, slant), strand.top.row - 1)
-      }
-    }
-
-    prove if leg.slant == slant and starts_at(panel, strand.top, leg) { strand.draws(leg) } by {
-      prove if leg.top.row > strand.bottom.row {
-        is_knot(panel, x_along(first, strand.bottom.row + 1, slant), strand.bottom.row + 1)
-      }
-    }
   }
 }
 
@@ -68,10 +48,7 @@ proof fn strand_starts_on_rim(panel: Panel, leg: Leg) {
   spec first = first_knot(panel, leg.top, leg.slant)
   claim if has_twine(panel, leg) { is_on_rim(panel, first.x, first.row) }
 
-  if has_twine(panel, leg) {
-    prove is_knot(panel, x_along(first, first.row, leg.slant), first.row)
-    if first.row > 0 { edges_move_by_halves(panel, first.row - 1) }
-  }
+  if has_twine(panel, leg) and first.row > 0 { edges_move_by_halves(panel, first.row - 1) }
 }
 
 proof fn edges_move_by_halves(panel: Panel, row: Int) {
