@@ -13,7 +13,7 @@ expect parse(each("1P2", "3", "3(PB)")) fails NotationError.missing_letter
 expect parse(each("0P2B", "(PB)x0")) fails NotationError.zero
 
 expect parse(
-  each("(1P", "1P)", "(PB)", "()x2", "((P)x2)x2", "(PB)x31P")
+  each("(1P", "1P)", "(PB)", "(PB)x", "()x2", "((P)x2)x2", "(PB)x31P")
 ) fails NotationError.brackets
 
 expect parse(
