@@ -9,6 +9,10 @@ It's written in Stet, whose pages are experimental. It has only been tried in Ch
     stet test           # runs the tests
     stet release        # writes the site to site/dist
 
+## An open question
+
+Should a taper on one edge try other cuts before it's refused? Today it tries only one, so in a very narrow panel it can refuse a taper that's possible. Take a panel 1 mesh wide and 3 deep, whose left edge narrows by `1B1P`. Finishing at 1 on the right edge is refused, though widening by `1B1P` would do it.
+
 ## Using it
 
 - **Panels.** Type the top width and the depth in meshes (`24`, `24.5` or `24½`), and a cut for each edge. Or type the width that you want to finish at, and use the cuts that it suggests. Below the drawing, "Next cut" keeps your place along each edge.
@@ -27,32 +31,39 @@ The brief leaves these open, and a yard may have other habits.
 - A panel is at least one mesh wide in every row. A typed count is from 1 to 1000 meshes.
 - There are no sideways mesh cuts (`T` or `M`), so a taper that's steeper than all bars is impossible.
 - In a seam, an odd half mesh is taken up like a whole one. Two halves at the ends of a bottom row count as one mesh, and the page says to tie the first in with the starting knot. A side has as many meshes as its panel is deep.
-- A join takes up two meshes at most, so a seam is refused if one edge is more than twice the other.
+- A join takes up two meshes at most, so a seam is refused if one edge is more than twice the other, counting an odd half as one.
 
 ## What's proved
 
-These hold for every input, for calls that return. The code is in site/src/rules.
+These hold for every input, for calls that return. They're about the code in site/src/rules, and none is about what a screen shows.
 
-- **Widths are exact.** Every row's width is the top width, less or plus half a mesh for each bar above it. A panel is refused just when some row would be under one mesh (panel.stet, edge.stet). That an edge repeats its points and bars in the written order is only tested.
-- **The knots agree with the count.** The knots that are laid out for a row are just those between its edges, and they add up to its width (twine.stet).
-- **A suggested taper finishes at exactly the wanted width,** with the same top and depth, and leaves alone an edge that it was told to keep (taper.stet, rate.stet).
-- **An impossible taper is refused.** One is only called too steep if no mix of points and bars could make it. On both edges, every other taper gets a cut. On one edge, it's also refused if the suggested cut would run into the edge that's kept, though an uneven cut might not.
-- **A seam uses every mesh of both edges once,** in order, with one or two of the longer edge in each join. It's refused just when one edge is more than twice the other (seam.stet).
+- **An edge follows the cut that was written,** point by point and bar by bar, whether or not it starts on a knot (cut.stet).
+- **Widths are exact.** Every row's width is the top width, less or plus half a mesh for each written bar above it. Each count, cut and slant comes from its own field (panel.stet, panel_entry.stet).
+- **A panel that can be read is refused just when some row would be under one mesh,** and the row that's named is the first. "Stop at … deep" gives a panel, and the same cuts can't go deeper (panel.stet, panel_entry.stet).
+- **The knots and twine agree with the count.** The knots that are laid out for a row are just those between its edges, and they add up to its width. The twine is every bar between two of those knots, once, and nothing else. The cut ends are just the legs that lead out through a side, each marked as a point or a bar by the cut at that depth (twine.stet).
+- **A suggested taper finishes at exactly the wanted width,** with the same top and depth, and leaves alone an edge that it was told to keep. That's still so once its cuts have been written into the fields and read again. Each new edge is less than a mesh from a straight line, and two share the taper to within half a mesh (taper.stet, rate.stet, panel_entry.stet).
+- **An impossible taper is refused.** One is only called too steep if no mix of points and bars could make it. On both edges, every other taper gets a cut. On one edge, it's also refused just when the suggested cut would leave a row under one mesh, and the first such row is named. That only happens if one edge leans out to make room for the other, and only at a row where even a ruled line would leave under two meshes (taper.stet).
+- **A count or a cut that the page writes reads back the same,** for any that could be typed. A cut of only points or only bars comes back as `AP` or `AB`, which takes the same steps (halves.stet, notation.stet).
+- **A seam joins the two edges that were chosen,** at the lengths that their panels' counts and cuts come to, or that were counted on the old net. It waits just when one has no length. Otherwise it's refused just when one has more than twice the other's meshes, counting an odd half as one (seam_entry.stet).
+- **A seam uses every mesh of both edges once,** in order, with one or two of the longer edge in each join (seam.stet).
 - **Doubles are as even as they can be.** Any two stretches with the same number of joins differ by one double at most, and each join is as near to its fair place as whole meshes allow (seam.stet).
+
+It isn't proved that a call never panics, or that it ends. An index, a sum or a `require` that the compiler couldn't prove safe is checked at run time.
 
 ## What's only tested
 
-- Reading and writing counts and notation, which a suggested cut goes through when it's used.
-- That the twine that's drawn is every bar between two knots and nothing else, and that a point cuts two legs and a bar one.
-- That a suggested edge keeps within a mesh and a half of a straight line, for every taper up to 40 meshes deep and a few at 1000, and that two edges share a taper equally. Its repeat is short, but may not be the shortest.
-- Measuring a seam's edges from its panels, and that the pattern in words gives the same joins.
-- All that the page shows and does: figures, drawings, guides, the sheet, saving, Undo, two tabs at once, and fitting a phone.
+- Reading other spellings, such as `24.5`, `PBB` or `1n2b`, and refusing text that's wrong. The proofs start from whatever those are read as.
+- Turning the knots, twine and cut ends into SVG. Whole drawings of up to about 10 meshes each way, both chosen and generated, are read back from the page and compared with a model that shares none of its code (drawing/netting_model.tests).
+- Gathering the cut ends into the guide's cuts, in which a point has two legs and a bar one. That's tried on both edges, for every cut of up to five points and bars, and for generated ones.
+- That a suggested repeat is short, on a few usual tapers. It may not be the shortest.
+- That a seam's pattern in words gives the same joins, and the notes about its half meshes.
+- All that the page shows and does: figures, drawings, guides, which rule each button calls, the sheet, saving, Undo, two tabs at once, and fitting a phone.
 
 Printing on paper isn't tested. A panel of hundreds of meshes takes a moment to draw, and its knots show once you zoom in.
 
 ## The code
 
-In site/src, rules/ has no vars or views. yard.stet has the saved state, drawing/ makes the SVG, and panels/, seams/ and sheet/ are the three screens.
+In site/src, rules/ has no vars or views, and its longer proofs are in rules/proofs/ and rules/straightness.stet. yard.stet has the saved state, drawing/ makes the SVG, and panels/, seams/ and sheet/ are the three screens.
 
 It uses Stet's look, icons, tabs, toasts, zoomable and data_table. These parts were left out:
 
