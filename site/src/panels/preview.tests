@@ -18,6 +18,13 @@ test "the figures follow what's typed" {
     == ["46½ meshes", "Straight", "9½ points, 0 bars", "Gains 6", "3½ points, 12 bars"]
 }
 
+test "a cut's opening bars are cut first, even below an odd half mesh" {
+  tab = open_tab("/")
+  type_panel(tab, "30½", "12", "20B10P", "20B10P")
+  expect tab.texts(css(".figures dd"))
+    == ["10½ meshes", "Loses 10", "2 points, 20 bars", "Loses 10", "2 points, 20 bars"]
+}
+
 // The panel, with its bar knots as b and its point knot as p:
 //   b o o
 //    b o p
