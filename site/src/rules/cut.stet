@@ -52,6 +52,12 @@ pub proof fn Cut.bars_add_up(self, upper: Int, lower: Int, starts_on_knot: Bool)
   if upper < lower { @bars_add_up(upper, lower - 1, starts_on_knot) }
 }
 
+// An odd half mesh at the top never changes a cut's shape. It moves no row by more than that half.
+pub proof fn Cut.keeps_its_shape_from_a_knot(self, row: Int) {
+  require row >= 0
+  claim (@bars_above(row, true) - @bars_above(row, false)).abs() <= 1
+}
+
 // The steps of one repeat.
 pub fn Cut.repeat(self) -> List<Step> {
   claim result == @written_steps()
