@@ -27,7 +27,7 @@ The brief leaves these open, and a yard may have other habits.
 
 - A cut starts at the top, and stops where the depth runs out, even in the middle of a repeat or a point.
 - A row's width is its number of knots. A knot that's right on the line of the edge, as a point's is, counts as half.
-- A top width's odd half mesh is at its right end. That edge starts halfway through its cut's first point. If it's all bars, it runs along a line of knots, so it keeps its half.
+- A top width's odd half mesh is at its right end. That edge opens with half a point. If its cut begins with a point, that's the one that's halved, and otherwise the half comes before the first bar. If it's all bars, it runs along a line of knots, so it keeps its half.
 - A panel is at least one mesh wide in every row. A typed count is from 1 to 1000 meshes.
 - There are no sideways mesh cuts (`T` or `M`), so a taper that's steeper than all bars is impossible.
 - In a seam, an odd half mesh is taken up like a whole one. Two halves at the ends of a bottom row count as one mesh, and the page says to tie the first in with the starting knot. A side has as many meshes as its panel is deep.
@@ -37,7 +37,7 @@ The brief leaves these open, and a yard may have other habits.
 
 These hold for every input, for calls that return. They're about the code in site/src/rules, and none is about what a screen shows.
 
-- **An edge follows the cut that was written,** point by point and bar by bar, whether or not it starts on a knot (cut.stet).
+- **An edge follows the cut that was written,** point by point and bar by bar. Starting at an odd half mesh moves none of its rows by more than that half (cut.stet).
 - **Widths are exact.** Every row's width is the top width, less or plus half a mesh for each written bar above it. Each count, cut and slant comes from its own field (panel.stet, panel_entry.stet).
 - **A panel that can be read is refused just when some row would be under one mesh,** and the row that's named is the first. "Stop at … deep" gives a panel, and the same cuts can't go deeper (panel.stet, panel_entry.stet).
 - **The knots and twine agree with the count.** The knots that are laid out for a row are just those between its edges, and they add up to its width. The twine is every bar between two of those knots, once, and nothing else. The cut ends are just the legs that lead out through a side, each marked as a point or a bar by the cut at that depth (twine.stet).

@@ -10,8 +10,8 @@ pub data ModelPanel { top: Int, depth: Int, left: ModelEdge, right: ModelEdge }
 fn ModelPanel.letters_down(self, is_left: Bool) -> Text {
   edge = if is_left { @left } else { @right }
   letters = edge.letters.replace("P", "PP").repeat(@depth + 1)
-  if not is_left and @top % 2 == 1 and letters.cut('P') is (_, some(rest)) { return rest }
-  letters
+  if is_left or @top % 2 == 0 or not letters.has('P') { return letters }
+  if letters.strip_prefix("P") is some(rest) { rest } else { "P{letters}" }
 }
 
 pub fn ModelPanel.edge_at(self, is_left: Bool, row: Int) -> Int {

@@ -27,17 +27,23 @@ pub spec fn steps_of(snip: Snip) -> List<Step> {
   if snip == :point { [:onto_point, :off_point] } else { [:bar] }
 }
 
-// How many steps into its repeat an edge is at a row. Only bars come before the first point, so its
-// position among the snips is also its position among the steps.
+// From a knot, an edge opens with half a point, unless it's all bars. If that's half of the point
+// that's written first, the edge is a step ahead of its cut, and otherwise it's a step behind.
+pub spec fn Cut.head_start(self, starts_on_knot: Bool) -> Int {
+  if not starts_on_knot or not @snips.has(:point) { return 0 }
+  if @snips[0] == :point { 1 } else { -1 }
+}
+
+// How many steps into its repeat an edge is at a row.
 pub spec fn Cut.place_at(self, row: Int, starts_on_knot: Bool) -> Int {
   claim 0 <= result < @written_steps().size
 
-  skipped = if starts_on_knot and @snips.find(:point) is some(first) { first + 1 } else { 0 }
-  (skipped + row).floor_mod(@written_steps().size)
+  (@head_start(starts_on_knot) + row).floor_mod(@written_steps().size)
 }
 
 // The step that the written cut calls for below a row, however deep the edge is.
 pub spec fn Cut.step_below(self, row: Int, starts_on_knot: Bool) -> Step {
+  if @head_start(starts_on_knot) + row < 0 { return :off_point }
   @written_steps()[@place_at(row, starts_on_knot)]
 }
 
@@ -56,6 +62,18 @@ pub proof fn Cut.bars_add_up(self, upper: Int, lower: Int, starts_on_knot: Bool)
 pub proof fn Cut.keeps_its_shape_from_a_knot(self, row: Int) {
   require row >= 0
   claim (@bars_above(row, true) - @bars_above(row, false)).abs() <= 1
+
+  @only_shifts_from_a_knot(row)
+}
+
+proof fn Cut.only_shifts_from_a_knot(self, row: Int) {
+  require row >= 0
+  claim @bars_above(row, true) == @bars_above(max(0, row + @head_start(true)), false)
+
+  prove @written_steps() == steps_of(@snips[0]) + @snips[1..].flat_map(steps_of)
+  prove if @snips[0] == :point { @bars_above(1, false) == 0 }
+
+  if row > 0 { @only_shifts_from_a_knot(row - 1) }
 }
 
 // The steps of one repeat.
@@ -84,23 +102,17 @@ pub fn Cut.repeat(self) -> List<Step> {
 // The steps of a whole edge. The last repeat stops wherever the depth runs out.
 //
 // An edge starts on a knot when the top row ends in a half mesh. That knot is the middle of a
-// point, so the cut starts halfway through its first point. Starting it from the beginning would
-// put every point where the netting has no knot.
+// point, so the edge opens with half a point. Without that, every point would fall where the
+// netting has no knot.
 pub fn Cut.steps(self, depth: Count, starts_on_knot: Bool) -> List<Step> {
   claim result.size == depth
   claim every row, step in result { step == @step_below(row, starts_on_knot) }
   claim every row in 0..=depth { bars_in(result[..row]) == @bars_above(row, starts_on_knot) }
 
   repeat = @repeat()
-  proof first_point_is_found(@snips)
-  start = if starts_on_knot { repeat.find(:off_point) else 0 } else { 0 }
-  List.filled_by(depth, row => repeat[(start + row) % repeat.size])
-}
-
-// The first step off a point is the second half of the first point that's written.
-proof fn first_point_is_found(snips: [Snip]) {
-  spec found = snips.flat_map(steps_of).find(:off_point)
-  claim if snips.find(:point) is some(first) { found == some(first + 1) } else { found is none }
-
-  if snips.size > 0 { first_point_is_found(snips[1..]) }
+  opens_with_half = starts_on_knot and @snips.has(:point)
+  start = if not opens_with_half { 0 } else if @snips[0] == :point { 1 } else { -1 }
+  List.filled_by(depth, row => {
+    if start + row < 0 { Step.off_point } else { repeat[(start + row) % repeat.size] }
+  })
 }

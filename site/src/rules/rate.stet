@@ -1,7 +1,7 @@
 // Finds a repeating cut that has a given number of bars in a given depth.
 import ./cut { Cut, Snip, bars_in }
 import ./halves { Count }
-import ./straightness { Band, even_cut_is_straight, is_even, is_straight }
+import ./straightness { Band, even_cut_is_straight, is_evenly_mixed, is_straight }
 
 // A short repeat is the easiest to keep in mind, so this tries those first. A repeat that's as deep
 // as the whole edge always works.
@@ -25,7 +25,7 @@ pub fn cut_with(bars: Size, depth: Count, starts_on_knot: Bool) -> Cut {
 
 // The evenly mixed cuts whose repeat has this depth, and this many bars or one more.
 fn cuts_near(bars: Size, repeat_depth: Size) -> List<Cut> {
-  claim every cut in result { is_even(cut.written_steps()) }
+  claim every cut in result { is_evenly_mixed(cut) }
 
   points = (repeat_depth - bars) / 2
   if points < 1 { return [] }
@@ -39,7 +39,7 @@ fn cuts_near(bars: Size, repeat_depth: Size) -> List<Cut> {
 fn single_repeat(bars: Size, depth: Count, starts_on_knot: Bool) -> Cut {
   require bars < depth
   claim bars_in(result.steps(depth, starts_on_knot)) == bars
-  claim is_even(result.written_steps())
+  claim is_evenly_mixed(result)
 
   cut = mix((depth - bars + 1) / 2, bars, starts_on_knot)
   spec repeat = cut.repeat()
@@ -58,7 +58,7 @@ fn mix(points: Size, bars: Size, is_point_first: Bool) -> Cut {
   require points >= 1
   claim result.count(:point) == points and result.count(:bar) == bars
   claim result.snips[if is_point_first { 0 } else { result.snips.size - 1 }] == :point
-  claim is_even(result.written_steps())
+  claim is_evenly_mixed(result)
 
   // A point puts the edge behind its slope, and the bars that go with it never quite make that up.
   spec most = if is_point_first { 0 } else { 2 * bars }

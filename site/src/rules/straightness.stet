@@ -29,8 +29,17 @@ pub spec fn is_even(repeat: [Step]) -> Bool {
   }
 }
 
+pub spec fn is_evenly_mixed(cut: Cut) -> Bool {
+  is_even(cut.written_steps()) and never_leaves_its_repeat(cut)
+}
+
+// With a point at one end, the half point that an edge may open with is a part of the repeat.
+spec fn never_leaves_its_repeat(cut: Cut) -> Bool {
+  cut.snips[0] == :point or cut.snips.last() == :point or not cut.snips.has(:point)
+}
+
 pub proof fn even_cut_is_straight(cut: Cut, depth: Int, starts_on_knot: Bool) {
-  require depth > 0, is_even(cut.written_steps())
+  require depth > 0, is_evenly_mixed(cut)
   claim is_straight(cut, depth, starts_on_knot)
 
   spec repeat = cut.written_steps()
@@ -53,7 +62,7 @@ pub proof fn even_cut_is_straight(cut: Cut, depth: Int, starts_on_knot: Bool) {
 
 // A whole repeat has no drift, so an edge's drift only depends on its place in the repeat.
 proof fn drift_repeats(cut: Cut, row: Int, starts_on_knot: Bool) {
-  require row >= 0
+  require row >= 0, never_leaves_its_repeat(cut)
 
   spec repeat = cut.written_steps()
   claim cut.bars_above(row, starts_on_knot) * repeat.size - row * repeat.count(step => step == :bar)
@@ -65,6 +74,8 @@ proof fn drift_repeats(cut: Cut, row: Int, starts_on_knot: Bool) {
     spec place = cut.place_at(row - 1, starts_on_knot)
     prove cut.place_at(row, starts_on_knot) == if place + 1 == repeat.size { 0 } else { place + 1 }
     prove drift_within(repeat, cut.place_at(row, starts_on_knot)) == drift_within(repeat, place + 1)
+    prove if cut.snips.last() == :point { repeat.last() == :off_point }
+    prove cut.step_below(row - 1, starts_on_knot) == repeat[place]
     prove cut.bars_above(row, starts_on_knot)
       == cut.bars_above(row - 1, starts_on_knot) + Int(repeat[place] == :bar)
   }

@@ -76,9 +76,9 @@ test "that holds for every short cut, and from a knot too" {
 // Each snip and the legs that it cuts, as a cutter would read them off, until the depth runs out.
 fn read_off(written: [Snip], depth: Int, starts_on_knot: Bool) -> List<(Snip, Int)> {
   var made = List<(Snip, Int)>(), next = 0, rows_left = depth
-  if starts_on_knot and written.find(:point) is some(first) {
+  if starts_on_knot and written.has(:point) {
     made.push((:point, 1))
-    (next, rows_left) = (first + 1, depth - 1)
+    (next, rows_left) = (Int(written[0] == :point), depth - 1)
   }
 
   while rows_left > 0 {
@@ -114,10 +114,10 @@ test "the knife follows every short cut, on either edge, and from a knot too" {
   }
 }
 
-test "from a knot, the knife leaves out the bars that are written before the first point" {
+test "from a knot, the knife cuts half a point and then the bars that are written first" {
   cuts = knife_cuts(Panel(plan_of("10½", "4", "AP", "2B1P1B")), :right)
   expect cuts.map(made => "{made.snip.letter}{made.legs} at {made.knot.x},{made.knot.row}") == [
-    "P1 at 21,0", "B1 at 20,1", "B1 at 19,2", "B1 at 18,3", "P2 at 18,5", "B1 at 17,6",
+    "P1 at 21,0", "B1 at 20,1", "B1 at 19,2", "P2 at 19,4", "B1 at 18,5", "B1 at 17,6",
     "B1 at 16,7",
   ]
 }

@@ -73,7 +73,14 @@ view EdgeCell(edge: Edge) {
   <span class="edge-cell">
     <strong class="notation">{notation.show(edge.plan.cut)}</strong>
     <small>"{wording.loss(edge.loss())}: {wording.tally(edge.steps)}"</small>
-    if edge.steps.first() == :off_point { <small>"Start halfway through the first point."</small> }
+    if edge.steps.first() == :off_point {
+      <small>
+        match edge.plan.cut.snips[0] {
+          :point => "Start halfway through the first point."
+          :bar => "Cut half a point before the first bar."
+        }
+      </small>
+    }
   </span>
 }
 

@@ -21,6 +21,14 @@ test "the sheet has every panel's counts and cuts, and every seam's pattern" {
     == "Belly bottom: take up together meshes 3+4, 8+9, 14+15, 19+20."
 }
 
+test "the sheet says how to start a cut of bars first from an odd half mesh" {
+  tab = open_tab("/")
+  type_panel(tab, "30½", "12", "AP", "20B10P")
+  tab.click("Cutting sheet")
+  expect tab.texts(css("tbody small"))[1..3]
+    == ["Loses 10: 2 points, 20 bars", "Cut half a point before the first bar."]
+}
+
 test "the sheet gives no figures for what can't be cut or joined" {
   tab = open_tab("/")
   tab.type("Depth", "90")
