@@ -80,6 +80,16 @@ test "an impossible taper is refused, with what would work" {
   expect tab.is_visible("Use these cuts")
 }
 
+test "a narrow taper on one edge gets a cut that keeps clear of the other edge" {
+  tab = open_tab("/")
+  type_panel(tab, "1", "3", "1B1P", "AP")
+  tab.type("Width to finish at", "1")
+  tab.type("Taper on", "Right edge only")
+  expect tab.texts(css(".refusal")).is_empty()
+  tab.click("Use these cuts")
+  expect tab.texts(css("#finish")) == ["1 mesh"]
+}
+
 test "a cut that would run into the kept edge is refused, with the depth where it would" {
   tab = open_tab("/")
   type_panel(tab, "3", "12", "8B8P", "AP")
