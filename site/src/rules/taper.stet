@@ -128,6 +128,12 @@ pub proof fn every_panel_is_within_reach(taper: Taper, panel: Panel) {
   claim taper.reach().narrowest <= taper.finish <= taper.reach().widest
 }
 
+// If any panel of points and bars has the wanted taper, it isn't refused.
+pub proof fn every_possible_taper_is_solved(taper: Taper, panel: Panel) {
+  require taper.is_met_by(panel)
+  claim taper.solve() succeeds
+}
+
 proof fn only_a_tight_taper_runs_out(taper: Taper, plan: Plan, row: Int) {
   require taper.is_evenly_met_by(plan), 0 <= row <= plan.depth, plan.counted_width(row) < one_mesh
   claim taper.needs_one_edge_to_make_room() and taper.is_tight_at(row)
