@@ -9,10 +9,6 @@ It's written in Stet, whose pages are experimental. It has only been tried in Ch
     stet test           # runs the tests
     stet release        # writes the site to site/dist
 
-## An open question
-
-Should a taper on one edge try other cuts before it's refused? Today it tries only one, so in a very narrow panel it can refuse a taper that's possible. Take a panel 1 mesh wide and 3 deep, whose left edge narrows by `1B1P`. Finishing at 1 on the right edge is refused, though widening by `1B1P` would do it.
-
 ## Using it
 
 - **Panels.** Type the top width and the depth in meshes (`24`, `24.5` or `24½`), and a cut for each edge. Or type the width that you want to finish at, and use the cuts that it suggests. Below the drawing, "Next cut" keeps your place along each edge.
@@ -41,8 +37,8 @@ These hold for every input, for calls that return. They're about the code in sit
 - **Widths are exact.** Every row's width is the top width, less or plus half a mesh for each written bar above it. Each count, cut and slant comes from its own field (panel.stet, panel_entry.stet).
 - **A panel that can be read is refused just when some row would be under one mesh,** and the row that's named is the first. "Stop at … deep" gives a panel, and the same cuts can't go deeper (panel.stet, panel_entry.stet).
 - **The knots and twine agree with the count.** The knots that are laid out for a row are just those between its edges, and they add up to its width. The twine is every bar between two of those knots, once, and nothing else. The cut ends are just the legs that lead out through a side, each marked as a point or a bar by the cut at that depth (twine.stet).
-- **A suggested taper finishes at exactly the wanted width,** with the same top and depth, and leaves alone an edge that it was told to keep. That's still so once its cuts have been written into the fields and read again. Each new edge is less than a mesh from a straight line, and two share the taper to within half a mesh (taper.stet, rate.stet, panel_entry.stet).
-- **An impossible taper is refused.** One is only called too steep if no mix of points and bars could make it. On both edges, every other taper gets a cut. On one edge, it's also refused just when the suggested cut would leave a row under one mesh, and the first such row is named. That only happens if one edge leans out to make room for the other, and only at a row where even a ruled line would leave under two meshes (taper.stet).
+- **A suggested taper finishes at exactly the wanted width,** with the same top and depth, and leaves alone an edge that it was told to keep. That's still so once its cuts have been written into the fields and read again. Each new edge is less than a mesh from a straight line, and two share the taper to within half a mesh. The exception is a taper on one edge whose even cut would run into the other, which is bent to keep clear. That only happens where even a ruled line would leave a row under two meshes (taper.stet, rate.stet, bend.stet, panel_entry.stet).
+- **A taper is refused just when it's impossible,** which is when no mix of points and bars could make it. Every other taper gets a cut, on one edge or on both (taper.stet).
 - **A count or a cut that the page writes reads back the same,** for any that could be typed. A cut of only points or only bars comes back as `AP` or `AB`, which takes the same steps (halves.stet, notation.stet).
 - **A seam joins the two edges that were chosen,** at the lengths that their panels' counts and cuts come to, or that were counted on the old net. It waits just when one has no length. Otherwise it's refused just when one has more than twice the other's meshes, counting an odd half as one (seam_entry.stet).
 - **A seam uses every mesh of both edges once,** in order, with one or two of the longer edge in each join (seam.stet).
@@ -55,7 +51,7 @@ It isn't proved that a call never panics, or that it ends. An index, a sum or a 
 - Reading other spellings, such as `24.5`, `PBB` or `1n2b`, and refusing text that's wrong. The proofs start from whatever those are read as.
 - Turning the knots, twine and cut ends into SVG. Whole drawings of up to about 10 meshes each way, both chosen and generated, are read back from the page and compared with a model that shares none of its code (drawing/netting_model.tests).
 - Gathering the cut ends into the guide's cuts, in which a point has two legs and a bar one. That's tried on both edges, for every cut of up to five points and bars, and for generated ones.
-- That a suggested repeat is short, on a few usual tapers. It may not be the shortest.
+- That a suggested repeat is short, on a few usual tapers. It may not be the shortest. A bent cut is written out for the whole edge, and may not be the gentlest bend.
 - That a seam's pattern in words gives the same joins, and the notes about its half meshes.
 - All that the page shows and does: figures, drawings, guides, which rule each button calls, the sheet, saving, Undo, two tabs at once, and fitting a phone.
 

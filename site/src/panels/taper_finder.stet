@@ -8,7 +8,7 @@ import ../typed_fields { Field, count_problem }
 import ../wording
 import ../yard
 
-type Answer = waiting(Text) | refused(Text) | found(Panel)
+type Answer = waiting(Text) | refused(Text) | found(panel: Panel, is_bent: Bool)
 
 pub view TaperFinder(entry: PanelEntry) {
   var wanted = ""
@@ -37,13 +37,13 @@ pub view TaperFinder(entry: PanelEntry) {
       match @answer {
         :waiting(hint) => <p class="muted">{hint}</p>
         :refused(reason) => <p class="refusal">{reason}</p>
-        :found(panel) => <Suggestion entry={entry} panel={panel}/>
+        :found(panel, is_bent) => <Suggestion entry={entry} panel={panel} is_bent={is_bent}/>
       }
     </div>
   </section>
 }
 
-view Suggestion(entry: PanelEntry, panel: Panel) {
+view Suggestion(entry: PanelEntry, panel: Panel, is_bent: Bool) {
   (left, right) = (EdgeEntry.of(panel.left.plan), EdgeEntry.of(panel.right.plan))
   is_in_use = entry.left.is_cut_like(left) and entry.right.is_cut_like(right)
 
@@ -55,6 +55,11 @@ view Suggestion(entry: PanelEntry, panel: Panel) {
         <strong class="notation">{notation.show(edge.plan.cut)}</strong>
         <small>{wording.loss(edge.loss())}</small>
       </p>
+    }
+    if is_bent {
+      <div class="muted">
+        "This cut is shaped to keep clear of the other edge. Check its drawing."
+      </div>
     }
     <button
       class="primary"
@@ -72,14 +77,8 @@ fn answer_for(entry: PanelEntry, wanted: Str, edges: Edges) -> Answer {
   }
 
   taper = entry.taper(wanted, edges) else return :waiting("Mend the fields that are marked first.")
-  panel = taper.solve() catch refusal {
-    return :refused(match refusal {
-      :too_steep(reach) => explain_too_steep(taper, reach)
-      :pinched(row) => "An even cut would run into the other edge, {halves.with_unit(row)} down."
-    })
-  }
-
-  :found(panel)
+  panel = taper.solve() catch refusal { return :refused(explain_too_steep(taper, refusal.reach)) }
+  :found(panel, panel.plan() != taper.suggestion())
 }
 
 fn explain_too_steep(taper: Taper, reach: Reach) -> Text {

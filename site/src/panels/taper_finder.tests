@@ -90,13 +90,18 @@ test "a narrow taper on one edge gets a cut that keeps clear of the other edge" 
   expect tab.texts(css("#finish")) == ["1 mesh"]
 }
 
-test "a cut that would run into the kept edge is refused, with the depth where it would" {
+test "a cut that would run into the kept edge is bent, and the page says so" {
+  notice = "This cut is shaped to keep clear of the other edge. Check its drawing."
   tab = open_tab("/")
   type_panel(tab, "3", "12", "8B8P", "AP")
   tab.type("Width to finish at", "3")
   tab.type("Taper on", "Right edge only")
-  expect tab.texts(css("#taper-answer"))
-    == ["An even cut would run into the other edge, 3½ meshes down."]
+  expect tab.is_visible(notice)
+  tab.click("Use these cuts")
+  expect tab.texts(css("#finish")) == ["3 meshes"]
+
+  tab.type("Width to finish at", "7")
+  expect tab.is_visible("Use these cuts") and not tab.is_visible(notice)
 }
 
 test "a taper can be found before the cuts are typed, unless it has to keep one" {

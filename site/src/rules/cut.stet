@@ -54,6 +54,7 @@ pub spec fn Cut.bars_above(self, row: Int, starts_on_knot: Bool) -> Int {
 pub proof fn Cut.bars_add_up(self, upper: Int, lower: Int, starts_on_knot: Bool) {
   require 0 <= upper <= lower
   claim 0 <= @bars_above(upper, starts_on_knot) <= @bars_above(lower, starts_on_knot)
+  claim @bars_above(lower, starts_on_knot) - @bars_above(upper, starts_on_knot) <= lower - upper
 
   if upper < lower { @bars_add_up(upper, lower - 1, starts_on_knot) }
 }
@@ -66,7 +67,7 @@ pub proof fn Cut.keeps_its_shape_from_a_knot(self, row: Int) {
   @only_shifts_from_a_knot(row)
 }
 
-proof fn Cut.only_shifts_from_a_knot(self, row: Int) {
+pub proof fn Cut.only_shifts_from_a_knot(self, row: Int) {
   require row >= 0
   claim @bars_above(row, true) == @bars_above(max(0, row + @head_start(true)), false)
 

@@ -54,7 +54,7 @@ fn single_repeat(bars: Size, depth: Count, starts_on_knot: Bool) -> Cut {
 }
 
 // Shares the bars out among the points, so that the edge keeps close to a straight line.
-fn mix(points: Size, bars: Size, is_point_first: Bool) -> Cut {
+pub fn mix(points: Size, bars: Size, is_point_first: Bool) -> Cut {
   require points >= 1
   claim result.count(:point) == points and result.count(:bar) == bars
   claim result.snips[if is_point_first { 0 } else { result.snips.size - 1 }] == :point

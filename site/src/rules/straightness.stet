@@ -134,7 +134,7 @@ pub proof fn Band.makes_even(self, snips: [Snip]) {
   steps_are_counted(snips)
 }
 
-proof fn steps_are_counted(snips: [Snip]) {
+pub proof fn steps_are_counted(snips: [Snip]) {
   spec bars = snips.count(snip => snip == :bar)
   claim snips.flat_map(steps_of).size == 2 * snips.count(snip => snip == :point) + bars
   claim snips.flat_map(steps_of).count(step => step == :bar) == bars

@@ -1,7 +1,8 @@
 // Works out the cuts that bring a panel to a wanted finishing width.
+import ./bend
 import ./edge { Edge, EdgePlan }
 import ./halves { Count, one_mesh }
-import ./panel { EdgesMeet, Panel, Plan, ends_in_half_mesh }
+import ./panel { Panel, Plan, ends_in_half_mesh }
 import ./rate
 import ./straightness { is_straight }
 
@@ -13,29 +14,66 @@ pub data Taper { top: Count, depth: Count, finish: Count, recut: Recut }
 // The finishing widths that all bars would give, leaning in and leaning out.
 pub data Reach { narrowest: Int, widest: Int }
 
-pub type Refusal = too_steep(Reach) | pinched(row: Int)
+pub data TooSteep { reach: Reach }
 
-pub fn Taper.solve(self) -> Panel fails Refusal {
-  claim if succeeds { @is_met_by(result) and @is_evenly_met_by(result.plan()) }
+pub fn Taper.solve(self) -> Panel fails TooSteep {
+  claim succeeds == @is_within_reach()
+  claim if succeeds { @is_met_by(result) }
   claim if @recut is :both { succeeds == ((@top - @finish).abs() <= 2 * @depth) }
-  claim (fails :too_steep(_)) == not (@reach().narrowest <= @finish <= @reach().widest)
-  claim if fails :too_steep(limits) { limits == @reach() }
+  claim if fails refusal { refusal.reach == @reach() }
 
-  // Within reach, it's refused just when the suggested cuts run out, and at the row where they do.
-  claim if @is_within_reach() { succeeds == @suggestion().can_be_cut() }
-  claim if fails :pinched(row) { @suggestion().runs_out_at(row) }
-
-  // Whatever cuts are suggested, a taper that has room to spare gets them.
-  claim if fails :pinched(row) { @needs_one_edge_to_make_room() and @is_tight_at(row) }
+  // An edge is only bent if the even cut runs out, and never in a taper that has room to spare.
+  claim if succeeds and not @is_evenly_met_by(result.plan()) {
+    @recut is not :both
+      and not @suggestion().can_be_cut()
+      and @needs_one_edge_to_make_room()
+      and any row in 0..=@depth { @is_tight_at(row) }
+  }
 
   reach = @reach()
-  if not (reach.narrowest <= @finish <= reach.widest) { fail Refusal.too_steep(reach) }
+  if not (reach.narrowest <= @finish <= reach.widest) { fail TooSteep { reach } }
 
   plan = @suggestion()
   Panel(plan) catch meeting {
     proof only_a_tight_taper_runs_out(self, plan, meeting.row)
-    fail Refusal.pinched(meeting.row)
+    @bend_to_fit()
   }
+}
+
+// Gathers as few of the new edge's bars as will keep it clear of the other edge.
+fn Taper.bend_to_fit(self) -> Panel {
+  proved require @is_within_reach(), @recut is not :both
+  claim @is_met_by(result)
+
+  bars = (@top - @finish - @kept_loss()).abs()
+  for gathered in 0..=bars {
+    return Panel(@bent(gathered)) catch _ {
+      prove gathered < bars
+      continue
+    }
+  }
+
+  panic("there's room once every bar is gathered")
+}
+
+fn Taper.bent(self, gathered: Size) -> Plan {
+  proved require @is_within_reach(), @recut is not :both, gathered <= @new_loss().abs()
+  claim @keeps_its_edge_in(result) and result.top == @top and result.depth == @depth
+  claim result.counted_width(@depth) == @finish
+  claim if gathered == @new_loss().abs() { result.can_be_cut() }
+
+  prove every row in 0..=@depth { @gathered_width(row) >= one_mesh } by {
+    there_is_always_room(self, row)
+  }
+
+  loss = @top - @finish - @kept_loss()
+  (left, right) = match @recut {
+    :both => panic("two new edges never meet")
+    :left(keeping) => (bend.edge_losing(loss, gathered, @depth, false), keeping)
+    :right(keeping) => (keeping, bend.edge_losing(loss, gathered, @depth, ends_in_half_mesh(@top)))
+  }
+
+  Plan { top: @top, depth: @depth, left, right }
 }
 
 pub fn Taper.suggestion(self) -> Plan {
@@ -95,14 +133,19 @@ pub spec fn Taper.is_tight_at(self, row: Int) -> Bool {
   (@top - @kept_loss_above(row)) * @depth - @new_loss() * row < 2 * one_mesh * @depth
 }
 
-pub spec fn Taper.is_met_by(self, panel: Panel) -> Bool {
-  keeps_edge = match @recut {
+pub spec fn Taper.keeps_its_edge_in(self, plan: Plan) -> Bool {
+  match @recut {
     :both => true
-    :left(keeping) => panel.right.plan == keeping
-    :right(keeping) => panel.left.plan == keeping
+    :left(keeping) => plan.right == keeping
+    :right(keeping) => plan.left == keeping
   }
+}
 
-  keeps_edge and panel.top == @top and panel.depth == @depth and panel.finish() == @finish
+pub spec fn Taper.is_met_by(self, panel: Panel) -> Bool {
+  @keeps_its_edge_in(panel.plan())
+    and panel.top == @top
+    and panel.depth == @depth
+    and panel.finish() == @finish
 }
 
 pub fn Taper.reach(self) -> Reach {
@@ -132,11 +175,13 @@ pub proof fn every_panel_is_within_reach(taper: Taper, panel: Panel) {
 pub proof fn every_possible_taper_is_solved(taper: Taper, panel: Panel) {
   require taper.is_met_by(panel)
   claim taper.solve() succeeds
+
+  every_panel_is_within_reach(taper, panel)
 }
 
 proof fn only_a_tight_taper_runs_out(taper: Taper, plan: Plan, row: Int) {
   require taper.is_evenly_met_by(plan), 0 <= row <= plan.depth, plan.counted_width(row) < one_mesh
-  claim taper.needs_one_edge_to_make_room() and taper.is_tight_at(row)
+  claim taper.recut is not :both and taper.needs_one_edge_to_make_room() and taper.is_tight_at(row)
 
   // An edge only ever leans one way, so it's furthest in at one of its corners.
   plan.left.cut.bars_add_up(row, plan.depth, false)
@@ -151,6 +196,27 @@ proof fn only_a_tight_taper_runs_out(taper: Taper, plan: Plan, row: Int) {
   }
 
   prove room * taper.depth <= (new_inset + one_mesh) * taper.depth
+}
+
+// A row's width once every bar of the new edge is gathered.
+spec fn Taper.gathered_width(self, row: Int) -> Int {
+  starts_on_knot = @recut is :right(_) and @top % 2 == 1
+  @top - @kept_loss_above(row) - bend.gathered_loss(row, @new_loss(), @depth, starts_on_knot)
+}
+
+// The kept edge can't outrun a run of bars, except beside a half point at a corner. There the panel
+// has half a mesh to spare, or else the kept edge has a half point too.
+proof fn there_is_always_room(taper: Taper, row: Int) {
+  require taper.is_within_reach(), taper.recut is not :both, 0 <= row <= taper.depth
+  claim taper.gathered_width(row) >= one_mesh
+
+  if taper.recut is :left(kept) | :right(kept) {
+    spec on_knot = taper.recut is :left(_) and taper.top % 2 == 1
+    kept.cut.bars_add_up(0, row, on_knot)
+    kept.cut.bars_add_up(row, taper.depth, on_knot)
+    if row < taper.depth { kept.cut.bars_add_up(row, taper.depth - 1, on_knot) }
+    bend.an_odd_half_point_is_last(kept.cut, taper.depth, on_knot)
+  }
 }
 
 fn Taper.kept_loss(self) -> Int {

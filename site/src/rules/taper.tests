@@ -1,5 +1,5 @@
 import ./notation
-import ./samples { SmallCount }
+import ./samples { SmallCount, short_edges }
 
 fn taper_of(top: Str, depth: Str, finish: Str, recut: Recut = :both) -> Taper {
   Taper { top: halves.parse(top), depth: halves.parse(depth), finish: halves.parse(finish), recut }
@@ -8,6 +8,10 @@ fn taper_of(top: Str, depth: Str, finish: Str, recut: Recut = :both) -> Taper {
 fn cuts_for(taper: Taper) -> Text {
   plan = taper.solve().plan()
   [plan.left, plan.right].map(edge => "{notation.show(edge.cut)} {edge.lean.name}").join(", ")
+}
+
+fn finish_of(taper: Taper) -> Int? {
+  taper.solve().finish() catch _ { return none }
 }
 
 const all_bars_in = EdgePlan { cut: notation.parse("AB"), lean: :inward }
@@ -24,21 +28,41 @@ test "one edge makes up for what the other already does" {
 
 test "half a mesh more than all bars can do is refused" {
   taper = taper_of("30", "10", each("9½", "50½"))
-  expect taper.solve() fails :too_steep(Reach { narrowest: 20, widest: 100 })
+  expect taper.solve() fails TooSteep { reach: Reach { narrowest: 20, widest: 100 } }
 }
 
 test "one edge can only do half as much" {
   taper = taper_of("30", "10", "30½", :left(all_bars_in))
-  expect taper.solve() fails :too_steep(Reach { narrowest: 20, widest: 60 })
+  expect taper.solve() fails TooSteep { reach: Reach { narrowest: 20, widest: 60 } }
 }
 
-test "a new edge isn't allowed to run into the one that's kept" {
+test "a new edge bends to keep clear of the one that's kept" {
   notched = EdgePlan { cut: notation.parse("8B8P"), lean: :inward }
-  expect taper_of("3", "12", "3", :right(notched)).solve() fails :pinched(7)
-  expect taper_of("3", "12", "3", :left(notched)).solve() fails :pinched(7)
+  bent = "2B1P (1B1P)×5 1B2P outward"
+  expect cuts_for(taper_of("3", "12", "3", :right(notched))) == "8B8P inward, {bent}"
+  expect cuts_for(taper_of("3", "12", "3", :left(notched))) == "{bent}, 8B8P inward"
 
   // With half a mesh more, the narrowest row is exactly one mesh wide.
   expect cuts_for(taper_of("3½", "12", "3½", :right(notched))) == "8B8P inward, 1P1B outward"
+}
+
+test "every narrow taper that bars can reach is cut, whatever short cut is kept" {
+  (top, depth) = (each(2, 3, 4), each(2..=9))
+  for kept in short_edges(4) {
+    for recut in [Recut.left(kept), Recut.right(kept)] {
+      for finish in 2..=5 {
+        uncut = top - Edge(kept, depth, recut is :left(_) and top == 3).loss()
+        expected = if (uncut - finish).abs() <= depth { some(finish) } else { none }
+        expect finish_of(Taper { top, depth, finish, recut }) == expected
+      }
+    }
+  }
+}
+
+test "so is the deepest, with the sharpest bend" {
+  (cut, lean) = each(("1000B500P", edge.Lean.inward), ("500P1000B", edge.Lean.outward))
+  kept = EdgePlan { cut: notation.parse(cut), lean }
+  expect finish_of(taper_of(each("1", "1½"), "1000", "1", :right(kept))) == one_mesh
 }
 
 test "a taper on both edges is shared as equally as it can be" (

@@ -1,0 +1,135 @@
+// Where the bars of a bent cut fall, and where any cut's half points do.
+part of bend
+
+spec fn bars_of(snips: [Snip]) -> Int { snips.count(snip => snip == :bar) }
+
+spec fn rows_of(snips: [Snip]) -> Int { 2 * snips.count(snip => snip == :point) + bars_of(snips) }
+
+// A bent cut's snips, above the bend, below it, and for any half point at the bottom.
+spec data Parts { upper: List<Snip>, lower: List<Snip>, closing: List<Snip> }
+
+proof fn Parts.have_their_bars(self, bent: Cut, depth: Int, on_knot: Bool) {
+  require bent.snips == @upper + @lower + @closing, bars_of(@closing) == 0
+  require rows_of(@upper + @lower) + @closing.size == depth + Int(on_knot)
+  require if on_knot { @upper.first() == :point }
+  claim bent.bars_above(rows_of(@upper) - Int(on_knot), on_knot) == bars_of(@upper)
+  claim bent.bars_above(depth, on_knot) == bars_of(@upper + @lower)
+
+  bars_after(bent, @upper, @lower + @closing, on_knot)
+  bars_after(bent, @upper + @lower, @closing, on_knot)
+  bars_after(bent, bent.snips, [], on_knot)
+  bent.bars_add_up(depth - @closing.size, depth, on_knot)
+  bent.bars_add_up(depth, depth + @closing.size, on_knot)
+}
+
+// Where the first snips of a cut end, the edge has had just their bars.
+proof fn bars_after(written: Cut, first: [Snip], rest: [Snip], on_knot: Bool) {
+  require written.snips == first + rest, written.head_start(on_knot) == Int(on_knot)
+  require rows_of(first) >= Int(on_knot)
+  claim written.bars_above(rows_of(first) - Int(on_knot), on_knot) == bars_of(first)
+
+  straightness.steps_are_counted(first)
+  prove written.written_steps() == first.flat_map(steps_of) + rest.flat_map(steps_of)
+  first_repeat_is_as_written(written, rows_of(first))
+  written.only_shifts_from_a_knot(rows_of(first) - Int(on_knot))
+}
+
+proof fn first_repeat_is_as_written(written: Cut, row: Int) {
+  require 0 <= row <= written.written_steps().size
+  claim written.bars_above(row, false) == written.written_steps()[..row].count(step => step == :bar)
+
+  if row > 0 {
+    first_repeat_is_as_written(written, row - 1)
+    prove written.place_at(row - 1, false) == row - 1
+  }
+}
+
+proof fn one_corner_sets_every_row(plan: EdgePlan, loss: Int, depth: Int, on_knot: Bool) {
+  require loss.abs() < depth, plan.cut.bars_above(depth, on_knot) == loss.abs()
+  require (plan.lean == :outward) == (loss < 0)
+
+  spec corner = if loss < 0 {
+    first_bar_row(-loss, depth, on_knot) - loss
+  } else {
+    last_bar_row(loss, depth, on_knot) - loss
+  }
+
+  claim if plan.loss_above(corner, on_knot) == min(loss, 0) {
+    every row in 0..=depth {
+      plan.loss_above(row, on_knot) <= gathered_loss(row, loss, depth, on_knot)
+    }
+  }
+
+  if plan.loss_above(corner, on_knot) == min(loss, 0) {
+    prove every row in 0..=depth {
+      plan.loss_above(row, on_knot) <= gathered_loss(row, loss, depth, on_knot)
+    } by {
+      plan.cut.bars_add_up(row, depth, on_knot)
+      plan.cut.bars_add_up(min(row, corner), max(row, corner), on_knot)
+    }
+  }
+}
+
+proof fn only_bars(written: Cut, row: Int, on_knot: Bool) {
+  require row >= 0, not written.snips.has(:point)
+  claim written.bars_above(row, on_knot) == row
+
+  straightness.steps_are_counted(written.snips)
+  prove every step in written.written_steps() { step == :bar }
+  if row > 0 { only_bars(written, row - 1, on_knot) }
+}
+
+pub proof fn an_odd_half_point_is_last(written: Cut, depth: Int, on_knot: Bool) {
+  require depth >= 0
+
+  spec bars = written.bars_above(depth, on_knot)
+  claim 0 <= last_bar_row(bars, depth, on_knot) <= depth
+  claim written.bars_above(last_bar_row(bars, depth, on_knot), on_knot) == bars
+
+  written.bars_add_up(0, depth, on_knot)
+  if not written.snips.has(:point) {
+    only_bars(written, depth, on_knot)
+  } else if depth > 0 {
+    points_take_two_rows(written, depth - 1, on_knot)
+    prove written.bars_above(depth, on_knot)
+      == written.bars_above(depth - 1, on_knot)
+        + Int(written.step_below(depth - 1, on_knot) == :bar)
+  }
+}
+
+// An edge is in the middle of a point just when it has had an odd number of half points.
+proof fn points_take_two_rows(written: Cut, row: Int, on_knot: Bool) {
+  require row >= 0, written.snips.has(:point)
+
+  spec half_points = Int(on_knot) + row - written.bars_above(row, on_knot)
+  claim half_points.floor_mod(2) == Int(written.step_below(row, on_knot) == :off_point)
+
+  if row > 0 {
+    points_take_two_rows(written, row - 1, on_knot)
+    a_point_is_finished(written, row - 1, on_knot)
+    prove written.bars_above(row, on_knot)
+      == written.bars_above(row - 1, on_knot) + Int(written.step_below(row - 1, on_knot) == :bar)
+  } else {
+    prove written.written_steps()
+      == steps_of(written.snips[0]) + written.snips[1..].flat_map(steps_of)
+  }
+}
+
+proof fn a_point_is_finished(written: Cut, row: Int, on_knot: Bool) {
+  require row >= 0
+  claim (written.step_below(row, on_knot) == :onto_point)
+    == (written.step_below(row + 1, on_knot) == :off_point)
+
+  spec repeat = written.written_steps()
+  spec place = written.place_at(row, on_knot)
+  points_are_whole(written.snips)
+  prove written.place_at(row + 1, on_knot) == if place + 1 == repeat.size { 0 } else { place + 1 }
+}
+
+proof fn points_are_whole(snips: [Snip]) {
+  spec steps = snips.flat_map(steps_of)
+  claim steps.first() != :off_point and steps.last() != :onto_point
+  claim every at in 1..steps.size { (steps[at - 1] == :onto_point) == (steps[at] == :off_point) }
+
+  if snips.size > 0 { points_are_whole(snips[..snips.size - 1]) }
+}
