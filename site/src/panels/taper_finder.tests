@@ -41,6 +41,15 @@ test "a taper on one edge leaves the other's cut alone" {
   expect (tab.value("Left edge cut"), tab.value("Right edge cut")) == ("1P2B", "1P1B")
 }
 
+test "the edge that's kept stays as the foreman wrote it" {
+  tab = open_tab("/")
+  type_panel(tab, "36", "14", "(2N1B 1N1B)x3", "AP")
+  tab.type("Width to finish at", "30")
+  tab.type("Taper on", "Right edge only")
+  tab.click("Use these cuts")
+  expect tab.value("Left edge cut") == "(2N1B 1N1B)x3"
+}
+
 test "a taper on one edge finishes as wanted, and the other keeps its slant" {
   (recut, kept) = each(("Left", "Right"), ("Right", "Left"))
   tab = open_tab("/")
