@@ -183,6 +183,13 @@ pub proof fn used_cuts_finish_as_wanted(
     and is_same_edge(made.left.plan, suggested.left.plan)
     and is_same_edge(made.right.plan, suggested.right.plan)
 
+  // Nothing is typed over but the edges that were to be recut.
+  claim after == match edges {
+    :both => PanelEntry { ..entry, left: after.left, right: after.right }
+    :left => PanelEntry { ..entry, left: after.left }
+    :right => PanelEntry { ..entry, right: after.right }
+  }
+
   prove reads_as(entry.top, suggested.top) and reads_as(entry.depth, suggested.depth)
   prove reads_as(wanted, suggested.finish())
   panel_reads_back(after, suggested)
