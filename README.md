@@ -37,7 +37,7 @@ These hold for every input, for calls that return. They're about the code in sit
 - **Widths are exact.** Every row's width is the top width, less or plus half a mesh for each written bar above it. Each count, cut and slant comes from its own field (panel.stet, panel_entry.stet).
 - **A panel that can be read is refused just when some row would be under one mesh,** and the row that's named is the first. "Stop at … deep" gives a panel, and the same cuts can't go deeper (panel.stet, panel_entry.stet).
 - **The knots and twine agree with the count.** The knots that are laid out for a row are just those between its edges, and they add up to its width. The twine is every bar between two of those knots, once, and nothing else. The cut ends are just the legs that lead out through a side, each marked as a point or a bar by the cut at that depth (twine.stet).
-- **A suggested taper finishes at exactly the wanted width,** with the same top and depth, and leaves alone an edge that it was told to keep. That's still so once its cuts have been written into the fields and read again. Each new edge is less than a mesh from a straight line, and two share the taper to within half a mesh. The exception is a taper on one edge whose even cut would run into the other, which is bent to keep clear. That only happens where even a ruled line would leave a row under two meshes (taper.stet, rate.stet, bend.stet, panel_entry.stet).
+- **A suggested taper finishes at exactly the wanted width,** with the same top and depth, and leaves an edge that it was told to keep just as it was typed. That's still so once its cuts have been written into the fields and read again. Each new edge is less than a mesh from a straight line, and two share the taper to within half a mesh. The exception is a taper on one edge whose even cut would run into the other, which is bent to keep clear. That only happens where even a ruled line would leave a row under two meshes (taper.stet, rate.stet, bend.stet, panel_entry.stet).
 - **A taper is refused just when it's impossible,** which is when no mix of points and bars could make it. Every other taper gets a cut, on one edge or on both (taper.stet).
 - **A count or a cut that the page writes reads back the same,** for any that could be typed. A cut of only points or only bars comes back as `AP` or `AB`, which takes the same steps (halves.stet, notation.stet).
 - **A seam joins the two edges that were chosen,** at the lengths that their panels' counts and cuts come to, or that were counted on the old net. It waits just when one has no length. Otherwise it's refused just when one has more than twice the other's meshes, counting an odd half as one (seam_entry.stet).

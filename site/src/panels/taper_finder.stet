@@ -37,13 +37,18 @@ pub view TaperFinder(entry: PanelEntry) {
       match @answer {
         :waiting(hint) => <p class="muted">{hint}</p>
         :refused(reason) => <p class="refusal">{reason}</p>
-        :found(panel, is_bent) => <Suggestion entry={entry} panel={panel} is_bent={is_bent}/>
+        :found(panel, is_bent) => <Suggestion
+          entry={entry}
+          edges={@edges}
+          panel={panel}
+          is_bent={is_bent}
+        />
       }
     </div>
   </section>
 }
 
-view Suggestion(entry: PanelEntry, panel: Panel, is_bent: Bool) {
+view Suggestion(entry: PanelEntry, edges: Edges, panel: Panel, is_bent: Bool) {
   (left, right) = (EdgeEntry.of(panel.left.plan), EdgeEntry.of(panel.right.plan))
   is_in_use = entry.left.is_cut_like(left) and entry.right.is_cut_like(right)
 
@@ -64,7 +69,7 @@ view Suggestion(entry: PanelEntry, panel: Panel, is_bent: Bool) {
     <button
       class="primary"
       disabled={is_in_use}
-      on.click={yard.change_panel(entry.id, use_cuts_of(panel))}
+      on.click={yard.change_panel(entry.id, use_cuts_of(panel, edges))}
     >
       if is_in_use { "These cuts are in use" } else { "Use these cuts" }
     </button>

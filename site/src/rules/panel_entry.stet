@@ -136,6 +136,7 @@ pub type PanelChange =
   | depth(Text)
   | cut(Side, Text)
   | lean(Side, Lean)
+  | edge(Side, EdgeEntry)
   | edges(left: EdgeEntry, right: EdgeEntry)
 
 pub fn PanelEntry.apply(edit self, change: PanelChange) {
@@ -145,13 +146,19 @@ pub fn PanelEntry.apply(edit self, change: PanelChange) {
     :depth(text) => @depth = text
     :cut(side, text) => @edge(side).cut = text
     :lean(side, lean) => @edge(side).lean = lean
+    :edge(side, entry) => @edge(side) = entry
     :edges(left, right) => (@left, @right) = (left, right)
   }
 }
 
 // What "Use these cuts" does.
-pub fn use_cuts_of(suggested: Panel) -> PanelChange {
-  :edges(EdgeEntry.of(suggested.left.plan), EdgeEntry.of(suggested.right.plan))
+pub fn use_cuts_of(suggested: Panel, edges: Edges) -> PanelChange {
+  (left, right) = (EdgeEntry.of(suggested.left.plan), EdgeEntry.of(suggested.right.plan))
+  match edges {
+    :both => :edges(left, right)
+    :left => :edge(:left, left)
+    :right => :edge(:right, right)
+  }
 }
 
 // What "Stop at … deep" does.
@@ -175,7 +182,7 @@ pub proof fn used_cuts_finish_as_wanted(
     and taper.solve() returns solved
     and solved == suggested
 
-  spec after = changed(entry, use_cuts_of(suggested))
+  spec after = changed(entry, use_cuts_of(suggested, edges))
   claim after.outcome() is :ready(made) and reads_as(wanted, made.finish())
   claim after.outcome() is :ready(made)
     and made.top == suggested.top

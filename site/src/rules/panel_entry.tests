@@ -36,7 +36,8 @@ test "a slip in any field leaves no panel, but a taper only needs the cut that i
 fn finish_after_taper(entry: PanelEntry, wanted: Int, edges: Edges) -> Int? {
   asked = entry.taper(halves.show(wanted), edges) else panic("a field can't be read")
   suggested = asked.solve() catch _ { return none }
-  finish = finish_of(changed(entry, use_cuts_of(suggested))) else panic("the cuts made no panel")
+  finish =
+    finish_of(changed(entry, use_cuts_of(suggested, edges))) else panic("the cuts made no panel")
   finish
 }
 

@@ -3,8 +3,10 @@ part of panel_entry
 
 proof fn panel_reads_back(entry: PanelEntry, suggested: Panel) {
   require reads_as(entry.top, suggested.top), reads_as(entry.depth, suggested.depth)
-  require entry.left == EdgeEntry.of(suggested.left.plan),
-    entry.right == EdgeEntry.of(suggested.right.plan)
+  require entry.left == EdgeEntry.of(suggested.left.plan)
+    or entry.left.reads_as(suggested.left.plan)
+  require entry.right == EdgeEntry.of(suggested.right.plan)
+    or entry.right.reads_as(suggested.right.plan)
   claim entry.outcome() is :ready(made)
     and made.finish() == suggested.finish()
     and made.top == suggested.top
