@@ -34,7 +34,7 @@ view Page() {
     </header>
     if yard.is_unreadable {
       <p class="alert warning" role="alert">
-        "Your saved work couldn't be read, so this is the example net."
+        "Your saved work couldn't be read, so this is the example net or an older copy."
       </p>
     }
     <main>

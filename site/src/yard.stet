@@ -3,16 +3,23 @@
 import storage
 import widgets/toasts
 import ./rules/example
+import ./rules/first_version
 import ./rules/job { Removed }
 import ./rules/panel_entry { PanelChange, PanelEntry }
 import ./rules/seam_entry { EdgeChange, SeamEntry, Which }
 
-live store = storage.slot("job", example.trawl)
+// The page's first version saved here. That job stands in until something is changed.
+live first_store = storage.slot("job", example.trawl)
+
+// Only this area outlasts a browser that's killed.
+live store = storage.slot("job", first_version.upgraded(@first_store.value), area: :unsent)
 
 var open_panel_id = 0
 var open_seam_id = 0
 
-pub live is_unreadable = @store.is_unreadable
+pub live is_unreadable =
+  @store.is_unreadable or (@store.found is none and @first_store.is_unreadable)
+
 pub live panels = @store.value.panels
 
 pub live open_panel: PanelEntry? =

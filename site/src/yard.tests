@@ -1,4 +1,4 @@
-import test_tabs { open_tab }
+import test_tabs { css, open_blank_tab, open_tab }
 
 with test_tabs
 
@@ -8,4 +8,16 @@ test "work is only saved where it outlasts a browser that's killed" {
   tab.type("Name", "Square")
   expect (tab.stored(:unsent, "job") else "").contains("Square")
   expect tab.stored_keys(:local).is_empty()
+}
+
+test "a job that the first version saved is carried over, with the widths that it had" {
+  tab = open_blank_tab()
+  panel = `"id":1,"name":"Gusset","top":"30½","depth":"12"`
+  edges = `"left":{"cut":"20B10P"},"right":{"cut":"20B10P"}`
+  tab.store(:local, "job", `{"next_id":2,"panels":[{` + "{panel},{edges}" + `}]}`)
+  tab.visit("/")
+  expect tab.texts(css(".tile small")) == ["30½ to 18, 12 deep"]
+  tab.click("Add a panel")
+  tab.reload()
+  expect tab.texts(css(".tile small")) == ["30½ to 18, 12 deep", "18 to 18, 10 deep"]
 }

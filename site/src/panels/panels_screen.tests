@@ -65,10 +65,12 @@ test "two tabs keep each other's changes" {
 
 test "saved work that can't be read doesn't stop the page" {
   tab = open_tab("/")
-  tab.store(:local, "job", "torn")
+  tab.store(each(:local, :unsent), "job", "torn")
   tab.reload()
   expect names(tab) == ["Belly", "Throat", "Wing"]
-  expect tab.is_visible("Your saved work couldn't be read, so this is the example net.")
+  expect tab.is_visible(
+    "Your saved work couldn't be read, so this is the example net or an older copy."
+  )
 }
 
 test "a tile shows its panel's shape" {
