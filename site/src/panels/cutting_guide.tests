@@ -29,6 +29,14 @@ test "the guide goes down an edge a cut at a time" {
   expect guide(tab, "right").starts_with("Right edge, cut 1 of 3")
 }
 
+test "the cutter's place is still there after a look at the seams" {
+  tab = open_tab("/")
+  tab.type("Place on the left edge", "9")
+  tab.click("Seams")
+  tab.click("Panels")
+  expect tab.texts(css(".guide-left h3")) == ["Left edge, cut 9 of 21"]
+}
+
 test "a changed panel is cut from the top again" {
   tab = open_tab("/")
   type_panel(tab, "30", "10", "1P2B", "AP")
