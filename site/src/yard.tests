@@ -1,4 +1,5 @@
-import test_tabs { css, open_blank_tab, open_tab }
+import test_tabs { BrowserTab, css, open_blank_tab, open_tab }
+import ./reading { open_tile }
 
 with test_tabs
 
@@ -20,4 +21,45 @@ test "a job that the first version saved is carried over, with the widths that i
   tab.click("Add a panel")
   tab.reload()
   expect tab.texts(css(".tile small")) == ["30½ to 18, 12 deep", "18 to 18, 10 deep"]
+}
+
+table Course  | screen: Str | tile: Str                    | slider: Str               | step: Str {
+  belly_left  | "Panels"    | "Belly"                      | "Place on the left edge"  | "cut on the left"
+  belly_right | "Panels"    | "Belly"                      | "Place on the right edge" | "cut on the right"
+  wing_left   | "Panels"    | "Wing"                       | "Place on the left edge"  | "cut on the left"
+  throat_seam | "Seams"     | "Belly bottom to Throat top" | "Place on the seam"       | "join"
+  old_seam    | "Seams"     | "Old net to Belly top"       | "Place on the seam"       | "join"
+}
+
+fn go_to(tab: BrowserTab, course: Course) {
+  tab.click(course.screen)
+  open_tile(tab, course.tile)
+}
+
+type Absence = on_the_sheet | reloaded | in_another_tab | removed_and_put_back | mistyped
+
+test "every guide keeps its own place, however it's left" {
+  set_time_limit(120s)
+  var tab = open_tab("/")
+  for at, course in Course.all {
+    go_to(tab, course)
+    tab.type(course.slider, "{3 * at + 3}")
+    tab.click("{if at % 2 == 0 { "Next" } else { "Previous" }} {course.step}")
+  }
+
+  go_to(tab, :belly_left)
+  match Absence.all[each(0..Absence.all.size)] {
+    :on_the_sheet => tab.click("Cutting sheet")
+    :reloaded => tab.reload()
+    :in_another_tab => tab = open_tab("/")
+    :removed_and_put_back => for button in ["Remove Belly", "Undo"] { tab.click(button) }
+    :mistyped => for depth in ["", "1", "14"] { tab.type("Depth", depth) }
+  }
+
+  for at, course in Course.all {
+    go_to(tab, course)
+    expect tab.value(course.slider) == ["4", "5", "10", "11", "16"][at]
+  }
+
+  expect tab.stored_keys(:local).is_empty()
 }
