@@ -1,18 +1,33 @@
 import icons { Icon }
+import ./rules/places { Route }
+import ./yard
 
-// Moves through the numbers from 1 to `last`. `step` names one of them, as in "cut on the left".
-pub view Stepper(edit number: Int, last: Int, label: Str, step: Str, children: view()) {
+// Moves the saved place along a route. `step` names one move, as in "cut on the left".
+pub view Stepper(route: Route, label: Str, step: Str, children: view()) {
+  live number = yard.number_on(route)
+
   <div class="stepper">
-    <input type="range" aria-label={label} min="1" max={last} value={edit @number}/>
+    <input
+      type="range"
+      aria-label={label}
+      min="1"
+      max={route.last}
+      value={@number}
+      on.input={yard.move_to(route, value)}
+    />
     <button
       class="icon"
       aria-label="Previous {step}"
       disabled={@number == 1}
-      on.click={@number -= 1}
+      on.click={yard.move_to(route, @number - 1)}
     >
       <Icon name={icons.chevron_left}/>
     </button>
-    <button aria-label="Next {step}" disabled={@number == last} on.click={@number += 1}>
+    <button
+      aria-label="Next {step}"
+      disabled={@number == route.last}
+      on.click={yard.move_to(route, @number + 1)}
+    >
       children()
     </button>
   </div>

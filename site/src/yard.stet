@@ -6,6 +6,7 @@ import ./rules/example
 import ./rules/first_version
 import ./rules/job { Removed }
 import ./rules/panel_entry { PanelChange, PanelEntry }
+import ./rules/places { Places, Route }
 import ./rules/seam_entry { EdgeChange, SeamEntry, Which }
 
 // The page's first version saved here. That job stands in until something is changed.
@@ -13,6 +14,7 @@ live first_store = storage.slot("job", example.trawl)
 
 // Only this area outlasts a browser that's killed.
 live store = storage.slot("job", first_version.upgraded(@first_store.value), area: :unsent)
+live place_store = storage.slot("places", Places {}, area: :unsent)
 
 var open_panel_id = 0
 var open_seam_id = 0
@@ -60,6 +62,12 @@ pub fn change_seam(id: Int, which: Which, change: EdgeChange) {
 pub fn remove_seam(id: Int) {
   removed = @store.change(saved => saved.remove_seam(id)) else return
   offer_undo("Removed the seam.", removed)
+}
+
+pub fn number_on(route: Route) -> Int { @place_store.value.number_on(route) }
+
+pub fn move_to(route: Route, number: Int) {
+  @place_store.change(saved => saved.move_to(route, number))
 }
 
 action offer_undo(notice: Text, removed: Removed) {

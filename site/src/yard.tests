@@ -63,3 +63,17 @@ test "every guide keeps its own place, however it's left" {
 
   expect tab.stored_keys(:local).is_empty()
 }
+
+test "two cutters in two tabs keep each other's places" {
+  (one, other) = (open_tab("/"), open_tab("/"))
+  for _ in 0..3 {
+    one.click("Next cut on the left")
+    other.click("Next cut on the right")
+  }
+
+  other.click("Next cut on the left")
+  for tab in [one, other] {
+    expect tab.texts(css(".cutting-guide h3"))
+      == ["Left edge, cut 5 of 21", "Right edge, cut 4 of 21"]
+  }
+}

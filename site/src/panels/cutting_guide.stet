@@ -3,11 +3,13 @@ import icons { Icon }
 import ../drawing/close_up { CloseUp }
 import ../rules/halves
 import ../rules/panel { Panel, Side }
+import ../rules/places { Route }
 import ../rules/twine { KnifeCut }
 import ../stepper { Stepper }
+import ../yard
 
-// `number` counts the edge's cuts from 1.
-pub view CuttingGuide(panel: Panel, side: Side, cuts: [KnifeCut], edit number: Int) {
+pub view CuttingGuide(panel: Panel, side: Side, cuts: [KnifeCut], route: Route) {
+  live number = yard.number_on(route)
   cut = cuts[@number - 1]
 
   <section class="cutting-guide guide-{side.name}" aria-label="Cutting the {side.name} edge">
@@ -16,12 +18,7 @@ pub view CuttingGuide(panel: Panel, side: Side, cuts: [KnifeCut], edit number: I
       <h3>"{side.label} edge, cut {@number} of {cuts.size}"</h3>
       <p class="instruction snip-{cut.snip.name}" aria-live="polite">{instruction(cut)}</p>
       <p class="whereabouts">{whereabouts(panel, cut.knot.row)}</p>
-      <Stepper
-        number={edit @number}
-        last={cuts.size}
-        label="Place on the {side.name} edge"
-        step="cut on the {side.name}"
-      >
+      <Stepper route={route} label="Place on the {side.name} edge" step="cut on the {side.name}">
         <Icon name={icons.scissors}/>"Next cut"
       </Stepper>
     </div>

@@ -4,6 +4,7 @@ import ../drawing/panel_drawing { PanelDrawing }
 import ../rules/halves
 import ../rules/panel { Panel, Side, depth_to_stop_at, ends_in_half_mesh }
 import ../rules/panel_entry { PanelEntry, stop_at }
+import ../rules/places { Route }
 import ../rules/twine
 import ../wording
 import ../yard
@@ -17,7 +18,7 @@ pub view Preview(entry: PanelEntry) {
       :ready(panel) => {
         <Figures panel={panel}/>
         <Legend panel={panel}/>
-        <CuttingFloor key={panel.plan()} panel={panel}/>
+        <CuttingFloor key={panel.plan()} id={entry.id} panel={panel}/>
       }
       :edges_meet(row) => <EdgesMeet id={entry.id} row={row}/>
       :unreadable => {
@@ -57,19 +58,21 @@ view Legend(panel: Panel) {
   </ul>
 }
 
-view CuttingFloor(panel: Panel) {
-  var left_number = 1
-  var right_number = 1
+view CuttingFloor(id: Int, panel: Panel) {
   live left_cuts = twine.knife_cuts(panel, :left)
   live right_cuts = twine.knife_cuts(panel, :right)
+  live left_route = Route.down_edge(id, panel.plan(), :left, @left_cuts.size)
+  live right_route = Route.down_edge(id, panel.plan(), :right, @right_cuts.size)
+  live left_number = yard.number_on(@left_route)
+  live right_number = yard.number_on(@right_route)
 
   <PanelDrawing
     panel={panel}
     knives={[@left_cuts[@left_number - 1].knot, @right_cuts[@right_number - 1].knot]}
   />
   <div class="cutting-guides">
-    <CuttingGuide panel={panel} side={:left} cuts={@left_cuts} number={edit @left_number}/>
-    <CuttingGuide panel={panel} side={:right} cuts={@right_cuts} number={edit @right_number}/>
+    <CuttingGuide panel={panel} side={:left} cuts={@left_cuts} route={@left_route}/>
+    <CuttingGuide panel={panel} side={:right} cuts={@right_cuts} route={@right_route}/>
   </div>
 }
 

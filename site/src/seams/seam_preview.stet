@@ -15,7 +15,11 @@ pub view SeamPreview(entry: SeamEntry) {
       :ready(joining) => {
         <Figures joining={joining}/>
         <JoiningPattern joining={joining}/>
-        <SewingGuide key={(joining.seam.longer, joining.seam.shorter)} seam={joining.seam}/>
+        <SewingGuide
+          key={(joining.seam.longer, joining.seam.shorter)}
+          id={entry.id}
+          seam={joining.seam}
+        />
         <ul class="key">
           <li><b>"Above"</b>{joining.longer.title}</li>
           <li><b>"Below"</b>{joining.shorter.title}</li>

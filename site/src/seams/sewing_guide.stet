@@ -1,10 +1,13 @@
 // A seam's drawing, with the sewer's place kept on it.
 import ../drawing/seam_drawing { SeamDrawing }
+import ../rules/places { Route }
 import ../rules/seam { Seam }
 import ../stepper { Stepper }
+import ../yard
 
-pub view SewingGuide(seam: Seam) {
-  var number = 1
+pub view SewingGuide(id: Int, seam: Seam) {
+  live route = Route.along_seam(id, seam)
+  live number = yard.number_on(@route)
   live join = seam.joins[@number - 1]
 
   <section class="sewing-guide" aria-label="Sewing the seam">
@@ -18,9 +21,7 @@ pub view SewingGuide(seam: Seam) {
         }
       </p>
     </div>
-    <Stepper number={edit @number} last={seam.shorter} label="Place on the seam" step="join">
-      "Next join"
-    </Stepper>
+    <Stepper route={@route} label="Place on the seam" step="join">"Next join"</Stepper>
   </section>
   <SeamDrawing seam={seam} current={@number}/>
 }
