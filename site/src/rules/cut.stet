@@ -72,7 +72,6 @@ pub proof fn Cut.only_shifts_from_a_knot(self, row: Int) {
   claim @bars_above(row, true) == @bars_above(max(0, row + @head_start(true)), false)
 
   prove @written_steps() == steps_of(@snips[0]) + @snips[1..].flat_map(steps_of)
-  prove if @snips[0] == :point { @bars_above(1, false) == 0 }
 
   if row > 0 { @only_shifts_from_a_knot(row - 1) }
 }

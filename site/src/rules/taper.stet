@@ -48,6 +48,7 @@ fn Taper.bend_to_fit(self) -> Panel {
   bars = (@top - @finish - @kept_loss()).abs()
   for gathered in 0..=bars {
     return Panel(@bent(gathered)) catch _ {
+      // The last try always fits, so the panic below is never reached.
       prove gathered < bars
       continue
     }
@@ -176,6 +177,7 @@ pub proof fn every_possible_taper_is_solved(taper: Taper, panel: Panel) {
   require taper.is_met_by(panel)
   claim taper.solve() succeeds
 
+  // Only a taper that's out of reach is refused, and no panel has one of those.
   every_panel_is_within_reach(taper, panel)
 }
 
@@ -212,8 +214,6 @@ proof fn there_is_always_room(taper: Taper, row: Int) {
 
   if taper.recut is :left(kept) | :right(kept) {
     spec on_knot = taper.recut is :left(_) and taper.top % 2 == 1
-    kept.cut.bars_add_up(0, row, on_knot)
-    kept.cut.bars_add_up(row, taper.depth, on_knot)
     if row < taper.depth { kept.cut.bars_add_up(row, taper.depth - 1, on_knot) }
     bend.an_odd_half_point_is_last(kept.cut, taper.depth, on_knot)
   }

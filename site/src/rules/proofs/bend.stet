@@ -38,10 +38,7 @@ proof fn first_repeat_is_as_written(written: Cut, row: Int) {
   require 0 <= row <= written.written_steps().size
   claim written.bars_above(row, false) == written.written_steps()[..row].count(step => step == :bar)
 
-  if row > 0 {
-    first_repeat_is_as_written(written, row - 1)
-    prove written.place_at(row - 1, false) == row - 1
-  }
+  if row > 0 { first_repeat_is_as_written(written, row - 1) }
 }
 
 proof fn one_corner_sets_every_row(plan: EdgePlan, loss: Int, depth: Int, on_knot: Bool) {
@@ -64,7 +61,6 @@ proof fn one_corner_sets_every_row(plan: EdgePlan, loss: Int, depth: Int, on_kno
     prove every row in 0..=depth {
       plan.loss_above(row, on_knot) <= gathered_loss(row, loss, depth, on_knot)
     } by {
-      plan.cut.bars_add_up(row, depth, on_knot)
       plan.cut.bars_add_up(min(row, corner), max(row, corner), on_knot)
     }
   }
@@ -75,7 +71,6 @@ proof fn only_bars(written: Cut, row: Int, on_knot: Bool) {
   claim written.bars_above(row, on_knot) == row
 
   straightness.steps_are_counted(written.snips)
-  prove every step in written.written_steps() { step == :bar }
   if row > 0 { only_bars(written, row - 1, on_knot) }
 }
 
@@ -86,14 +81,10 @@ pub proof fn an_odd_half_point_is_last(written: Cut, depth: Int, on_knot: Bool) 
   claim 0 <= last_bar_row(bars, depth, on_knot) <= depth
   claim written.bars_above(last_bar_row(bars, depth, on_knot), on_knot) == bars
 
-  written.bars_add_up(0, depth, on_knot)
   if not written.snips.has(:point) {
     only_bars(written, depth, on_knot)
   } else if depth > 0 {
     points_take_two_rows(written, depth - 1, on_knot)
-    prove written.bars_above(depth, on_knot)
-      == written.bars_above(depth - 1, on_knot)
-        + Int(written.step_below(depth - 1, on_knot) == :bar)
   }
 }
 
@@ -107,8 +98,6 @@ proof fn points_take_two_rows(written: Cut, row: Int, on_knot: Bool) {
   if row > 0 {
     points_take_two_rows(written, row - 1, on_knot)
     a_point_is_finished(written, row - 1, on_knot)
-    prove written.bars_above(row, on_knot)
-      == written.bars_above(row - 1, on_knot) + Int(written.step_below(row - 1, on_knot) == :bar)
   } else {
     prove written.written_steps()
       == steps_of(written.snips[0]) + written.snips[1..].flat_map(steps_of)
@@ -120,10 +109,7 @@ proof fn a_point_is_finished(written: Cut, row: Int, on_knot: Bool) {
   claim (written.step_below(row, on_knot) == :onto_point)
     == (written.step_below(row + 1, on_knot) == :off_point)
 
-  spec repeat = written.written_steps()
-  spec place = written.place_at(row, on_knot)
   points_are_whole(written.snips)
-  prove written.place_at(row + 1, on_knot) == if place + 1 == repeat.size { 0 } else { place + 1 }
 }
 
 proof fn points_are_whole(snips: [Snip]) {
