@@ -9,6 +9,14 @@ It's written in Stet, whose pages are experimental. It has only been tried in Ch
     stet test           # runs the tests
     stet release        # writes the site to site/dist
 
+## Open questions
+
+1. **How is a side counted for a seam?** Today either side has as many meshes as its panel is deep, whatever its cut. At 6 deep, an all-bars side has 12 cut ends. An all-points side below an odd half mesh has 7 knots, with a half at each end, and no note says to tie one in. The alternative is to choose the left or the right, and count along its cut.
+2. **Is the corner of an all-bars edge half a mesh?** With `AB` on the right, tops of 10½ and 11 have the very same knots, but every width is counted half a mesh apart. The alternative is to refuse the odd half there, or to count it as whole.
+3. **Should Undo cover more?** A tap on a usual cut, "Use these cuts" or "Stop at" replaces what was typed for good, and a removal can only be undone for 10 seconds. The width to finish at isn't saved.
+4. **Should a job be saved to a file too?** It's only in one browser, so clearing that loses it. Saved text that can't be read is kept, but the page has no way to get it back, and its warning goes at the next change.
+5. **Should the sheet print a cut as it was typed?** Today it uses the page's own spelling, so `(2N1B 1N1B)x4` comes out as eight pairs with `P`.
+
 ## Using it
 
 - **Panels.** Type the top width and the depth in meshes (`24`, `24.5` or `24½`), and a cut for each edge. Or type the width that you want to finish at, and use the cuts that it suggests. Below the drawing, "Next cut" keeps your place along each edge. A place, on an edge or a seam, is saved and shared by every tab, and starts again if the counts or cuts change.
@@ -41,7 +49,7 @@ These hold for every input, for calls that return. They're about the code in sit
 - **A taper is refused just when it's impossible,** which is when no mix of points and bars could make it. Every other taper gets a cut, on one edge or on both (taper.stet).
 - **A count or a cut that the page writes reads back the same,** for any that could be typed. A cut of only points or only bars comes back as `AP` or `AB`, which takes the same steps (halves.stet, notation.stet).
 - **A seam joins the two edges that were chosen,** at the lengths that their panels' counts and cuts come to, or that were counted on the old net. It waits just when one has no length. Otherwise it's refused just when one has more than twice the other's meshes, counting an odd half as one (seam_entry.stet).
-- **A seam uses every mesh of both edges once,** in order, with one or two of the longer edge in each join (seam.stet).
+- **A seam uses every counted mesh of both edges once,** in order, with one or two of the longer edge in each join (seam.stet). A side's count is its depth, and isn't tied to its knots.
 - **Doubles are as even as they can be.** Any two stretches with the same number of joins differ by one double at most, and each join is as near to its fair place as whole meshes allow (seam.stet).
 
 It isn't proved that a call never panics, or that it ends. An index, a sum or a `require` that the compiler couldn't prove safe is checked at run time.
@@ -53,9 +61,9 @@ It isn't proved that a call never panics, or that it ends. An index, a sum or a 
 - Gathering the cut ends into the guide's cuts, in which a point has two legs and a bar one. That's tried on both edges, for every cut of up to five points and bars, and for generated ones.
 - That a suggested repeat is short, on a few usual tapers. It may not be the shortest. A bent cut is written out for the whole edge, and may not be the gentlest bend.
 - That a seam's pattern in words gives the same joins, and the notes about its half meshes.
-- All that the page shows and does: figures, drawings, guides, which rule each button calls, the sheet, saving, Undo, two tabs at once, and fitting a phone.
+- All that the page shows and does: figures, drawings, guides, which rule each button calls, the sheet, saving, keeping a place, carrying over a job from the first version, Undo, two tabs at once, and fitting a phone.
 
-Printing on paper isn't tested. A panel of hundreds of meshes takes a moment to draw, and its knots show once you zoom in.
+Printing to a PDF, and reopening a browser that was killed, have only been tried by hand. A panel of hundreds of meshes takes a moment to draw, and its knots show once you zoom in.
 
 ## The code
 
