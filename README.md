@@ -12,16 +12,12 @@ It's written in Stet, whose pages are experimental. It has only been tried in Ch
 ## Open questions
 
 1. **How is a side counted for a seam?** Today either side has as many meshes as its panel is deep, whatever its cut. At 6 deep, an all-bars side has 12 cut ends. An all-points side below an odd half mesh has 7 knots, with a half at each end, and no note says to tie one in. The alternative is to choose the left or the right, and count along its cut.
-2. **Is the corner of an all-bars edge half a mesh?** With `AB` on the right, tops of 10½ and 11 have the very same knots, but every width is counted half a mesh apart. The alternative is to refuse the odd half there, or to count it as whole.
-3. **Should Undo cover more?** A tap on a usual cut, "Use these cuts" or "Stop at" replaces what was typed for good, and a removal can only be undone for 10 seconds. The width to finish at isn't saved.
-4. **Should a job be saved to a file too?** It's only in one browser, so clearing that loses it. Saved text that can't be read is kept, but the page has no way to get it back, and its warning goes at the next change.
-5. **Should the sheet print a cut as it was typed?** Today it uses the page's own spelling, so `(2N1B 1N1B)x4` comes out as eight pairs with `P`.
 
 ## Using it
 
-- **Panels.** Type the top width and the depth in meshes (`24`, `24.5` or `24½`), and a cut for each edge. Or type the width that you want to finish at, and use the cuts that it suggests. Below the drawing, "Next cut" keeps your place along each edge. A place, on an edge or a seam, is saved and shared by every tab, and starts again if the counts or cuts change.
+- **Panels.** Type the top width and the depth in meshes (`24`, `24.5` or `24½`), and a cut for each edge. Or type the width that you want to finish at, and use the cuts that it suggests. Those are in the page's own spelling, and an edge that it's told to keep is shown as it was typed. Below the drawing, "Next cut" keeps your place along each edge. A place, on an edge or a seam, is saved and shared by every tab, and starts again if the counts or cuts change.
 - **Seams.** Choose two edges. Each is a panel's top, bottom or side, or an edge of the old net that you've counted. You get a pattern to call out, and a drawing with every mesh numbered.
-- **Cutting sheet.** All the panels and seams, ready to print.
+- **Cutting sheet.** All the panels and seams, ready to print. Each cut is printed exactly as it stands in its field, less any spaces at its ends, so typing it back in gives the same panel.
 
 A **point** (`P`, or `N`) goes one mesh straight down. A **bar** (`B`) goes half a mesh down and half a mesh across. `1P2B` is a point and then two bars, over and over. `AP` is all points, `AB` is all bars, and `(1P1B)x3 1P2B` mixes two rates.
 
@@ -32,10 +28,18 @@ The brief leaves these open, and a yard may have other habits.
 - A cut starts at the top, and stops where the depth runs out, even in the middle of a repeat or a point.
 - A row's width is its number of knots. A knot that's right on the line of the edge, as a point's is, counts as half.
 - A top width's odd half mesh is at its right end. That edge opens with half a point. If its cut begins with a point, that's the one that's halved, and otherwise the half comes before the first bar. If it's all bars, it runs along a line of knots, so it keeps its half.
+- So with `AB` on the right, tops of 10½ and 11 have the same knots, and count half a mesh apart.
 - A panel is at least one mesh wide in every row. A typed count is from 1 to 1000 meshes.
 - There are no sideways mesh cuts (`T` or `M`), so a taper that's steeper than all bars is impossible.
 - In a seam, an odd half mesh is taken up like a whole one. Two halves at the ends of a bottom row count as one mesh, and the page says to tie the first in with the starting knot. A side has as many meshes as its panel is deep.
 - A join takes up two meshes at most, so a seam is refused if one edge is more than twice the other, counting an odd half as one.
+
+## Limits
+
+- Undo covers only a removal, for 10 seconds. A tap on a usual cut, "Use these cuts" or "Stop at" replaces what was typed for good.
+- The width to finish at isn't saved.
+- A job lives in one browser, so clearing that browser loses it.
+- The page can't get back a save that it can't read. It keeps that text, and shows a warning until the next change.
 
 ## What's proved
 
