@@ -52,6 +52,7 @@ These hold for every input, for calls that return. They're about the code in sit
 - **A suggested taper finishes at exactly the wanted width,** with the same top and depth, and leaves an edge that it was told to keep just as it was typed. That's still so once its cuts have been written into the fields and read again. Each new edge is less than a mesh from a straight line, and two share the taper to within half a mesh. The exception is a taper on one edge whose even cut would run into the other, which is bent to keep clear. That only happens where even a ruled line would leave a row under two meshes (taper.stet, rate.stet, bend.stet, panel_entry.stet).
 - **A taper is refused just when it's impossible,** which is when no mix of points and bars could make it. Every other taper gets a cut, on one edge or on both (taper.stet).
 - **A count or a cut that the page writes reads back the same,** for any that could be typed. A cut of only points or only bars comes back as `AP` or `AB`, which takes the same steps (halves.stet, notation.stet).
+- **A cut as the sheet prints it, typed back into its field, gives the same panel** (panel_entry.stet).
 - **A seam joins the two edges that were chosen,** at the lengths that their panels' counts and cuts come to, or that were counted on the old net. It waits just when one has no length. Otherwise it's refused just when one has more than twice the other's meshes, counting an odd half as one (seam_entry.stet).
 - **A seam uses every counted mesh of both edges once,** in order, with one or two of the longer edge in each join (seam.stet). A side's count is its depth, and isn't tied to its knots.
 - **Doubles are as even as they can be.** Any two stretches with the same number of joins differ by one double at most, and each join is as near to its fair place as whole meshes allow (seam.stet).

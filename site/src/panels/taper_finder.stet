@@ -1,6 +1,5 @@
 // Suggests the cuts for a wanted finishing width.
 import ../rules/halves { one_mesh }
-import ../rules/notation
 import ../rules/panel { Panel, Side }
 import ../rules/panel_entry { EdgeEntry, Edges, PanelEntry, use_cuts_of }
 import ../rules/taper { Reach, Taper }
@@ -55,9 +54,10 @@ view Suggestion(entry: PanelEntry, edges: Edges, panel: Panel, is_bent: Bool) {
   <div class="suggestion">
     for side in Side.all {
       edge = panel.edge(side)
+      shown = if edges.keeps(side) { entry.edge(side) } else { EdgeEntry.of(edge.plan) }
       <p>
         <span>{side.label}</span>
-        <strong class="notation">{notation.show(edge.plan.cut)}</strong>
+        <strong class="notation">{shown.as_typed()}</strong>
         <small>{wording.loss(edge.loss())}</small>
       </p>
     }

@@ -50,6 +50,23 @@ test "the edge that's kept stays as the foreman wrote it" {
   expect tab.value("Left edge cut") == "(2N1B 1N1B)x3"
 }
 
+test "a kept edge is shown as it was typed, and a suggested cut in the page's spelling" {
+  tab = open_tab("/")
+  type_panel(tab, "36", "14", "(2N1B 1N1B)x4", "1P2B")
+  tab.type("Width to finish at", "25")
+  tab.type("Taper on", "Right edge only")
+  expect tab.texts(css(".suggestion strong")) == ["(2N1B 1N1B)x4", "1P3B"]
+
+  type_panel(tab, "36", "14", "1n3b", " (2N1B 1N1B)x4 ")
+  tab.type("Taper on", "Left edge only")
+  expect tab.texts(css(".suggestion strong")) == ["1P3B", "(2N1B 1N1B)x4"]
+
+  type_panel(tab, "36", "14", "1n2b", "pbb")
+  tab.type("Width to finish at", "22")
+  tab.type("Taper on", "Both edges")
+  expect tab.texts(css(".suggestion strong")) == ["1P2B", "1P2B"]
+}
+
 test "a taper on one edge finishes as wanted, and the other keeps its slant" {
   (recut, kept) = each(("Left", "Right"), ("Right", "Left"))
   tab = open_tab("/")

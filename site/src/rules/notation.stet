@@ -14,15 +14,18 @@ pub table NotationError | advice: Str {
   too_long              | "One repeat can have up to {most_snips} points and bars."
 }
 
+// Capitals, and spaces at the ends, make no difference.
 pub fn parse(typed: Str) -> Cut fails NotationError {
-  spec tidied = typed.trim().upper_ascii().replace("×", "X")
-  claim if tidied == "AP" { succeeds and result.snips == [:point] }
-  claim if tidied == "AB" { succeeds and result.snips == [:bar] }
-  claim if meaning(tidied) is some(meant) and 1 <= meant.size <= most_snips {
+  parse_tidied(typed.trim().upper_ascii().replace("×", "X"))
+}
+
+fn parse_tidied(text: Str) -> Cut fails NotationError {
+  claim if text == "AP" { succeeds and result.snips == [:point] }
+  claim if text == "AB" { succeeds and result.snips == [:bar] }
+  claim if meaning(text) is some(meant) and 1 <= meant.size <= most_snips {
     succeeds and result.snips == meant
   }
 
-  text = typed.trim().upper_ascii().replace("×", "X")
   match text {
     "AP" | "AN" => return Cut { snips: [:point] }
     "AB" => return Cut { snips: [:bar] }

@@ -34,6 +34,9 @@ pub fn EdgeEntry.of(plan: EdgePlan) -> EdgeEntry {
   EdgeEntry { cut: notation.show(plan.cut), lean: plan.lean }
 }
 
+// The cut exactly as it stands in its field, less any spaces at its ends.
+pub fn EdgeEntry.as_typed(self) -> Str { @cut.trim() }
+
 // Whether the two are the same, however they're spelled.
 pub fn EdgeEntry.is_cut_like(self, other: EdgeEntry) -> Bool {
   @plan().map(EdgeEntry.of) == other.plan().map(EdgeEntry.of)
@@ -93,6 +96,8 @@ pub table Edges | label: Str {
   left          | "Left edge only"
   right         | "Right edge only"
 }
+
+pub fn Edges.keeps(self, side: Side) -> Bool { (self, side) is (:left, :right) | (:right, :left) }
 
 // This is none if something that the taper depends on can't be read.
 pub fn PanelEntry.taper(self, finish: Str, edges: Edges) -> Taper? {
@@ -200,6 +205,11 @@ pub proof fn used_cuts_finish_as_wanted(
   prove reads_as(entry.top, suggested.top) and reads_as(entry.depth, suggested.depth)
   prove reads_as(wanted, suggested.finish())
   panel_reads_back(after, suggested)
+}
+
+// A cut on the sheet, typed back in, gives the same panel.
+pub proof fn printed_cut_gives_the_same_panel(entry: PanelEntry, side: Side) {
+  claim changed(entry, :cut(side, entry.edge(side).as_typed())).plan() == entry.plan()
 }
 
 // The two take the same steps to any depth, though one's repeat may be longer.

@@ -75,3 +75,5 @@ test "so does a taper on one edge, whatever the other's cut" (
     expect finish_after_taper(entry, wanted, edges) == expected
   }
 }
+
+expect EdgeEntry { cut: "  (1n2b,  1N1B)*20 " }.as_typed() == "(1n2b,  1N1B)*20"

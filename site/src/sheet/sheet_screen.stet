@@ -4,8 +4,7 @@ import icons { Icon }
 import extra/data_table
 import ../rules/edge { Edge }
 import ../rules/halves
-import ../rules/notation
-import ../rules/panel_entry { PanelEntry }
+import ../rules/panel_entry { EdgeEntry, PanelEntry }
 import ../rules/seam_entry { SeamEntry }
 import ../drawing/silhouette { Silhouette }
 import ../seams/joining_pattern { JoiningPattern }
@@ -60,8 +59,8 @@ view Cell(entry: PanelEntry, field: Str) {
     match field {
       "top" => <strong>{halves.show(panel.top)}</strong>
       "depth" => <strong>{halves.show(panel.depth)}</strong>
-      "left" => <EdgeCell edge={panel.left}/>
-      "right" => <EdgeCell edge={panel.right}/>
+      "left" => <EdgeCell entry={entry.left} edge={panel.left}/>
+      "right" => <EdgeCell entry={entry.right} edge={panel.right}/>
       else => <strong>{halves.show(panel.finish())}</strong>
     }
   } else if field == "top" {
@@ -69,9 +68,9 @@ view Cell(entry: PanelEntry, field: Str) {
   }
 }
 
-view EdgeCell(edge: Edge) {
+view EdgeCell(entry: EdgeEntry, edge: Edge) {
   <span class="edge-cell">
-    <strong class="notation">{notation.show(edge.plan.cut)}</strong>
+    <strong class="notation">{entry.as_typed()}</strong>
     <small>"{wording.loss(edge.loss())}: {wording.tally(edge.steps)}"</small>
     if edge.steps.first() == :off_point {
       <small>

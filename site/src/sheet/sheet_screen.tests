@@ -9,7 +9,7 @@ test "the sheet has every panel's counts and cuts, and every seam's pattern" {
   type_panel(tab, "6.5", "12", "pb", "1n2b")
   tab.click("Cutting sheet")
   expect tab.texts(css("tbody strong")).chunks(6).map(row => row.join(" "))
-    == ["Belly 36 14 1P2B 1P2B 22", "Throat 18 15 2P1B 2P1B 12", "Wing 6½ 12 1P1B 1P2B 8½"]
+    == ["Belly 36 14 1P2B 1P2B 22", "Throat 18 15 2P1B 2P1B 12", "Wing 6½ 12 pb 1n2b 8½"]
   expect tab.texts(css("tbody small"))[4..] == [
     "Loses 4: 8 points, 8 bars",
     "Gains 6: 6 points, 12 bars",
@@ -19,6 +19,34 @@ test "the sheet has every panel's counts and cuts, and every seam's pattern" {
     == ["Belly bottom to Throat top, 22 onto 18", "Old net to Belly top, 45 onto 36"]
   expect tab.texts(css(".doubled"))[0]
     == "Belly bottom: take up together meshes 3+4, 8+9, 14+15, 19+20."
+}
+
+test "the sheet prints each cut as it was typed, less the spaces at its ends" {
+  set_time_limit(120s)
+  tab = open_tab("/")
+  type_panel(tab, "120", "80", "1p2b", each("(1N2B 1N1B)x20 1N3B", "  (1N2B 1N1B)x20 1N3B "))
+  tab.click("Cutting sheet")
+  expect tab.texts(css("tbody .notation"))[..2] == ["1p2b", "(1N2B 1N1B)x20 1N3B"]
+  expect tab.texts(css("tbody small"))[1] == "Loses 34½: 45½ points, 69 bars"
+}
+
+// A test reads a run of spaces as one, so this gives the cut enough of them to need a second line.
+test "a cut keeps the spaces inside it" {
+  tab = open_tab("/")
+  tab.paste("Right edge cut", " ".repeat(200) + "1P2B")
+  tab.click("Cutting sheet")
+  [left, right, ..] = tab.bounding_boxes(css("tbody .notation")) else panic("there are no cuts")
+  expect right.height > 1.5 * left.height
+}
+
+test "long cuts with no spaces don't push anything off the paper" {
+  tab = open_tab("/")
+  tab.paste("Left edge cut", "PPB".repeat(60))
+  tab.paste("Right edge cut", "1N1B,".repeat(40))
+  tab.click("Cutting sheet")
+  tab.resize(700, 1000)
+  tab.set_printing(true)
+  expect tab.bounding_boxes(css("tbody strong")).count(box => box.x + box.width <= 700.0) == 18
 }
 
 test "the sheet says how to start a cut of bars first from an odd half mesh" {
