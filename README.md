@@ -16,7 +16,7 @@ It's written in Stet, whose pages are experimental. It has only been tried in Ch
 ## Using it
 
 - **Panels.** Type the top width and the depth in meshes (`24`, `24.5` or `24½`), and a cut for each edge. Or type the width that you want to finish at, and use the cuts that it suggests. Those are in the page's own spelling, and an edge that it's told to keep is shown as it was typed. Below the drawing, "Next cut" keeps your place along each edge. A place, on an edge or a seam, is saved and shared by every tab, and starts again if the counts or cuts change.
-- **Seams.** Choose two edges. Each is a panel's top, bottom or side, or an edge of the old net that you've counted. You get a pattern to call out, and a drawing with every mesh numbered.
+- **Seams.** Choose two edges. Each is a panel's top, bottom, left side or right side, or an edge of the old net that you've counted. You get a pattern to call out, and a drawing with every mesh numbered. A seam that was saved with just "Side" opens as the left side.
 - **Cutting sheet.** All the panels and seams, ready to print. Each cut is printed exactly as it stands in its field, less any spaces at its ends, so typing it back in gives the same panel.
 
 A **point** (`P`, or `N`) goes one mesh straight down. A **bar** (`B`) goes half a mesh down and half a mesh across. `1P2B` is a point and then two bars, over and over. `AP` is all points, `AB` is all bars, and `(1P1B)x3 1P2B` mixes two rates.

@@ -23,6 +23,26 @@ test "a job that the first version saved is carried over, with the widths that i
   expect tab.texts(css(".tile small")) == ["30½ to 18, 12 deep", "18 to 18, 10 deep"]
 }
 
+test "a seam that was saved with Side opens as the left side, and keeps its place" {
+  tab = open_tab("/")
+  edges = `"left":{"cut":"1P1B"},"right":{"cut":"AB","lean":"outward"}`
+  belly = `{"id":1,"name":"Belly","top":"36","depth":"14",` + edges + `}`
+  wing = `{"id":3,"name":"Wing","top":"6","depth":"12",` + edges + `}`
+  seam = `{"id":4,"first":{"panel_id":3,"border":"side"},"second":{"panel_id":1,"border":"side"}}`
+  saved = `{"next_id":6,"panels":[` + "{belly},{wing}" + `],"seams":[` + seam + `]}`
+  tab.store(each(:unsent, :local), "job", saved)
+  tab.store(:unsent, "places", `{"by_route":{"seam 4":{"shape":"14 onto 12","number":5}}}`)
+  tab.reload()
+  tab.click("Seams")
+  expect tab.texts(css(".tile strong, .tile small, .sewing-guide h3"))
+    == ["Wing left side to Belly left side", "14 onto 12", "Join 5 of 12"]
+
+  tab.type("First edge", "Right side")
+  tab.reload()
+  tab.click("Cutting sheet")
+  expect tab.texts(css(".seam-note h3")) == ["Wing right side to Belly left side, 14 onto 12"]
+}
+
 table Course  | screen: Str | tile: Str                    | slider: Str               | step: Str {
   belly_left  | "Panels"    | "Belly"                      | "Place on the left edge"  | "cut on the left"
   belly_right | "Panels"    | "Belly"                      | "Place on the right edge" | "cut on the right"

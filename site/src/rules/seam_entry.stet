@@ -1,15 +1,19 @@
 // A seam as it was entered. An edge that belongs to a panel follows that panel as it's changed.
+import json { Json }
 import ./panel { Panel }
 import ./panel_entry { PanelEntry, count_in }
 import ./seam { Seam, TooUnequal, meshes_to_join }
 import ./twine
 
-// Both sides of a panel have as many meshes as it's deep, so there's one case for the two.
 pub table Border | label: Str {
   top            | "Top"
   bottom         | "Bottom"
-  side           | "Side"
+  left_side      | "Left side"
+  right_side     | "Right side"
 }
+
+// Older jobs don't say which side a seam is on, and it opens as the left.
+pub Border is Json { left_side as "side" }
 
 // With no panel, this is an edge of the old net, whose meshes were `counted` by hand.
 pub data SeamEdge { panel_id: Int? = none, border: Border = :top, counted: Text = "" }
@@ -38,7 +42,7 @@ pub fn SeamEdge.apply(edit self, change: EdgeChange) {
 pub fn SeamEdge.title(self, panels: [PanelEntry]) -> Text {
   id = @panel_id else return "Old net"
   entry = panels.first_where(other => other.id == id) else return "Removed panel"
-  "{entry.title()} {@border.name}"
+  "{entry.title()} {@border.label.lower_ascii()}"
 }
 
 pub fn SeamEntry.title(self, panels: [PanelEntry]) -> Text {
@@ -58,7 +62,7 @@ pub spec fn SeamEdge.counted_length(self, panels: [PanelEntry]) -> Int? {
   match @border {
     :top => plan.top
     :bottom => plan.counted_width(plan.depth)
-    :side => plan.depth
+    :left_side | :right_side => plan.depth
   }
 }
 
@@ -79,7 +83,7 @@ fn SeamEdge.measure(self, panels: [PanelEntry]) -> Measured? {
   :ready(panel) = entry.outcome() else return none
   match @border {
     :top => Measured { title, length: panel.top }
-    :side => Measured { title, length: panel.depth }
+    :left_side | :right_side => Measured { title, length: panel.depth }
     :bottom => Measured { title, length: panel.finish(), has_split_mesh: has_split_finish(panel) }
   }
 }

@@ -9,7 +9,7 @@ fn belly(border: Border) -> SeamEdge { SeamEdge { panel_id: 7, border } }
 
 test "each border of a panel has its own length" {
   lengths = Border.all.map(border => belly(border).measure(panels_of_depth("8"))?.length else 0)
-  expect lengths == [60, 44, 16]
+  expect lengths == [60, 44, 16, 16]
 }
 
 test "a bottom row that stops halfway through two points has a split mesh" {

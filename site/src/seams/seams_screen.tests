@@ -41,12 +41,13 @@ test "a seam follows its panels as they're recut" {
   expect tab.has_text(css(".half-note"), "Belly bottom has a half mesh at each end.")
   expect tab.texts(css(".tile small")) == ["28 onto 18", "45 onto 36"]
 
-  tab.type("First edge", "Side")
+  tab.type("First edge", "Right side")
   tab.type("Second piece", "Wing")
   tab.type("Second edge", "Bottom")
-  expect figures(tab) == "In 9 joins | 5 doubles | Wing bottom | 14 meshes | Belly side | 8½ meshes"
+  expect figures(tab)
+    == "In 9 joins | 5 doubles | Wing bottom | 14 meshes | Belly right side | 8½ meshes"
   expect tab.has_text(css(".key li:nth-child(1)"), "Wing bottom")
-  expect tab.has_text(css(".key li:nth-child(2)"), "Belly side")
+  expect tab.has_text(css(".key li:nth-child(2)"), "Belly right side")
 }
 
 test "a seam waits for a removed panel, and Undo brings both back" {
