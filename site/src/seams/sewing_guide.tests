@@ -1,4 +1,4 @@
-import test_tabs { css }
+import test_tabs { BrowserTab, css, open_tab }
 import ../reading { open_seam_of, strokes }
 
 with test_tabs
@@ -32,4 +32,27 @@ test "the guide goes along a seam a join at a time, and starts again if the seam
   expect tab.is_disabled("Next join")
   tab.type("Second edge, in meshes", "10")
   expect tab.is_visible("Join 1 of 10")
+}
+
+fn join_edges(tab: BrowserTab, first: (Str, Str), second: (Str, Str)) {
+  tab.click("Seams")
+  for (which, (piece, edge)) in [("First", first), ("Second", second)] {
+    tab.type("{which} piece", piece)
+    tab.type(if piece == "Old net" { "{which} edge, in meshes" } else { "{which} edge" }, edge)
+  }
+}
+
+fn cuts_at(tab: BrowserTab, number: Int) -> List<Text> {
+  tab.type("Place on the seam", "{number}")
+  tab.texts(css(".side-cuts"))
+}
+
+test "each join of a side seam names the cuts that it takes in" {
+  tab = open_tab("/")
+  join_edges(tab, ("Belly", "Left side"), ("Wing", "Right side"))
+  expect tab.is_visible("14 onto 12")
+  expect tab.is_visible("Belly left side: take up together meshes 3+4, 10+11.")
+  expect cuts_at(tab, 1) == ["Belly left side: cut 1", "Wing right side: cuts 1 to 2"]
+  expect cuts_at(tab, 3) == ["Belly left side: cuts 4 to 6", "Wing right side: cuts 5 to 6"]
+  expect cuts_at(tab, 12) == ["Belly left side: cuts 20 to 21", "Wing right side: cuts 23 to 24"]
 }
