@@ -1,5 +1,8 @@
 import test_tabs { BrowserTab, css, open_tab }
-import ../reading { open_seam_of, strokes }
+import ../reading { open_seam_of, strokes, type_panel }
+import ../rules/cut { Snip }
+import ../rules/halves
+import ../rules/panel { Side }
 
 with test_tabs
 
@@ -55,4 +58,54 @@ test "each join of a side seam names the cuts that it takes in" {
   expect cuts_at(tab, 1) == ["Belly left side: cut 1", "Wing right side: cuts 1 to 2"]
   expect cuts_at(tab, 3) == ["Belly left side: cuts 4 to 6", "Wing right side: cuts 5 to 6"]
   expect cuts_at(tab, 12) == ["Belly left side: cuts 20 to 21", "Wing right side: cuts 23 to 24"]
+}
+
+// Goes down an edge by "Next cut", and returns the mesh of depth in which each cut starts.
+fn meshes_of_cuts(tab: BrowserTab, side: Side) -> List<Int> {
+  var meshes = List<Int>(), halves_down = 0
+  loop {
+    meshes.push(halves_down / 2 + 1)
+    halves_down += if tab.has_text(css(".guide-{side.name}"), "cut two legs") { 2 } else { 1 }
+    if tab.is_disabled("Next cut on the {side.name}") { return meshes }
+    tab.click("Next cut on the {side.name}")
+  }
+}
+
+fn numbers_in(text: Str) -> List<Int> { text.words().list().filter_map(word => word.to_int()) }
+
+type Shallow = Int where 2 <= it <= 14
+data ShortCut { snips: List<Snip> } where 1 <= snips.size <= 6
+
+test "a sewer who follows the guide takes in every cut of a side once, with its own mesh" (
+  written: ShortCut,
+  depth: Shallow,
+  side: Side,
+  has_odd_top: Bool,
+  extra_meshes: u8,
+) {
+  set_time_limit(120s)
+  tab = open_tab("/")
+  type_panel(tab, if has_odd_top { "20½" } else { "20" }, halves.show(depth), "AP", "AP")
+  tab.type("{side.label} edge cut", written.snips.map(snip => snip.letter).join(""))
+  mesh_of_cut = meshes_of_cuts(tab, side)
+
+  // The old net is anything from half as long as the side to twice as long.
+  deep = (depth + 1) / 2
+  fewest = (deep + 1) / 2
+  counted = fewest + Int(extra_meshes) % (2 * deep - fewest + 1)
+  join_edges(tab, ("Belly", "{side.label} side"), ("Old net", "{counted}"))
+
+  var taken = List<Int>()
+  for number in 1..=min(deep, counted) {
+    lines = cuts_at(tab, number)
+    expect lines.size == 1 and lines[0].starts_with("Belly {side.name} side: ")
+    meshes = if deep > counted { numbers_in(tab.texts(css(".instruction"))[0]) } else { [number] }
+    ends = numbers_in(lines[0])
+    for cut in (ends.first() else 1)..=(ends.last() else 0) {
+      expect meshes.has(mesh_of_cut[cut - 1])
+      taken.push(cut)
+    }
+  }
+
+  expect taken == List.filled_by(mesh_of_cut.size, at => at + 1)
 }
