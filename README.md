@@ -11,12 +11,12 @@ It's written in Stet, whose pages are experimental. It has only been tried in Ch
 
 ## Open questions
 
-1. **How is a side counted for a seam?** Today either side has as many meshes as its panel is deep, whatever its cut. At 6 deep, an all-bars side has 12 cut ends. An all-points side below an odd half mesh has 7 knots, with a half at each end, and no note says to tie one in. The alternative is to choose the left or the right, and count along its cut.
+1. **Should a seam's place start again when its side is recut, or swapped for the other side?** Today the place goes by the seam's two counts alone, so the guide stays at its join and names the new cuts.
 
 ## Using it
 
-- **Panels.** Type the top width and the depth in meshes (`24`, `24.5` or `24½`), and a cut for each edge. Or type the width that you want to finish at, and use the cuts that it suggests. Those are in the page's own spelling, and an edge that it's told to keep is shown as it was typed. Below the drawing, "Next cut" keeps your place along each edge. A place, on an edge or a seam, is saved and shared by every tab, and starts again if the counts or cuts change.
-- **Seams.** Choose two edges. Each is a panel's top, bottom, left side or right side, or an edge of the old net that you've counted. You get a pattern to call out, and a drawing with every mesh numbered. A seam that was saved with just "Side" opens as the left side.
+- **Panels.** Type the top width and the depth in meshes (`24`, `24.5` or `24½`), and a cut for each edge. Or type the width that you want to finish at, and use the cuts that it suggests. Those are in the page's own spelling, and an edge that it's told to keep is shown as it was typed. Below the drawing, "Next cut" keeps your place along each edge. A place, on an edge or a seam, is saved and shared by every tab, and starts again if that panel's counts or cuts change, or that seam's two counts.
+- **Seams.** Choose two edges. Each is a panel's top, bottom, left side or right side, or an edge of the old net that you've counted. You get a pattern to call out, and a drawing with every mesh numbered. On a side, each join also names the cuts that it takes in, and the pattern has a note on how to count, here and on the sheet. A seam that was saved with just "Side" opens as the left side.
 - **Cutting sheet.** All the panels and seams, ready to print. Each cut is printed exactly as it stands in its field, less any spaces at its ends, so typing it back in gives the same panel.
 
 A **point** (`P`, or `N`) goes one mesh straight down. A **bar** (`B`) goes half a mesh down and half a mesh across. `1P2B` is a point and then two bars, over and over. `AP` is all points, `AB` is all bars, and `(1P1B)x3 1P2B` mixes two rates.
@@ -31,7 +31,9 @@ The brief leaves these open, and a yard may have other habits.
 - So with `AB` on the right, tops of 10½ and 11 have the same knots, and count half a mesh apart.
 - A panel is at least one mesh wide in every row. A typed count is from 1 to 1000 meshes.
 - There are no sideways mesh cuts (`T` or `M`), so a taper that's steeper than all bars is impossible.
-- In a seam, an odd half mesh is taken up like a whole one. Two halves at the ends of a bottom row count as one mesh, and the page says to tie the first in with the starting knot. A side has as many meshes as its panel is deep.
+- In a seam, an odd half mesh is taken up like a whole one. Two halves at the ends of a bottom row count as one mesh, and the page says to tie the first in with the starting knot.
+- A side has as many meshes as its panel is deep, which keeps the two pieces level. They're counted down from the top, and its cuts have the numbers that "Next cut" gives them.
+- Each cut belongs to the mesh in which it starts, so an opening half point belongs to mesh 1. A join takes in the cuts of its mesh, or of both in a double. If no cut starts in a last odd half mesh, a join that takes that half alone takes "the bottom corner".
 - A join takes up two meshes at most, so a seam is refused if one edge is more than twice the other, counting an odd half as one.
 
 ## Limits
@@ -39,7 +41,7 @@ The brief leaves these open, and a yard may have other habits.
 - Undo covers only a removal, for 10 seconds. A tap on a usual cut, "Use these cuts" or "Stop at" replaces what was typed for good.
 - The width to finish at isn't saved.
 - A job lives in one browser, so clearing that browser loses it.
-- The page can't get back a save that it can't read. It keeps that text, and shows a warning until the next change.
+- The page can't get back a save that it can't read. It keeps that text, and shows a warning until the next change. A version from before "Right side" can't read a job that uses it.
 
 ## What's proved
 
@@ -54,7 +56,8 @@ These hold for every input, for calls that return. They're about the code in sit
 - **A count or a cut that the page writes reads back the same,** for any that could be typed. A cut of only points or only bars comes back as `AP` or `AB`, which takes the same steps (halves.stet, notation.stet).
 - **A cut as the sheet prints it, typed back into its field, gives the same panel** (panel_entry.stet).
 - **A seam joins the two edges that were chosen,** at the lengths that their panels' counts and cuts come to, or that were counted on the old net. It waits just when one has no length. Otherwise it's refused just when one has more than twice the other's meshes, counting an odd half as one (seam_entry.stet).
-- **A seam uses every counted mesh of both edges once,** in order, with one or two of the longer edge in each join (seam.stet). A side's count is its depth, and isn't tied to its knots.
+- **A seam uses every counted mesh of both edges once,** in order, with one or two of the longer edge in each join (seam.stet).
+- **Every cut on a side is taken in by exactly one join,** in order from the top, and that's the join of the mesh in which it starts. They're the cuts of the side that was chosen, as the cutting guide numbers them, and no other edge has any. A join takes in none only if it has a last odd half mesh to itself (seam_entry.stet, side_cuts.stet).
 - **Doubles are as even as they can be.** Any two stretches with the same number of joins differ by one double at most, and each join is as near to its fair place as whole meshes allow (seam.stet).
 
 It isn't proved that a call never panics, or that it ends. An index, a sum or a `require` that the compiler couldn't prove safe is checked at run time.
@@ -63,10 +66,10 @@ It isn't proved that a call never panics, or that it ends. An index, a sum or a 
 
 - Reading other spellings, such as `24.5`, `PBB` or `1n2b`, and refusing text that's wrong. The proofs start from whatever those are read as.
 - Turning the knots, twine and cut ends into SVG. Whole drawings of up to about 10 meshes each way, both chosen and generated, are read back from the page and compared with a model that shares none of its code (drawing/netting_model.tests).
-- Gathering the cut ends into the guide's cuts, in which a point has two legs and a bar one. That's tried on both edges, for every cut of up to five points and bars, and for generated ones.
+- Gathering the cut ends into the guide's cuts, in which a point has two legs and a bar one. It's proved only that each has one leg or two, and that they add up to the depth. The rest is tried on both edges, for every cut of up to five points and bars, and for generated ones.
 - That a suggested repeat is short, on a few usual tapers. It may not be the shortest. A bent cut is written out for the whole edge, and may not be the gentlest bend.
-- That a seam's pattern in words gives the same joins, and the notes about its half meshes.
-- All that the page shows and does: figures, drawings, guides, which rule each button calls, the sheet, saving, keeping a place, carrying over a job from the first version, Undo, two tabs at once, and fitting a phone.
+- That a seam's pattern in words gives the same joins, the wording of the cuts that a join takes in, and the notes about a seam's sides and half meshes.
+- All that the page shows and does: figures, drawings, guides, which rule each button calls, the sheet, saving, keeping a place, carrying over a job from an earlier version, Undo, two tabs at once, and fitting a phone.
 
 Printing to a PDF, and reopening a browser that was killed, have only been tried by hand. A panel of hundreds of meshes takes a moment to draw, and its knots show once you zoom in.
 

@@ -2,8 +2,9 @@
 import json { Json }
 import ./panel { Panel }
 import ./panel_entry { PanelEntry, count_in }
-import ./seam { Seam, TooUnequal, meshes_to_join }
-import ./twine
+import ./seam { Join, Seam, TooUnequal, meshes_to_join }
+import ./side_cuts { CutSpan, cuts_in, mesh_of }
+import ./twine { KnifeCut, legs_in }
 
 pub table Border | label: Str {
   top            | "Top"
@@ -50,7 +51,13 @@ pub fn SeamEntry.title(self, panels: [PanelEntry]) -> Text {
 }
 
 // `length` is in half meshes. An edge of whole meshes may have one of them split between its ends.
-pub data Measured { title: Text, length: Size, has_split_mesh: Bool = false }
+// Only a panel's side has `cuts`, and its length is the panel's depth, however it's cut.
+pub data Measured {
+  title: Text,
+  length: Size,
+  has_split_mesh: Bool = false,
+  cuts: List<KnifeCut>? = none,
+}
 
 // The half meshes along the edge that was chosen, worked out from what was typed. It's none if
 // that can't be read, or if its panel is gone or can't be cut.
@@ -66,8 +73,22 @@ pub spec fn SeamEdge.counted_length(self, panels: [PanelEntry]) -> Int? {
   }
 }
 
+// The cuts that "Next cut" goes through on the edge that was chosen, if that's a panel's side.
+pub spec fn SeamEdge.has_cuts(self, panels: [PanelEntry], cuts: List<KnifeCut>?) -> Bool {
+  id = @panel_id else return cuts is none
+  entry = panels.first_where(other => other.id == id) else return false
+  :ready(panel) = entry.outcome() else return false
+  match @border {
+    :top | :bottom => cuts is none
+    :left_side => cuts == some(twine.knife_cuts(panel, :left))
+    :right_side => cuts == some(twine.knife_cuts(panel, :right))
+  }
+}
+
 pub spec fn Measured.is_of(self, edge: SeamEdge, panels: [PanelEntry]) -> Bool {
-  @title == edge.title(panels) and edge.counted_length(panels) == some(@length)
+  @title == edge.title(panels)
+    and edge.counted_length(panels) == some(@length)
+    and edge.has_cuts(panels, @cuts)
 }
 
 fn SeamEdge.measure(self, panels: [PanelEntry]) -> Measured? {
@@ -77,13 +98,18 @@ fn SeamEdge.measure(self, panels: [PanelEntry]) -> Measured? {
     @counted_length(panels) is none
   }
 
+  claim if result is some(measured) and measured.cuts is some(cuts) {
+    legs_in(cuts) == measured.length
+  }
+
   title = @title(panels)
   id = @panel_id else return Measured { title, length: try count_in(@counted) }
   entry = try panels.first_where(other => other.id == id)
   :ready(panel) = entry.outcome() else return none
   match @border {
     :top => Measured { title, length: panel.top }
-    :left_side | :right_side => Measured { title, length: panel.depth }
+    :left_side => Measured { title, length: panel.depth, cuts: twine.knife_cuts(panel, :left) }
+    :right_side => Measured { title, length: panel.depth, cuts: twine.knife_cuts(panel, :right) }
     :bottom => Measured { title, length: panel.finish(), has_split_mesh: has_split_finish(panel) }
   }
 }
@@ -96,6 +122,25 @@ fn has_split_finish(panel: Panel) -> Bool {
 }
 
 pub data Joining { seam: Seam, longer: Measured, shorter: Measured }
+
+pub type Rank = longer | shorter
+
+pub fn Joining.edge(self, rank: Rank) -> read Measured {
+  if rank == :longer { @longer } else { @shorter }
+}
+
+// The meshes that a join takes from one of its two edges.
+fn Joining.meshes_at(self, rank: Rank, number: Int) -> Join {
+  if rank == :longer { @seam.joins[number - 1] } else { Join { first: number, last: number } }
+}
+
+// The cuts that a join takes in from one of its two edges, if that's a side.
+pub fn Joining.cuts_at(self, rank: Rank, number: Int) -> CutSpan? {
+  require 1 <= number <= @seam.shorter
+  claim (result is none) == (@edge(rank).cuts is none)
+
+  cuts_in(try @edge(rank).cuts, @meshes_at(rank, number))
+}
 
 pub type SeamOutcome = uncounted(Which) | too_unequal(TooUnequal) | ready(Joining)
 
@@ -110,6 +155,13 @@ pub fn SeamEntry.outcome(self, panels: [PanelEntry]) -> SeamOutcome {
   spec second_length = @second.counted_length(panels)
   claim (result is :uncounted(:first)) == (first_length is none)
   claim (result is :uncounted(:second)) == (first_length is not none and second_length is none)
+
+  // A side's cuts go all the way down it.
+  claim if result is :ready(joining) {
+    every rank: Rank {
+      if joining.edge(rank).cuts is some(cuts) { legs_in(cuts) == joining.edge(rank).length }
+    }
+  }
 
   // Those are the two edges that were chosen, each under its own name.
   claim if result is :ready(joining) {
@@ -137,4 +189,38 @@ pub fn SeamEntry.outcome(self, panels: [PanelEntry]) -> SeamOutcome {
   }
 
   :ready(Joining { seam, longer, shorter })
+}
+
+// No knot of a side is left out, and none is sewn twice. The first join starts at the first cut,
+// each goes on from the one before, and the last ends at the last cut.
+pub proof fn every_cut_is_taken_in_once(
+  entry: SeamEntry,
+  panels: [PanelEntry],
+  joining: Joining,
+  rank: Rank,
+  cuts: List<KnifeCut>,
+  number: Int,
+) {
+  require entry.outcome(panels) == :ready(joining), joining.edge(rank).cuts == some(cuts)
+  require 1 <= number <= joining.seam.shorter
+
+  claim joining.cuts_at(rank, number) is some(taken)
+    and 1 <= taken.first <= taken.last + 1 <= cuts.size + 1
+    and (number > 1 or taken.first == 1)
+    and if number == joining.seam.shorter {
+      taken.last == cuts.size
+    } else {
+      joining.cuts_at(rank, number + 1) is some(next) and next.first == taken.last + 1
+    }
+
+  // Each is taken in with the mesh that it starts in.
+  claim joining.cuts_at(rank, number) is some(taken) and every cut in 1..=cuts.size {
+    meshes = joining.meshes_at(rank, number)
+    taken.has(cut) == (meshes.first <= mesh_of(cuts, cut) <= meshes.last)
+  }
+
+  // A join takes in no cut only if it has a last odd half mesh to itself.
+  claim if joining.cuts_at(rank, number) is some(taken) and taken.last < taken.first {
+    2 * joining.meshes_at(rank, number).first - 1 == joining.edge(rank).length
+  }
 }

@@ -4,7 +4,7 @@
 // place in a row, and each row is shifted by one from the row above.
 import ./cut { Snip }
 import ./panel { Panel, Side }
-import ./runs { runs_of }
+import ./runs { Run, repeated, runs_of, spread }
 
 part proofs/twine
 
@@ -203,10 +203,17 @@ pub fn end_knot(panel: Panel, side: Side, row: Int) -> Knot {
 }
 
 // One use of the knife. A point at a corner has only one leg to cut, so it's half a point.
-pub data KnifeCut { knot: Knot, snip: Snip, legs: Int }
+pub type KnifeCut { pub readonly knot: Knot, pub readonly snip: Snip, pub readonly legs: Int }
+  claim 1 <= @legs <= 2
+
+pub spec fn legs_in(cuts: [KnifeCut]) -> Int { cuts.sum(cut => cut.legs) }
 
 // An edge's cuts, from the top down.
 pub fn knife_cuts(panel: Panel, side: Side) -> List<KnifeCut> {
-  at_each_knot = runs_of(loose_ends(panel, side).map(end => (end.knot, end.snip)))
+  claim legs_in(result) == panel.depth
+
+  legs = loose_ends(panel, side).map(end => (end.knot, end.snip))
+  at_each_knot = runs_of(legs)
+  proof each_knot_loses_two_legs_at_most(at_each_knot, legs)
   at_each_knot.map(run => KnifeCut { knot: run.item.0, snip: run.item.1, legs: run.times })
 }

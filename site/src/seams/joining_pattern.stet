@@ -1,5 +1,6 @@
 import ../rules/seam_entry { Joining }
 import ../rules/seam_pattern { Pattern }
+import ../rules/side_cuts { opens_with_half_point }
 
 // How to sew a seam, in words.
 pub view JoiningPattern(joining: Joining) {
@@ -28,6 +29,12 @@ pub view JoiningPattern(joining: Joining) {
       <p class="doubled">"{joining.longer.title}: take up together meshes {pairs.join(", ")}."</p>
     }
     for at, edge in [joining.longer, joining.shorter] key at {
+      if edge.cuts is some(cuts) {
+        <p class="side-note">
+          "Count {edge.title} down from the top. A point is one mesh, and two bars are one."
+          if opens_with_half_point(cuts) { " Tie the opening half point in with mesh 1." }
+        </p>
+      }
       if edge.length % 2 == 1 {
         <p class="half-note">"{edge.title} has an odd half mesh. Take it up like a whole one."</p>
       }

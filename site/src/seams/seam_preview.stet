@@ -18,7 +18,7 @@ pub view SeamPreview(entry: SeamEntry) {
         <SewingGuide
           key={(joining.seam.longer, joining.seam.shorter)}
           id={entry.id}
-          seam={joining.seam}
+          joining={joining}
         />
         <ul class="key">
           <li><b>"Above"</b>{joining.longer.title}</li>

@@ -60,6 +60,76 @@ test "each join of a side seam names the cuts that it takes in" {
   expect cuts_at(tab, 12) == ["Belly left side: cuts 20 to 21", "Wing right side: cuts 23 to 24"]
 }
 
+fn counting_note(title: Str) -> Text {
+  "Count {title} down from the top. A point is one mesh, and two bars are one."
+}
+
+fn notes(tab: BrowserTab) -> List<Text> { tab.texts(css(".side-note")) }
+
+test "Seams and the sheet both say how to count each side" {
+  tab = open_tab("/")
+  join_edges(tab, ("Belly", "Left side"), ("Wing", "Right side"))
+  for screen in ["Seams", "Cutting sheet"] {
+    tab.click(screen)
+    expect notes(tab) == [counting_note("Belly left side"), counting_note("Wing right side")]
+  }
+}
+
+test "a point that starts halfway down a mesh belongs to that mesh" {
+  tab = open_tab("/")
+  join_edges(tab, ("Wing", "Left side"), ("Old net", "12"))
+  expect tab.is_visible("Join mesh for mesh, with no doubles.")
+  expect [1, 2, 3, 4, 12].flat_map(number => cuts_at(tab, number))
+    == ["cut 1", "cuts 2 to 3", "cut 4", "cut 5", "cut 16"].map(cuts => "Wing left side: {cuts}")
+  expect notes(tab) == [counting_note("Wing left side")]
+}
+
+test "an opening half point is tied in with mesh 1" {
+  tab = open_tab("/")
+  type_panel(tab, "20½", "6", "AP", "AP")
+  join_edges(tab, ("Belly", "Right side"), ("Old net", "6"))
+  expect [1, 2, 6].flat_map(number => cuts_at(tab, number))
+    == ["cuts 1 to 2", "cut 3", "cut 7"].map(cuts => "Belly right side: {cuts}")
+  expect notes(tab)
+    == [counting_note("Belly right side") + " Tie the opening half point in with mesh 1."]
+
+  tab.type("First edge", "Left side")
+  expect cuts_at(tab, 1) + cuts_at(tab, 6) == ["Belly left side: cut 1", "Belly left side: cut 6"]
+  expect notes(tab) == [counting_note("Belly left side")]
+}
+
+test "a last half mesh in which no cut starts is the bottom corner, unless it's in a double" {
+  tab = open_tab("/")
+  type_panel(tab, "10", "1½", "1B1P", "AP")
+  join_edges(tab, ("Belly", "Left side"), ("Old net", "2"))
+  expect cuts_at(tab, 1) + cuts_at(tab, 2)
+    == ["Belly left side: cuts 1 to 2", "Belly left side: the bottom corner"]
+
+  tab.type("Second edge, in meshes", "1")
+  expect tab.texts(css(".sewing-guide p"))
+    == ["Double: take up 1 and 2 together", "Belly left side: cuts 1 to 2"]
+}
+
+test "an all-bars side below an odd half mesh has no half point to tie in" {
+  tab = open_tab("/")
+  type_panel(tab, "10½", "6", "AP", "AB")
+  expect tab.texts(css("#finish")) == ["4½ meshes"]
+  join_edges(tab, ("Belly", "Right side"), ("Old net", "6"))
+  expect cuts_at(tab, 1) + cuts_at(tab, 6)
+    == ["Belly right side: cuts 1 to 2", "Belly right side: cuts 11 to 12"]
+  expect notes(tab) == [counting_note("Belly right side")]
+}
+
+test "a top, a bottom and the old net get no line or note, even in place of a side" {
+  tab = open_tab("/")
+  tab.click("Seams")
+  expect tab.count(css(".side-cuts, .side-note")) == 0
+  tab.type("First edge", "Right side")
+  expect tab.count(css(".side-cuts, .side-note")) == 2
+  join_edges(tab, ("Old net", "14"), ("Throat", "Top"))
+  expect tab.is_visible("Join 1 of 14") and tab.count(css(".side-cuts, .side-note")) == 0
+}
+
 // Goes down an edge by "Next cut", and returns the mesh of depth in which each cut starts.
 fn meshes_of_cuts(tab: BrowserTab, side: Side) -> List<Int> {
   var meshes = List<Int>(), halves_down = 0
@@ -85,7 +155,8 @@ test "a sewer who follows the guide takes in every cut of a side once, with its 
 ) {
   set_time_limit(120s)
   tab = open_tab("/")
-  type_panel(tab, if has_odd_top { "20½" } else { "20" }, halves.show(depth), "AP", "AP")
+  tab.type("Depth", halves.show(depth))
+  if has_odd_top { tab.type("Top width", "20½") }
   tab.type("{side.label} edge cut", written.snips.map(snip => snip.letter).join(""))
   mesh_of_cut = meshes_of_cuts(tab, side)
 
