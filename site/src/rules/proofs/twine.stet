@@ -1,5 +1,5 @@
 // Why the strands draw each bar once: going up from a bar leads to just one knot, which is on the
-// rim.
+// rim. And why the knife's cuts go all the way down an edge.
 part of twine
 
 // A knot of the top row, or one with no neighbor on one side.
@@ -77,8 +77,9 @@ proof fn each_knot_loses_two_legs_at_most(runs: [Run<(Knot, Snip)>], legs: [(Kno
 
   if runs.last() is some(last) {
     earlier = runs[..runs.size - 1]
-    prove legs == spread(earlier) + repeated([last.item], last.times)
     repeats_are_alike(last.item, last.times)
+
+    // The last run's first leg and its last leg hang from the same knot.
     prove legs[legs.size - 1] == last.item and legs[legs.size - last.times] == last.item
     each_knot_loses_two_legs_at_most(earlier, legs[..legs.size - last.times])
   }
