@@ -68,8 +68,8 @@ html, body { background: var(--sand) }
 .controls label { gap: 0.3rem; line-height: inherit }
 
 .notation { font-family: ui-monospace, "DejaVu Sans Mono", monospace }
-/* A cut keeps its spaces. It's only broken between them if it's too long for a line. */
-strong.notation { min-width: 12ch; white-space: pre-wrap; overflow-wrap: anywhere }
+/* A cut keeps its spaces, and wraps even if it has none. */
+strong.notation { white-space: pre-wrap; overflow-wrap: anywhere }
 .problem { display: block; color: var(--problem) }
 .problem:not(:empty) { margin-top: 0.25rem }
 

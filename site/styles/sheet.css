@@ -13,5 +13,7 @@
   html, body { background: none }
   .app, .sheet { padding: 0; border: none; box-shadow: none }
   .app :is([role="tablist"], .sheet > header button, .rack, .masthead p, .masthead > svg) { display: none }
+  /* On paper a column shrinks to fit, which mustn't split a short cut. */
+  .edge-cell { min-width: 8rem }
   .sea { print-color-adjust: exact }
 }

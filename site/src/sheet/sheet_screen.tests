@@ -39,11 +39,15 @@ test "a cut keeps the spaces inside it" {
   expect right.height > 1.5 * left.height
 }
 
-test "long cuts with no spaces don't push anything off the paper" {
+test "long cuts with no spaces stay in their columns, and on the paper" {
   tab = open_tab("/")
   tab.paste("Left edge cut", "PPB".repeat(60))
   tab.paste("Right edge cut", "1N1B,".repeat(40))
   tab.click("Cutting sheet")
+  tab.resize(800, 1000)
+  [left, right, ..] = tab.bounding_boxes(css("tbody .notation")) else panic("there are no cuts")
+  expect left.x + left.width + 8.0 <= right.x
+
   tab.resize(700, 1000)
   tab.set_printing(true)
   expect tab.bounding_boxes(css("tbody strong")).count(box => box.x + box.width <= 700.0) == 18
