@@ -17,7 +17,7 @@ It's written in Stet, whose pages are experimental. It has only been tried in Ch
 
 - **Panels.** Type the top width and the depth in meshes (`24`, `24.5` or `24½`), and a cut for each edge. Or type the width that you want to finish at, and use the cuts that it suggests. Those are in the page's own spelling, and an edge that it's told to keep is shown as it was typed. Below the drawing, "Next cut" keeps your place along each edge. A place, on an edge or a seam, is saved and shared by every tab, and starts again if that panel's counts or cuts change, or that seam's two counts.
 - **Seams.** Choose two edges. Each is a panel's top, bottom, left side or right side, or an edge of the old net that you've counted. You get a pattern to call out, and a drawing with every mesh numbered. On a side, each join also names the cuts that it takes in, and the pattern has a note on how to count, here and on the sheet. A seam that was saved with just "Side" opens as the left side.
-- **Cutting sheet.** All the panels and seams, ready to print. Each cut is printed exactly as it stands in its field, less any spaces at its ends, so typing it back in gives the same panel.
+- **Cutting sheet.** All the panels and seams, ready to print. Each cut is printed exactly as it stands in its field, less any spaces at its ends. Typed back in, with the same slant, it gives the same panel.
 
 A **point** (`P`, or `N`) goes one mesh straight down. A **bar** (`B`) goes half a mesh down and half a mesh across. `1P2B` is a point and then two bars, over and over. `AP` is all points, `AB` is all bars, and `(1P1B)x3 1P2B` mixes two rates.
 

@@ -16,6 +16,13 @@ pub table NotationError | advice: Str {
 
 // Capitals, and spaces at the ends, make no difference.
 pub fn parse(typed: Str) -> Cut fails NotationError {
+  spec tidied = typed.trim().upper_ascii().replace("×", "X")
+  claim if tidied == "AP" { succeeds and result.snips == [:point] }
+  claim if tidied == "AB" { succeeds and result.snips == [:bar] }
+  claim if meaning(tidied) is some(meant) and 1 <= meant.size <= most_snips {
+    succeeds and result.snips == meant
+  }
+
   parse_tidied(typed.trim().upper_ascii().replace("×", "X"))
 }
 
