@@ -11,15 +11,15 @@ It's written in Stet, whose pages are experimental. It has only been tried in Ch
 
 ## Open questions
 
-1. **Should a seam's place start again when its side is recut, or swapped for the other side?** Today the place goes by the seam's two counts alone, so the guide stays at its join and names the new cuts.
+1. **May a suggested repeat with T's be shorter, if its last gap is then uneven?** Today it's the shortest that has exactly the edge's rate, so 3 T's in 40 bars is `(1T13B)×2 1T14B`. `1T14B` would finish at the same width, with gaps of 14, 14 and 12.
 
 ## Using it
 
-- **Panels.** Type the top width and the depth in meshes (`24`, `24.5` or `24½`), and a cut for each edge. Or type the width that you want to finish at, and use the cuts that it suggests. Those are in the page's own spelling, and an edge that it's told to keep is shown as it was typed. Below the drawing, "Next cut" keeps your place along each edge. A place, on an edge or a seam, is saved and shared by every tab, and starts again if that panel's counts or cuts change, or that seam's two counts.
+- **Panels.** Type the top width and the depth in meshes (`24`, `24.5` or `24½`), and a cut for each edge. Or type the width that you want to finish at, and use the cuts that it suggests. Those are in the page's own spelling, and an edge that it's told to keep is shown as it was typed. Below the drawing, "Next cut" keeps your place along each edge. A place, on an edge or a seam, is saved and shared by every tab, and starts again if that panel's counts or cuts change, or that seam's two counts. Recutting a seam's side, or swapping it for the other side, keeps the join and names the new cuts.
 - **Seams.** Choose two edges. Each is a panel's top, bottom, left side or right side, or an edge of the old net that you've counted. You get a pattern to call out, and a drawing with every mesh numbered. On a side, each join also names the cuts that it takes in, and the pattern has a note on how to count, here and on the sheet. A seam that was saved with just "Side" opens as the left side.
 - **Cutting sheet.** All the panels and seams, ready to print. Each cut is printed exactly as it stands in its field, less any spaces at its ends. Typed back in, with the same slant, it gives the same panel.
 
-A **point** (`P`, or `N`) goes one mesh straight down. A **bar** (`B`) goes half a mesh down and half a mesh across. `1P2B` is a point and then two bars, over and over. `AP` is all points, `AB` is all bars, and `(1P1B)x3 1P2B` mixes two rates.
+A **point** (`P`, or `N`) goes one mesh straight down. A **bar** (`B`) goes half a mesh down and half a mesh across. `1P2B` is a point and then two bars, over and over. `AP` is all points, `AB` is all bars, and `(1P1B)x3 1P2B` mixes two rates. A **sideways cut** (`T`, or `M`) goes one whole mesh across, the way its edge slants, and none down. A cut with a T needs a bar, and can't have a point, as in `1T2B`.
 
 ## How it counts
 
@@ -27,19 +27,23 @@ The brief leaves these open, and a yard may have other habits.
 
 - A cut starts at the top, and stops where the depth runs out, even in the middle of a repeat or a point.
 - A row's width is its number of knots. A knot that's right on the line of the edge, as a point's is, counts as half.
-- A top width's odd half mesh is at its right end. That edge opens with half a point. If its cut begins with a point, that's the one that's halved, and otherwise the half comes before the first bar. If it's all bars, it runs along a line of knots, so it keeps its half.
+- A top width's odd half mesh is at its right end. That edge opens with half a point. If its cut begins with a point, that's the one that's halved, and otherwise the half comes before the first bar. If it's all bars, or has a T, it runs along a line of knots, so it keeps its half.
 - So with `AB` on the right, tops of 10½ and 11 have the same knots, and count half a mesh apart.
-- A panel is at least one mesh wide in every row. A typed count is from 1 to 1000 meshes.
-- There are no sideways mesh cuts (`T` or `M`), so a taper that's steeper than all bars is impossible.
+- A T is made in the row that the bars before it reach, but never in the top or bottom row. Those that open an edge wait until after its first bar, and those due in the bottom row aren't made. The tally counts those that are made.
+- A T's knot stays in the panel, and counts in its row's width. Its two lower legs are cut if the edge narrows, and its two upper legs if it widens.
+- A panel is at least one mesh wide in every row, without the T knots of either edge. A typed count is from 1 to 1000 meshes, and an edge can make up to 1000 T's. A panel that breaks both rules is told of both, and "Stop at" offers the deepest panel that keeps both.
+- A taper that's steeper than all bars is refused, unless "Allow sideways cuts" is ticked. Then each edge that's being cut gets all bars, and T's for the rest, which has to be whole meshes. Two edges share the T's equally, and the left takes an odd one. Each cut is written T first, in the shortest repeat that spreads its T's evenly among its bars.
 - In a seam, an odd half mesh is taken up like a whole one. Two halves at the ends of a bottom row count as one mesh, and the page says to tie the first in with the starting knot.
 - A side has as many meshes as its panel is deep, which keeps the two pieces level. They're counted down from the top, and its cuts have the numbers that "Next cut" gives them.
-- Each cut belongs to the mesh in which it starts, so an opening half point belongs to mesh 1. A join takes in the cuts of its mesh, or of both in a double. If no cut starts in a last odd half mesh, a join that takes that half alone takes "the bottom corner".
+- Each cut belongs to the mesh in which it starts, so an opening half point belongs to mesh 1, and a T to the same mesh as the next bar. A join takes in the cuts of its mesh, or of both in a double. If no cut starts in a last odd half mesh, a join that takes that half alone takes "the bottom corner".
 - A join takes up two meshes at most, so a seam is refused if one edge is more than twice the other, counting an odd half as one.
 
 ## Limits
 
 - Undo covers only a removal, for 10 seconds. A tap on a usual cut, "Use these cuts" or "Stop at" replaces what was typed for good.
-- The width to finish at isn't saved.
+- The width to finish at isn't saved, and nor is "Allow sideways cuts".
+- A new edge is never bent round a kept edge that has T's. If the even cut would run into it, the taper is refused, though some other cut might fit.
+- One repeat can be written with up to 2000 points and bars, and 2000 T's besides. With more T's than that, its field gives the limit on sideways cuts, even if the panel is too shallow to reach them.
 - A job lives in one browser, so clearing that browser loses it.
 - The page can't get back a save that it can't read. It keeps that text, and shows a warning until the next change. A version from before "Right side" can't read a job that uses it.
 
