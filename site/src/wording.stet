@@ -1,11 +1,16 @@
 // Phrases that more than one screen uses.
-import ./rules/cut { Step, bars_in }
+import ./rules/cut { bars_in }
+import ./rules/edge { Edge }
 import ./rules/halves
 
-// Such as "3½ points, 6 bars".
-pub fn tally(steps: [Step]) -> Text {
-  bars = bars_in(steps)
-  half_points = steps.size - bars
+// Such as "3½ points, 6 bars", or "14 sideways, 28 bars".
+pub fn tally(edge: Edge) -> Text {
+  bars = bars_in(edge.steps)
+  if edge.plan.cut.has_sideways() {
+    return "{edge.sideways_made()} sideways, {bars.with_noun("bar", "bars")}"
+  }
+
+  half_points = edge.steps.size - bars
   points = if 0 < half_points <= 2 { "point" } else { "points" }
   "{halves.show(half_points)} {points}, {bars.with_noun("bar", "bars")}"
 }

@@ -76,10 +76,10 @@ test "each kind of edge is drawn as the model has it, on both sides and from a k
 }
 
 type Few = Int where 2 <= it <= 20
-data ShortEdge { snips: List<Snip>, widens: Bool } where 1 <= snips.size <= 8
+data ShortEdge { are_bars: List<Bool>, widens: Bool } where 1 <= are_bars.size <= 8
 
 fn ShortEdge.model(self) -> ModelEdge {
-  letters = @snips.map(snip => if snip == :point { "P" } else { "B" }).join("")
+  letters = @are_bars.map(is_bar => if is_bar { "B" } else { "P" }).join("")
   ModelEdge { letters, widens: @widens }
 }
 

@@ -2,9 +2,10 @@
 import icons { Icon }
 import ../drawing/panel_drawing { PanelDrawing }
 import ../rules/halves
-import ../rules/panel { Panel, Side, depth_to_stop_at, ends_in_half_mesh }
+import ../rules/panel { Faults, Panel, Side, ends_in_half_mesh }
 import ../rules/panel_entry { PanelEntry, stop_at }
 import ../rules/places { Route }
+import ../rules/sideways
 import ../rules/twine
 import ../wording
 import ../yard
@@ -20,7 +21,7 @@ pub view Preview(entry: PanelEntry) {
         <Legend panel={panel}/>
         <CuttingFloor key={panel.plan()} id={entry.id} panel={panel}/>
       }
-      :edges_meet(row) => <EdgesMeet id={entry.id} row={row}/>
+      :refused(faults) => <Refusal entry={entry} faults={faults}/>
       :unreadable => {
         <div class="nothing-drawn">
           <Icon name={icons.pencil_line}/>
@@ -42,7 +43,7 @@ view Figures(panel: Panel) {
       <div>
         <dt>"{side.label} edge"</dt>
         <dd>{wording.loss(edge.loss())}</dd>
-        <dd class="detail">{wording.tally(edge.steps)}</dd>
+        <dd class="detail">{wording.tally(edge)}</dd>
       </div>
     }
   </dl>
@@ -76,13 +77,18 @@ view CuttingFloor(id: Int, panel: Panel) {
   </div>
 }
 
-view EdgesMeet(id: Int, row: Int) {
+view Refusal(entry: PanelEntry, faults: Faults) {
   <div class="nothing-drawn refused" role="alert">
     <Icon name={icons.triangle_alert}/>
-    <h3>"These cuts run out of netting"</h3>
-    <p>"At {halves.with_unit(row)} down, there's less than one mesh between the edges."</p>
-    if depth_to_stop_at(row) is some(deepest) {
-      <button on.click={yard.change_panel(id, stop_at(deepest))}>
+    if faults.edges_meet_at is some(row) {
+      <h3>"These cuts run out of netting"</h3>
+      <p>"At {halves.with_unit(row)} down, there's less than one mesh between the edges."</p>
+    } else {
+      <h3>"These cuts go too far sideways"</h3>
+    }
+    if faults.has_too_many_sideways { <p>{sideways.limit_advice}</p> }
+    if entry.plan()?.depth_to_stop_at() is some(deepest) {
+      <button on.click={yard.change_panel(entry.id, stop_at(deepest))}>
         "Stop at {halves.show(deepest)} deep"
       </button>
     }

@@ -1,5 +1,5 @@
 import test_tabs { css, open_tab, role, wait }
-import ../reading { group_strokes, strokes, type_panel }
+import ../reading { group_strokes, open_tile, strokes, type_panel }
 
 with test_tabs
 
@@ -104,4 +104,61 @@ test "each width's line spans its own row" {
   type_panel(tab, "3", "1", "AB", "AP")
   expect tab.texts(css(".dimension path[d^='M368.'][d*='H531.'] + text")) == ["3 meshes"]
   expect tab.texts(css(".dimension path[d^='M422.'][d*='H531.'] + text")) == ["2 meshes"]
+}
+
+test "the figures count the sideways cuts that are made" {
+  tab = open_tab("/")
+  type_panel(tab, "80", "14", "1T2B", "2b1m")
+  expect tab.texts(css(".figures dd"))
+    == ["25 meshes", "Loses 28", "14 sideways, 28 bars", "Loses 27", "13 sideways, 28 bars"]
+  tab.type("Right edge cut", "28B1T")
+  expect tab.texts(css(".figures dd"))[3..] == ["Loses 14", "0 sideways, 28 bars"]
+
+  open_tile(tab, "Wing")
+  tab.type("Right edge cut", "1T1B")
+  expect tab.texts(css(".figures dd"))
+    == ["38 meshes", "Loses 4", "8 points, 8 bars", "Gains 36", "24 sideways, 24 bars"]
+}
+
+test "a sideways cut goes with bars only" {
+  tab = open_tab("/")
+  type_panel(tab, "10½", "2", "AP", each("3T", "1P1T", "1T2B 1P2B"))
+  expect tab.texts(css("#cut-right-problem")) == ["A sideways cut goes with bars only, as in 1T2B."]
+}
+
+test "a panel can stop in the row where its T's would run out, since they aren't made there" {
+  tab = open_tab("/")
+  type_panel(tab, "9", "10", "1T2B", "AP")
+  expect tab.has_text(role(:alert), "At 4 meshes down, there's less than one mesh")
+  tab.click("Stop at 4 deep")
+  expect tab.texts(css("#finish")) == ["1 mesh"]
+}
+
+test "a panel that would fall into two pieces is refused, and so are over 1000 T's on an edge" {
+  set_time_limit(120s)
+  tab = open_tab("/")
+  type_panel(tab, "2", "4", "1T1B", "1T1B")
+  tab.type("Right edge slant", "Widens")
+  expect tab.texts(css(".refused p, .refused button"))
+    == ["At ½ mesh down, there's less than one mesh between the edges."]
+
+  tab.type("Top width", "3")
+  expect tab.texts(css("#finish")) == ["3 meshes"]
+  tab.type("Depth", "500")
+  expect tab.texts(css("#finish")) == ["3 meshes"]
+  tab.type("Depth", "500½")
+  expect tab.texts(css(".refused p, .refused button"))
+    == ["An edge can have up to 1000 sideways cuts.", "Stop at 500 deep"]
+}
+
+test "a panel with both faults is told of both, and is offered a depth that has neither" {
+  tab = open_tab("/")
+  type_panel(tab, "", "900", "2T1B", "1T1B")
+  tab.type("Right edge slant", "Widens")
+  tab.type("Top width", "800")
+  expect tab.texts(css(".refused p, .refused button")) == [
+    "At 399 meshes down, there's less than one mesh between the edges.",
+    "An edge can have up to 1000 sideways cuts.",
+    "Stop at 250 deep",
+  ]
 }

@@ -1,34 +1,59 @@
-// A cut is a sequence of points and bars, which is repeated from the top of an edge to the bottom.
+// A cut is a sequence of snips, which is repeated from the top of an edge to the bottom.
 import ./halves { Count }
 
 // No edge is deep enough to use a longer repeat.
 pub const most_snips = halves.most_meshes * halves.one_mesh
 
 // A point goes a whole mesh straight down. A bar goes half a mesh down and half a mesh across.
+// A sideways cut, or T, goes a whole mesh across and none down.
 pub table Snip | letter: Str {
   point        | "P"
   bar          | "B"
+  sideways     | "T"
 }
 
-pub data Cut { snips: List<Snip> } where 1 <= snips.size <= most_snips
+pub data Cut { snips: List<Snip> } where is_cut(snips)
+
+pub fn is_cut(snips: [Snip]) -> Bool {
+  snips.size >= 1 and is_short_enough(snips) and has_sideways_with_bars_only(snips)
+}
+
+pub fn number_of(kind: Snip, snips: [Snip]) -> Int { snips.count(snip => snip == kind) }
+
+// T's take no depth, so they don't count towards the limit on points and bars.
+pub fn is_short_enough(snips: [Snip]) -> Bool {
+  sideways = number_of(:sideways, snips)
+  sideways <= most_snips and snips.size - sideways <= most_snips
+}
+
+pub fn has_sideways_with_bars_only(snips: [Snip]) -> Bool {
+  not snips.has(:sideways) or (snips.has(:bar) and not snips.has(:point))
+}
 
 // What an edge does between one row of knots and the next, which is half a mesh further down.
-// A point takes two steps: onto its knot, and off it again.
+// A point takes two steps: onto its knot, and off it again. A T takes none.
 pub type Step = bar | onto_point | off_point
 
 pub fn bars_in(steps: [Step]) -> Int { steps.count(step => step == :bar) }
 
-pub fn Cut.count(self, kind: Snip) -> Int { @snips.count(snip => snip == kind) }
+pub fn Cut.count(self, kind: Snip) -> Int { number_of(kind, @snips) }
+
+pub fn Cut.has_sideways(self) -> Bool { @snips.has(:sideways) }
 
 // One repeat as it's written, with two steps for each point and one for each bar.
 pub spec fn Cut.written_steps(self) -> [Step] { @snips.flat_map(steps_of) }
 
 pub spec fn steps_of(snip: Snip) -> List<Step> {
-  if snip == :point { [:onto_point, :off_point] } else { [:bar] }
+  match snip {
+    :point => [:onto_point, :off_point]
+    :bar => [:bar]
+    :sideways => []
+  }
 }
 
-// From a knot, an edge opens with half a point, unless it's all bars. If that's half of the point
-// that's written first, the edge is a step ahead of its cut, and otherwise it's a step behind.
+// From a knot, an edge opens with half a point, unless its cut has none. If that's half of the
+// point that's written first, the edge is a step ahead of its cut, and otherwise it's a step
+// behind.
 pub spec fn Cut.head_start(self, starts_on_knot: Bool) -> Int {
   if not starts_on_knot or not @snips.has(:point) { return 0 }
   if @snips[0] == :point { 1 } else { -1 }
@@ -93,6 +118,7 @@ pub fn Cut.repeat(self) -> List<Step> {
     match snip {
       :point => steps.extend([:onto_point, :off_point])
       :bar => steps.push(:bar)
+      :sideways => {}
     }
   }
 

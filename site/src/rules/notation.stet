@@ -1,6 +1,9 @@
-// Cuts as they're written in a net yard: "1P2B", "AB", or "(1P1B)×3 1P2B".
-import ./cut { Cut, Snip, most_snips }
+// Cuts as they're written in a net yard: "1P2B", "AB", "1T2B" or "(1P1B)×3 1P2B".
+import ./cut {
+  Cut, Snip, has_sideways_with_bars_only, is_cut, is_short_enough, most_snips, number_of,
+}
 import ./runs { Run, repeated, runs_of, spread }
+import ./sideways
 
 part proofs/notation_reading
 part proofs/notation_writing
@@ -12,6 +15,8 @@ pub table NotationError | advice: Str {
   zero                  | "Leave out anything that's cut 0 times."
   brackets              | "Write a repeat inside a cut like this: (1P1B)x3 1P2B."
   too_long              | "One repeat can have up to {most_snips} points and bars."
+  too_many_sideways     | sideways.limit_advice
+  sideways_without_bars | "A sideways cut goes with bars only, as in 1T2B."
 }
 
 // Capitals, and spaces at the ends, make no difference.
@@ -19,9 +24,7 @@ pub fn parse(typed: Str) -> Cut fails NotationError {
   spec tidied = typed.trim().upper_ascii().replace("×", "X")
   claim if tidied == "AP" { succeeds and result.snips == [:point] }
   claim if tidied == "AB" { succeeds and result.snips == [:bar] }
-  claim if meaning(tidied) is some(meant) and 1 <= meant.size <= most_snips {
-    succeeds and result.snips == meant
-  }
+  claim if meaning(tidied) is some(meant) and is_cut(meant) { succeeds and result.snips == meant }
 
   parse_tidied(typed.trim().upper_ascii().replace("×", "X"))
 }
@@ -29,20 +32,19 @@ pub fn parse(typed: Str) -> Cut fails NotationError {
 fn parse_tidied(text: Str) -> Cut fails NotationError {
   claim if text == "AP" { succeeds and result.snips == [:point] }
   claim if text == "AB" { succeeds and result.snips == [:bar] }
-  claim if meaning(text) is some(meant) and 1 <= meant.size <= most_snips {
-    succeeds and result.snips == meant
-  }
+  claim if meaning(text) is some(meant) and is_cut(meant) { succeeds and result.snips == meant }
 
   match text {
     "AP" | "AN" => return Cut { snips: [:point] }
     "AB" => return Cut { snips: [:bar] }
+    "AT" | "AM" => fail NotationError.sideways_without_bars
     else => {}
   }
 
   var reader = Reader { rest: text.bytes }
   var snips = reader.read_runs()
   while reader.accept('(') {
-    invariant if meaning(text) is some(meant) and meant.size <= most_snips {
+    invariant if meaning(text) is some(meant) and is_short_enough(meant) {
       groups_at(reader.rest) is some(more) and snips + more == meant
     }
 
@@ -54,14 +56,17 @@ fn parse_tidied(text: Str) -> Cut fails NotationError {
 
   if not reader.rest.is_empty() { fail NotationError.brackets }
   if snips.is_empty() { fail NotationError.blank }
+  if not has_sideways_with_bars_only(snips) { fail NotationError.sideways_without_bars }
   Cut { snips }
 }
 
 fn add_repeated(edit snips: List<Snip>, group: [Snip], times: Int) {
-  claim succeeds == ((old snips).size + group.size * times <= most_snips)
+  claim succeeds == is_short_enough(old snips + repeated(group, times))
   claim if succeeds { snips == old snips + repeated(group, times) }
 
-  if snips.size + group.size * times > most_snips { fail NotationError.too_long }
+  across = number_of(:sideways, snips) + number_of(:sideways, group) * times
+  if across > most_snips { fail NotationError.too_many_sideways }
+  if snips.size + group.size * times - across > most_snips { fail NotationError.too_long }
   for _ in 0..times { snips.extend(group) }
 }
 
@@ -91,30 +96,35 @@ fn Reader.read_number(edit self) -> Int? {
   end = @rest.skip(0, digits)
   if end == 0 { return none }
 
-  number = @rest[..end].utf8_lossy().to_int() else fail NotationError.too_long
-  if number == 0 { fail NotationError.zero }
-  if number > most_snips { fail NotationError.too_long }
+  number = @rest[..end].utf8_lossy().to_int()
   @rest = @rest[end..]
-  number
+  if number == 0 { fail NotationError.zero }
+  if number is some(times) and times <= most_snips { return times }
+  fail if @read_letter() == :sideways {
+    NotationError.too_many_sideways
+  } else {
+    NotationError.too_long
+  }
 }
 
-// Net plans that follow ISO 1532 write N for a point.
+// Net plans that follow ISO 1532 write N for a point, and others write M for a sideways cut.
 fn Reader.read_letter(edit self) -> Snip? {
   if @accept('P') or @accept('N') { return :point }
   if @accept('B') { return :bar }
+  if @accept('T') or @accept('M') { return :sideways }
   none
 }
 
 // Reads runs such as "1P 2B", up to a bracket or the end.
 fn Reader.read_runs(edit self) -> List<Snip> {
   spec whole = runs_at(old @rest)
-  claim if whole is some((meant, after)) and meant.size <= most_snips {
+  claim if whole is some((meant, after)) and is_short_enough(meant) {
     succeeds and result == meant and @rest == after
   }
 
   var snips = List<Snip>()
   loop {
-    invariant if whole is some((meant, after)) and meant.size <= most_snips {
+    invariant if whole is some((meant, after)) and is_short_enough(meant) {
       runs_at(@rest) is some((more, end)) and snips + more == meant and end == after
     }
 
@@ -139,20 +149,21 @@ fn Reader.read_group_end(edit self) -> Int {
   times = @read_number() else fail NotationError.brackets
 
   // With no space, "x31P" could mean three repeats or thirty-one.
-  if @rest.first() is some('P' | 'N' | 'B') { fail NotationError.brackets }
+  if @rest.first() is some('P' | 'N' | 'B' | 'T' | 'M') { fail NotationError.brackets }
   times
 }
 
 // A cut of only points or only bars is written as if its repeat had just one.
 pub spec fn as_written(cut: Cut) -> [Snip] {
-  if cut.count(:bar) == 0 { [:point] } else if cut.count(:point) == 0 { [:bar] } else { cut.snips }
+  if cut.count(:bar) == 0 { return [:point] }
+  if cut.count(:bar) == cut.snips.size { [:bar] } else { cut.snips }
 }
 
 pub fn show(cut: Cut) -> Text {
   claim parse(result).snips == as_written(cut)
 
   if cut.count(:bar) == 0 { return "AP" }
-  if cut.count(:point) == 0 { return "AB" }
+  if cut.count(:bar) == cut.snips.size { return "AB" }
 
   runs = runs_of(cut.snips)
   counts = runs.map(run => "{run.times}{run.item.letter}")

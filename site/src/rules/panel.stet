@@ -1,6 +1,7 @@
 // A panel of netting. Its rows of knots are numbered from 0 at the top, half a mesh apart.
 import ./edge { Edge, EdgePlan }
 import ./halves { Count, one_mesh }
+import ./sideways { made_above, most_made }
 
 // `outward` is the way that leads out of the panel, where 1 is to the right.
 pub table Side | label: Str | outward: Int {
@@ -13,33 +14,66 @@ pub data Plan { top: Count, depth: Count, left: EdgePlan, right: EdgePlan }
 // The top row is counted from the left, so an odd half mesh is at its right end.
 pub fn ends_in_half_mesh(top: Count) -> Bool { top % 2 == 1 }
 
-// The width of a row as a foreman works it out, by counting the bars above it on each side.
+// The width of a row as a foreman works it out, by counting the bars and T's on each side.
 pub spec fn Plan.counted_width(self, row: Int) -> Int {
-  @top - @left.loss_above(row, false) - @right.loss_above(row, @top % 2 == 1)
+  @top - @left.loss_at(row, @depth, false) - @right.loss_at(row, @depth, @top % 2 == 1)
+}
+
+// A T's knot is tied on one side only, so it's the rest of a row that holds the panel together.
+pub spec fn Plan.bare_width(self, row: Int) -> Int {
+  @counted_width(row)
+    - one_mesh * (@left.sideways_in(row, @depth) + @right.sideways_in(row, @depth))
 }
 
 // Every row has at least a mesh between the two edges.
-pub spec fn Plan.can_be_cut(self) -> Bool {
-  every row in 0..=@depth { @counted_width(row) >= one_mesh }
+pub spec fn Plan.has_room(self) -> Bool {
+  every row in 0..=@depth { @bare_width(row) >= one_mesh }
 }
 
 // This row is the first that has less than a mesh between the two edges.
 pub spec fn Plan.runs_out_at(self, row: Int) -> Bool {
   0 < row <= @depth
-    and @counted_width(row) < one_mesh
-    and every above in 0..row { @counted_width(above) >= one_mesh }
+    and @bare_width(row) < one_mesh
+    and every above in 0..row { @bare_width(above) >= one_mesh }
 }
 
-pub data EdgesMeet { row: Int }
+pub spec fn Plan.most_sideways(self) -> Int {
+  max(made_above(@left.cut, @depth), made_above(@right.cut, @depth))
+}
 
-// The depth to offer for cuts whose edges meet at this row, if that leaves a panel at all.
-pub fn depth_to_stop_at(row: Int) -> Count? { Count.of(row - 1) }
+pub spec fn Plan.can_be_cut(self) -> Bool { @has_room() and @most_sideways() <= most_made }
 
-// The same cuts make a panel of the depth that's offered, or any less, and of no other.
-pub proof fn offered_depth_is_the_deepest(plan: Plan, row: Int, depth: Count) {
-  require plan.runs_out_at(row)
-  claim Plan { ..plan, depth }.can_be_cut()
-    == (depth_to_stop_at(row) is some(offered) and depth <= offered)
+// Why a plan can't be cut. It has at least one of these faults.
+pub data Faults { edges_meet_at: Int?, has_too_many_sideways: Bool }
+
+pub spec fn Faults.are_of(self, plan: Plan) -> Bool {
+  @has_too_many_sideways == (plan.most_sideways() > most_made)
+    and if @edges_meet_at is some(row) { plan.runs_out_at(row) } else { plan.has_room() }
+}
+
+// The depth to offer for a plan that can't be cut, if any depth leaves a panel at all.
+pub fn Plan.depth_to_stop_at(self) -> Count? {
+  // The same cuts make a panel of the depth that's offered, or any less, and of no other.
+  claim if not @can_be_cut() {
+    every depth: Count {
+      Plan { ..self, depth }.can_be_cut() == (result is some(offered) and depth <= offered)
+    }
+  }
+
+  var fits = one_mesh - 1, too_deep: Int = @depth
+  while too_deep - fits > 1 {
+    depth = (fits + too_deep) / 2
+    if Plan { ..self, depth }.makes_a_panel() { fits = depth } else { too_deep = depth }
+  }
+
+  Count.of(fits)
+}
+
+fn Plan.makes_a_panel(self) -> Bool {
+  claim result == @can_be_cut()
+
+  _ = Panel(self) catch _ { return false }
+  true
 }
 
 pub type Panel {
@@ -52,21 +86,27 @@ pub type Panel {
   claim @left.steps == @left.plan.cut.steps(@depth, false)
   claim @right.steps == @right.plan.cut.steps(@depth, ends_in_half_mesh(@top))
   claim @left.steps.size == @depth and @right.steps.size == @depth
-  claim every row in 0..=@depth { @top - @left.insets[row] - @right.insets[row] >= one_mesh }
+  claim every row in 0..=@depth {
+    @top - @left.bare_inset(row) - @right.bare_inset(row) >= one_mesh
+  }
 
-pub fn Panel.new(plan: Plan) -> Panel fails EdgesMeet {
+  claim @left.sideways_made() <= most_made and @right.sideways_made() <= most_made
+
+pub fn Panel.new(plan: Plan) -> Panel fails Faults {
   claim succeeds == plan.can_be_cut()
-  claim if fails meeting { plan.runs_out_at(meeting.row) }
+  claim if fails faults { faults.are_of(plan) }
   claim if succeeds { result.is_cut_to(plan) }
 
   left = Edge(plan.left, plan.depth, false)
   right = Edge(plan.right, plan.depth, ends_in_half_mesh(plan.top))
+  has_too_many_sideways = max(left.sideways_made(), right.sideways_made()) > most_made
   for row in 0..=plan.depth {
-    width = plan.top - left.insets[row] - right.insets[row]
-    prove width == plan.counted_width(row)
-    if width < one_mesh { fail EdgesMeet { row } }
+    width = plan.top - left.bare_inset(row) - right.bare_inset(row)
+    prove width == plan.bare_width(row)
+    if width < one_mesh { fail Faults { edges_meet_at: row, has_too_many_sideways } }
   }
 
+  if has_too_many_sideways { fail Faults { edges_meet_at: none, has_too_many_sideways } }
   Panel { top: plan.top, depth: plan.depth, left, right }
 }
 

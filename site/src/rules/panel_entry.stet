@@ -3,7 +3,7 @@ import ./cut { Cut, Snip, Step, steps_of }
 import ./edge { EdgePlan, Lean }
 import ./halves { Count }
 import ./notation
-import ./panel { Panel, Plan, Side, depth_to_stop_at }
+import ./panel { Faults, Panel, Plan, Side }
 import ./taper { Recut, Taper }
 
 part proofs/panel_entry
@@ -19,7 +19,7 @@ pub data PanelEntry {
   right: EdgeEntry,
 }
 
-pub type Outcome = unreadable | edges_meet(row: Int) | ready(Panel)
+pub type Outcome = unreadable | refused(Faults) | ready(Panel)
 
 pub fn count_in(typed: Str) -> Count? {
   halves.parse(typed) catch _ { return none }
@@ -82,12 +82,12 @@ pub fn PanelEntry.plan(self) -> Plan? {
 pub fn PanelEntry.outcome(self) -> Outcome {
   claim match result {
     :unreadable => @plan() is none
-    :edges_meet(row) => @plan() is some(typed) and typed.runs_out_at(row)
+    :refused(faults) => @plan() is some(typed) and not typed.can_be_cut() and faults.are_of(typed)
     :ready(made) => @plan() is some(typed) and typed.can_be_cut() and made.is_cut_to(typed)
   }
 
   plan = @plan() else return :unreadable
-  panel = Panel(plan) catch meeting { return :edges_meet(meeting.row) }
+  panel = Panel(plan) catch faults { return :refused(faults) }
   :ready(panel)
 }
 
@@ -222,9 +222,8 @@ pub spec fn is_same_edge(one: EdgePlan, other: EdgePlan) -> Bool {
   }
 }
 
-pub proof fn stopping_short_gives_a_panel(entry: PanelEntry, row: Int, offered: Count) {
-  require entry.outcome() == :edges_meet(row), depth_to_stop_at(row) == some(offered)
+pub proof fn stopping_short_gives_a_panel(entry: PanelEntry, offered: Count) {
+  require entry.outcome() is :refused(_)
+  require entry.plan() is some(plan) and plan.depth_to_stop_at() == some(offered)
   claim changed(entry, stop_at(offered)).outcome() is :ready(made) and made.depth == offered
-
-  if entry.plan() is some(plan) { panel.offered_depth_is_the_deepest(plan, row, offered) }
 }

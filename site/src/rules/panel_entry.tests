@@ -21,7 +21,8 @@ test "a panel is worked out from each of its fields" {
   expect finish_of(changed(wing, :depth("3"))) == 17
   expect finish_of(changed(wing, :cut(:left, "AP"))) == 37
   expect finish_of(changed(wing, :lean(:left, :outward))) == 45
-  expect changed(wing, :lean(:right, :inward)).outcome() is :edges_meet(9)
+  expect changed(wing, :lean(:right, :inward)).outcome()
+    is :refused(Faults { edges_meet_at: some(9), .. })
 }
 
 test "a slip in any field leaves no panel, but a taper only needs the cut that it keeps" {
@@ -67,7 +68,7 @@ test "so does a taper on one edge, whatever the other's cut" (
   lean: Lean,
 ) {
   var entry = sized(100 + plan.top, plan.depth)
-  entry.apply(:edges(EdgeEntry.of(plan.left), EdgeEntry.of(plan.right)))
+  entry.apply(:edges(EdgeEntry.of(plan.left.plan()), EdgeEntry.of(plan.right.plan())))
   for (side, edges) in [(Side.left, Edges.left), (Side.right, Edges.right)] {
     uncut = finish_of(changed(entry, :cut(side, "AP"))) else panic("there's no panel")
     wanted = uncut - lean.loss(bars)

@@ -23,11 +23,23 @@ pub fn plan_of(
 
 pub type SmallCount = Int where 2 <= it <= 40
 
-// A plan that's small enough to check a knot at a time.
-pub data SmallPlan { top: SmallCount, depth: SmallCount, left: EdgePlan, right: EdgePlan }
+// Few long lists of any three snips make a cut, so tests draw this in place of one.
+pub data AnyEdge { are_bars: List<Bool>, lean: Lean } where 1 <= are_bars.size <= 2000
 
-pub fn SmallPlan.panel(self) -> Panel? {
-  Panel(Plan { top: @top, depth: @depth, left: @left, right: @right }) catch _ { return none }
+pub fn AnyEdge.plan(self) -> EdgePlan {
+  snips = @are_bars.map(is_bar => if is_bar { Snip.bar } else { Snip.point })
+  EdgePlan { cut: Cut { snips }, lean: @lean }
+}
+
+// A plan that's small enough to check a knot at a time.
+pub data SmallPlan { top: SmallCount, depth: SmallCount, left: AnyEdge, right: AnyEdge }
+
+pub fn SmallPlan.plan(self) -> Plan {
+  Plan { top: @top, depth: @depth, left: @left.plan(), right: @right.plan() }
+}
+
+pub fn panel_of(plan: Plan) -> Panel? {
+  Panel(plan) catch _ { return none }
 }
 
 // Every cut of up to this many snips, leaning each way.

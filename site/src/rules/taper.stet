@@ -34,8 +34,8 @@ pub fn Taper.solve(self) -> Panel fails TooSteep {
   if not (reach.narrowest <= @finish <= reach.widest) { fail TooSteep { reach } }
 
   plan = @suggestion()
-  Panel(plan) catch meeting {
-    proof only_a_tight_taper_runs_out(self, plan, meeting.row)
+  Panel(plan) catch faults {
+    proof only_a_tight_taper_runs_out(self, plan, faults.edges_meet_at else 0)
     @bend_to_fit()
   }
 }

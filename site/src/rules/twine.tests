@@ -1,4 +1,5 @@
-import ./samples { SmallPlan, plan_of, short_edges }
+import ./panel { Plan }
+import ./samples { SmallPlan, panel_of, plan_of, short_edges }
 
 fn picture(panel: Panel) -> List<Text> {
   List.filled_by(panel.depth + 1, row => {
@@ -34,8 +35,8 @@ fn every_bar(panel: Panel) -> List<(Int, Int, Int)> {
   bars
 }
 
-test "the strands draw every bar once, and nothing else" (plan: SmallPlan) {
-  panel = plan.panel() else return
+test "the strands draw every bar once, and nothing else" (small: SmallPlan) {
+  panel = panel_of(small.plan()) else return
   var drawn = List<(Int, Int, Int)>()
   for strand in strands(panel) {
     rows = strand.bottom.row - strand.top.row
@@ -50,8 +51,8 @@ test "the strands draw every bar once, and nothing else" (plan: SmallPlan) {
   expect drawn.sorted() == every_bar(panel)
 }
 
-fn expect_legs_cut(plan: SmallPlan, side: Side) {
-  panel = plan.panel() else return
+fn expect_legs_cut(plan: Plan, side: Side) {
+  panel = panel_of(plan) else return
   ends = loose_ends(panel, side)
   for end in ends {
     expect has_knot(panel, end.knot.x, end.knot.row)
@@ -62,14 +63,14 @@ fn expect_legs_cut(plan: SmallPlan, side: Side) {
   }
 }
 
-test "a point cuts two legs of its knot, and a bar cuts one" (plan: SmallPlan, side: Side) {
-  expect_legs_cut(plan, side)
+test "a point cuts two legs of its knot, and a bar cuts one" (small: SmallPlan, side: Side) {
+  expect_legs_cut(small.plan(), side)
 }
 
 test "that holds for every short cut, and from a knot too" {
   (top, depth, side) = (each(39, 40), each(17, 18), each(Side.left, Side.right))
   for edge in short_edges(5) {
-    expect_legs_cut(SmallPlan { top, depth, left: edge, right: edge }, side)
+    expect_legs_cut(Plan { top, depth, left: edge, right: edge }, side)
   }
 }
 
@@ -92,23 +93,23 @@ fn read_off(written: [Snip], depth: Int, starts_on_knot: Bool) -> List<(Snip, In
   made
 }
 
-fn expect_cut_as_written(plan: SmallPlan) {
-  panel = plan.panel() else return
+fn expect_cut_as_written(plan: Plan) {
+  panel = panel_of(plan) else return
   expect knife_cuts(panel, :left).map(made => (made.snip, made.legs))
     == read_off(plan.left.cut.snips, plan.depth, false)
   expect knife_cuts(panel, :right).map(made => (made.snip, made.legs))
     == read_off(plan.right.cut.snips, plan.depth, plan.top % 2 == 1)
 }
 
-test "the knife makes the cuts that were written, over and over" (plan: SmallPlan) {
-  expect_cut_as_written(plan)
+test "the knife makes the cuts that were written, over and over" (small: SmallPlan) {
+  expect_cut_as_written(small.plan())
 }
 
 test "the knife follows every short cut, on either edge, and from a knot too" {
   for edge in short_edges(5) {
     for top in [39, 40] {
       for depth in 2..=18 {
-        expect_cut_as_written(SmallPlan { top, depth, left: edge, right: edge })
+        expect_cut_as_written(Plan { top, depth, left: edge, right: edge })
       }
     }
   }

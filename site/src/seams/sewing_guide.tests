@@ -1,6 +1,5 @@
 import test_tabs { BrowserTab, css, open_tab }
 import ../reading { open_seam_of, strokes, type_panel }
-import ../rules/cut { Snip }
 import ../rules/halves
 import ../rules/panel { Side }
 
@@ -144,7 +143,7 @@ fn meshes_of_cuts(tab: BrowserTab, side: Side) -> List<Int> {
 fn numbers_in(text: Str) -> List<Int> { text.words().list().filter_map(word => word.to_int()) }
 
 type Shallow = Int where 2 <= it <= 14
-data ShortCut { snips: List<Snip> } where 1 <= snips.size <= 6
+data ShortCut { are_bars: List<Bool> } where 1 <= are_bars.size <= 6
 
 test "a sewer who follows the guide takes in every cut of a side once, with its own mesh" (
   written: ShortCut,
@@ -157,7 +156,10 @@ test "a sewer who follows the guide takes in every cut of a side once, with its 
   tab = open_tab("/")
   tab.type("Depth", halves.show(depth))
   if has_odd_top { tab.type("Top width", "20½") }
-  tab.type("{side.label} edge cut", written.snips.map(snip => snip.letter).join(""))
+  tab.type(
+    "{side.label} edge cut",
+    written.are_bars.map(is_bar => if is_bar { "B" } else { "P" }).join(""),
+  )
   mesh_of_cut = meshes_of_cuts(tab, side)
 
   // The old net is anything from half as long as the side to twice as long.

@@ -71,16 +71,19 @@ view Cell(entry: PanelEntry, field: Str) {
 view EdgeCell(entry: EdgeEntry, edge: Edge) {
   <span class="edge-cell">
     <strong class="notation">{entry.as_typed()}</strong>
-    <small>"{wording.loss(edge.loss())}: {wording.tally(edge.steps)}"</small>
-    if edge.steps.first() == :off_point {
-      <small>
-        match edge.plan.cut.snips[0] {
-          :point => "Start halfway through the first point."
-          :bar => "Cut half a point before the first bar."
-        }
-      </small>
-    }
+    <small>"{wording.loss(edge.loss())}: {wording.tally(edge)}"</small>
+    if opening_note(edge) is some(note) { <small>{note}</small> }
   </span>
+}
+
+// An edge doesn't always start as its cut is written.
+fn opening_note(edge: Edge) -> Text? {
+  match (edge.plan.cut.snips[0], edge.steps[0]) {
+    (:sideways, _) => "Cut the first bar before the opening T."
+    (:point, :off_point) => "Start halfway through the first point."
+    (:bar, :off_point) => "Cut half a point before the first bar."
+    else => none
+  }
 }
 
 view SeamNote(entry: SeamEntry) {

@@ -69,3 +69,17 @@ test "the sheet gives no figures for what can't be cut or joined" {
     == ["Can't be cut yet", "Can't be joined yet", "Can't be joined yet"]
   expect tab.texts(css("tbody strong"))[..2] == ["Belly", "Throat"]
 }
+
+test "the sheet prints sideways cuts as typed, and says when an opening T is made" {
+  tab = open_tab("/")
+  type_panel(tab, "80", "14", "1T2B", "2b1m")
+  tab.click("Cutting sheet")
+  expect tab.texts(css("tbody .notation, tbody small"))[..6] == [
+    "1T2B",
+    "Loses 28: 14 sideways, 28 bars",
+    "Cut the first bar before the opening T.",
+    "2b1m",
+    "Loses 27: 13 sideways, 28 bars",
+    "2P1B",
+  ]
+}

@@ -18,6 +18,10 @@ spec fn number_at(text: [u8]) -> (Int, [u8])? {
   if 1 <= number <= most_snips { (number, text[end..]) } else { none }
 }
 
+spec fn snip_for(letter: u8) -> Snip {
+  if letter == 'P' { :point } else if letter == 'B' { :bar } else { :sideways }
+}
+
 // Runs such as "1P2B 3P", up to a bracket or the end.
 spec fn runs_at(text: [u8]) -> ([Snip], [u8])? {
   decreases text.size
@@ -26,9 +30,9 @@ spec fn runs_at(text: [u8]) -> ([Snip], [u8])? {
   start = unspaced(text)
   if ends_runs(start) { return ([], start) }
   (times, lettered) = try number_at(start)
-  if lettered.size == 0 or lettered[0] is not 'P' | 'B' { return none }
+  if lettered.size == 0 or lettered[0] is not 'P' | 'B' | 'T' { return none }
   (more, rest) = try runs_at(lettered[1..])
-  (repeated([if lettered[0] == 'P' { Snip.point } else { Snip.bar }], times) + more, rest)
+  (repeated([snip_for(lettered[0])], times) + more, rest)
 }
 
 spec fn group_end_at(text: [u8]) -> (Int, [u8])? {

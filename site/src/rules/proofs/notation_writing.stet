@@ -6,7 +6,7 @@ spec fn is_plain(text: [u8]) -> Bool {
   runs_at(text) is some((snips, rest))
     and snips.size > 0
     and rest.size == 0
-    and every byte in text { byte is '0'..='9' | 'P' | 'B' }
+    and every byte in text { byte is '0'..='9' | 'P' | 'B' | 'T' }
 }
 
 spec fn spelled(text: [u8]) -> [Snip] {
@@ -82,7 +82,7 @@ proof fn first_is_spread_first(groups: [Run<Text>]) {
 proof fn runs_read_on(text: [u8], next: [u8]) {
   decreases text.size
   require runs_at(text) is some((_, left_over)) and left_over.size == 0
-  require every byte in text { byte is '0'..='9' | 'P' | 'B' }
+  require every byte in text { byte is '0'..='9' | 'P' | 'B' | 'T' }
   claim if runs_at(next) is some((more, rest)) {
     runs_at(text + next) == some((spelled(text) + more, rest))
   }

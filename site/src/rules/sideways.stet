@@ -1,0 +1,40 @@
+// Which rows a cut's T's are made in.
+import ./cut { Cut, Snip, number_of }
+import ./halves { Count }
+
+// The most that one edge can make.
+pub const most_made = 1000
+
+pub const limit_advice = "An edge can have up to {most_made} sideways cuts."
+
+// The T's that are written before a bar. The first bar is number 1.
+pub spec fn written_before(snips: [Snip], bar: Int) -> Int {
+  last = snips.last() else return 0
+  earlier = snips[..snips.size - 1]
+  written_before(earlier, bar) + Int(last == :sideways and number_of(:bar, earlier) < bar)
+}
+
+// The T's that are made above a row, which are all that an edge has if it ends there. They're those
+// that come before the bar that reaches the row, though none is made in the top row.
+pub spec fn made_above(written: Cut, row: Int) -> Int {
+  if row <= 1 or not written.has_sideways() { return 0 }
+  bars = written.count(:bar)
+  (row - 1) / bars * written.count(:sideways) + written_before(written.snips, (row - 1) % bars + 1)
+}
+
+// For each row of an edge, how many T's are made above it.
+pub fn running_totals(written: Cut, depth: Count) -> List<Int> {
+  claim result.size == depth + 1
+  claim every row, total in result { total == made_above(written, row) }
+
+  var before_bar = List<Int>(), in_repeat = 0
+  for snip in written.snips {
+    if snip == :sideways { in_repeat += 1 }
+    if snip == :bar { before_bar.push(in_repeat) }
+  }
+
+  List.filled_by(depth + 1, row => {
+    if row <= 1 or in_repeat == 0 { return 0 }
+    (row - 1) / before_bar.size * in_repeat + before_bar[(row - 1) % before_bar.size]
+  })
+}
