@@ -10,6 +10,7 @@
   --knot: #e4f6f0;
   --point: #ffd35c;
   --bar: #ff7d66;
+  --sideways: #c79bff;
 }
 
 @media screen and (prefers-color-scheme: dark) {

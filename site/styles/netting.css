@@ -7,6 +7,7 @@
 .cut-knots { stroke: currentColor; stroke-width: 4.4 }
 .snip-point { color: var(--point) }
 .snip-bar { color: var(--bar) }
+.snip-sideways { color: var(--sideways) }
 
 .panel-drawing { display: block; width: 100% }
 /* These are inherited, so that the close-ups of the same netting still show its knots. */

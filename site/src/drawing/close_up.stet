@@ -1,4 +1,5 @@
 // A few meshes of an edge, enlarged, with a letter at each cut.
+import ../rules/edge { EdgePlan }
 import ../rules/panel { Side }
 import ../rules/twine { KnifeCut }
 import ./paths { across, down }
@@ -6,7 +7,7 @@ import ./paths { across, down }
 const rows_in_sight = 8
 
 // This enlarges the netting of the PanelDrawing that's on the page, so the two can't disagree.
-pub view CloseUp(side: Side, cuts: [KnifeCut], current: Int) {
+pub view CloseUp(side: Side, plan: EdgePlan, cuts: [KnifeCut], current: Int) {
   knot = cuts[current].knot
 
   // The knot is off center, so that more of the picture is netting than is offcut.
@@ -22,16 +23,21 @@ pub view CloseUp(side: Side, cuts: [KnifeCut], current: Int) {
       <use href="#netting"/>
       for at, cut in cuts key at {
         if (cut.knot.row - knot.row).abs() > rows_in_sight { continue }
-        <text
-          class="snip-{cut.snip.name}"
-          class.done={at < current}
-          x={(cut.knot.x + 2 * side.outward) * across}
-          y={cut.knot.row * down}
-        >
+        (x, row) = place_for_letter(cut, side, plan)
+        <text class="snip-{cut.snip.name}" class.done={at < current} x={x * across} y={row * down}>
           {cut.snip.letter}
         </text>
       }
       <circle class="knife" cx={knot.x * across} cy={knot.row * down} r="8"/>
     </g>
   </svg>
+}
+
+// A letter goes beside its knot, but a T's knot may be there. So on such an edge they all go a row
+// further out, past their cut legs.
+fn place_for_letter(cut: KnifeCut, side: Side, plan: EdgePlan) -> (Int, Int) {
+  knot = cut.knot
+  if not plan.cut.has_sideways() { return (knot.x + 2 * side.outward, knot.row) }
+  row = if plan.lean == :inward { knot.row + 1 } else { knot.row - 1 }
+  (if cut.snip == :sideways { knot.x } else { knot.x + side.outward }, row)
 }

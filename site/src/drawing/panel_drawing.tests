@@ -42,7 +42,7 @@ fn expect_drawn(tab: BrowserTab, model: ModelPanel) {
   whole = legs.filter(leg => leg.letter is none and leg.to.1 > leg.from.1)
   expect bars.sorted() == whole.map(leg => (leg.from, leg.to)).sorted()
 
-  for (name, letter) in [("point", u8('P')), ("bar", u8('B'))] {
+  for (name, letter) in [("point", u8('P')), ("bar", u8('B')), ("sideways", u8('T'))] {
     severed = legs.filter(leg => leg.letter == letter)
     ends = strokes(tab, "#netting .snip-{name} .loose-ends")
       .map(end => (place_of(end[0], end[1]), place_of(end[0] + 2 * end[2], end[1] + 2 * end[3])))
@@ -75,11 +75,29 @@ test "each kind of edge is drawn as the model has it, on both sides and from a k
   }
 }
 
+test "so is each kind of sideways cut, narrowing or widening" {
+  set_time_limit(120s)
+  (top, widens) = (each(30, 31), each(false, true))
+  tab = open_tab("/")
+  for (left, right) in [("TBB", "BBT"), ("BTTB", "TB")] {
+    model = ModelPanel {
+      top,
+      depth: 4,
+      left: ModelEdge { letters: left, widens },
+      right: ModelEdge { letters: right, widens },
+    }
+
+    type_model(tab, model)
+    expect_drawn(tab, model)
+  }
+}
+
 type Few = Int where 2 <= it <= 20
-data ShortEdge { are_bars: List<Bool>, widens: Bool } where 1 <= are_bars.size <= 8
+data ShortEdge { are_bars: List<Bool>, is_steep: Bool, widens: Bool } where 1 <= are_bars.size <= 8
 
 fn ShortEdge.model(self) -> ModelEdge {
-  letters = @are_bars.map(is_bar => if is_bar { "B" } else { "P" }).join("")
+  other = if @is_steep and @are_bars.has(true) { "T" } else { "P" }
+  letters = @are_bars.map(is_bar => if is_bar { "B" } else { other }).join("")
   ModelEdge { letters, widens: @widens }
 }
 
@@ -94,12 +112,17 @@ test "any small panel is drawn as the model has it, or as far down as it can be 
   tab = open_tab("/")
   type_model(tab, model)
 
-  widths = List.filled_by(depth + 1, row => model.width_at(row))
+  widths = List.filled_by(depth + 1, row => model.bare_width_at(row))
   if widths.find_where(width => width < 2) is some(row) {
     expect tab.count(css("#netting")) == 0
     expect tab.has_text(css(".refused"), "At {meshes(row).strip_prefix("0") else meshes(row)} mesh")
-    if row <= 2 { return }
-    model.depth = row - 1
+    can_end_there = ModelPanel { ..model, depth: row }.width_at(row) >= 2
+    model.depth = if can_end_there { row } else { row - 1 }
+    if model.depth < 2 {
+      expect tab.count(css(".refused button")) == 0
+      return
+    }
+
     tab.click("Stop at {meshes(model.depth)} deep")
   }
 

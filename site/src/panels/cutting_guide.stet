@@ -13,7 +13,7 @@ pub view CuttingGuide(panel: Panel, side: Side, cuts: [KnifeCut], route: Route) 
   cut = cuts[@number - 1]
 
   <section class="cutting-guide guide-{side.name}" aria-label="Cutting the {side.name} edge">
-    <CloseUp side={side} cuts={cuts} current={@number - 1}/>
+    <CloseUp side={side} plan={panel.edge(side).plan} cuts={cuts} current={@number - 1}/>
     <div>
       <h3>"{side.label} edge, cut {@number} of {cuts.size}"</h3>
       <p class="instruction snip-{cut.snip.name}" aria-live="polite">{instruction(cut)}</p>
@@ -26,8 +26,11 @@ pub view CuttingGuide(panel: Panel, side: Side, cuts: [KnifeCut], route: Route) 
 }
 
 fn instruction(cut: KnifeCut) -> Text {
-  if cut.snip == :bar { return "Bar: cut one leg" }
-  if cut.legs == 2 { "Point: cut two legs" } else { "Half point: cut one leg" }
+  match cut.snip {
+    :point => if cut.legs == 2 { "Point: cut two legs" } else { "Half point: cut one leg" }
+    :bar => "Bar: cut one leg"
+    :sideways => "Sideways: cut two legs"
+  }
 }
 
 fn whereabouts(panel: Panel, row: Int) -> Text {

@@ -1,5 +1,5 @@
 import test_tabs { BrowserTab, css, open_tab }
-import ../reading { type_panel }
+import ../reading { open_tile, strokes, type_panel }
 
 with test_tabs
 
@@ -64,4 +64,47 @@ test "the whole panel and the close-up both follow the knife" {
   expect tab.count(css(".panel-drawing .knife[cx='178'][cy='219']")) == 1
   expect tab.count(css(".panel-drawing .knife[cx='722'][cy='287']")) == 1
   expect tab.count(css(".guide-right .carriage[style*='-144px -30px']")) == 1
+}
+
+// The letters in a close-up, which shows the cuts that are near the knife.
+fn letters(tab: BrowserTab, side: Str) -> Text { tab.texts(css(".guide-{side} text")).join("") }
+
+test "each sideways cut has a number, and one that opens an edge follows the first bar" {
+  tab = open_tab("/")
+  type_panel(tab, "80", "14", "1T2B", "2b1m")
+  expect letters(tab, "left").starts_with("BTBTBBT") and letters(tab, "right").starts_with("BBT")
+  expect guide(tab, "right").starts_with("Right edge, cut 1 of 41 | Bar")
+  tab.click("Next cut on the left")
+  expect guide(tab, "left")
+    == "Left edge, cut 2 of 42 | Sideways: cut two legs | ½ down, 79 meshes across"
+  expect tab.count(css(".guide-left .instruction.snip-sideways")) == 1
+  expect tab.has_text(css(".key"), "A sideways cut goes one mesh across and none down.")
+}
+
+test "a widening edge has its T's upper legs cut" {
+  tab = open_tab("/")
+  open_tile(tab, "Wing")
+  tab.type("Right edge cut", "1T1B")
+  expect guide(tab, "right").starts_with("Right edge, cut 1 of 48")
+  expect letters(tab, "right").starts_with("BTTBT")
+  expect strokes(tab, "#netting .snip-sideways .loose-ends").map(end => end[3])
+    == List.filled(48, -5)
+}
+
+test "a cut with a T has no half point below an odd half mesh" {
+  tab = open_tab("/")
+  type_panel(tab, "10½", "2", "AP", "1T2B")
+  expect letters(tab, "right") == "BTBTBB"
+  expect guide(tab, "right")
+    == "Right edge, cut 1 of 6 | Bar: cut one leg | Top row, 10½ meshes across"
+}
+
+test "the cutter starts again if only an edge's T's change" {
+  tab = open_tab("/")
+  type_panel(tab, "80", "14", "1T2B", "AP")
+  tab.type("Place on the left edge", "9")
+  tab.reload()
+  expect guide(tab, "left").starts_with("Left edge, cut 9 of 42")
+  tab.type("Left edge cut", each("AB", "1T4B"))
+  expect guide(tab, "left").starts_with("Left edge, cut 1 of")
 }

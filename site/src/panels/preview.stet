@@ -53,6 +53,7 @@ view Legend(panel: Panel) {
   <ul class="key">
     <li><b class="snip-point">"P"</b>"A point goes one mesh straight down."</li>
     <li><b class="snip-bar">"B"</b>"A bar goes half a mesh down and half across."</li>
+    <li><b class="snip-sideways">"T"</b>"A sideways cut goes one mesh across and none down."</li>
     if ends_in_half_mesh(panel.top) {
       <li><b>"½"</b>"The odd half mesh is at the top right, so that edge starts on a knot."</li>
     }

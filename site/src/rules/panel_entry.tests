@@ -61,13 +61,17 @@ test "so do the largest" {
   expect finish_after_taper(sized(each(1999, 2000), each(1999, 2000)), wanted, :both) == wanted
 }
 
-// The top is too wide for any cut of this depth to run into the other.
+// The top is too wide for either cut to run into the other, unless so many T's would take a count
+// past what can be typed.
 test "so does a taper on one edge, whatever the other's cut" (
   plan: SmallPlan,
   bars: SmallCount,
   lean: Lean,
 ) {
-  var entry = sized(100 + plan.top, plan.depth)
+  edges_lose = [plan.left, plan.right].map(side => edge.Edge(side.plan(), plan.depth, false).loss())
+  room = 100 + edges_lose.sum(loss => loss.abs())
+  if room > 1000 { return }
+  var entry = sized(room + plan.top, plan.depth)
   entry.apply(:edges(EdgeEntry.of(plan.left.plan()), EdgeEntry.of(plan.right.plan())))
   for (side, edges) in [(Side.left, Edges.left), (Side.right, Edges.right)] {
     uncut = finish_of(changed(entry, :cut(side, "AP"))) else panic("there's no panel")

@@ -24,10 +24,12 @@ pub fn plan_of(
 pub type SmallCount = Int where 2 <= it <= 40
 
 // Few long lists of any three snips make a cut, so tests draw this in place of one.
-pub data AnyEdge { are_bars: List<Bool>, lean: Lean } where 1 <= are_bars.size <= 2000
+pub data AnyEdge { are_bars: List<Bool>, is_steep: Bool, lean: Lean }
+  where 1 <= are_bars.size <= 2000
 
 pub fn AnyEdge.plan(self) -> EdgePlan {
-  snips = @are_bars.map(is_bar => if is_bar { Snip.bar } else { Snip.point })
+  other = if @is_steep and @are_bars.has(true) { Snip.sideways } else { Snip.point }
+  snips = @are_bars.map(is_bar => if is_bar { Snip.bar } else { other })
   EdgePlan { cut: Cut { snips }, lean: @lean }
 }
 
@@ -42,7 +44,7 @@ pub fn panel_of(plan: Plan) -> Panel? {
   Panel(plan) catch _ { return none }
 }
 
-// Every cut of up to this many snips, leaning each way.
+// Every cut of up to this many points and bars, leaning each way.
 pub fn short_edges(most_snips: Size) -> List<EdgePlan> {
   var edges = List<EdgePlan>()
   for size in 1..=most_snips {
@@ -53,4 +55,17 @@ pub fn short_edges(most_snips: Size) -> List<EdgePlan> {
   }
 
   edges
+}
+
+// The same for T's and bars, with at least one of each.
+pub fn short_steep_edges(most_snips: Size) -> List<EdgePlan> {
+  mixed =
+    short_edges(most_snips).filter(edge => edge.cut.snips.has(:point) and edge.cut.snips.has(:bar))
+  mixed.map(edge => {
+    AnyEdge {
+      are_bars: edge.cut.snips.map(snip => snip == :bar),
+      is_steep: true,
+      lean: edge.lean,
+    }.plan()
+  })
 }

@@ -4,7 +4,7 @@ import ./panel { Panel }
 import ./panel_entry { PanelEntry, count_in }
 import ./seam { Join, Seam, TooUnequal, meshes_to_join }
 import ./side_cuts { CutSpan, cuts_in, mesh_of }
-import ./twine { KnifeCut, legs_in }
+import ./twine { KnifeCut, go_down }
 
 pub table Border | label: Str {
   top            | "Top"
@@ -99,7 +99,7 @@ fn SeamEdge.measure(self, panels: [PanelEntry]) -> Measured? {
   }
 
   claim if result is some(measured) and measured.cuts is some(cuts) {
-    legs_in(cuts) == measured.length
+    go_down(cuts, measured.length)
   }
 
   title = @title(panels)
@@ -159,7 +159,7 @@ pub fn SeamEntry.outcome(self, panels: [PanelEntry]) -> SeamOutcome {
   // A side's cuts go all the way down it.
   claim if result is :ready(joining) {
     every rank: Rank {
-      if joining.edge(rank).cuts is some(cuts) { legs_in(cuts) == joining.edge(rank).length }
+      if joining.edge(rank).cuts is some(cuts) { go_down(cuts, joining.edge(rank).length) }
     }
   }
 

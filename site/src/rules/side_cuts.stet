@@ -1,9 +1,9 @@
 // Which of a side's cuts belong to which of its meshes. Both are numbered from 1 at the top.
 import ./seam { Join }
-import ./twine { KnifeCut, legs_in }
+import ./twine { KnifeCut, depth_of, go_down }
 
-// A cut belongs to the mesh of depth in which it starts. Each leg above it is half a mesh.
-pub spec fn mesh_of(cuts: [KnifeCut], number: Int) -> Int { legs_in(cuts[..number - 1]) / 2 + 1 }
+// A cut belongs to the mesh of depth in which it starts. A T starts where the next bar does.
+pub spec fn mesh_of(cuts: [KnifeCut], number: Int) -> Int { depth_of(cuts[..number - 1]) / 2 + 1 }
 
 // A run of cuts. If it has none, `last` is one less than `first`.
 pub data CutSpan { first: Int, last: Int }
@@ -18,8 +18,10 @@ pub fn cuts_in(cuts: [KnifeCut], meshes: Join) -> CutSpan {
   }
 
   // No cut is longer than a mesh, so one starts in every whole mesh.
-  claim if 2 * meshes.first <= legs_in(cuts) { result.first <= result.last }
-  claim if 2 * meshes.last >= legs_in(cuts) { result.last == cuts.size }
+  claim if 2 * meshes.first <= depth_of(cuts) { result.first <= result.last }
+  claim if 2 * meshes.last >= depth_of(cuts) and go_down(cuts, depth_of(cuts)) {
+    result.last == cuts.size
+  }
 
   CutSpan { first: cuts_down_to(cuts, meshes.first - 1) + 1, last: cuts_down_to(cuts, meshes.last) }
 }
@@ -27,14 +29,14 @@ pub fn cuts_in(cuts: [KnifeCut], meshes: Join) -> CutSpan {
 // How many cuts start in this mesh or above it.
 fn cuts_down_to(cuts: [KnifeCut], mesh: Int) -> Int {
   claim 0 <= result <= cuts.size
-  claim if result < cuts.size { legs_in(cuts[..result]) >= 2 * mesh }
-  claim if result > 0 { legs_in(cuts[..result - 1]) < 2 * mesh }
+  claim if result < cuts.size { depth_of(cuts[..result]) >= 2 * mesh }
+  claim if result > 0 { depth_of(cuts[..result - 1]) < 2 * mesh }
   claim every number in 1..=cuts.size { (number <= result) == (mesh_of(cuts, number) <= mesh) }
 
   var halves_down = 0
   for at, cut in cuts {
     if halves_down >= 2 * mesh { return at }
-    halves_down += cut.legs
+    halves_down += cut.depth()
   }
 
   cuts.size

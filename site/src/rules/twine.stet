@@ -26,7 +26,7 @@ fn has_knot(panel: Panel, x: Int, row: Int) -> Bool {
 // A row has a knot at `first`, and then one for each mesh as far as `last`.
 pub data KnotRow { first: Int, last: Int }
 
-pub fn KnotRow.size(self) -> Int { (@last - @first) / 2 + 1 }
+pub fn KnotRow.size(self) -> Int { (@last - @first + 2) / 2 }
 
 pub fn knots_in(panel: Panel, row: Int) -> KnotRow {
   require 0 <= row <= panel.depth
@@ -114,16 +114,15 @@ pub fn strands(panel: Panel) -> List<Strand> {
   found
 }
 
-// The knots where a strand can start, which are those of the top row and the ends of the others.
+// The knots where a strand can start. They're those of the top row, and the ends of the others as
+// far in as the first knot that isn't a T's.
 fn rim(panel: Panel) -> List<Knot> {
   claim every knot in result { is_knot(panel, knot.x, knot.row) }
   claim every knot: Knot {
     if is_on_rim(panel, knot.x, knot.row) { result.count_of(knot) == 1 }
   }
 
-  top = knots_in(panel, 0)
-  var knots = List.filled_by(top.size(), at => Knot { x: top.first + 2 * at, row: 0 })
-  proof top_row_has_each_once(knots, top.first)
+  var knots = knots_in(panel, 0).knots(0)
   for row in 1..panel.depth + 1 {
     invariant every knot in knots { is_knot(panel, knot.x, knot.row) }
     invariant every knot: Knot {
@@ -131,10 +130,24 @@ fn rim(panel: Panel) -> List<Knot> {
     }
 
     ends = knots_in(panel, row)
-    knots.push(Knot { x: ends.first, row })
-    if ends.last != ends.first { knots.push(Knot { x: ends.last, row }) }
+    left = ends.first + 2 * panel.left.sideways_in(row)
+    right = ends.last - 2 * panel.right.sideways_in(row)
+    knots.append(KnotRow { first: ends.first, last: left }.knots(row))
+    knots.append(KnotRow { first: max(right, left + 2), last: ends.last }.knots(row))
   }
 
+  knots
+}
+
+fn KnotRow.knots(self, row: Int) -> List<Knot> {
+  require @last >= @first - 2
+  claim every knot: Knot {
+    result.count_of(knot)
+      == Int(knot.row == row and @first <= knot.x <= @last and (knot.x - @first) % 2 == 0)
+  }
+
+  knots = List.filled_by(@size(), at => Knot { x: @first + 2 * at, row })
+  proof row_has_each_once(knots, @first, row)
   knots
 }
 
@@ -155,65 +168,135 @@ fn follow(panel: Panel, top: Knot, slant: Slant) -> Knot {
 // A leg of twine that the knife went through. It hangs from `knot`, and used to reach `lost_knot`.
 pub data LooseEnd { knot: Knot, lost_knot: Knot, snip: Snip }
 
-// A leg between this row and the next leads out of the panel on this side, from `knot` to `lost`.
-pub spec fn is_cut_through(panel: Panel, side: Side, row: Int, knot: Knot, lost: Knot) -> Bool {
+// This leg leads out of the panel on this side, from a knot to a place that's past the edge.
+pub spec fn is_cut_through(panel: Panel, side: Side, knot: Knot, lost: Knot) -> Bool {
   is_knot(panel, knot.x, knot.row)
-    and not is_knot(panel, lost.x, lost.row)
-    and lost.x - knot.x == (if side == :left { -1 } else { 1 })
-    and min(knot.row, lost.row) == row
-    and max(knot.row, lost.row) == row + 1
-}
-
-// It's the only leg that's cut through below this row, and it's marked with the edge's step there.
-pub spec fn LooseEnd.is_below(self, panel: Panel, side: Side, row: Int) -> Bool {
-  steps = if side == :left { panel.left.steps } else { panel.right.steps }
-  is_cut_through(panel, side, row, @knot, @lost_knot)
-    and (@snip == :bar) == (steps[row] == :bar)
-    and every other: LooseEnd {
-      if is_cut_through(panel, side, row, other.knot, other.lost_knot) { other.knot == @knot }
+    and 0 <= lost.row <= panel.depth
+    and (lost.x - knot.x).abs() == 1
+    and (lost.row - knot.row).abs() == 1
+    and if side == :left {
+      lost.x < panel.left_at(lost.row)
+    } else {
+      lost.x > panel.right_at(lost.row)
     }
 }
 
-pub fn loose_ends(panel: Panel, side: Side) -> List<LooseEnd> {
-  claim result.size == panel.depth
-  claim every row, end in result { end.is_below(panel, side, row) }
+// A row's T knots are those past where its edge would be without them.
+pub spec fn is_sideways_knot(panel: Panel, side: Side, knot: Knot) -> Bool {
+  is_knot(panel, knot.x, knot.row)
+    and if side == :left {
+      knot.x < panel.left.bare_inset(knot.row)
+    } else {
+      knot.x > panel.top - panel.right.bare_inset(knot.row)
+    }
+}
 
-  List.filled_by(panel.depth, row => loose_end_below(panel, side, row))
+// It's cut through, and marked as a T's if its knot is one, or else with the edge's step there.
+pub spec fn LooseEnd.is_on(self, panel: Panel, side: Side) -> Bool {
+  if not is_cut_through(panel, side, @knot, @lost_knot) { return false }
+  if is_sideways_knot(panel, side, @knot) { return @snip == :sideways }
+  steps = if side == :left { panel.left.steps } else { panel.right.steps }
+  @snip == if steps[@upper_row()] == :bar { Snip.bar } else { Snip.point }
+}
+
+pub spec fn LooseEnd.upper_row(self) -> Int { min(@knot.row, @lost_knot.row) }
+
+pub fn loose_ends(panel: Panel, side: Side) -> List<LooseEnd> {
+  claim every end: LooseEnd { result.count_of(end) == Int(end.is_on(panel, side)) }
+
+  // A T cuts its knot's lower legs if the edge narrows, and its upper legs if it widens.
+  down = if panel.edge(side).plan.lean == :inward { 1 } else { -1 }
+  var ends = List<LooseEnd>()
+  for row in 0..panel.depth {
+    for knot in sideways_knots(panel, side, row) {
+      ends.push(LooseEnd {
+        knot,
+        lost_knot: Knot { x: knot.x - 1, row: row + down },
+        snip: :sideways,
+      })
+
+      ends.push(LooseEnd {
+        knot,
+        lost_knot: Knot { x: knot.x + 1, row: row + down },
+        snip: :sideways,
+      })
+    }
+
+    ends.push(loose_end_below(panel, side, row))
+  }
+
+  ends
 }
 
 // Each step of an edge cuts one leg, which belongs to whichever of its two rows sticks out further.
 fn loose_end_below(panel: Panel, side: Side, row: Int) -> LooseEnd {
   require 0 <= row < panel.depth
-  claim result.is_below(panel, side, row)
+  claim result.is_on(panel, side) and result.upper_row() == row and result.snip != :sideways
+  claim every end: LooseEnd {
+    if end.is_on(panel, side) and end.upper_row() == row and end.snip != :sideways { end == result }
+  }
 
-  proof edges_move_by_halves(panel, row)
-  (upper, lower) = (end_knot(panel, side, row), end_knot(panel, side, row + 1))
+  edge = panel.edge(side)
+  narrows = edge.plan.lean == :inward
+  upper = knot_from_end(panel, side, row, if narrows { edge.sideways_in(row) } else { 0 })
+  lower = knot_from_end(panel, side, row + 1, if narrows { 0 } else { edge.sideways_in(row + 1) })
   prove (upper.x - lower.x).abs() == 1
   (outer, inner) = if upper.x == lower.x + side.outward { (upper, lower) } else { (lower, upper) }
   LooseEnd {
     knot: outer,
     lost_knot: Knot { x: outer.x + side.outward, row: inner.row },
-    snip: if panel.edge(side).steps[row] == :bar { :bar } else { :point },
+    snip: if edge.steps[row] == :bar { :bar } else { :point },
   }
 }
 
-pub fn end_knot(panel: Panel, side: Side, row: Int) -> Knot {
+// A row's T knots, in the order that the knife reaches them, going the way that the edge slants.
+fn sideways_knots(panel: Panel, side: Side, row: Int) -> List<Knot> {
+  edge = panel.edge(side)
+  made = edge.sideways_in(row)
+  List.filled_by(made, at => {
+    knot_from_end(panel, side, row, if edge.plan.lean == :inward { at } else { made - 1 - at })
+  })
+}
+
+fn knot_from_end(panel: Panel, side: Side, row: Int, skipped: Int) -> Knot {
   ends = knots_in(panel, row)
-  Knot { x: if side == :left { ends.first } else { ends.last }, row }
+  Knot { x: if side == :left { ends.first + 2 * skipped } else { ends.last - 2 * skipped }, row }
 }
 
 // One use of the knife. A point at a corner has only one leg to cut, so it's half a point.
 pub type KnifeCut { pub readonly knot: Knot, pub readonly snip: Snip, pub readonly legs: Int }
   claim 1 <= @legs <= 2
 
-pub spec fn legs_in(cuts: [KnifeCut]) -> Int { cuts.sum(cut => cut.legs) }
+// Each leg of a point or a bar takes the knife half a mesh down.
+pub fn KnifeCut.depth(self) -> Int {
+  if @snip == :sideways { 0 } else { @legs }
+}
+
+pub spec fn depth_of(cuts: [KnifeCut]) -> Int { cuts.sum(cut => cut.depth()) }
+
+// The cuts go all the way down, and no T is left without a bar after it.
+pub spec fn go_down(cuts: [KnifeCut], depth: Int) -> Bool {
+  depth_of(cuts) == depth and cuts.last() is some(last) and last.snip != :sideways
+}
 
 // An edge's cuts, from the top down.
 pub fn knife_cuts(panel: Panel, side: Side) -> List<KnifeCut> {
-  claim legs_in(result) == panel.depth
+  claim go_down(result, panel.depth)
 
-  legs = loose_ends(panel, side).map(end => (end.knot, end.snip))
+  ends = List.filled_by(panel.depth, row => loose_end_below(panel, side, row))
+  legs = ends.map(end => (end.knot, end.snip))
   at_each_knot = runs_of(legs)
   proof each_knot_loses_two_legs_at_most(at_each_knot, legs)
-  at_each_knot.map(run => KnifeCut { knot: run.item.0, snip: run.item.1, legs: run.times })
+
+  var cuts = List<KnifeCut>(), row = 0
+  for run in at_each_knot {
+    for knot in sideways_knots(panel, side, row) {
+      cuts.push(KnifeCut { knot, snip: :sideways, legs: 2 })
+    }
+
+    cuts.push(KnifeCut { knot: run.item.0, snip: run.item.1, legs: run.times })
+    row += run.times
+  }
+
+  cuts
 }

@@ -1,5 +1,5 @@
 import ./panel { Plan }
-import ./samples { SmallPlan, panel_of, plan_of, short_edges }
+import ./samples { SmallPlan, panel_of, plan_of, short_edges, short_steep_edges }
 
 fn picture(panel: Panel) -> List<Text> {
   List.filled_by(panel.depth + 1, row => {
@@ -59,11 +59,15 @@ fn expect_legs_cut(plan: Plan, side: Side) {
     expect not has_knot(panel, end.lost_knot.x, end.lost_knot.row)
 
     is_whole_point = end.snip == :point and 0 < end.knot.row < panel.depth
-    expect ends.count(other => other.knot == end.knot) == if is_whole_point { 2 } else { 1 }
+    legs = if is_whole_point or end.snip == :sideways { 2 } else { 1 }
+    expect ends.count(other => other.knot == end.knot) == legs
+    if end.snip == :sideways {
+      expect (end.lost_knot.row > end.knot.row) == (panel.edge(side).plan.lean == :inward)
+    }
   }
 }
 
-test "a point cuts two legs of its knot, and a bar cuts one" (small: SmallPlan, side: Side) {
+test "a point or a T cuts two legs of its knot, and a bar cuts one" (small: SmallPlan, side: Side) {
   expect_legs_cut(small.plan(), side)
 }
 
@@ -71,6 +75,10 @@ test "that holds for every short cut, and from a knot too" {
   (top, depth, side) = (each(39, 40), each(17, 18), each(Side.left, Side.right))
   for edge in short_edges(5) {
     expect_legs_cut(Plan { top, depth, left: edge, right: edge }, side)
+  }
+
+  for edge in short_steep_edges(5) {
+    expect_legs_cut(Plan { top: top + 320, depth, left: edge, right: edge }, side)
   }
 }
 
@@ -84,12 +92,18 @@ fn read_off(written: [Snip], depth: Int, starts_on_knot: Bool) -> List<(Snip, In
 
   while rows_left > 0 {
     if next == written.size { next = 0 }
-    legs = if written[next] == :point { min(2, rows_left) } else { 1 }
-    made.push((written[next], legs))
+    match written[next] {
+      :point => made.push((:point, min(2, rows_left)))
+      :bar => made.push((:bar, 1))
+      :sideways => made.push((:sideways, 2))
+    }
+
+    if written[next] != :sideways { rows_left -= made[made.size - 1].1 }
     next += 1
-    rows_left -= legs
   }
 
+  // The T's that open an edge wait until after its first bar.
+  if written[0] == :sideways and made.find((:bar, 1)) is some(first_bar) { made.swap(0, first_bar) }
   made
 }
 
@@ -106,8 +120,8 @@ test "the knife makes the cuts that were written, over and over" (small: SmallPl
 }
 
 test "the knife follows every short cut, on either edge, and from a knot too" {
-  for edge in short_edges(5) {
-    for top in [39, 40] {
+  for edge in short_edges(5) + short_steep_edges(5) {
+    for top in [39, 40, 359, 360] {
       for depth in 2..=18 {
         expect_cut_as_written(Plan { top, depth, left: edge, right: edge })
       }
@@ -121,4 +135,42 @@ test "from a knot, the knife cuts half a point and then the bars that are writte
     "P1 at 21,0", "B1 at 20,1", "B1 at 19,2", "P2 at 19,4", "B1 at 18,5", "B1 at 17,6",
     "B1 at 16,7",
   ]
+}
+
+test "the knife takes a row's T's the way that the edge slants" {
+  panel = Panel(plan_of("6", "1½", "1T1B", "1T1B", right_lean: :outward))
+  expect Side.all.map(side => {
+    knife_cuts(panel, side).map(made => "{made.snip.letter}{made.knot.x},{made.knot.row}").join(" ")
+  }) == ["B1,0 T2,1 T4,1 B6,1 T7,2 B9,2", "B12,1 T14,1 T16,1 B17,2 T19,2 B20,3"]
+}
+
+// Picks the panel up by one knot, and counts those that come with it.
+fn knots_in_one_piece(panel: Panel) -> Int {
+  severed = Set.of(
+    (loose_ends(panel, :left) + loose_ends(panel, :right)).map(end => (end.knot, end.lost_knot))
+  )
+  var waiting: List<Knot> = [Knot { x: 1, row: 0 }], held = Set<Knot>()
+  while waiting.pop() is some(knot) {
+    if held.has(knot) or not 0 <= knot.row <= panel.depth { continue }
+    expect has_knot(panel, knot.x, knot.row)
+    held.add(knot)
+    for (right, down) in [(-1, -1), (1, -1), (-1, 1), (1, 1)] {
+      next = Knot { x: knot.x + right, row: knot.row + down }
+      if not severed.has((knot, next)) { waiting.push(next) }
+    }
+  }
+
+  held.size
+}
+
+test "every narrow panel comes off the net in one piece, with all of its knots and no others" {
+  (top, depth) = (each(2..=8), each(2, 3, 6))
+  edges = short_edges(2) + short_steep_edges(3)
+  for left in edges {
+    for right in edges {
+      panel = panel_of(Plan { top, depth, left, right }) else continue
+      expect knots_in_one_piece(panel)
+        == List.filled_by(depth + 1, row => knots_in(panel, row).size()).sum()
+    }
+  }
 }

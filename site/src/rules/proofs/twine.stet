@@ -2,10 +2,12 @@
 // rim. And why the knife's cuts go all the way down an edge.
 part of twine
 
-// A knot of the top row, or one with no neighbor on one side.
+// A knot of the top row, or a T's, or one that has no other kind of knot on one side.
 spec fn is_on_rim(panel: Panel, x: Int, row: Int) -> Bool {
   is_knot(panel, x, row)
-    and (row == 0 or not is_knot(panel, x - 2, row) or not is_knot(panel, x + 2, row))
+    and (row == 0
+      or x - 2 < panel.left.bare_inset(row)
+      or x + 2 > panel.top - panel.right.bare_inset(row))
 }
 
 spec fn x_along(from: Knot, row: Int, slant: Int) -> Int {
@@ -57,15 +59,15 @@ proof fn edges_move_by_halves(panel: Panel, row: Int) {
   claim (panel.right.insets[row + 1] - panel.right.insets[row]).abs() <= 1
 }
 
-proof fn top_row_has_each_once(knots: [Knot], first: Int) {
-  require every at, knot in knots { knot.row == 0 and knot.x == first + 2 * at }
+proof fn row_has_each_once(knots: [Knot], first: Int, row: Int) {
+  require every at, knot in knots { knot.row == row and knot.x == first + 2 * at }
   claim every knot: Knot {
     knots.count_of(knot) == Int(
-      knot.row == 0 and first <= knot.x < first + 2 * knots.size and (knot.x - first) % 2 == 0
+      knot.row == row and first <= knot.x < first + 2 * knots.size and (knot.x - first) % 2 == 0
     )
   }
 
-  if knots.size > 0 { top_row_has_each_once(knots[..knots.size - 1], first) }
+  if knots.size > 0 { row_has_each_once(knots[..knots.size - 1], first, row) }
 }
 
 // A leg hangs from the row above it or the row below, so no three can hang from the same knot.
