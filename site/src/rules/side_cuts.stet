@@ -50,3 +50,5 @@ pub fn CutSpan.words(self) -> Text {
 pub fn opens_with_half_point(cuts: [KnifeCut]) -> Bool {
   cuts.first() is some(cut) and cut.snip == :point and cut.legs == 1
 }
+
+pub fn has_sideways(cuts: [KnifeCut]) -> Bool { cuts.any(cut => cut.snip == :sideways) }

@@ -1,6 +1,6 @@
 import ../rules/seam_entry { Joining }
 import ../rules/seam_pattern { Pattern }
-import ../rules/side_cuts { opens_with_half_point }
+import ../rules/side_cuts { has_sideways, opens_with_half_point }
 
 // How to sew a seam, in words.
 pub view JoiningPattern(joining: Joining) {
@@ -33,6 +33,7 @@ pub view JoiningPattern(joining: Joining) {
         <p class="side-note">
           "Count {edge.title} down from the top. A point is one mesh, and two bars are one."
           if opens_with_half_point(cuts) { " Tie the opening half point in with mesh 1." }
+          if has_sideways(cuts) { " Tie each sideways cut in with the next bar." }
         </p>
       }
       if edge.length % 2 == 1 {

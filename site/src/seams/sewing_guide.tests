@@ -1,5 +1,5 @@
 import test_tabs { BrowserTab, css, open_tab }
-import ../reading { open_seam_of, strokes, type_panel }
+import ../reading { open_seam_of, open_tile, strokes, type_panel }
 import ../rules/halves
 import ../rules/panel { Side }
 
@@ -119,6 +119,28 @@ test "an all-bars side below an odd half mesh has no half point to tie in" {
   expect notes(tab) == [counting_note("Belly right side")]
 }
 
+test "each sideways cut is tied in with the next bar" {
+  tab = open_tab("/")
+  open_tile(tab, "Wing")
+  tab.type("Right edge cut", "1T1B")
+  join_edges(tab, ("Wing", "Right side"), ("Old net", "12"))
+  expect tab.is_visible("Join mesh for mesh, with no doubles.")
+  expect [1, 2, 12].flat_map(number => cuts_at(tab, number))
+    == ["1 to 4", "5 to 8", "45 to 48"].map(cuts => "Wing right side: cuts {cuts}")
+  for screen in ["Seams", "Cutting sheet"] {
+    tab.click(screen)
+    expect notes(tab)
+      == [counting_note("Wing right side") + " Tie each sideways cut in with the next bar."]
+  }
+}
+
+test "a side whose T's are never made has none to tie in" {
+  tab = open_tab("/")
+  tab.type("Left edge cut", "28B1T")
+  join_edges(tab, ("Belly", "Left side"), ("Old net", "14"))
+  expect notes(tab) == [counting_note("Belly left side")]
+}
+
 test "a top, a bottom and the old net get no line or note, even in place of a side" {
   tab = open_tab("/")
   tab.click("Seams")
@@ -134,7 +156,11 @@ fn meshes_of_cuts(tab: BrowserTab, side: Side) -> List<Int> {
   var meshes = List<Int>(), halves_down = 0
   loop {
     meshes.push(halves_down / 2 + 1)
-    halves_down += if tab.has_text(css(".guide-{side.name}"), "cut two legs") { 2 } else { 1 }
+    instruction = tab.texts(css(".guide-{side.name} .instruction"))[0]
+    if not instruction.starts_with("Sideways") {
+      halves_down += if instruction.contains("cut two legs") { 2 } else { 1 }
+    }
+
     if tab.is_disabled("Next cut on the {side.name}") { return meshes }
     tab.click("Next cut on the {side.name}")
   }
@@ -143,7 +169,7 @@ fn meshes_of_cuts(tab: BrowserTab, side: Side) -> List<Int> {
 fn numbers_in(text: Str) -> List<Int> { text.words().list().filter_map(word => word.to_int()) }
 
 type Shallow = Int where 2 <= it <= 14
-data ShortCut { are_bars: List<Bool> } where 1 <= are_bars.size <= 6
+data ShortCut { are_bars: List<Bool>, is_steep: Bool } where 1 <= are_bars.size <= 6
 
 test "a sewer who follows the guide takes in every cut of a side once, with its own mesh" (
   written: ShortCut,
@@ -156,9 +182,14 @@ test "a sewer who follows the guide takes in every cut of a side once, with its 
   tab = open_tab("/")
   tab.type("Depth", halves.show(depth))
   if has_odd_top { tab.type("Top width", "20½") }
+
+  // A steep edge widens, so that it can't run out of netting.
+  is_steep = written.is_steep and written.are_bars.has(true)
+  if is_steep { tab.type("{side.label} edge slant", "Widens") }
+  other = if is_steep { "T" } else { "P" }
   tab.type(
     "{side.label} edge cut",
-    written.are_bars.map(is_bar => if is_bar { "B" } else { "P" }).join(""),
+    written.are_bars.map(is_bar => if is_bar { "B" } else { other }).join(""),
   )
   mesh_of_cut = meshes_of_cuts(tab, side)
 
