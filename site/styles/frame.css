@@ -65,7 +65,7 @@ html, body { background: var(--sand) }
 .name-and-remove { display: grid; grid-template-columns: 1fr auto; gap: 0.4rem; align-items: end }
 .name-and-remove h2 { align-self: center }
 .pair { display: grid; grid-template-columns: 1fr 1fr; gap: 0.6rem; align-items: start }
-.controls :is(input, select) { width: 100%; min-width: 0 }
+.controls :is(input:not([type="checkbox"]), select) { width: 100%; min-width: 0 }
 .controls label { gap: 0.3rem; line-height: inherit }
 
 .notation { font-family: ui-monospace, "DejaVu Sans Mono", monospace }

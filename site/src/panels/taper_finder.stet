@@ -1,8 +1,9 @@
 // Suggests the cuts for a wanted finishing width.
-import ../rules/halves { one_mesh }
+import ../rules/halves { Count, one_mesh }
 import ../rules/panel { Panel, Side }
 import ../rules/panel_entry { EdgeEntry, Edges, PanelEntry, use_cuts_of }
-import ../rules/taper { Reach, Taper }
+import ../rules/sideways
+import ../rules/taper { Reach, Refusal, Taper }
 import ../typed_fields { Field, count_problem }
 import ../wording
 import ../yard
@@ -12,7 +13,8 @@ type Answer = waiting(Text) | refused(Text) | found(panel: Panel, is_bent: Bool)
 pub view TaperFinder(entry: PanelEntry) {
   var wanted = ""
   var edges = Edges.both
-  live answer = answer_for(entry, @wanted, @edges)
+  var allows_sideways = false
+  live answer = answer_for(entry, @wanted, @edges, @allows_sideways)
 
   <section class="card stack controls">
     <h2>"Find the cut for a taper"</h2>
@@ -32,6 +34,7 @@ pub view TaperFinder(entry: PanelEntry) {
         </select>
       </label>
     </div>
+    <label><input type="checkbox" checked={edit @allows_sideways}/>"Allow sideways cuts"</label>
     <div id="taper-answer" aria-live="polite">
       match @answer {
         :waiting(hint) => <p class="muted">{hint}</p>
@@ -76,19 +79,40 @@ view Suggestion(entry: PanelEntry, edges: Edges, panel: Panel, is_bent: Bool) {
   </div>
 }
 
-fn answer_for(entry: PanelEntry, wanted: Str, edges: Edges) -> Answer {
+fn answer_for(entry: PanelEntry, wanted: Str, edges: Edges, allows_sideways: Bool) -> Answer {
   if wanted.is_blank() {
     return :waiting("Count the meshes along the bottom of the gap, and type that width.")
   }
 
-  taper = entry.taper(wanted, edges) else return :waiting("Mend the fields that are marked first.")
-  panel = taper.solve() catch refusal { return :refused(explain_too_steep(taper, refusal.reach)) }
-  :found(panel, panel.plan() != taper.suggestion())
+  taper = entry.taper(wanted, edges, allows_sideways)
+    else return :waiting("Mend the fields that are marked first.")
+
+  (panel, even) = (taper.solve(), taper.suggestion()) catch refusal {
+    return :refused(explain(taper, refusal))
+  }
+
+  :found(panel, panel.plan() != even)
 }
 
-fn explain_too_steep(taper: Taper, reach: Reach) -> Text {
+fn explain(taper: Taper, refusal: Refusal) -> Text {
+  match refusal {
+    :too_steep(reach) =>
+      "That taper can't be cut. {explain_reach(taper, reach)} Or allow sideways cuts."
+    :odd_half => {
+      widths = [taper.finish - 1, taper.finish + 1].filter(width => Count.of(width) is not none)
+      "Sideways cuts take whole meshes. Finish at {widths.map(halves.show).join(" or ")}."
+    }
+    :too_many_sideways => sideways.limit_advice
+    :runs_into_kept_edge => "That cut would run into the other edge."
+  }
+}
+
+fn explain_reach(taper: Taper, reach: Reach) -> Text {
+  // A kept edge with T's can outrun all bars.
+  if reach.widest < one_mesh { return "Even all bars would run out of netting." }
+
   limit = if taper.finish < reach.narrowest { reach.narrowest } else { reach.widest }
-  reason = "That taper can't be cut. Even all bars would finish at {halves.with_unit(limit)}."
+  reason = "Even all bars would finish at {halves.with_unit(limit)}."
   if taper.recut is not :both { return reason }
 
   "{reason} It needs a depth of at least {halves.show(taper.least_depth())}."

@@ -1,5 +1,5 @@
-import test_tabs { css, open_tab }
-import ../reading { type_panel }
+import test_tabs { BrowserTab, css, open_tab }
+import ../reading { open_tile, type_panel }
 
 with test_tabs
 
@@ -98,7 +98,7 @@ test "an impossible taper is refused, with what would work" {
   expect tab.has_text(css("#taper-answer"), "Even all bars would finish at 70 meshes.")
   tab.type("Width to finish at", "25½")
   expect tab.texts(css("#taper-answer")) == [
-    "That taper can't be cut. Even all bars would finish at 30 meshes. It needs a depth of at least 12½.",
+    "That taper can't be cut. Even all bars would finish at 30 meshes. It needs a depth of at least 12½. Or allow sideways cuts.",
   ]
   expect not tab.is_visible("Use these cuts")
 
@@ -139,4 +139,85 @@ test "a taper can be found before the cuts are typed, unless it has to keep one"
   tab.type("Taper on", "Both edges")
   tab.click("Use these cuts")
   expect tab.texts(css("#finish")) == ["32 meshes"]
+}
+
+fn answer(tab: BrowserTab, wanted: Str) -> List<Text> {
+  tab.type("Width to finish at", wanted)
+  tab.texts(css(".suggestion strong, .suggestion small, .refusal"))
+}
+
+test "a taper that's steeper than all bars is cut once sideways cuts are allowed" {
+  tab = open_tab("/")
+  type_panel(tab, "80", "20", "1P2B", "1P2B")
+  expect answer(tab, "20") == [
+    "That taper can't be cut. Even all bars would finish at 40 meshes. It needs a depth of at least 30. Or allow sideways cuts.",
+  ]
+
+  tab.click("Allow sideways cuts")
+  expect answer(tab, "20") == ["1T4B", "Loses 30", "1T4B", "Loses 30"]
+  expect not tab.has_text(css("#taper-answer"), "shaped to keep clear")
+  tab.click("Use these cuts")
+  expect tab.texts(css("#finish")) == ["20 meshes"]
+  expect tab.is_disabled("These cuts are in use")
+
+  tab.reload()
+  expect tab.texts(css("#finish")) == ["20 meshes"]
+  expect not tab.is_checked("Allow sideways cuts")
+}
+
+test "T's are only for what all bars can't do, and the left takes an odd one" {
+  tab = open_tab("/")
+  type_panel(tab, "80", "20", "1T4B", "1T4B")
+  tab.click("Allow sideways cuts")
+  expect answer(tab, "60") == ["1P2B", "Loses 10", "1P2B", "Loses 10"]
+  expect answer(tab, "40") == ["AB", "Loses 20", "AB", "Loses 20"]
+  expect tab.is_visible("Use these cuts")
+  expect answer(tab, "39") == ["1T40B", "Loses 21", "AB", "Loses 20"]
+  expect answer(tab, "20½") == ["Sideways cuts take whole meshes. Finish at 20 or 21."]
+}
+
+test "a width that can't be typed isn't offered" {
+  tab = open_tab("/")
+  type_panel(tab, "80½", "20", "AP", "AP")
+  tab.click("Allow sideways cuts")
+  expect answer(tab, "1") == ["Sideways cuts take whole meshes. Finish at 1½."]
+  expect answer(tab, "1000") == ["Sideways cuts take whole meshes. Finish at 999½."]
+}
+
+test "one edge can widen by T's, and is then kept with the box clear" {
+  tab = open_tab("/")
+  open_tile(tab, "Wing")
+  tab.type("Taper on", "Right edge only")
+  tab.click("Allow sideways cuts")
+  expect answer(tab, "26") == ["1P1B", "Loses 4", "1T2B", "Gains 24"]
+  tab.click("Use these cuts")
+
+  tab.click("Allow sideways cuts")
+  tab.type("Taper on", "Left edge only")
+  expect answer(tab, "30") == ["AP", "Straight", "1T2B", "Gains 24"]
+  tab.click("Use these cuts")
+  expect tab.texts(css("#finish")) == ["30 meshes"] and tab.value("Right edge cut") == "1T2B"
+}
+
+test "a cut isn't bent round an edge that has T's" {
+  tab = open_tab("/")
+  type_panel(tab, "4", "10", "4T20B", "AP")
+  tab.type("Taper on", "Right edge only")
+  tab.click("Allow sideways cuts")
+  expect answer(tab, "4") == ["That cut would run into the other edge."]
+
+  // With a mesh more, the narrowest row is exactly one mesh wide without its T knots.
+  tab.type("Top width", "5")
+  expect answer(tab, "5") == ["4T20B", "Loses 14", "1T5B", "Gains 14"]
+}
+
+test "a taper says so if its kept edge outruns all bars, or has too many T's" {
+  tab = open_tab("/")
+  type_panel(tab, "9", "10", "1T2B", "AP")
+  tab.type("Taper on", "Right edge only")
+  expect answer(tab, "9")
+    == ["That taper can't be cut. Even all bars would run out of netting. Or allow sideways cuts."]
+
+  tab.type("Left edge cut", "101T2B")
+  expect answer(tab, "9") == ["An edge can have up to 1000 sideways cuts."]
 }

@@ -4,6 +4,7 @@ import ./edge { EdgePlan, Lean }
 import ./halves { Count }
 import ./notation
 import ./panel { Faults, Panel, Plan, Side }
+import ./sideways { made_above }
 import ./taper { Recut, Taper }
 
 part proofs/panel_entry
@@ -100,7 +101,7 @@ pub table Edges | label: Str {
 pub fn Edges.keeps(self, side: Side) -> Bool { (self, side) is (:left, :right) | (:right, :left) }
 
 // This is none if something that the taper depends on can't be read.
-pub fn PanelEntry.taper(self, finish: Str, edges: Edges) -> Taper? {
+pub fn PanelEntry.taper(self, finish: Str, edges: Edges, allows_sideways: Bool) -> Taper? {
   spec has_counts =
     halves.parse(@top) succeeds and halves.parse(@depth) succeeds and halves.parse(finish) succeeds
   claim (result is not none) == match edges {
@@ -110,7 +111,10 @@ pub fn PanelEntry.taper(self, finish: Str, edges: Edges) -> Taper? {
   }
 
   claim if result is some(asked) {
-    reads_as(@top, asked.top) and reads_as(@depth, asked.depth) and reads_as(finish, asked.finish)
+    reads_as(@top, asked.top)
+      and reads_as(@depth, asked.depth)
+      and reads_as(finish, asked.finish)
+      and asked.allows_sideways == allows_sideways
   }
 
   claim if result is some(asked) {
@@ -132,6 +136,7 @@ pub fn PanelEntry.taper(self, finish: Str, edges: Edges) -> Taper? {
     depth: try count_in(@depth),
     finish: try count_in(finish),
     recut,
+    allows_sideways,
   }
 }
 
@@ -181,9 +186,10 @@ pub proof fn used_cuts_finish_as_wanted(
   entry: PanelEntry,
   wanted: Str,
   edges: Edges,
+  allows_sideways: Bool,
   suggested: Panel,
 ) {
-  require entry.taper(wanted, edges) is some(taper)
+  require entry.taper(wanted, edges, allows_sideways) is some(taper)
     and taper.solve() returns solved
     and solved == suggested
 
@@ -212,10 +218,10 @@ pub proof fn printed_cut_gives_the_same_panel(entry: PanelEntry, side: Side) {
   claim changed(entry, :cut(side, entry.edge(side).as_typed())).plan() == entry.plan()
 }
 
-// The two take the same steps to any depth, though one's repeat may be longer.
+// The two take the same steps and T's to any depth, though one's repeat may be longer.
 pub spec fn is_same_edge(one: EdgePlan, other: EdgePlan) -> Bool {
   one.lean == other.lean and every row: Size {
-    every on_knot: Bool {
+    made_above(one.cut, row) == made_above(other.cut, row) and every on_knot: Bool {
       one.cut.step_below(row, on_knot) == other.cut.step_below(row, on_knot)
         and one.cut.bars_above(row, on_knot) == other.cut.bars_above(row, on_knot)
     }

@@ -29,13 +29,19 @@ test "a slip in any field leaves no panel, but a taper only needs the cut that i
   slips: List<PanelChange> = [:top("x"), :depth("x"), :cut(:left, "x"), :cut(:right, "x")]
   entries = slips.map(slip => changed(wing, slip))
   expect entries.all(entry => entry.outcome() is :unreadable)
-  expect entries.map(entry => Edges.all.filter(edges => entry.taper("9", edges) is not none))
+  expect entries.map(entry => Edges.all.filter(edges => entry.taper("9", edges, false) is not none))
     == [[], [], [:both, :left], [:both, :right]]
 }
 
 // Does what the taper finder does, and gives none if the taper is refused.
-fn finish_after_taper(entry: PanelEntry, wanted: Int, edges: Edges) -> Int? {
-  asked = entry.taper(halves.show(wanted), edges) else panic("a field can't be read")
+fn finish_after_taper(
+  entry: PanelEntry,
+  wanted: Int,
+  edges: Edges,
+  allows_sideways: Bool = false,
+) -> Int? {
+  asked =
+    entry.taper(halves.show(wanted), edges, allows_sideways) else panic("a field can't be read")
   suggested = asked.solve() catch _ { return none }
   finish =
     finish_of(changed(entry, use_cuts_of(suggested, edges))) else panic("the cuts made no panel")
@@ -59,6 +65,15 @@ test "every small taper that bars can reach finishes as wanted, once its cuts ar
 test "so do the largest" {
   wanted = each(2, 3, 777, 1998, 2000)
   expect finish_after_taper(sized(each(1999, 2000), each(1999, 2000)), wanted, :both) == wanted
+}
+
+test "so do the steepest, and the deepest edge that has a T" {
+  expect finish_after_taper(sized(2000, 2), 2, :both, allows_sideways: true) == 2
+  expect finish_after_taper(sized(2, 3), 2000, :both, allows_sideways: true) == 2000
+
+  // The right edge gains 1000 meshes, so these repeats have 2000 bars and their T's besides.
+  wanted = each(1998, 2)
+  expect finish_after_taper(sized(2000, 2000), wanted, :left, allows_sideways: true) == wanted
 }
 
 // The top is too wide for either cut to run into the other, unless so many T's would take a count

@@ -1,49 +1,81 @@
 // Works out the cuts that bring a panel to a wanted finishing width.
 import ./bend
-import ./edge { Edge, EdgePlan }
+import ./edge { Edge, EdgePlan, Lean }
 import ./halves { Count, one_mesh }
 import ./panel { Panel, Plan, ends_in_half_mesh }
 import ./rate
+import ./sideways { made_above, most_made }
+import ./steep { is_evenly_spread }
 import ./straightness { is_straight }
 
 // The edges that get a new cut. If only one does, the other keeps the cut that it has.
 pub type Recut = both | left(keeping: EdgePlan) | right(keeping: EdgePlan)
 
-pub data Taper { top: Count, depth: Count, finish: Count, recut: Recut }
+pub data Taper {
+  top: Count,
+  depth: Count,
+  finish: Count,
+  recut: Recut,
+  allows_sideways: Bool = false,
+}
 
 // The finishing widths that all bars would give, leaning in and leaning out.
 pub data Reach { narrowest: Int, widest: Int }
 
-pub data TooSteep { reach: Reach }
+pub type Refusal = too_steep(Reach) | odd_half | too_many_sideways | runs_into_kept_edge
 
-pub fn Taper.solve(self) -> Panel fails TooSteep {
-  claim succeeds == @is_within_reach()
+pub fn Taper.solve(self) -> Panel fails Refusal {
   claim if succeeds { @is_met_by(result) }
-  claim if @recut is :both { succeeds == ((@top - @finish).abs() <= 2 * @depth) }
-  claim if fails refusal { refusal.reach == @reach() }
+  claim if fails refusal { @is_refused_for(refusal) }
+  claim if succeeds { @has_an_even_cut() }
+
+  // Unless it keeps an edge with T's, a taper is only refused for its slope or for an odd half.
+  claim if not @keeps_sideways() {
+    succeeds == (@is_within_reach() or (@allows_sideways and @excess() % 2 == 0))
+  }
+
+  claim if @recut is :both and not @allows_sideways {
+    succeeds == ((@top - @finish).abs() <= 2 * @depth)
+  }
+
+  // A new edge has no T unless that's allowed, and points and bars can't do the job.
+  claim if succeeds and @adds_sideways_in(result.plan()) {
+    @allows_sideways and not @is_within_reach()
+  }
+
+  claim if succeeds and not @is_within_reach() { @is_steeply_met_by(result.plan()) }
 
   // An edge is only bent if the even cut runs out, and never in a taper that has room to spare.
-  claim if succeeds and not @is_evenly_met_by(result.plan()) {
+  claim if succeeds and @is_within_reach() and not @is_evenly_met_by(result.plan()) {
     @recut is not :both
+      and not @keeps_sideways()
       and not @suggestion().can_be_cut()
       and @needs_one_edge_to_make_room()
       and any row in 0..=@depth { @is_tight_at(row) }
   }
 
-  reach = @reach()
-  if not (reach.narrowest <= @finish <= reach.widest) { fail TooSteep { reach } }
-
   plan = @suggestion()
   Panel(plan) catch faults {
+    if @keeps_sideways() { fail Refusal.runs_into_kept_edge }
     proof only_a_tight_taper_runs_out(self, plan, faults.edges_meet_at else 0)
     @bend_to_fit()
   }
 }
 
+pub spec fn Taper.is_refused_for(self, refusal: Refusal) -> Bool {
+  match refusal {
+    :too_steep(reach) => reach == @reach() and not @is_within_reach() and not @allows_sideways
+    :odd_half => @allows_sideways and @excess() % 2 == 1
+    :too_many_sideways =>
+      @kept_sideways() > most_made or (@allows_sideways and @excess() / one_mesh > most_made)
+    :runs_into_kept_edge => @keeps_sideways() and @suggestion() returns even and not even.has_room()
+  }
+}
+
 // Gathers as few of the new edge's bars as will keep it clear of the other edge.
 fn Taper.bend_to_fit(self) -> Panel {
-  proved require @is_within_reach(), @recut is not :both
-  claim @is_met_by(result)
+  proved require @is_within_reach(), @recut is not :both, not @keeps_sideways()
+  claim @is_met_by(result) and not @adds_sideways_in(result.plan())
 
   bars = (@top - @finish - @kept_loss()).abs()
   for gathered in 0..=bars {
@@ -59,6 +91,8 @@ fn Taper.bend_to_fit(self) -> Panel {
 
 fn Taper.bent(self, gathered: Size) -> Plan {
   proved require @is_within_reach(), @recut is not :both, gathered <= @new_loss().abs()
+  proved require not @keeps_sideways()
+  claim not @adds_sideways_in(result)
   claim @keeps_its_edge_in(result) and result.top == @top and result.depth == @depth
   claim result.counted_width(@depth) == @finish
   claim if gathered == @new_loss().abs() { result.can_be_cut() }
@@ -77,7 +111,24 @@ fn Taper.bent(self, gathered: Size) -> Plan {
   Plan { top: @top, depth: @depth, left, right }
 }
 
-pub fn Taper.suggestion(self) -> Plan {
+// The even cut for this taper, which may run into an edge that's kept.
+pub fn Taper.suggestion(self) -> Plan fails Refusal {
+  claim succeeds == @has_an_even_cut()
+  claim if fails refusal { refusal != :runs_into_kept_edge and @is_refused_for(refusal) }
+  claim if succeeds {
+    if @is_within_reach() { @is_evenly_met_by(result) } else { @is_steeply_met_by(result) }
+  }
+
+  if @kept_sideways() > most_made { fail Refusal.too_many_sideways }
+  excess = @excess()
+  if excess == 0 { return @with_points_and_bars() }
+  if not @allows_sideways { fail Refusal.too_steep(@reach()) }
+  if excess % 2 == 1 { fail Refusal.odd_half }
+  if excess / one_mesh > most_made { fail Refusal.too_many_sideways }
+  @with_sideways(excess / one_mesh)
+}
+
+fn Taper.with_points_and_bars(self) -> Plan {
   proved require @is_within_reach()
   claim @is_evenly_met_by(result)
 
@@ -91,7 +142,77 @@ pub fn Taper.suggestion(self) -> Plan {
   Plan { top: @top, depth: @depth, left, right }
 }
 
+fn Taper.with_sideways(self, total: Size) -> Plan {
+  proved require 0 < total <= most_made, @excess() == one_mesh * total
+  claim @is_steeply_met_by(result)
+
+  lean = if @finish < @reach().narrowest { Lean.inward } else { Lean.outward }
+  (left, right) = match @recut {
+    :both => (@steep_edge(total - total / 2, lean), @steep_edge(total / 2, lean))
+    :left(keeping) => (@steep_edge(total, lean), keeping)
+    :right(keeping) => (keeping, @steep_edge(total, lean))
+  }
+
+  Plan { top: @top, depth: @depth, left, right }
+}
+
+fn Taper.steep_edge(self, total: Size, lean: Lean) -> EdgePlan {
+  EdgePlan { cut: steep.cut_with(total, @depth), lean }
+}
+
 pub spec fn Taper.is_within_reach(self) -> Bool { @reach().narrowest <= @finish <= @reach().widest }
+
+// The half meshes by which the wanted width is beyond what all bars can do.
+pub fn Taper.excess(self) -> Int {
+  reach = @reach()
+  max(0, max(reach.narrowest - @finish, @finish - reach.widest))
+}
+
+pub spec fn Taper.has_an_even_cut(self) -> Bool {
+  is_whole = @excess() % 2 == 0 and @excess() / one_mesh <= most_made
+  @kept_sideways() <= most_made and (@is_within_reach() or (@allows_sideways and is_whole))
+}
+
+pub fn Taper.keeps_sideways(self) -> Bool {
+  @recut is :left(kept) | :right(kept) and kept.cut.has_sideways()
+}
+
+// How many T's the edge that's kept makes.
+pub fn Taper.kept_sideways(self) -> Int {
+  match @recut {
+    :both => 0
+    :left(kept) | :right(kept) => sideways.running_totals(kept.cut, @depth)[@depth]
+  }
+}
+
+pub spec fn Taper.adds_sideways_in(self, plan: Plan) -> Bool {
+  (@recut is not :right(_) and plan.left.cut.has_sideways())
+    or (@recut is not :left(_) and plan.right.cut.has_sideways())
+}
+
+// The plan finishes at the wanted width. Each new edge is all bars with its T's spread evenly, and
+// two lean the same way and share the T's equally, with the left taking an odd one.
+pub spec fn Taper.is_steeply_met_by(self, plan: Plan) -> Bool {
+  on_left = made_above(plan.left.cut, @depth)
+  on_right = made_above(plan.right.cut, @depth)
+  has_its_edges = match @recut {
+    :both =>
+      @is_steep_edge(plan.left) and @is_steep_edge(plan.right) and 0 <= on_left - on_right <= 1
+    :left(keeping) => @is_steep_edge(plan.left) and plan.right == keeping
+    :right(keeping) => @is_steep_edge(plan.right) and plan.left == keeping
+  }
+
+  has_its_edges
+    and plan.top == @top
+    and plan.depth == @depth
+    and plan.counted_width(@depth) == @finish
+}
+
+pub spec fn Taper.is_steep_edge(self, plan: EdgePlan) -> Bool {
+  not plan.cut.snips.has(:point)
+    and is_evenly_spread(plan.cut, @depth)
+    and (plan.lean == :inward) == (@new_loss() > 0)
+}
 
 // The plan finishes at the wanted width. Each new edge is straight, and two share the taper
 // equally.
@@ -107,6 +228,7 @@ pub spec fn Taper.is_evenly_met_by(self, plan: Plan) -> Bool {
   }
 
   has_its_edges
+    and not @adds_sideways_in(plan)
     and plan.top == @top
     and plan.depth == @depth
     and plan.counted_width(@depth) == @finish
@@ -168,13 +290,14 @@ pub fn Taper.least_depth(self) -> Int {
 
 // A taper is only called too steep if no panel of points and bars, however cut, has that taper.
 pub proof fn every_panel_is_within_reach(taper: Taper, panel: Panel) {
-  require taper.is_met_by(panel)
+  require taper.is_met_by(panel), not taper.adds_sideways_in(panel.plan())
   claim taper.reach().narrowest <= taper.finish <= taper.reach().widest
 }
 
 // If any panel of points and bars has the wanted taper, it isn't refused.
 pub proof fn every_possible_taper_is_solved(taper: Taper, panel: Panel) {
   require taper.is_met_by(panel)
+  require not panel.left.plan.cut.has_sideways(), not panel.right.plan.cut.has_sideways()
   claim taper.solve() succeeds
 
   // Only a taper that's out of reach is refused, and no panel has one of those.

@@ -1,5 +1,5 @@
 import ./notation
-import ./samples { SmallCount, short_edges }
+import ./samples { SmallCount, short_edges, short_steep_edges }
 
 fn taper_of(top: Str, depth: Str, finish: Str, recut: Recut = :both) -> Taper {
   Taper { top: halves.parse(top), depth: halves.parse(depth), finish: halves.parse(finish), recut }
@@ -28,12 +28,12 @@ test "one edge makes up for what the other already does" {
 
 test "half a mesh more than all bars can do is refused" {
   taper = taper_of("30", "10", each("9½", "50½"))
-  expect taper.solve() fails TooSteep { reach: Reach { narrowest: 20, widest: 100 } }
+  expect taper.solve() fails Refusal.too_steep(Reach { narrowest: 20, widest: 100 })
 }
 
 test "one edge can only do half as much" {
   taper = taper_of("30", "10", "30½", :left(all_bars_in))
-  expect taper.solve() fails TooSteep { reach: Reach { narrowest: 20, widest: 60 } }
+  expect taper.solve() fails Refusal.too_steep(Reach { narrowest: 20, widest: 60 })
 }
 
 test "a new edge bends to keep clear of the one that's kept" {
@@ -72,4 +72,51 @@ test "a taper on both edges is shared as equally as it can be" (
 ) {
   panel = Taper { top, depth, finish, recut: :both }.solve() catch _ { return }
   expect (panel.left.loss() - panel.right.loss()).abs() <= 1
+}
+
+fn allowing_sideways(taper: Taper) -> Taper { Taper { ..taper, allows_sideways: true } }
+
+fn kept_edge(cut: Str, lean: Lean) -> EdgePlan { EdgePlan { cut: notation.parse(cut), lean } }
+
+test "a steep taper gets all bars and T's for the rest, and any other gets the cuts that it did" {
+  (top, depth) = (each(2, 3, 40, 41), each(2..=7))
+  for finish in 2..=80 {
+    plain = Taper { top, depth, finish, recut: :both }
+    rest = (top - finish).abs() - 2 * depth
+    if rest <= 0 {
+      expect allowing_sideways(plain).solve() == plain.solve()
+    } else if rest % 2 == 1 {
+      expect allowing_sideways(plain).solve() fails Refusal.odd_half
+    } else {
+      panel = allowing_sideways(plain).solve()
+      expect panel.finish() == finish
+      expect (panel.left.sideways_made(), panel.right.sideways_made()) == ((rest + 2) / 4, rest / 4)
+      expect plain.solve() fails Refusal.too_steep(_)
+    }
+  }
+}
+
+test "beside an edge with T's, a taper gets its even cut, unless that would run into it" {
+  (top, depth) = (each(2, 5, 12), each(2..=6))
+  for kept in short_steep_edges(3) {
+    for recut in [Recut.left(kept), Recut.right(kept)] {
+      for finish in 2..=14 {
+        taper = Taper { top, depth, finish, recut, allows_sideways: true }
+        even = taper.suggestion() catch :odd_half { continue }
+        if samples.panel_of(even) is some(panel) {
+          expect taper.solve() == panel and panel.finish() == finish
+        } else {
+          expect taper.solve() fails Refusal.runs_into_kept_edge
+        }
+      }
+    }
+  }
+}
+
+test "no taper has over 1000 T's on an edge, whether that's new or kept" {
+  widening = Recut.left(kept_edge("1T1B", :outward))
+  expect finish_of(allowing_sideways(taper_of("3", "500", "3", widening))) == 6
+  expect allowing_sideways(taper_of("4", "500", "3", widening))
+    .solve() fails Refusal.too_many_sideways
+  expect taper_of("3", "500½", "3", widening).solve() fails Refusal.too_many_sideways
 }
