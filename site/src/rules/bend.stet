@@ -11,7 +11,7 @@ part proofs/bend
 // That's at the bottom of an edge that narrows, and at the top of one that widens.
 pub fn edge_losing(loss: Int, gathered: Size, depth: Count, starts_on_knot: Bool) -> EdgePlan {
   require gathered <= loss.abs() <= depth
-  claim result.loss_above(depth, starts_on_knot) == loss
+  claim result.loss_above(depth, starts_on_knot) == loss and not result.cut.has_sideways()
   claim if gathered == loss.abs() {
     every row in 0..=depth {
       result.loss_above(row, starts_on_knot) <= gathered_loss(row, loss, depth, starts_on_knot)
@@ -23,7 +23,7 @@ pub fn edge_losing(loss: Int, gathered: Size, depth: Count, starts_on_knot: Bool
   if bars == depth {
     all_bars = Cut { snips: [:bar] }
     prove every row in 0..=depth { all_bars.bars_above(row, starts_on_knot) == row } by {
-      only_bars(all_bars, row, starts_on_knot)
+      all_bars.only_bars(row, starts_on_knot)
     }
 
     return EdgePlan { cut: all_bars, lean }
@@ -47,6 +47,7 @@ pub fn edge_losing(loss: Int, gathered: Size, depth: Count, starts_on_knot: Bool
 fn spread_out(points: Size, bars: Size) -> List<Snip> {
   claim result.count(snip => snip == :point) == points
     and result.count(snip => snip == :bar) == bars
+  claim not result.has(:sideways)
 
   if points == 0 { List.filled(bars, Snip.bar) } else { rate.mix(points, bars, true).snips }
 }

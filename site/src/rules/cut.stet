@@ -12,19 +12,14 @@ pub table Snip | letter: Str {
   sideways     | "T"
 }
 
-pub data Cut { snips: List<Snip> } where is_cut(snips)
-
-pub fn is_cut(snips: [Snip]) -> Bool {
-  snips.size >= 1 and is_short_enough(snips) and has_sideways_with_bars_only(snips)
-}
+// T's take no depth, so they have a limit of their own, beside the one on points and bars.
+pub data Cut { snips: List<Snip> }
+  where 1 <= snips.size <= 2 * most_snips
+    and number_of(:sideways, snips) <= most_snips
+    and snips.size - number_of(:sideways, snips) <= most_snips
+    and has_sideways_with_bars_only(snips)
 
 pub fn number_of(kind: Snip, snips: [Snip]) -> Int { snips.count(snip => snip == kind) }
-
-// T's take no depth, so they don't count towards the limit on points and bars.
-pub fn is_short_enough(snips: [Snip]) -> Bool {
-  sideways = number_of(:sideways, snips)
-  sideways <= most_snips and snips.size - sideways <= most_snips
-}
 
 pub fn has_sideways_with_bars_only(snips: [Snip]) -> Bool {
   not snips.has(:sideways) or (snips.has(:bar) and not snips.has(:point))
@@ -84,6 +79,15 @@ pub proof fn Cut.bars_add_up(self, upper: Int, lower: Int, starts_on_knot: Bool)
   if upper < lower { @bars_add_up(upper, lower - 1, starts_on_knot) }
 }
 
+pub proof fn Cut.only_bars(self, row: Int, starts_on_knot: Bool) {
+  require row >= 0, not @snips.has(:point)
+  claim @bars_above(row, starts_on_knot) == row
+
+  prove every step in @written_steps() { step == :bar }
+
+  if row > 0 { @only_bars(row - 1, starts_on_knot) }
+}
+
 // An odd half mesh at the top never changes a cut's shape. It moves no row by more than that half.
 pub proof fn Cut.keeps_its_shape_from_a_knot(self, row: Int) {
   require row >= 0
@@ -106,6 +110,10 @@ pub fn Cut.repeat(self) -> List<Step> {
   claim result == @written_steps()
   claim result.size == 2 * @count(:point) + @count(:bar) and result.size > 0
   claim bars_in(result) == @count(:bar)
+  claim if not @snips.has(:point) {
+    every step in result { step == :bar }
+  }
+
   claim if @snips[0] == :point { result[0] == :onto_point and result[1] == :off_point }
   claim if @snips.last() == :point { result.last() == :off_point }
 
@@ -133,6 +141,10 @@ pub fn Cut.repeat(self) -> List<Step> {
 pub fn Cut.steps(self, depth: Count, starts_on_knot: Bool) -> List<Step> {
   claim result.size == depth
   claim every row, step in result { step == @step_below(row, starts_on_knot) }
+  claim if not @snips.has(:point) {
+    every step in result { step == :bar }
+  }
+
   claim every row in 0..=depth { bars_in(result[..row]) == @bars_above(row, starts_on_knot) }
 
   repeat = @repeat()

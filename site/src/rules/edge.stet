@@ -30,6 +30,28 @@ pub spec fn EdgePlan.loss_at(self, row: Int, depth: Int, starts_on_knot: Bool) -
   @loss_above(row, starts_on_knot) - one_mesh * added
 }
 
+// An edge's bars and T's only add up as it goes down, and with no points it has a bar in every row.
+pub proof fn EdgePlan.goes_one_way(self, row: Int, depth: Int, starts_on_knot: Bool) {
+  require 0 <= row <= depth
+
+  spec above = @cut.bars_above(row, starts_on_knot)
+  spec in_all = @cut.bars_above(depth, starts_on_knot)
+  claim 0 <= above <= row and 0 <= in_all - above <= depth - row
+  claim if not @cut.snips.has(:point) { above == row and in_all == depth }
+  claim 0 <= made_above(@cut, row) and 0 <= @sideways_in(row, depth)
+  claim made_above(@cut, row) + @sideways_in(row, depth) <= made_above(@cut, depth)
+
+  @cut.bars_add_up(0, row, starts_on_knot)
+  @cut.bars_add_up(row, depth, starts_on_knot)
+  if not @cut.snips.has(:point) {
+    @cut.only_bars(row, starts_on_knot)
+    @cut.only_bars(depth, starts_on_knot)
+  }
+
+  sideways.made_adds_up(@cut, row, row + 1)
+  if row < depth { sideways.made_adds_up(@cut, row + 1, depth) }
+}
+
 pub type Edge {
   pub readonly plan: EdgePlan,
   pub readonly steps: List<Step>,
@@ -40,6 +62,10 @@ pub type Edge {
 }
   claim @sideways_above.size == @steps.size + 1 and @insets.size == @steps.size + 1
   claim every row, total in @sideways_above { total == made_above(@plan.cut, row) }
+  claim every row in 0..@steps.size { @sideways_above[row] <= @sideways_above[row + 1] }
+  claim if @plan.cut.has_sideways() {
+    every step in @steps { step == :bar }
+  }
   // Each bar moves the edge by exactly half a mesh and each T by a whole one. Nothing else does.
   claim every row, inset in @insets {
     passed = @sideways_above[if @plan.lean == :outward { min(row + 1, @steps.size) } else { row }]
@@ -73,3 +99,18 @@ pub fn Edge.sideways_in(self, row: Int) -> Int {
 
 // How far in the edge would be without this row's T knots.
 pub fn Edge.bare_inset(self, row: Int) -> Int { @insets[row] + one_mesh * @sideways_in(row) }
+
+// Between two rows, an edge goes from the last knot that the knife reaches to the next row's first.
+pub proof fn Edge.moves_by_halves(self, row: Int) {
+  require 0 <= row < @steps.size
+
+  spec bar = Int(@steps[row] == :bar)
+  claim if @plan.lean == :inward {
+    @insets[row + 1] == @bare_inset(row) + bar
+  } else {
+    @bare_inset(row + 1) == @insets[row] - bar
+  }
+
+  claim 0 <= @sideways_in(row) and 0 <= @sideways_in(row + 1) and @sideways_in(0) == 0
+  claim bar == 1 or (@sideways_in(row) == 0 and @sideways_in(row + 1) == 0)
+}

@@ -1,7 +1,5 @@
 // Cuts as they're written in a net yard: "1P2B", "AB", "1T2B" or "(1P1B)×3 1P2B".
-import ./cut {
-  Cut, Snip, has_sideways_with_bars_only, is_cut, is_short_enough, most_snips, number_of,
-}
+import ./cut { Cut, Snip, has_sideways_with_bars_only, most_snips, number_of }
 import ./runs { Run, repeated, runs_of, spread }
 import ./sideways
 
@@ -17,6 +15,18 @@ pub table NotationError | advice: Str {
   too_long              | "One repeat can have up to {most_snips} points and bars."
   too_many_sideways     | sideways.limit_advice
   sideways_without_bars | "A sideways cut goes with bars only, as in 1T2B."
+}
+
+spec fn sideways_among(snips: [Snip]) -> Int { snips.count(snip => snip == :sideways) }
+
+spec fn is_short_enough(snips: [Snip]) -> Bool {
+  sideways_among(snips) <= most_snips and snips.size - sideways_among(snips) <= most_snips
+}
+
+spec fn is_cut(snips: [Snip]) -> Bool {
+  snips.size >= 1
+    and is_short_enough(snips)
+    and (not snips.has(:sideways) or (snips.has(:bar) and not snips.has(:point)))
 }
 
 // Capitals, and spaces at the ends, make no difference.
@@ -44,8 +54,23 @@ fn parse_tidied(text: Str) -> Cut fails NotationError {
   var reader = Reader { rest: text.bytes }
   var snips = reader.read_runs()
   while reader.accept('(') {
+    invariant is_short_enough(snips)
     invariant if meaning(text) is some(meant) and is_short_enough(meant) {
       groups_at(reader.rest) is some(more) and snips + more == meant
+    }
+
+    spec before = snips
+    spec opened = reader.rest
+    prove if meaning(text) is some(meant) and is_short_enough(meant) {
+      runs_at(opened) is some((inside, closing))
+        and group_end_at(closing) is some((times, following))
+        and runs_at(following) is some((runs, rest))
+        and groups_at(rest) is some(more)
+        and before + repeated(inside, times) + runs + more == meant
+        and is_short_enough(inside)
+        and is_short_enough(runs)
+        and is_short_enough(before + repeated(inside, times))
+        and is_short_enough(before + repeated(inside, times) + runs)
     }
 
     group = reader.read_runs()
@@ -61,9 +86,11 @@ fn parse_tidied(text: Str) -> Cut fails NotationError {
 }
 
 fn add_repeated(edit snips: List<Snip>, group: [Snip], times: Int) {
+  require times >= 0
   claim succeeds == is_short_enough(old snips + repeated(group, times))
   claim if succeeds { snips == old snips + repeated(group, times) }
 
+  proof repeats_add_up(group, times)
   across = number_of(:sideways, snips) + number_of(:sideways, group) * times
   if across > most_snips { fail NotationError.too_many_sideways }
   if snips.size + group.size * times - across > most_snips { fail NotationError.too_long }
@@ -99,7 +126,7 @@ fn Reader.read_number(edit self) -> Int? {
   number = @rest[..end].utf8_lossy().to_int()
   @rest = @rest[end..]
   if number == 0 { fail NotationError.zero }
-  if number is some(times) and times <= most_snips { return times }
+  if number is some(times) and 1 <= times <= most_snips { return times }
   fail if @read_letter() == :sideways {
     NotationError.too_many_sideways
   } else {
@@ -118,12 +145,14 @@ fn Reader.read_letter(edit self) -> Snip? {
 // Reads runs such as "1P 2B", up to a bracket or the end.
 fn Reader.read_runs(edit self) -> List<Snip> {
   spec whole = runs_at(old @rest)
+  claim if succeeds { is_short_enough(result) }
   claim if whole is some((meant, after)) and is_short_enough(meant) {
     succeeds and result == meant and @rest == after
   }
 
   var snips = List<Snip>()
   loop {
+    invariant is_short_enough(snips)
     invariant if whole is some((meant, after)) and is_short_enough(meant) {
       runs_at(@rest) is some((more, end)) and snips + more == meant and end == after
     }
@@ -167,6 +196,7 @@ pub fn show(cut: Cut) -> Text {
 
   runs = runs_of(cut.snips)
   counts = runs.map(run => "{run.times}{run.item.letter}")
+  prove every run in runs { run.times <= most_snips } by { run_is_counted(runs, run) }
   proof counts_spell_runs(runs, counts)
 
   pairs = in_pairs(counts)
@@ -177,6 +207,7 @@ pub fn show(cut: Cut) -> Text {
   proof words_mean_groups(groups, words)
 
   text = words.join(" ")
+  prove is_cut(cut.snips)
   prove text.trim().upper_ascii() == text
   text
 }

@@ -62,11 +62,39 @@ pub fn Plan.depth_to_stop_at(self) -> Count? {
 
   var fits = one_mesh - 1, too_deep: Int = @depth
   while too_deep - fits > 1 {
+    invariant one_mesh - 1 <= fits < too_deep <= @depth
+    invariant fits < one_mesh or Plan { ..self, depth: fits }.can_be_cut()
+    invariant too_deep == @depth or not Plan { ..self, depth: too_deep }.can_be_cut()
+
     depth = (fits + too_deep) / 2
     if Plan { ..self, depth }.makes_a_panel() { fits = depth } else { too_deep = depth }
   }
 
+  prove every one: Count {
+    every other: Count {
+      if one <= other and Plan { ..self, depth: other }.can_be_cut() {
+        Plan { ..self, depth: one }.can_be_cut()
+      }
+    }
+  } by {
+    shallower_can_be_cut(Plan { ..self, depth: other }, one)
+  }
+
   Count.of(fits)
+}
+
+// A row that becomes the bottom one only gains by it, since its T's are no longer made.
+proof fn shallower_can_be_cut(plan: Plan, depth: Count) {
+  require plan.can_be_cut(), depth <= plan.depth
+  claim Plan { ..plan, depth }.can_be_cut()
+
+  sideways.made_adds_up(plan.left.cut, depth, plan.depth)
+  sideways.made_adds_up(plan.right.cut, depth, plan.depth)
+  sideways.made_adds_up(plan.left.cut, depth, depth + 1)
+  sideways.made_adds_up(plan.right.cut, depth, depth + 1)
+  prove every row in 0..=depth {
+    Plan { ..plan, depth }.bare_width(row) >= plan.bare_width(row)
+  }
 }
 
 fn Plan.makes_a_panel(self) -> Bool {

@@ -8,6 +8,7 @@ import ./straightness { Band, even_cut_is_straight, is_evenly_mixed, is_straight
 pub fn cut_with(bars: Size, depth: Count, starts_on_knot: Bool) -> Cut {
   require bars <= depth
   claim bars_in(result.steps(depth, starts_on_knot)) == bars
+  claim not result.has_sideways()
   claim is_straight(result, depth, starts_on_knot) by {
     even_cut_is_straight(result, depth, starts_on_knot)
   }
@@ -25,7 +26,7 @@ pub fn cut_with(bars: Size, depth: Count, starts_on_knot: Bool) -> Cut {
 
 // The evenly mixed cuts whose repeat has this depth, and this many bars or one more.
 fn cuts_near(bars: Size, repeat_depth: Size) -> List<Cut> {
-  claim every cut in result { is_evenly_mixed(cut) }
+  claim every cut in result { is_evenly_mixed(cut) and not cut.has_sideways() }
 
   points = (repeat_depth - bars) / 2
   if points < 1 { return [] }
@@ -39,7 +40,7 @@ fn cuts_near(bars: Size, repeat_depth: Size) -> List<Cut> {
 fn single_repeat(bars: Size, depth: Count, starts_on_knot: Bool) -> Cut {
   require bars < depth
   claim bars_in(result.steps(depth, starts_on_knot)) == bars
-  claim is_evenly_mixed(result)
+  claim is_evenly_mixed(result) and not result.has_sideways()
 
   cut = mix((depth - bars + 1) / 2, bars, starts_on_knot)
   spec repeat = cut.repeat()
@@ -58,7 +59,7 @@ pub fn mix(points: Size, bars: Size, is_point_first: Bool) -> Cut {
   require points >= 1
   claim result.count(:point) == points and result.count(:bar) == bars
   claim result.snips[if is_point_first { 0 } else { result.snips.size - 1 }] == :point
-  claim is_evenly_mixed(result)
+  claim is_evenly_mixed(result) and not result.has_sideways()
 
   // A point puts the edge behind its slope, and the bars that go with it never quite make that up.
   spec most = if is_point_first { 0 } else { 2 * bars }

@@ -1,5 +1,5 @@
 // Which rows a cut's T's are made in.
-import ./cut { Cut, Snip, number_of }
+import ./cut { Cut, Snip, most_snips, number_of }
 import ./halves { Count }
 
 // The most that one edge can make.
@@ -9,26 +9,62 @@ pub const limit_advice = "An edge can have up to {most_made} sideways cuts."
 
 // The T's that are written before a bar. The first bar is number 1.
 pub spec fn written_before(snips: [Snip], bar: Int) -> Int {
+  claim 0 <= result <= snips.count(snip => snip == :sideways)
+  claim if bar > snips.count(snip => snip == :bar) {
+    result == snips.count(snip => snip == :sideways)
+  }
+
   last = snips.last() else return 0
   earlier = snips[..snips.size - 1]
-  written_before(earlier, bar) + Int(last == :sideways and number_of(:bar, earlier) < bar)
+  written_before(earlier, bar)
+    + Int(last == :sideways and earlier.count(snip => snip == :bar) < bar)
 }
 
 // The T's that are made above a row, which are all that an edge has if it ends there. They're those
 // that come before the bar that reaches the row, though none is made in the top row.
 pub spec fn made_above(written: Cut, row: Int) -> Int {
+  claim 0 <= result <= most_snips * max(row, 0)
+
   if row <= 1 or not written.has_sideways() { return 0 }
   bars = written.count(:bar)
   (row - 1) / bars * written.count(:sideways) + written_before(written.snips, (row - 1) % bars + 1)
+}
+
+pub proof fn made_adds_up(written: Cut, upper: Int, lower: Int) {
+  require upper <= lower
+  claim 0 <= made_above(written, upper) <= made_above(written, lower)
+
+  if written.has_sideways() and upper > 1 {
+    spec bars = written.count(:bar)
+    written_adds_up(written.snips, (upper - 1) % bars + 1, (lower - 1) % bars + 1)
+    prove (upper - 1) / bars <= (lower - 1) / bars
+  }
+}
+
+proof fn written_adds_up(snips: [Snip], earlier: Int, later: Int) {
+  claim if earlier <= later {
+    written_before(snips, earlier) <= written_before(snips, later)
+  }
+
+  if snips.size > 0 { written_adds_up(snips[..snips.size - 1], earlier, later) }
 }
 
 // For each row of an edge, how many T's are made above it.
 pub fn running_totals(written: Cut, depth: Count) -> List<Int> {
   claim result.size == depth + 1
   claim every row, total in result { total == made_above(written, row) }
+  claim every row in 0..depth { result[row] <= result[row + 1] } by {
+    made_adds_up(written, row, row + 1)
+  }
 
   var before_bar = List<Int>(), in_repeat = 0
-  for snip in written.snips {
+  for at, snip in written.snips {
+    invariant in_repeat == number_of(:sideways, written.snips[..at])
+    invariant before_bar.size == number_of(:bar, written.snips[..at])
+    invariant every bar, total in before_bar {
+      total == written_before(written.snips[..at], bar + 1)
+    }
+
     if snip == :sideways { in_repeat += 1 }
     if snip == :bar { before_bar.push(in_repeat) }
   }

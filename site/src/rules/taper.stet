@@ -26,7 +26,14 @@ pub type Refusal = too_steep(Reach) | odd_half | too_many_sideways | runs_into_k
 
 pub fn Taper.solve(self) -> Panel fails Refusal {
   claim if succeeds { @is_met_by(result) }
-  claim if fails refusal { @is_refused_for(refusal) }
+  claim if fails refusal {
+    if refusal == :runs_into_kept_edge {
+      @keeps_sideways() and @suggestion() returns even and not even.has_room()
+    } else {
+      @has_no_even_cut_for(refusal)
+    }
+  }
+
   claim if succeeds { @has_an_even_cut() }
 
   // Unless it keeps an edge with T's, a taper is only refused for its slope or for an odd half.
@@ -56,19 +63,25 @@ pub fn Taper.solve(self) -> Panel fails Refusal {
 
   plan = @suggestion()
   Panel(plan) catch faults {
+    prove if not @is_within_reach() { plan.most_sideways() <= most_made } by {
+      steep_edges_share_the_excess(self, plan)
+    }
+
     if @keeps_sideways() { fail Refusal.runs_into_kept_edge }
-    proof only_a_tight_taper_runs_out(self, plan, faults.edges_meet_at else 0)
+    prove if not @is_within_reach() { plan.can_be_cut() } by { a_steep_taper_has_room(self, plan) }
+    spec row = faults.edges_meet_at else 0
+    proof only_a_tight_taper_runs_out(self, plan, row)
     @bend_to_fit()
   }
 }
 
-pub spec fn Taper.is_refused_for(self, refusal: Refusal) -> Bool {
+pub spec fn Taper.has_no_even_cut_for(self, refusal: Refusal) -> Bool {
   match refusal {
-    :too_steep(reach) => reach == @reach() and not @is_within_reach() and not @allows_sideways
+    :too_steep(reach) => @has_reach(reach) and not @is_within_reach() and not @allows_sideways
     :odd_half => @allows_sideways and @excess() % 2 == 1
     :too_many_sideways =>
       @kept_sideways() > most_made or (@allows_sideways and @excess() / one_mesh > most_made)
-    :runs_into_kept_edge => @keeps_sideways() and @suggestion() returns even and not even.has_room()
+    :runs_into_kept_edge => false
   }
 }
 
@@ -114,15 +127,20 @@ fn Taper.bent(self, gathered: Size) -> Plan {
 // The even cut for this taper, which may run into an edge that's kept.
 pub fn Taper.suggestion(self) -> Plan fails Refusal {
   claim succeeds == @has_an_even_cut()
-  claim if fails refusal { refusal != :runs_into_kept_edge and @is_refused_for(refusal) }
+  claim if fails refusal { @has_no_even_cut_for(refusal) }
   claim if succeeds {
     if @is_within_reach() { @is_evenly_met_by(result) } else { @is_steeply_met_by(result) }
   }
 
-  if @kept_sideways() > most_made { fail Refusal.too_many_sideways }
-  excess = @excess()
-  if excess == 0 { return @with_points_and_bars() }
-  if not @allows_sideways { fail Refusal.too_steep(@reach()) }
+  if @recut is :left(kept) | :right(kept)
+      and sideways.running_totals(kept.cut, @depth)[@depth] > most_made {
+    fail Refusal.too_many_sideways
+  }
+
+  reach = @reach()
+  excess = max(reach.narrowest - @finish, @finish - reach.widest)
+  if excess <= 0 { return @with_points_and_bars() }
+  if not @allows_sideways { fail Refusal.too_steep(reach) }
   if excess % 2 == 1 { fail Refusal.odd_half }
   if excess / one_mesh > most_made { fail Refusal.too_many_sideways }
   @with_sideways(excess / one_mesh)
@@ -157,15 +175,28 @@ fn Taper.with_sideways(self, total: Size) -> Plan {
 }
 
 fn Taper.steep_edge(self, total: Size, lean: Lean) -> EdgePlan {
+  claim result.lean == lean and made_above(result.cut, @depth) == total
+  claim not result.cut.snips.has(:point) and is_evenly_spread(result.cut, @depth)
+  claim every on_knot: Bool { result.cut.bars_above(@depth, on_knot) == @depth } by {
+    result.cut.only_bars(@depth, on_knot)
+  }
+
   EdgePlan { cut: steep.cut_with(total, @depth), lean }
 }
 
-pub spec fn Taper.is_within_reach(self) -> Bool { @reach().narrowest <= @finish <= @reach().widest }
+// The half meshes that the new edges take off or add, if they're all bars.
+pub spec fn Taper.most_bars(self) -> Int {
+  if @recut is :both { 2 * @depth } else { @depth }
+}
 
 // The half meshes by which the wanted width is beyond what all bars can do.
-pub fn Taper.excess(self) -> Int {
-  reach = @reach()
-  max(0, max(reach.narrowest - @finish, @finish - reach.widest))
+pub spec fn Taper.excess(self) -> Int { max(0, @new_loss().abs() - @most_bars()) }
+
+pub spec fn Taper.is_within_reach(self) -> Bool { @excess() == 0 }
+
+pub spec fn Taper.has_reach(self, reach: Reach) -> Bool {
+  uncut = @top - @kept_loss_above(@depth)
+  reach.narrowest == uncut - @most_bars() and reach.widest == uncut + @most_bars()
 }
 
 pub spec fn Taper.has_an_even_cut(self) -> Bool {
@@ -178,11 +209,8 @@ pub fn Taper.keeps_sideways(self) -> Bool {
 }
 
 // How many T's the edge that's kept makes.
-pub fn Taper.kept_sideways(self) -> Int {
-  match @recut {
-    :both => 0
-    :left(kept) | :right(kept) => sideways.running_totals(kept.cut, @depth)[@depth]
-  }
+pub spec fn Taper.kept_sideways(self) -> Int {
+  if @recut is :left(kept) | :right(kept) { made_above(kept.cut, @depth) } else { 0 }
 }
 
 pub spec fn Taper.adds_sideways_in(self, plan: Plan) -> Bool {
@@ -272,9 +300,7 @@ pub spec fn Taper.is_met_by(self, panel: Panel) -> Bool {
 }
 
 pub fn Taper.reach(self) -> Reach {
-  spec new_edges = if @recut is :both { 2 } else { 1 }
-  claim result.narrowest == @top - @kept_loss_above(@depth) - new_edges * @depth
-  claim result.widest == @top - @kept_loss_above(@depth) + new_edges * @depth
+  claim @has_reach(result)
 
   uncut = @top - @kept_loss()
   most_bars = if @recut is :both { 2 * @depth } else { @depth }
@@ -291,21 +317,44 @@ pub fn Taper.least_depth(self) -> Int {
 // A taper is only called too steep if no panel of points and bars, however cut, has that taper.
 pub proof fn every_panel_is_within_reach(taper: Taper, panel: Panel) {
   require taper.is_met_by(panel), not taper.adds_sideways_in(panel.plan())
-  claim taper.reach().narrowest <= taper.finish <= taper.reach().widest
+  claim taper.is_within_reach()
 }
 
 // If any panel of points and bars has the wanted taper, it isn't refused.
 pub proof fn every_possible_taper_is_solved(taper: Taper, panel: Panel) {
   require taper.is_met_by(panel)
   require not panel.left.plan.cut.has_sideways(), not panel.right.plan.cut.has_sideways()
-  claim taper.solve() succeeds
+  claim not (taper.solve() fails)
 
   // Only a taper that's out of reach is refused, and no panel has one of those.
   every_panel_is_within_reach(taper, panel)
+  prove not taper.keeps_sideways()
+}
+
+// A steep edge outruns any edge of points and bars, so the panel is narrowest at its top or bottom.
+proof fn a_steep_taper_has_room(taper: Taper, plan: Plan) {
+  require not taper.keeps_sideways(), taper.has_an_even_cut(), not taper.is_within_reach()
+  require taper.is_steeply_met_by(plan)
+  claim plan.can_be_cut()
+
+  steep_edges_share_the_excess(taper, plan)
+  prove every row in 0..=plan.depth { plan.bare_width(row) >= one_mesh } by {
+    plan.left.goes_one_way(row, plan.depth, false)
+    plan.right.goes_one_way(row, plan.depth, plan.top % 2 == 1)
+  }
+}
+
+proof fn steep_edges_share_the_excess(taper: Taper, plan: Plan) {
+  require taper.is_steeply_met_by(plan), taper.has_an_even_cut(), not taper.is_within_reach()
+  claim plan.most_sideways() <= most_made
+
+  plan.left.goes_one_way(0, plan.depth, false)
+  plan.right.goes_one_way(0, plan.depth, plan.top % 2 == 1)
 }
 
 proof fn only_a_tight_taper_runs_out(taper: Taper, plan: Plan, row: Int) {
-  require taper.is_evenly_met_by(plan), 0 <= row <= plan.depth, plan.counted_width(row) < one_mesh
+  require not taper.keeps_sideways()
+  require taper.is_evenly_met_by(plan), 0 <= row <= plan.depth, plan.bare_width(row) < one_mesh
   claim taper.recut is not :both and taper.needs_one_edge_to_make_room() and taper.is_tight_at(row)
 
   // An edge only ever leans one way, so it's furthest in at one of its corners.
@@ -333,6 +382,7 @@ spec fn Taper.gathered_width(self, row: Int) -> Int {
 // has half a mesh to spare, or else the kept edge has a half point too.
 proof fn there_is_always_room(taper: Taper, row: Int) {
   require taper.is_within_reach(), taper.recut is not :both, 0 <= row <= taper.depth
+  require not taper.keeps_sideways()
   claim taper.gathered_width(row) >= one_mesh
 
   if taper.recut is :left(kept) | :right(kept) {
@@ -350,13 +400,21 @@ fn Taper.kept_loss(self) -> Int {
   }
 }
 
-fn Taper.left_losing(self, loss: Int) -> EdgePlan { edge_losing(loss, @depth, false) }
+fn Taper.left_losing(self, loss: Int) -> EdgePlan {
+  proved require loss.abs() <= @depth
+
+  edge_losing(loss, @depth, false)
+}
 
 fn Taper.right_losing(self, loss: Int) -> EdgePlan {
+  proved require loss.abs() <= @depth
+
   edge_losing(loss, @depth, ends_in_half_mesh(@top))
 }
 
 fn edge_losing(loss: Int, depth: Count, starts_on_knot: Bool) -> EdgePlan {
+  proved require loss.abs() <= depth
+
   EdgePlan {
     cut: rate.cut_with(loss.abs(), depth, starts_on_knot),
     lean: if loss < 0 { :outward } else { :inward },

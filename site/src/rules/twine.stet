@@ -204,25 +204,42 @@ pub spec fn LooseEnd.upper_row(self) -> Int { min(@knot.row, @lost_knot.row) }
 pub fn loose_ends(panel: Panel, side: Side) -> List<LooseEnd> {
   claim every end: LooseEnd { result.count_of(end) == Int(end.is_on(panel, side)) }
 
-  // A T cuts its knot's lower legs if the edge narrows, and its upper legs if it widens.
-  down = if panel.edge(side).plan.lean == :inward { 1 } else { -1 }
   var ends = List<LooseEnd>()
   for row in 0..panel.depth {
-    for knot in sideways_knots(panel, side, row) {
-      ends.push(LooseEnd {
-        knot,
-        lost_knot: Knot { x: knot.x - 1, row: row + down },
-        snip: :sideways,
-      })
-
-      ends.push(LooseEnd {
-        knot,
-        lost_knot: Knot { x: knot.x + 1, row: row + down },
-        snip: :sideways,
-      })
+    invariant every end: LooseEnd {
+      made_in = if end.snip == :sideways { end.knot.row } else { end.upper_row() }
+      ends.count_of(end) == Int(end.is_on(panel, side) and made_in < row)
     }
 
+    ends.append(sideways_ends(panel, side, row))
     ends.push(loose_end_below(panel, side, row))
+  }
+
+  ends
+}
+
+// A T cuts its knot's lower legs if the edge narrows, and its upper legs if it widens.
+fn sideways_ends(panel: Panel, side: Side, row: Int) -> List<LooseEnd> {
+  require 0 <= row < panel.depth
+  claim every end: LooseEnd {
+    result.count_of(end)
+      == Int(end.is_on(panel, side) and end.snip == :sideways and end.knot.row == row)
+  } by {
+    sideways_legs_are_cut(panel, side, end)
+  }
+
+  lost_row = if panel.edge(side).plan.lean == :inward { row + 1 } else { row - 1 }
+  knots = sideways_knots(panel, side, row)
+  var ends = List<LooseEnd>()
+  for at, knot in knots {
+    invariant every end: LooseEnd {
+      is_leg = end.lost_knot.row == lost_row and (end.lost_knot.x - end.knot.x).abs() == 1
+      ends.count_of(end)
+        == if is_leg and end.snip == :sideways { knots[..at].count_of(end.knot) } else { 0 }
+    }
+
+    ends.push(LooseEnd { knot, lost_knot: Knot { x: knot.x - 1, row: lost_row }, snip: :sideways })
+    ends.push(LooseEnd { knot, lost_knot: Knot { x: knot.x + 1, row: lost_row }, snip: :sideways })
   }
 
   ends
@@ -237,6 +254,7 @@ fn loose_end_below(panel: Panel, side: Side, row: Int) -> LooseEnd {
   }
 
   edge = panel.edge(side)
+  proof edge.moves_by_halves(row)
   narrows = edge.plan.lean == :inward
   upper = knot_from_end(panel, side, row, if narrows { edge.sideways_in(row) } else { 0 })
   lower = knot_from_end(panel, side, row + 1, if narrows { 0 } else { edge.sideways_in(row + 1) })
@@ -251,11 +269,22 @@ fn loose_end_below(panel: Panel, side: Side, row: Int) -> LooseEnd {
 
 // A row's T knots, in the order that the knife reaches them, going the way that the edge slants.
 fn sideways_knots(panel: Panel, side: Side, row: Int) -> List<Knot> {
+  require 0 <= row < panel.depth
+  claim every knot: Knot {
+    result.count_of(knot) == Int(is_sideways_knot(panel, side, knot) and knot.row == row)
+  }
+
   edge = panel.edge(side)
-  made = edge.sideways_in(row)
-  List.filled_by(made, at => {
-    knot_from_end(panel, side, row, if edge.plan.lean == :inward { at } else { made - 1 - at })
-  })
+  outer = knot_from_end(panel, side, row, 0).x
+  inner = knot_from_end(panel, side, row, edge.sideways_in(row) - 1).x
+  span = if side == :left {
+    KnotRow { first: outer, last: inner }
+  } else {
+    KnotRow { first: inner, last: outer }
+  }
+
+  goes_right = (side == :left) == (edge.plan.lean == :inward)
+  if goes_right { span.knots(row) } else { span.knots(row).reversed() }
 }
 
 fn knot_from_end(panel: Panel, side: Side, row: Int, skipped: Int) -> Knot {
@@ -289,8 +318,13 @@ pub fn knife_cuts(panel: Panel, side: Side) -> List<KnifeCut> {
   proof each_knot_loses_two_legs_at_most(at_each_knot, legs)
 
   var cuts = List<KnifeCut>(), row = 0
-  for run in at_each_knot {
+  for at, run in at_each_knot {
+    invariant depth_of(cuts) == row and row == at_each_knot[..at].sum(done => done.times)
+    invariant at == 0 or (cuts.last() is some(last) and last.snip != :sideways)
+
     for knot in sideways_knots(panel, side, row) {
+      invariant depth_of(cuts) == row
+
       cuts.push(KnifeCut { knot, snip: :sideways, legs: 2 })
     }
 

@@ -9,11 +9,14 @@ spec fn rows_of(snips: [Snip]) -> Int { 2 * snips.count(snip => snip == :point) 
 spec data Parts { upper: List<Snip>, lower: List<Snip>, closing: List<Snip> }
 
 proof fn Parts.have_their_bars(self, bent: Cut, depth: Int, on_knot: Bool) {
-  require bent.snips == @upper + @lower + @closing, bars_of(@closing) == 0
+  require bent.snips == @upper + @lower + @closing, bars_of(@closing) == 0, not bent.has_sideways()
   require rows_of(@upper + @lower) + @closing.size == depth + Int(on_knot)
   require if on_knot { @upper.first() == :point }
   claim bent.bars_above(rows_of(@upper) - Int(on_knot), on_knot) == bars_of(@upper)
   claim bent.bars_above(depth, on_knot) == bars_of(@upper + @lower)
+
+  prove every snip in @closing { snip == :point }
+  prove rows_of(bent.snips) == rows_of(@upper + @lower) + 2 * @closing.size
 
   bars_after(bent, @upper, @lower + @closing, on_knot)
   bars_after(bent, @upper + @lower, @closing, on_knot)
@@ -66,14 +69,6 @@ proof fn one_corner_sets_every_row(plan: EdgePlan, loss: Int, depth: Int, on_kno
   }
 }
 
-proof fn only_bars(written: Cut, row: Int, on_knot: Bool) {
-  require row >= 0, not written.snips.has(:point)
-  claim written.bars_above(row, on_knot) == row
-
-  straightness.steps_are_counted(written.snips)
-  if row > 0 { only_bars(written, row - 1, on_knot) }
-}
-
 pub proof fn an_odd_half_point_is_last(written: Cut, depth: Int, on_knot: Bool) {
   require depth >= 0
 
@@ -82,7 +77,7 @@ pub proof fn an_odd_half_point_is_last(written: Cut, depth: Int, on_knot: Bool) 
   claim written.bars_above(last_bar_row(bars, depth, on_knot), on_knot) == bars
 
   if not written.snips.has(:point) {
-    only_bars(written, depth, on_knot)
+    written.only_bars(depth, on_knot)
   } else if depth > 0 {
     points_take_two_rows(written, depth - 1, on_knot)
   }

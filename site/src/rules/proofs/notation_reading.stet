@@ -53,3 +53,10 @@ spec fn groups_at(text: [u8]) -> [Snip]? {
   (runs, rest) = try runs_at(following)
   repeated(group, times) + runs + try groups_at(rest)
 }
+
+proof fn repeats_add_up(group: [Snip], times: Int) {
+  require times >= 0
+  claim sideways_among(repeated(group, times)) == sideways_among(group) * times
+
+  if times > 0 { repeats_add_up(group, times - 1) }
+}

@@ -15,6 +15,18 @@ spec fn spelled(text: [u8]) -> [Snip] {
 
 spec fn all_spelled(texts: [Text]) -> [Snip] { texts.flat_map(text => spelled(text)) }
 
+// A run is all T's or has none, so it's within one of the two limits on a cut.
+proof fn run_is_counted(runs: [Run<Snip>], run: Run<Snip>) {
+  require runs.has(run)
+
+  spec across = sideways_among(spread(runs))
+  claim run.times <= if run.item == :sideways { across } else { spread(runs).size - across }
+
+  if runs[0] != run { run_is_counted(runs[1..], run) }
+  prove spread(runs) == repeated([runs[0].item], runs[0].times) + spread(runs[1..])
+  repeats_add_up([run.item], max(run.times, 0))
+}
+
 proof fn counts_spell_runs(runs: [Run<Snip>], counts: [Text]) {
   require counts.size == runs.size
   require every at, run in runs {

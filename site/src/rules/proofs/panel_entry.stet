@@ -22,16 +22,34 @@ proof fn panel_reads_back(entry: PanelEntry, suggested: Panel) {
       and is_same_edge(typed.right, suggested.right.plan)
     prove every row in 0..=typed.depth {
       typed.counted_width(row) == suggested.plan().counted_width(row)
+        and typed.bare_width(row) == suggested.plan().bare_width(row)
+    } by {
+      same_edges_lose_alike(typed.left, suggested.left.plan, row, typed.depth, false)
+      same_edges_lose_alike(typed.right, suggested.right.plan, row, typed.depth, typed.top % 2 == 1)
     }
 
     prove typed.can_be_cut()
   }
 }
 
+proof fn same_edges_lose_alike(
+  one: EdgePlan,
+  other: EdgePlan,
+  row: Size,
+  depth: Count,
+  on_knot: Bool,
+) {
+  require is_same_edge(one, other), row <= depth
+  claim one.loss_at(row, depth, on_knot) == other.loss_at(row, depth, on_knot)
+  claim one.sideways_in(row, depth) == other.sideways_in(row, depth)
+}
+
 proof fn edge_reads_back(plan: EdgePlan) {
   claim EdgeEntry.of(plan).plan() is some(back) and is_same_edge(back, plan)
 
   if EdgeEntry.of(plan).plan() is some(back) and back.cut != plan.cut {
+    prove not plan.cut.has_sideways() and not back.cut.has_sideways()
+    prove every snip in plan.cut.snips { snip == back.cut.snips[0] }
     prove every row: Size {
       every on_knot: Bool {
         back.cut.step_below(row, on_knot) == plan.cut.step_below(row, on_knot)
@@ -46,7 +64,7 @@ proof fn edge_reads_back(plan: EdgePlan) {
 
 // If a cut is all points or all bars, it doesn't matter how many of them are in its repeat.
 proof fn one_kind_of_snip(written: Cut, kind: Snip, row: Int, on_knot: Bool) {
-  require row >= 0, every snip in written.snips { snip == kind }
+  require row >= 0, kind != :sideways, every snip in written.snips { snip == kind }
   claim written.step_below(row, on_knot) == step_of_only(kind, row + Int(on_knot))
   claim written.bars_above(row, on_knot) == if kind == :bar { row } else { 0 }
 
@@ -59,7 +77,7 @@ spec fn step_of_only(kind: Snip, at: Int) -> Step {
 }
 
 proof fn steps_alternate(snips: [Snip], kind: Snip) {
-  require every snip in snips { snip == kind }
+  require kind != :sideways, every snip in snips { snip == kind }
   claim snips.flat_map(steps_of).size == if kind == :bar { snips.size } else { 2 * snips.size }
   claim every at, step in snips.flat_map(steps_of) { step == step_of_only(kind, at) }
 

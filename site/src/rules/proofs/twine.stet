@@ -50,13 +50,24 @@ proof fn strand_starts_on_rim(panel: Panel, leg: Leg) {
   spec first = first_knot(panel, leg.top, leg.slant)
   claim if has_twine(panel, leg) { is_on_rim(panel, first.x, first.row) }
 
-  if has_twine(panel, leg) and first.row > 0 { edges_move_by_halves(panel, first.row - 1) }
+  if has_twine(panel, leg) and first.row > 0 {
+    panel.left.moves_by_halves(first.row - 1)
+    panel.right.moves_by_halves(first.row - 1)
+  }
 }
 
-proof fn edges_move_by_halves(panel: Panel, row: Int) {
-  require 0 <= row < panel.depth
-  claim (panel.left.insets[row + 1] - panel.left.insets[row]).abs() <= 1
-  claim (panel.right.insets[row + 1] - panel.right.insets[row]).abs() <= 1
+// A T's knot has just its two legs on one side cut, and they're all the legs that are marked so.
+proof fn sideways_legs_are_cut(panel: Panel, side: Side, end: LooseEnd) {
+  spec down = if panel.edge(side).plan.lean == :inward { 1 } else { -1 }
+  claim (end.is_on(panel, side) and end.snip == :sideways)
+    == (is_sideways_knot(panel, side, end.knot)
+      and end.snip == :sideways
+      and end.lost_knot.row == end.knot.row + down
+      and (end.lost_knot.x - end.knot.x).abs() == 1)
+
+  spec row = end.knot.row
+  if 0 <= row < panel.depth { panel.edge(side).moves_by_halves(row) }
+  if 0 < row <= panel.depth { panel.edge(side).moves_by_halves(row - 1) }
 }
 
 proof fn row_has_each_once(knots: [Knot], first: Int, row: Int) {

@@ -1,0 +1,57 @@
+// Why a repeat whose bars each follow their share of the T's spreads them evenly down an edge.
+part of steep
+
+// Each of the first `done` bars comes after its share of the T's, rounded up.
+spec fn has_shares(snips: [Snip], total: Int, bars: Int, done: Int) -> Bool {
+  every bar in 1..=done { 0 <= written_before(snips, bar) * bars - bar * total < bars }
+}
+
+proof fn add_share(snips: [Snip], run: [Snip], total: Int, bars: Int, done: Int) {
+  require has_shares(snips, total, bars, done), snips.count(snip => snip == :bar) == done
+  require every snip in run { snip == :sideways }
+  require 0
+    <= (snips.count(snip => snip == :sideways) + run.size) * bars - (done + 1) * total
+    < bars
+  claim has_shares(snips + run + [:bar], total, bars, done + 1)
+
+  prove every bar in 1..=done {
+    written_before(snips + run + [:bar], bar) == written_before(snips, bar)
+  } by {
+    later_snips_come_after(snips, run + [:bar], bar)
+  }
+
+  prove written_before(snips + run + [:bar], done + 1) == written_before(snips + run, done + 1)
+  prove written_before(snips + run, done + 1) == snips.count(snip => snip == :sideways) + run.size
+}
+
+proof fn later_snips_come_after(snips: [Snip], later: [Snip], bar: Int) {
+  require bar <= snips.count(snip => snip == :bar)
+  claim written_before(snips + later, bar) == written_before(snips, bar)
+
+  if later.size > 0 {
+    later_snips_come_after(snips, later[..later.size - 1], bar)
+    prove (snips + later)[..snips.size + later.size - 1] == snips + later[..later.size - 1]
+  }
+}
+
+proof fn repeats_keep_their_share(written: Cut, row: Int) {
+  spec total = written.count(:sideways)
+  spec bars = written.count(:bar)
+
+  require row >= 2, bars >= 1, has_shares(written.snips, total, bars, bars)
+
+  claim 0 <= made_above(written, row) * bars - row * total < bars
+
+  spec bar = (row - 1) % bars + 1
+  prove 0 <= written_before(written.snips, bar) * bars - bar * total < bars
+  prove row == (row - 1) / bars * bars + bar
+}
+
+// A share of one repeat's T's is the same share of the edge's, if the two have the same rate.
+proof fn same_rate(made: Int, row: Int, in_repeat: Int, bars: Int, total: Int, depth: Int) {
+  require depth >= 1, in_repeat * depth == bars * total, 0 <= made * bars - row * in_repeat < bars
+  claim 0 <= made * depth - row * total < depth
+
+  prove (made * depth - row * total) * bars == (made * bars - row * in_repeat) * depth
+  prove 0 <= (made * bars - row * in_repeat) * depth < bars * depth
+}
