@@ -219,6 +219,11 @@ pub proof fn every_cut_is_taken_in_once(
     taken.has(cut) == (meshes.first <= mesh_of(cuts, cut) <= meshes.last)
   }
 
+  // A T goes with the cut after it, and so with the next bar.
+  claim joining.cuts_at(rank, number) is some(taken) and every cut in 1..=cuts.size {
+    if cuts[cut - 1].snip == :sideways { cut < cuts.size and taken.has(cut) == taken.has(cut + 1) }
+  }
+
   // A join takes in no cut only if it has a last odd half mesh to itself.
   claim if joining.cuts_at(rank, number) is some(taken) and taken.last < taken.first {
     2 * joining.meshes_at(rank, number).first - 1 == joining.edge(rank).length

@@ -6,6 +6,7 @@ import ./cut { Snip }
 import ./panel { Panel, Side }
 import ./runs { Run, repeated, runs_of, spread }
 
+part proofs/one_piece
 part proofs/twine
 
 pub data Knot { x: Int, row: Int }
@@ -163,6 +164,34 @@ fn follow(panel: Panel, top: Knot, slant: Slant) -> Knot {
   }
 
   end
+}
+
+// The top left knot can be reached from this one along so many bars, or fewer. There's twine
+// between any two knots that are half a mesh apart each way, and `strands` draws just that.
+pub spec fn leads_to_corner(panel: Panel, x: Int, row: Int, bars: Int) -> Bool {
+  decreases max(bars, 0)
+
+  if not is_knot(panel, x, row) { return false }
+  if x == 1 and row == 0 { return true }
+  bars > 0
+    and (leads_to_corner(panel, x - 1, row - 1, bars - 1)
+      or leads_to_corner(panel, x + 1, row - 1, bars - 1)
+      or leads_to_corner(panel, x - 1, row + 1, bars - 1)
+      or leads_to_corner(panel, x + 1, row + 1, bars - 1))
+}
+
+pub spec data Way { bars: Int }
+
+// A panel is one piece of netting, with no loose knot.
+pub proof fn every_knot_is_tied_in(panel: Panel, knot: Knot) {
+  require is_knot(panel, knot.x, knot.row)
+  claim any way: Way { leads_to_corner(panel, knot.x, knot.row, way.bars) }
+
+  no_knot_is_loose(panel, knot)
+  spec upper = if is_tied_to(panel, knot.x, knot.row - 1) { knot.row - 1 } else { knot.row }
+  follow_zigzag(panel, knot.x, knot.row, upper)
+  spec found = Way { bars: bars_to_corner(panel, knot.x, upper) }
+  prove leads_to_corner(panel, knot.x, knot.row, found.bars)
 }
 
 // A leg of twine that the knife went through. It hangs from `knot`, and used to reach `lost_knot`.
