@@ -43,12 +43,8 @@ pub proof fn EdgePlan.goes_one_way(self, row: Int, depth: Int, starts_on_knot: B
 
   @cut.bars_add_up(0, row, starts_on_knot)
   @cut.bars_add_up(row, depth, starts_on_knot)
-  if not @cut.snips.has(:point) {
-    @cut.only_bars(row, starts_on_knot)
-    @cut.only_bars(depth, starts_on_knot)
-  }
+  if not @cut.snips.has(:point) { @cut.only_bars(depth, starts_on_knot) }
 
-  sideways.made_adds_up(@cut, row, row + 1)
   if row < depth { sideways.made_adds_up(@cut, row + 1, depth) }
 }
 

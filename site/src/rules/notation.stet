@@ -54,7 +54,6 @@ fn parse_tidied(text: Str) -> Cut fails NotationError {
   var reader = Reader { rest: text.bytes }
   var snips = reader.read_runs()
   while reader.accept('(') {
-    invariant is_short_enough(snips)
     invariant if meaning(text) is some(meant) and is_short_enough(meant) {
       groups_at(reader.rest) is some(more) and snips + more == meant
     }

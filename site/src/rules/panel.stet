@@ -62,7 +62,6 @@ pub fn Plan.depth_to_stop_at(self) -> Count? {
 
   var fits = one_mesh - 1, too_deep: Int = @depth
   while too_deep - fits > 1 {
-    invariant one_mesh - 1 <= fits < too_deep <= @depth
     invariant fits < one_mesh or Plan { ..self, depth: fits }.can_be_cut()
     invariant too_deep == @depth or not Plan { ..self, depth: too_deep }.can_be_cut()
 
@@ -92,9 +91,6 @@ proof fn shallower_can_be_cut(plan: Plan, depth: Count) {
   sideways.made_adds_up(plan.right.cut, depth, plan.depth)
   sideways.made_adds_up(plan.left.cut, depth, depth + 1)
   sideways.made_adds_up(plan.right.cut, depth, depth + 1)
-  prove every row in 0..=depth {
-    Plan { ..plan, depth }.bare_width(row) >= plan.bare_width(row)
-  }
 }
 
 fn Plan.makes_a_panel(self) -> Bool {

@@ -34,6 +34,7 @@ pub proof fn made_adds_up(written: Cut, upper: Int, lower: Int) {
   require upper <= lower
   claim 0 <= made_above(written, upper) <= made_above(written, lower)
 
+  // The lower row is either further into the same repeat, or in a later one.
   if written.has_sideways() and upper > 1 {
     spec bars = written.count(:bar)
     written_adds_up(written.snips, (upper - 1) % bars + 1, (lower - 1) % bars + 1)

@@ -31,10 +31,8 @@ pub fn cut_with(total: Size, depth: Count) -> Cut {
   written = mix(bars * total / depth, bars)
   prove every row in 2..=depth { 0 <= made_above(written, row) * depth - row * total < depth } by {
     repeats_keep_their_share(written, row)
-    same_rate(made_above(written, row), row, written.count(:sideways), bars, total, depth)
   }
 
-  prove 0 <= made_above(written, depth) * depth - depth * total < depth
   written
 }
 

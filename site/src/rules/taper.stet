@@ -63,9 +63,8 @@ pub fn Taper.solve(self) -> Panel fails Refusal {
 
   plan = @suggestion()
   Panel(plan) catch faults {
-    prove if not @is_within_reach() { plan.most_sideways() <= most_made } by {
-      steep_edges_share_the_excess(self, plan)
-    }
+    // So the plan's only fault is that its edges meet.
+    prove if not @is_within_reach() { plan.most_sideways() <= most_made }
 
     if @keeps_sideways() { fail Refusal.runs_into_kept_edge }
     prove if not @is_within_reach() { plan.can_be_cut() } by { a_steep_taper_has_room(self, plan) }
@@ -328,7 +327,6 @@ pub proof fn every_possible_taper_is_solved(taper: Taper, panel: Panel) {
 
   // Only a taper that's out of reach is refused, and no panel has one of those.
   every_panel_is_within_reach(taper, panel)
-  prove not taper.keeps_sideways()
 }
 
 // A steep edge outruns any edge of points and bars, so the panel is narrowest at its top or bottom.
@@ -365,9 +363,7 @@ proof fn only_a_tight_taper_runs_out(taper: Taper, plan: Plan, row: Int) {
   // The new edge is less than a mesh inside the ruled line.
   spec room = taper.top - taper.kept_loss_above(row)
   spec new_inset = room - plan.counted_width(row)
-  prove new_inset * taper.depth - taper.new_loss() * row < one_mesh * taper.depth by {
-    cases taper.recut
-  }
+  prove new_inset * taper.depth - taper.new_loss() * row < one_mesh * taper.depth
 
   prove room * taper.depth <= (new_inset + one_mesh) * taper.depth
 }

@@ -190,8 +190,9 @@ pub proof fn every_knot_is_tied_in(panel: Panel, knot: Knot) {
   no_knot_is_loose(panel, knot)
   spec upper = if is_tied_to(panel, knot.x, knot.row - 1) { knot.row - 1 } else { knot.row }
   follow_zigzag(panel, knot.x, knot.row, upper)
-  spec found = Way { bars: bars_to_corner(panel, knot.x, upper) }
-  prove leads_to_corner(panel, knot.x, knot.row, found.bars)
+
+  // The way goes along each zigzag in turn, from this knot's up to the top one.
+  prove leads_to_corner(panel, knot.x, knot.row, bars_to_corner(panel, knot.x, upper))
 }
 
 // A leg of twine that the knife went through. It hangs from `knot`, and used to reach `lost_knot`.

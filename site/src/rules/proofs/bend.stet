@@ -15,7 +15,6 @@ proof fn Parts.have_their_bars(self, bent: Cut, depth: Int, on_knot: Bool) {
   claim bent.bars_above(rows_of(@upper) - Int(on_knot), on_knot) == bars_of(@upper)
   claim bent.bars_above(depth, on_knot) == bars_of(@upper + @lower)
 
-  prove every snip in @closing { snip == :point }
   prove rows_of(bent.snips) == rows_of(@upper + @lower) + 2 * @closing.size
 
   bars_after(bent, @upper, @lower + @closing, on_knot)

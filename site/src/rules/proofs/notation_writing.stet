@@ -69,7 +69,6 @@ proof fn pairs_spell_counts(counts: [Text], pairs: [Text]) {
 
   if counts.size >= 2 {
     runs_read_on(counts[0], counts[1])
-    prove is_plain(pairs[0]) and spelled(pairs[0]) == spelled(counts[0]) + spelled(counts[1])
     pairs_spell_counts(counts[2..], pairs[1..])
     first_is_spelled_first(counts)
   }
@@ -171,7 +170,6 @@ proof fn sign_is_replaced(pair: [u8], times: Int, rest: [u8]) {
 
   ascii_is_kept("(" + pair + ")", "×" + signed_decimal(times) + rest)
   prove with_x("×" + signed_decimal(times) + rest) == "X" + with_x(signed_decimal(times) + rest)
-  ascii_is_kept(signed_decimal(times), rest)
 }
 
 proof fn ascii_is_kept(text: [u8], rest: [u8]) {

@@ -49,7 +49,6 @@ proof fn edge_reads_back(plan: EdgePlan) {
 
   if EdgeEntry.of(plan).plan() is some(back) and back.cut != plan.cut {
     prove not plan.cut.has_sideways() and not back.cut.has_sideways()
-    prove every snip in plan.cut.snips { snip == back.cut.snips[0] }
     prove every row: Size {
       every on_knot: Bool {
         back.cut.step_below(row, on_knot) == plan.cut.step_below(row, on_knot)

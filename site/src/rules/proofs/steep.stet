@@ -20,7 +20,6 @@ proof fn add_share(snips: [Snip], run: [Snip], total: Int, bars: Int, done: Int)
     later_snips_come_after(snips, run + [:bar], bar)
   }
 
-  prove written_before(snips + run + [:bar], done + 1) == written_before(snips + run, done + 1)
   prove written_before(snips + run, done + 1) == snips.count(snip => snip == :sideways) + run.size
 }
 
@@ -28,10 +27,7 @@ proof fn later_snips_come_after(snips: [Snip], later: [Snip], bar: Int) {
   require bar <= snips.count(snip => snip == :bar)
   claim written_before(snips + later, bar) == written_before(snips, bar)
 
-  if later.size > 0 {
-    later_snips_come_after(snips, later[..later.size - 1], bar)
-    prove (snips + later)[..snips.size + later.size - 1] == snips + later[..later.size - 1]
-  }
+  if later.size > 0 { later_snips_come_after(snips, later[..later.size - 1], bar) }
 }
 
 proof fn repeats_keep_their_share(written: Cut, row: Int) {
@@ -43,15 +39,5 @@ proof fn repeats_keep_their_share(written: Cut, row: Int) {
   claim 0 <= made_above(written, row) * bars - row * total < bars
 
   spec bar = (row - 1) % bars + 1
-  prove 0 <= written_before(written.snips, bar) * bars - bar * total < bars
   prove row == (row - 1) / bars * bars + bar
-}
-
-// A share of one repeat's T's is the same share of the edge's, if the two have the same rate.
-proof fn same_rate(made: Int, row: Int, in_repeat: Int, bars: Int, total: Int, depth: Int) {
-  require depth >= 1, in_repeat * depth == bars * total, 0 <= made * bars - row * in_repeat < bars
-  claim 0 <= made * depth - row * total < depth
-
-  prove (made * depth - row * total) * bars == (made * bars - row * in_repeat) * depth
-  prove 0 <= (made * bars - row * in_repeat) * depth < bars * depth
 }
