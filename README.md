@@ -15,7 +15,7 @@ It's written in Stet, whose pages are experimental. It has only been tried in Ch
 
 ## Using it
 
-- **Panels.** Type the top width and the depth in meshes (`24`, `24.5` or `24½`), and a cut for each edge. Or type the width that you want to finish at, and use the cuts that it suggests. Those are in the page's own spelling, and an edge that it's told to keep is shown as it was typed. Below the drawing, "Next cut" keeps your place along each edge. A place, on an edge or a seam, is saved and shared by every tab, and starts again if that panel's counts or cuts change, or that seam's two counts. Recutting a seam's side, or swapping it for the other side, keeps the join and names the new cuts.
+- **Panels.** Type the top width and the depth in meshes (`24`, `24.5` or `24½`), and a cut for each edge. Or type the width that you want to finish at, and use the cuts that it suggests. Tick "Allow sideways cuts" for a taper that's steeper than all bars. Suggested cuts are in the page's own spelling, and an edge that it's told to keep is shown as it was typed. Below the drawing, "Next cut" keeps your place along each edge. A place, on an edge or a seam, is saved and shared by every tab, and starts again if that panel's counts or cuts change, or that seam's two counts. Recutting a seam's side, or swapping it for the other side, keeps the join and names the new cuts.
 - **Seams.** Choose two edges. Each is a panel's top, bottom, left side or right side, or an edge of the old net that you've counted. You get a pattern to call out, and a drawing with every mesh numbered. On a side, each join also names the cuts that it takes in, and the pattern has a note on how to count, here and on the sheet. A seam that was saved with just "Side" opens as the left side.
 - **Cutting sheet.** All the panels and seams, ready to print. Each cut is printed exactly as it stands in its field, less any spaces at its ends. Typed back in, with the same slant, it gives the same panel.
 
@@ -51,27 +51,30 @@ The brief leaves these open, and a yard may have other habits.
 
 These hold for every input, for calls that return. They're about the code in site/src/rules, and none is about what a screen shows.
 
-- **An edge follows the cut that was written,** point by point and bar by bar. Starting at an odd half mesh moves none of its rows by more than that half (cut.stet).
-- **Widths are exact.** Every row's width is the top width, less or plus half a mesh for each written bar above it. Each count, cut and slant comes from its own field (panel.stet, panel_entry.stet).
-- **A panel that can be read is refused just when some row would be under one mesh,** and the row that's named is the first. "Stop at … deep" gives a panel, and the same cuts can't go deeper (panel.stet, panel_entry.stet).
-- **The knots and twine agree with the count.** The knots that are laid out for a row are just those between its edges, and they add up to its width. The twine is every bar between two of those knots, once, and nothing else. The cut ends are just the legs that lead out through a side, each marked as a point or a bar by the cut at that depth (twine.stet).
-- **A suggested taper finishes at exactly the wanted width,** with the same top and depth, and leaves an edge that it was told to keep just as it was typed. That's still so once its cuts have been written into the fields and read again. Each new edge is less than a mesh from a straight line, and two share the taper to within half a mesh. The exception is a taper on one edge whose even cut would run into the other, which is bent to keep clear. That only happens where even a ruled line would leave a row under two meshes (taper.stet, rate.stet, bend.stet, panel_entry.stet).
-- **A taper is refused just when it's impossible,** which is when no mix of points and bars could make it. Every other taper gets a cut, on one edge or on both (taper.stet).
+- **An edge follows the cut that was written,** point by point, bar by bar and T by T. Starting at an odd half mesh moves none of its rows by more than that half (cut.stet, sideways.stet).
+- **Widths are exact.** Every row's width is the top width, less or plus half a mesh for each written bar above it, and a whole mesh for each T that's made above it. A widening T adds to its own row too. Each count, cut and slant comes from its own field (edge.stet, panel.stet, panel_entry.stet).
+- **A panel that can be read is refused just when some row would be under one mesh without its T knots, or an edge would make over 1000 T's.** The row that's named is the first. "Stop at … deep" gives a panel, and the same cuts can't go deeper. If it isn't offered, they make no panel at any depth (panel.stet, panel_entry.stet).
+- **Every panel is one piece of netting, with no loose knot.** Uncut twine leads from each of its knots to the top left one (twine.stet).
+- **The knots and twine agree with the count.** The knots that are laid out for a row are just those between its edges, and they add up to its width. The twine is every bar between two of those knots, once, and nothing else. The cut ends are just the legs that lead out through a side, once each. A T knot's are marked as a T's, and the others as a point or a bar by the cut at that depth (twine.stet).
+- **A suggested taper finishes at exactly the wanted width,** with the same top and depth, and leaves an edge that it was told to keep just as it was typed. That's still so once its cuts have been written into the fields and read again. If points and bars can make the taper, each new edge is less than a mesh from a straight line, and two share the taper to within half a mesh. The exception is a taper on one edge whose even cut would run into the other, which is bent to keep clear. That only happens where even a ruled line would leave a row under two meshes, and never beside an edge with T's (taper.stet, rate.stet, bend.stet, panel_entry.stet).
+- **A new edge has no T unless they're allowed, and no mix of points and bars could make the taper.** Then it's all bars, and from one mesh down the T's above each row are its share of them, rounded up. Two edges share the T's equally, and the left takes an odd one. A repeat with T's opens with one, and no shorter repeat has the edge's rate (taper.stet, steep.stet).
+- **A taper is refused just when it's impossible.** With the box clear, that's when no mix of points and bars could make it. With it ticked, it's when what all bars leave has an odd half. Beside a kept edge that has T's, it's also refused if either edge would make over 1000, or if the even cut would run into it (taper.stet).
 - **A count or a cut that the page writes reads back the same,** for any that could be typed. A cut of only points or only bars comes back as `AP` or `AB`, which takes the same steps (halves.stet, notation.stet).
 - **A cut as the sheet prints it, typed back into its field, gives the same panel** (panel_entry.stet).
 - **A seam joins the two edges that were chosen,** at the lengths that their panels' counts and cuts come to, or that were counted on the old net. It waits just when one has no length. Otherwise it's refused just when one has more than twice the other's meshes, counting an odd half as one (seam_entry.stet).
 - **A seam uses every counted mesh of both edges once,** in order, with one or two of the longer edge in each join (seam.stet).
-- **Every cut on a side is taken in by exactly one join,** in order from the top, and that's the join of the mesh in which it starts. They're the cuts of the side that was chosen, as the cutting guide numbers them, and no other edge has any. A join takes in none only if it has a last odd half mesh to itself (seam_entry.stet, side_cuts.stet).
+- **Every cut on a side is taken in by exactly one join,** in order from the top, and that's the join of the mesh in which it starts. A T is in the same join as the next bar. They're the cuts of the side that was chosen, as the cutting guide numbers them, and no other edge has any. A join takes in none only if it has a last odd half mesh to itself (seam_entry.stet, side_cuts.stet).
 - **Doubles are as even as they can be.** Any two stretches with the same number of joins differ by one double at most, and each join is as near to its fair place as whole meshes allow (seam.stet).
 
 It isn't proved that a call never panics, or that it ends. An index, a sum or a `require` that the compiler couldn't prove safe is checked at run time.
 
 ## What's only tested
 
-- Reading other spellings, such as `24.5`, `PBB` or `1n2b`, and refusing text that's wrong. The proofs start from whatever those are read as.
+- Reading other spellings, such as `24.5`, `PBB`, `1n2b` or `2b1m`, and refusing text that's wrong. The proofs start from whatever those are read as.
 - Turning the knots, twine and cut ends into SVG. Whole drawings of up to about 10 meshes each way, both chosen and generated, are read back from the page and compared with a model that shares none of its code (drawing/netting_model.tests).
-- Gathering the cut ends into the guide's cuts, in which a point has two legs and a bar one. It's proved only that each has one leg or two, and that they add up to the depth. The rest is tried on both edges, for every cut of up to five points and bars, and for generated ones.
-- That a suggested repeat is short, on a few usual tapers. It may not be the shortest. A bent cut is written out for the whole edge, and may not be the gentlest bend.
+- Gathering the cut ends into the guide's cuts, in which a point or a T has two legs and a bar one. It's proved only that each has one leg or two, that the points and bars add up to the depth, and that the last cut isn't a T. The rest, such as that each T is numbered once and in its place, is tried on both edges, for every cut of up to five letters, and for generated ones.
+- That ticking the box changes no cut of points and bars, and which widths are named for an odd half.
+- That a suggested repeat of points and bars is short, on a few usual tapers. It may not be the shortest. A bent cut is written out for the whole edge, and may not be the gentlest bend.
 - That a seam's pattern in words gives the same joins, the wording of the cuts that a join takes in, and the notes about a seam's sides and half meshes.
 - All that the page shows and does: figures, drawings, guides, which rule each button calls, the sheet, saving, keeping a place, carrying over a job from an earlier version, Undo, two tabs at once, and fitting a phone.
 
