@@ -10,6 +10,10 @@ pub fn upgraded(saved: Job) -> Job { Job { ..saved, panels: saved.panels.map(upg
 
 fn upgraded_panel(saved: PanelEntry) -> PanelEntry {
   plan = saved.plan() else return saved
+
+  // That version couldn't read a T, so it never drew this panel.
+  if plan.left.cut.has_sideways() { return saved }
+
   snips = plan.right.cut.snips
   first_point = snips.find(:point) else return saved
   if first_point == 0 or not ends_in_half_mesh(plan.top) { return saved }

@@ -20,3 +20,8 @@ test "every other panel stays as it was typed" {
   (top, right) = each(("10", "2b1n"), ("10½", "1n2b"), ("10½", "ab"), ("10½", "2b1"), ("", "2b1n"))
   expect upgraded_panel(entry_of(top, right)) == entry_of(top, right)
 }
+
+test "so does a panel with a T, which the first version couldn't read" {
+  entry = PanelEntry { ..entry_of("30½", "2b1n"), left: EdgeEntry { cut: "1T2B" } }
+  expect upgraded_panel(entry) == entry
+}
