@@ -58,20 +58,7 @@ fn parse_tidied(text: Str) -> Cut fails NotationError {
       groups_at(reader.rest) is some(more) and snips + more == meant
     }
 
-    spec before = snips
-    spec opened = reader.rest
-    prove if meaning(text) is some(meant) and is_short_enough(meant) {
-      runs_at(opened) is some((inside, closing))
-        and group_end_at(closing) is some((times, following))
-        and runs_at(following) is some((runs, rest))
-        and groups_at(rest) is some(more)
-        and before + repeated(inside, times) + runs + more == meant
-        and is_short_enough(inside)
-        and is_short_enough(runs)
-        and is_short_enough(before + repeated(inside, times))
-        and is_short_enough(before + repeated(inside, times) + runs)
-    }
-
+    proof group_is_short_enough(snips, reader.rest)
     group = reader.read_runs()
     if group.is_empty() { fail NotationError.brackets }
     add_repeated(edit snips, group, reader.read_group_end())
