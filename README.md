@@ -11,13 +11,14 @@ It's written in Stet, whose pages are experimental. It has only been tried in Ch
 
 ## Open questions
 
-1. **May a suggested repeat with T's be shorter, if its last gap is then uneven?** Today it's the shortest that has exactly the edge's rate, so 3 T's in 40 bars is `(1T13B)×2 1T14B`. `1T14B` would finish at the same width, with gaps of 14, 14 and 12.
+1. **May a mirror row put a top's odd half mesh at the left?** Today every row has it at the right, where it makes a cut with points open with half a point. Swapping such a panel's cuts gives a different panel: the Wing at 6½ by 10 finishes at 13½, and swapped at 13. So a top with an odd half has no mirror if either cut has a point. Giving one would take a way to type, and to print, which end has the half.
 
 ## Using it
 
 - **Panels.** Type the top width and the depth in meshes (`24`, `24.5` or `24½`), and a cut for each edge. Or type the width that you want to finish at, and use the cuts that it suggests. Tick "Allow sideways cuts" for a taper that's steeper than all bars. Suggested cuts are in the page's own spelling, and an edge that it's told to keep is shown as it was typed. Below the drawing, "Next cut" keeps your place along each edge. A place, on an edge or a seam, is saved and shared by every tab, and starts again if that panel's counts or cuts change, or that seam's two counts. Recutting a seam's side, or swapping it for the other side, keeps the join and names the new cuts.
 - **Seams.** Choose two edges. Each is a panel's top, bottom, left side or right side, or an edge of the old net that you've counted. You get a pattern to call out, and a drawing with every mesh numbered. On a side, each join also names the cuts that it takes in, and the pattern has a note on how to count, here and on the sheet. A seam that was saved with just "Side" opens as the left side.
 - **Cutting sheet.** All the panels and seams, ready to print. Each cut is printed exactly as it stands in its field, less any spaces at its ends. Typed back in, with the same slant, it gives the same panel.
+- **Pairs.** Tick "Cut a mirror pair" on a panel, and its tile adds ", pair" to its counts. The sheet then has a row such as "Wing, mirror" directly below the panel's own, which follows the panel as it's changed. The mirror has no tile, drawing, guide or seam of its own. The box is saved with the panel, and ticking or clearing it changes no panel's own row, no seam and no saved place.
 
 A **point** (`P`, or `N`) goes one mesh straight down. A **bar** (`B`) goes half a mesh down and half a mesh across. `1P2B` is a point and then two bars, over and over. `AP` is all points, `AB` is all bars, and `(1P1B)x3 1P2B` mixes two rates. A **sideways cut** (`T`, or `M`) goes one whole mesh across, the way its edge slants, and none down. A cut with a T needs a bar, and can't have a point, as in `1T2B`.
 
@@ -32,7 +33,9 @@ The brief leaves these open, and a yard may have other habits.
 - A T is made in the row that the bars before it reach, but never in the top or bottom row. Those that open an edge wait until after its first bar, and those due in the bottom row aren't made. The tally counts those that are made.
 - A T's knot stays in the panel, and counts in its row's width. Its two lower legs are cut if the edge narrows, and its two upper legs if it widens.
 - A panel is at least one mesh wide in every row, without the T knots of either edge. A typed count is from 1 to 1000 meshes, and an edge can make up to 1000 T's. A panel that breaks both rules is told of both, and "Stop at" offers the deepest panel that keeps both.
-- A taper that's steeper than all bars is refused, unless "Allow sideways cuts" is ticked. Then each edge that's being cut gets all bars, and T's for the rest, which has to be whole meshes. Two edges share the T's equally, and the left takes an odd one. Each cut is written T first, in the shortest repeat that spreads its T's evenly among its bars.
+- A taper that's steeper than all bars is refused, unless "Allow sideways cuts" is ticked. Then each edge that's being cut gets all bars, and T's for the rest, which has to be whole meshes. Two edges share the T's equally, and the left takes an odd one. Each cut is written T first, in the shortest repeat that spreads its T's evenly among its bars at exactly the edge's rate. So 3 T's in 40 bars is `(1T13B)×2 1T14B`.
+- A mirror is the same panel turned left for right, with the same top, depth and finishing width. Its edges change places, each with its cut as typed, its loss or gain, its tally and any note. It's cut like any other row, so an odd half mesh is still at its right end.
+- A mirror row has a reason in place of its counts if the panel can't be cut, or if the top has an odd half mesh and either cut has a point. With only bars and T's, such a top does have a mirror.
 - In a seam, an odd half mesh is taken up like a whole one. Two halves at the ends of a bottom row count as one mesh, and the page says to tie the first in with the starting knot.
 - A side has as many meshes as its panel is deep, which keeps the two pieces level. They're counted down from the top, and its cuts have the numbers that "Next cut" gives them.
 - Each cut belongs to the mesh in which it starts, so an opening half point belongs to mesh 1, and a T to the same mesh as the next bar. A join takes in the cuts of its mesh, or of both in a double. If no cut starts in a last odd half mesh, a join that takes that half alone takes "the bottom corner".
