@@ -19,6 +19,14 @@ pub fn strokes(tab: BrowserTab, selector: Str) -> List<List<Int>> {
 
 pub fn open_tile(tab: BrowserTab, title: Str) { tab.click(css(".tile strong", text: title)) }
 
+// Opens the page with this panel on the bench, and ticked as a pair.
+pub fn open_pair(title: Str) -> BrowserTab {
+  tab = open_tab("/")
+  open_tile(tab, title)
+  tab.click("Cut a mirror pair")
+  tab
+}
+
 // Opens the page at a seam between two edges that were counted by hand.
 pub fn open_seam_of(first: Str, second: Str) -> BrowserTab {
   tab = open_tab("/")

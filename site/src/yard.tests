@@ -23,6 +23,15 @@ test "a job that the first version saved is carried over, with the widths that i
   expect tab.texts(css(".tile small")) == ["30½ to 18, 12 deep", "18 to 18, 10 deep"]
 }
 
+test "a panel that was saved before there were pairs has a clear box" {
+  tab = open_tab("/")
+  panel = `"id":1,"name":"Gusset","top":"30","depth":"12","left":{"cut":"AB"},"right":{"cut":"AP"}`
+  tab.store(each(:unsent, :local), "job", `{"next_id":2,"panels":[{` + panel + `}]}`)
+  tab.reload()
+  expect tab.texts(css(".tile small")) == ["30 to 18, 12 deep"]
+  expect not tab.is_checked("Cut a mirror pair")
+}
+
 test "a seam that was saved with Side opens as the left side, and keeps its place" {
   tab = open_tab("/")
   edges = `"left":{"cut":"1P1B"},"right":{"cut":"AB","lean":"outward"}`

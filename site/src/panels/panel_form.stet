@@ -50,6 +50,14 @@ pub view PanelForm(entry: PanelEntry) {
     for side in Side.all {
       <EdgeFields id={entry.id} side={side} edge={entry.edge(side)}/>
     }
+    <label>
+      <input
+        type="checkbox"
+        checked={entry.is_pair}
+        on.change={yard.change_panel(entry.id, :pair(checked))}
+      />
+      "Cut a mirror pair"
+    </label>
     <small class="muted">
       "Count in meshes, as 24 or 24.5. A cut repeats from the top down: 1P2B is one point and then "
       "two bars, AP is all points and AB is all bars. T (or M) is a sideways cut, one mesh across "

@@ -40,11 +40,13 @@ view PanelTile(entry: PanelEntry) {
     on.click={yard.show_panel(entry.id)}
   >
     <Silhouette outcome={@outcome}/>
-    <span><strong>{entry.title()}</strong><small>{summary(@outcome)}</small></span>
+    <span><strong>{entry.title()}</strong><small>{summary(@outcome, entry.is_pair)}</small></span>
   </button>
 }
 
-fn summary(outcome: Outcome) -> Text {
+fn summary(outcome: Outcome, is_pair: Bool) -> Text {
   :ready(panel) = outcome else return "Can't be cut yet"
-  "{halves.show(panel.top)} to {halves.show(panel.finish())}, {halves.show(panel.depth)} deep"
+  counts =
+    "{halves.show(panel.top)} to {halves.show(panel.finish())}, {halves.show(panel.depth)} deep"
+  if is_pair { "{counts}, pair" } else { counts }
 }

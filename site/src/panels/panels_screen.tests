@@ -1,5 +1,5 @@
 import test_tabs { BrowserTab, css, open_tab }
-import ../reading { open_tile, strokes, type_panel }
+import ../reading { open_pair, open_tile, strokes, type_panel }
 
 with test_tabs
 
@@ -78,4 +78,28 @@ test "a tile shows its panel's shape" {
   type_panel(tab, "4", "1", "1B1P", "AB")
   expect strokes(tab, "[aria-pressed=true] .silhouette path")
     == [[0, 0, 8, 10, 8, 20, 48, 20, 56, 10, 64, 0]]
+}
+
+test "a pair's tile says so after its counts, if it has any" {
+  tab = open_pair("Wing")
+  expect tab.texts(css(".tile small"))
+    == ["36 to 22, 14 deep", "18 to 12, 15 deep", "6 to 14, 12 deep, pair"]
+  tab.type("Depth", "")
+  expect tab.texts(css(".tile small"))[2] == "Can't be cut yet"
+  tab.type("Depth", "12")
+  tab.click("Cut a mirror pair")
+  expect tab.texts(css(".tile small"))[2] == "6 to 14, 12 deep"
+}
+
+test "a pair outlasts a reload and a removal, and a panel that's added beside it isn't one" {
+  tab = open_pair("Wing")
+  tab.reload()
+  expect not tab.is_checked("Cut a mirror pair")
+  open_tile(tab, "Wing")
+  expect tab.is_checked("Cut a mirror pair")
+  tab.click("Remove Wing")
+  tab.click("Undo")
+  expect tab.value("Name") == "Wing" and tab.is_checked("Cut a mirror pair")
+  tab.click("Add a panel")
+  expect tab.value("Name") == "Panel 4" and not tab.is_checked("Cut a mirror pair")
 }

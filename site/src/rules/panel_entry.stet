@@ -18,6 +18,7 @@ pub data PanelEntry {
   depth: Text,
   left: EdgeEntry,
   right: EdgeEntry,
+  is_pair: Bool = false,
 }
 
 pub type Outcome = unreadable | refused(Faults) | ready(Panel)
@@ -148,6 +149,7 @@ pub type PanelChange =
   | lean(Side, Lean)
   | edge(Side, EdgeEntry)
   | edges(left: EdgeEntry, right: EdgeEntry)
+  | pair(Bool)
 
 pub fn PanelEntry.apply(edit self, change: PanelChange) {
   match change {
@@ -158,6 +160,7 @@ pub fn PanelEntry.apply(edit self, change: PanelChange) {
     :lean(side, lean) => @edge(side).lean = lean
     :edge(side, entry) => @edge(side) = entry
     :edges(left, right) => (@left, @right) = (left, right)
+    :pair(is_pair) => @is_pair = is_pair
   }
 }
 
