@@ -50,6 +50,11 @@ pub view PanelForm(entry: PanelEntry) {
     for side in Side.all {
       <EdgeFields id={entry.id} side={side} edge={entry.edge(side)}/>
     }
+    <small class="muted">
+      "Count in meshes, as 24 or 24.5. A cut repeats from the top down: 1P2B is one point and then "
+      "two bars, AP is all points and AB is all bars. T (or M) is a sideways cut, one mesh across "
+      "and none down. It goes with bars only, as in 1T2B."
+    </small>
     <label>
       <input
         type="checkbox"
@@ -58,11 +63,6 @@ pub view PanelForm(entry: PanelEntry) {
       />
       "Cut a mirror pair"
     </label>
-    <small class="muted">
-      "Count in meshes, as 24 or 24.5. A cut repeats from the top down: 1P2B is one point and then "
-      "two bars, AP is all points and AB is all bars. T (or M) is a sideways cut, one mesh across "
-      "and none down. It goes with bars only, as in 1T2B."
-    </small>
   </section>
 }
 
