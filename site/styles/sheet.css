@@ -5,6 +5,8 @@
 .sheet h2 small { font: 400 0.9rem var(--font-sans) }
 .sheet tbody strong { font-size: 1.05rem }
 .named-shape { display: flex; align-items: center; gap: 0.7rem }
+/* A cell cuts off what doesn't fit, which would lose a name's ", mirror" or the end of a reason. */
+.named-shape strong, .sheet tbody .problem { min-width: 0; white-space: normal; overflow-wrap: break-word }
 .edge-cell { display: grid; white-space: normal }
 .seam-note { display: grid; gap: 0.5rem; padding-top: 1rem; border-top: 1px solid var(--border); break-inside: avoid }
 .seam-note .lead { font-weight: 400 }

@@ -14,6 +14,10 @@ pub view Silhouette(outcome: Outcome) {
       <path d={paths.outline(panel)}/>
     </svg>
   } else {
-    <span class="silhouette"><Icon name={icons.triangle_alert}/></span>
+    <NoSilhouette/>
   }
+}
+
+pub view NoSilhouette() {
+  <span class="silhouette"><Icon name={icons.triangle_alert}/></span>
 }

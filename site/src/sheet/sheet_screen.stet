@@ -4,20 +4,23 @@ import icons { Icon }
 import extra/data_table
 import ../rules/edge { Edge }
 import ../rules/halves
+import ../rules/mirror
 import ../rules/panel_entry { EdgeEntry, PanelEntry }
 import ../rules/seam_entry { SeamEntry }
-import ../drawing/silhouette { Silhouette }
+import ../drawing/silhouette { NoSilhouette, Silhouette }
 import ../seams/joining_pattern { JoiningPattern }
 import ../wording
 import ../yard
 
-pub data Line { id: Int }
+pub data Line { id: Int, is_mirror: Bool = false }
 pub Line is fields.Fields
 
 const headings = [
   ("panel", "Panel"), ("top", "Top width"), ("depth", "Depth"), ("left", "Left edge"),
   ("right", "Right edge"), ("finish", "Finishing width"),
 ]
+
+const cannot_be_cut = "Can't be cut yet"
 
 pub view SheetScreen() {
   <article class="card sheet">
@@ -36,35 +39,67 @@ view PanelTable() {
   live columns = headings.map(
     ((field, label)) => data_table.column(field, label, sortable: false, has_data: false)
   )
-  live lines = yard.panels.map(entry => Line { id: entry.id })
-  live table = data_table.table(@lines, line => "{line.id}", @columns, is_paged: false)
+  live lines = yard.panels.flat_map(lines_of)
+  live table =
+    data_table.table(@lines, line => "{line.id} {line.is_mirror}", @columns, is_paged: false)
 
   <data_table.Table table={@table} label="Panels to cut" empty="There are no panels.">
     view cell(line, field) {
       if yard.panels.first_where(entry => entry.id == line.id) is some(entry) {
-        <Cell entry={entry} field={field}/>
+        if line.is_mirror {
+          <MirrorCell entry={entry} field={field}/>
+        } else {
+          <Cell entry={entry} field={field}/>
+        }
       }
     }
   </data_table.Table>
 }
 
+fn lines_of(entry: PanelEntry) -> List<Line> {
+  own = Line { id: entry.id }
+  if entry.is_pair { [own, Line { ..own, is_mirror: true }] } else { [own] }
+}
+
 view Cell(entry: PanelEntry, field: Str) {
   live outcome = entry.outcome()
 
-  if field == "panel" {
-    <span class="named-shape">
-      <Silhouette outcome={@outcome}/><strong>{entry.title()}</strong>
-    </span>
-  } else if @outcome is :ready(panel) {
+  if @outcome is :ready(panel) {
     match field {
+      "panel" => <span class="named-shape">
+        <Silhouette outcome={@outcome}/><strong>{entry.title()}</strong>
+      </span>
       "top" => <strong>{halves.show(panel.top)}</strong>
       "depth" => <strong>{halves.show(panel.depth)}</strong>
       "left" => <EdgeCell entry={entry.left} edge={panel.left}/>
       "right" => <EdgeCell entry={entry.right} edge={panel.right}/>
       else => <strong>{halves.show(panel.finish())}</strong>
     }
+  } else {
+    <ReasonCell title={entry.title()} reason={cannot_be_cut} field={field}/>
+  }
+}
+
+view MirrorCell(entry: PanelEntry, field: Str) {
+  live title = mirror.title(entry)
+
+  match mirror.of(entry) {
+    :ready(turned) => <Cell entry={turned} field={field}/>
+    :cannot_be_cut => <ReasonCell title={@title} reason={cannot_be_cut} field={field}/>
+    :has_points_and_odd_half => <ReasonCell
+      title={@title}
+      reason="No mirror: with points, the top has to be whole meshes"
+      field={field}
+    />
+  }
+}
+
+// A row with no counts has just its name and the reason.
+view ReasonCell(title: Str, reason: Str, field: Str) {
+  if field == "panel" {
+    <span class="named-shape"><NoSilhouette/><strong>{title}</strong></span>
   } else if field == "top" {
-    <span class="problem">"Can't be cut yet"</span>
+    <span class="problem">{reason}</span>
   }
 }
 
