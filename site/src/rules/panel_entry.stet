@@ -221,6 +221,13 @@ pub proof fn printed_cut_gives_the_same_panel(entry: PanelEntry, side: Side) {
   claim changed(entry, :cut(side, entry.edge(side).as_typed())).plan() == entry.plan()
 }
 
+// Ticking or clearing "Cut a mirror pair" leaves the panel itself as it was.
+pub proof fn pairing_changes_only_the_box(entry: PanelEntry, is_pair: Bool) {
+  spec after = changed(entry, :pair(is_pair))
+  claim after == PanelEntry { ..entry, is_pair }
+  claim after.plan() == entry.plan()
+}
+
 // The two take the same steps and T's to any depth, though one's repeat may be longer.
 pub spec fn is_same_edge(one: EdgePlan, other: EdgePlan) -> Bool {
   one.lean == other.lean and every row: Size {

@@ -1,0 +1,73 @@
+// Why swapping a panel's cuts turns it over, unless an odd half mesh changes how one of them opens.
+part of mirror
+
+spec fn has_a_mirror(plan: Plan) -> Bool {
+  plan.top % 2 == 0 or not (plan.left.cut.snips.has(:point) or plan.right.cut.snips.has(:point))
+}
+
+spec fn swapped(plan: Plan) -> Plan { Plan { ..plan, left: plan.right, right: plan.left } }
+
+proof fn swapped_can_be_cut(plan: Plan) {
+  require plan.can_be_cut(), has_a_mirror(plan)
+  claim swapped(plan).can_be_cut()
+
+  prove every row in 0..=plan.depth { swapped(plan).bare_width(row) == plan.bare_width(row) } by {
+    if plan.top % 2 == 1 {
+      bars_ignore_the_knot(plan.left.cut, row)
+      bars_ignore_the_knot(plan.right.cut, row)
+    }
+  }
+}
+
+proof fn bars_ignore_the_knot(written: Cut, row: Int) {
+  require row >= 0, not written.snips.has(:point)
+  claim written.bars_above(row, true) == written.bars_above(row, false)
+
+  written.only_bars(row, true)
+  written.only_bars(row, false)
+}
+
+proof fn swapped_panel_mirrors(one: Panel, other: Panel) {
+  require has_a_mirror(one.plan()), other.plan() == swapped(one.plan())
+  claim mirrors(other, one)
+
+  prove other.left.steps == one.right.steps and other.right.steps == one.left.steps
+
+  same_steps_make_the_same_edge(other.left, one.right)
+  same_steps_make_the_same_edge(other.right, one.left)
+}
+
+proof fn same_steps_make_the_same_edge(one: Edge, other: Edge) {
+  require one.plan == other.plan, one.steps == other.steps
+  claim one == other
+
+  prove one.sideways_above == other.sideways_above
+  prove one.insets == other.insets
+}
+
+// A cut with a point opens with half of one just when it starts on a knot.
+proof fn opens_with_half_a_point(written: Cut, depth: Count) {
+  claim if written.snips.has(:point) {
+    written.steps(depth, true)[0] == :off_point and written.steps(depth, false)[0] != :off_point
+  }
+
+  prove written.written_steps()
+    == cut.steps_of(written.snips[0]) + written.snips[1..].flat_map(cut.steps_of)
+}
+
+proof fn knots_turn_over(one: Panel, other: Panel) {
+  require mirrors(other, one), has_a_mirror(one.plan())
+  claim every x: Int {
+    every row: Int {
+      is_knot(one, x, row) == is_knot(other, one.top + one.top % 2 - x, row)
+    }
+  } by {
+    // Below an odd half, both edges are all bars, so each row ends on a knot at the right only.
+    if one.top % 2 == 1 and 0 <= row <= one.depth {
+      one.left.plan.cut.only_bars(row, false)
+      one.right.plan.cut.only_bars(row, true)
+      prove one.left.insets[row].floor_mod(2) == row % 2
+      prove one.right.insets[row].floor_mod(2) == row % 2
+    }
+  }
+}
