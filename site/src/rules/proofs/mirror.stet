@@ -13,7 +13,10 @@ proof fn swapped_can_be_cut(plan: Plan) {
 
   prove every row in 0..=plan.depth { swapped(plan).bare_width(row) == plan.bare_width(row) } by {
     if plan.top % 2 == 1 {
+      // The left cut now starts on a knot.
       bars_ignore_the_knot(plan.left.cut, row)
+
+      // The right cut no longer does.
       bars_ignore_the_knot(plan.right.cut, row)
     }
   }
@@ -22,9 +25,6 @@ proof fn swapped_can_be_cut(plan: Plan) {
 proof fn bars_ignore_the_knot(written: Cut, row: Int) {
   require row >= 0, not written.snips.has(:point)
   claim written.bars_above(row, true) == written.bars_above(row, false)
-
-  written.only_bars(row, true)
-  written.only_bars(row, false)
 }
 
 proof fn swapped_panel_mirrors(one: Panel, other: Panel) {
@@ -34,15 +34,14 @@ proof fn swapped_panel_mirrors(one: Panel, other: Panel) {
   prove other.left.steps == one.right.steps and other.right.steps == one.left.steps
 
   same_steps_make_the_same_edge(other.left, one.right)
+
+  // The same goes for the other side.
   same_steps_make_the_same_edge(other.right, one.left)
 }
 
 proof fn same_steps_make_the_same_edge(one: Edge, other: Edge) {
   require one.plan == other.plan, one.steps == other.steps
   claim one == other
-
-  prove one.sideways_above == other.sideways_above
-  prove one.insets == other.insets
 }
 
 // A cut with a point opens with half of one just when it starts on a knot.
