@@ -18,7 +18,7 @@ It's written in Stet, whose pages are experimental. It has only been tried in Ch
 - **Panels.** Type the top width and the depth in meshes (`24`, `24.5` or `24½`), and a cut for each edge. Or type the width that you want to finish at, and use the cuts that it suggests. Tick "Allow sideways cuts" for a taper that's steeper than all bars. Suggested cuts are in the page's own spelling, and an edge that it's told to keep is shown as it was typed. Below the drawing, "Next cut" keeps your place along each edge. A place, on an edge or a seam, is saved and shared by every tab, and starts again if that panel's counts or cuts change, or that seam's two counts. Recutting a seam's side, or swapping it for the other side, keeps the join and names the new cuts.
 - **Seams.** Choose two edges. Each is a panel's top, bottom, left side or right side, or an edge of the old net that you've counted. You get a pattern to call out, and a drawing with every mesh numbered. On a side, each join also names the cuts that it takes in, and the pattern has a note on how to count, here and on the sheet. A seam that was saved with just "Side" opens as the left side.
 - **Cutting sheet.** All the panels and seams, ready to print. Each cut is printed exactly as it stands in its field, less any spaces at its ends. Typed back in, with the same slant, it gives the same panel.
-- **Pairs.** Tick "Cut a mirror pair" on a panel, and its tile adds ", pair" to its counts. The sheet then has a row such as "Wing, mirror" directly below the panel's own, which follows the panel as it's changed. The mirror has no tile, drawing, guide or seam of its own. The box is saved with the panel, and ticking or clearing it changes no panel's own row, no seam and no saved place.
+- **Pairs.** Tick "Cut a mirror pair" on a panel, and its tile adds ", pair" to its counts, when it has any. The sheet then has a row such as "Wing, mirror" directly below the panel's own, which follows the panel as it's changed. The mirror has no tile, drawing, guide or seam of its own. The box is saved with the panel, and ticking or clearing it changes no panel's own row, no seam and no saved place.
 
 A **point** (`P`, or `N`) goes one mesh straight down. A **bar** (`B`) goes half a mesh down and half a mesh across. `1P2B` is a point and then two bars, over and over. `AP` is all points, `AB` is all bars, and `(1P1B)x3 1P2B` mixes two rates. A **sideways cut** (`T`, or `M`) goes one whole mesh across, the way its edge slants, and none down. A cut with a T needs a bar, and can't have a point, as in `1T2B`.
 
@@ -48,7 +48,7 @@ The brief leaves these open, and a yard may have other habits.
 - A new edge is never bent round a kept edge that has T's. If the even cut would run into it, the taper is refused, though some other cut might fit.
 - One repeat can be written with up to 2000 points and bars, and 2000 T's besides. With more T's than that, its field gives the limit on sideways cuts, even if the panel is too shallow to reach them.
 - A job lives in one browser, so clearing that browser loses it.
-- The page can't get back a save that it can't read. It keeps that text, and shows a warning until the next change. A version from before "Right side" can't read a job that uses it.
+- The page can't get back a save that it can't read. It keeps that text, and shows a warning until the next change. A version from before "Right side" can't read a job that uses it, and one from before pairs clears their boxes when it saves.
 
 ## What's proved
 
@@ -64,6 +64,8 @@ These hold for every input, for calls that return. They're about the code in sit
 - **A taper is refused just when it's impossible.** With the box clear, that's when no mix of points and bars could make it. With it ticked, it's when what all bars leave has an odd half. Beside a kept edge that has T's, it's also refused if either edge would make over 1000, or if the even cut would run into it (taper.stet).
 - **A count or a cut that the page writes reads back the same,** for any that could be typed. A cut of only points or only bars comes back as `AP` or `AB`, which takes the same steps (halves.stet, notation.stet).
 - **A cut as the sheet prints it, typed back into its field, gives the same panel** (panel_entry.stet).
+- **A mirror is its panel turned left for right, knot for knot.** Its counts and cuts, worked out like any other panel's, give the same top, depth and finishing width. Each edge has the other's cut as typed, and its slant, points, bars and T's, row by row (mirror.stet).
+- **A mirror is refused just when its panel can't be cut, or has a point in either cut and an odd half mesh in its top.** In that second case, no panel has the same counts with those two edges changed over. Ticking or clearing the box changes nothing else in that panel's entry (mirror.stet, panel_entry.stet).
 - **A seam joins the two edges that were chosen,** at the lengths that their panels' counts and cuts come to, or that were counted on the old net. It waits just when one has no length. Otherwise it's refused just when one has more than twice the other's meshes, counting an odd half as one (seam_entry.stet).
 - **A seam uses every counted mesh of both edges once,** in order, with one or two of the longer edge in each join (seam.stet).
 - **Every cut on a side is taken in by exactly one join,** in order from the top, and that's the join of the mesh in which it starts. A T is in the same join as the next bar. They're the cuts of the side that was chosen, as the cutting guide numbers them, and no other edge has any. A join takes in none only if it has a last odd half mesh to itself (seam_entry.stet, side_cuts.stet).
@@ -79,6 +81,7 @@ It isn't proved that a call never panics, or that it ends. An index, a sum or a 
 - That ticking the box changes no cut of points and bars, and which widths are named for an odd half.
 - That a suggested repeat of points and bars is short, on a few usual tapers. It may not be the shortest. A bent cut is written out for the whole edge, and may not be the gentlest bend.
 - That a seam's pattern in words gives the same joins, the wording of the cuts that a join takes in, and the notes about a seam's sides and half meshes.
+- That a pair's mirror row is directly below its own and follows it, that its tallies, notes and thumbnail are shown turned, and that the box changes no other row, no seam and no saved place.
 - All that the page shows and does: figures, drawings, guides, which rule each button calls, the sheet, saving, keeping a place, carrying over a job from an earlier version, Undo, two tabs at once, and fitting a phone.
 
 Printing to a PDF, and reopening a browser that was killed, have only been tried by hand. A panel of hundreds of meshes takes a moment to draw, and its knots show once you zoom in.
