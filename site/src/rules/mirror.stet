@@ -51,7 +51,7 @@ pub proof fn is_the_panel_turned(entry: PanelEntry, turned: PanelEntry, panel: P
   if turned.outcome() is :ready(made) { swapped_panel_mirrors(panel, made) }
 }
 
-// No panel that can be cut gives a mirror that's refused.
+// Where a mirror is refused for an odd half mesh, no panel at all would be that mirror.
 pub proof fn is_refused_only_if_there_is_none(entry: PanelEntry, panel: Panel, other: Panel) {
   require entry.outcome() == :ready(panel), of(entry) is :has_points_and_odd_half
   claim not mirrors(other, panel)
