@@ -52,36 +52,36 @@ The brief leaves these open, and a yard may have other habits.
 
 ## What's proved
 
-These hold for every input, for calls that return. They're about the code in site/src/rules, and none is about what a screen shows.
+These hold for every input. They're about the counting in site/src/rules, so what a screen or the sheet shows of it is only tested. Nor is it proved that the page always gets to an answer, without stopping on an error.
 
 - **An edge follows the cut that was written,** point by point, bar by bar and T by T. Starting at an odd half mesh moves none of its rows by more than that half (cut.stet, sideways.stet).
 - **Widths are exact.** Every row's width is the top width, less or plus half a mesh for each written bar above it, and a whole mesh for each T that's made above it. A widening T adds to its own row too. Each count, cut and slant comes from its own field (edge.stet, panel.stet, panel_entry.stet).
 - **A panel that can be read is refused just when some row would be under one mesh without its T knots, or an edge would make over 1000 T's.** The row that's named is the first. "Stop at … deep" gives a panel, and the same cuts can't go deeper. If it isn't offered, they make no panel at any depth (panel.stet, panel_entry.stet).
 - **Every panel is one piece of netting, with no loose knot.** Uncut twine leads from each of its knots to the top left one (twine.stet).
 - **The knots and twine agree with the count.** The knots that are laid out for a row are just those between its edges, and they add up to its width. The twine is every bar between two of those knots, once, and nothing else. The cut ends are just the legs that lead out through a side, once each. A T knot's are marked as a T's, and the others as a point or a bar by the cut at that depth (twine.stet).
-- **A suggested taper finishes at exactly the wanted width,** with the same top and depth, and leaves an edge that it was told to keep just as it was typed. That's still so once its cuts have been written into the fields and read again. If points and bars can make the taper, each new edge is less than a mesh from a straight line, and two share the taper to within half a mesh. The exception is a taper on one edge whose even cut would run into the other, which is bent to keep clear. That only happens where even a ruled line would leave a row under two meshes, and never beside an edge with T's (taper.stet, rate.stet, bend.stet, panel_entry.stet).
-- **A new edge has no T unless they're allowed, and no mix of points and bars could make the taper.** Then it's all bars, and from one mesh down the T's above each row are its share of them, rounded up. Two edges share the T's equally, and the left takes an odd one. A repeat with T's opens with one, and no shorter repeat has the edge's rate (taper.stet, steep.stet).
-- **A taper is refused just when it's impossible.** With the box clear, that's when no mix of points and bars could make it. With it ticked, it's when what all bars leave has an odd half. Beside a kept edge that has T's, it's also refused if either edge would make over 1000, or if the even cut would run into it (taper.stet).
+- **A suggested taper finishes at exactly the wanted width,** with the same top and depth, and still does after "Use these cuts". An edge that it was told to keep stays just as it was typed (taper.stet, panel_entry.stet).
+- **A suggested edge of points and bars is less than a mesh from a straight line,** and two such edges share the taper to within half a mesh. The exception is a taper on one edge whose even cut would run into the other, which is bent to keep clear. That only happens where even a ruled line would leave a row under two meshes, and never beside an edge with T's (taper.stet, rate.stet, bend.stet).
+- **A suggested edge has no T unless "Allow sideways cuts" is ticked, and points and bars can't make the taper.** Then it's all bars, with its T's spread evenly: from one mesh down, each row has its share of them above it, rounded up. Two edges share the T's equally, and the left takes an odd one. A repeat with T's opens with one, and no shorter repeat has the edge's rate (taper.stet, steep.stet).
+- **An impossible taper is refused, and one that points and bars alone can make never is.** With "Allow sideways cuts" ticked, a steeper one is refused just when all bars would leave an odd half mesh for the T's to make. Beside a kept edge that has T's, a taper is also refused if either edge would make over 1000, or if the even cut would run into the kept one. So with T's, a refusal doesn't mean that no cut would do. A top of 80, 20 deep, is refused a finish of 20½, yet typing `1T2B` on the left and `39B1P` on the right gives it (taper.stet).
 - **A count or a cut that the page writes reads back the same,** for any that could be typed. A cut of only points or only bars comes back as `AP` or `AB`, which takes the same steps (halves.stet, notation.stet).
 - **A cut as the sheet prints it, typed back into its field, gives the same panel** (panel_entry.stet).
 - **A mirror is its panel turned left for right, knot for knot.** Its counts and cuts, worked out like any other panel's, give the same top, depth and finishing width. Each edge has the other's cut as typed, and its slant, points, bars and T's, row by row (mirror.stet).
-- **A mirror is refused just when its panel can't be cut, or has a point in either cut and an odd half mesh in its top.** In that second case, no panel has the same counts with those two edges changed over. Ticking or clearing the box changes nothing else in that panel's entry (mirror.stet, panel_entry.stet).
-- **A seam joins the two edges that were chosen,** at the lengths that their panels' counts and cuts come to, or that were counted on the old net. It waits just when one has no length. Otherwise it's refused just when one has more than twice the other's meshes, counting an odd half as one (seam_entry.stet).
+- **A mirror is refused just when its panel can't be cut, or has an odd half mesh in its top and a point in either cut.** In that second case, swapping the cuts wouldn't give the mirror, though a second copy of the panel, turned over, would still be one (mirror.stet).
+- **Ticking or clearing "Cut a mirror pair" changes nothing else that was typed for that panel** (panel_entry.stet).
+- **A seam joins the two edges that were chosen,** at the lengths that their panels' counts and cuts come to, or that were counted on the old net. It has no pattern if a count can't be read, or a panel is gone or can't be cut. Otherwise it's refused just when one has more than twice the other's meshes, counting an odd half as one (seam_entry.stet).
 - **A seam uses every counted mesh of both edges once,** in order, with one or two of the longer edge in each join (seam.stet).
-- **Every cut on a side is taken in by exactly one join,** in order from the top, and that's the join of the mesh in which it starts. A T is in the same join as the next bar. They're the cuts of the side that was chosen, as the cutting guide numbers them, and no other edge has any. A join takes in none only if it has a last odd half mesh to itself (seam_entry.stet, side_cuts.stet).
+- **Every cut that "Next cut" numbers on a side is taken in by exactly one join,** in order from the top, and that's the join of the mesh in which it starts. A T is in the same join as the next bar. They're the cuts of the side that was chosen, and no other edge has any. A join takes in none only if it has a last odd half mesh to itself. That "Next cut" misses no cut knot is only tested (seam_entry.stet, side_cuts.stet).
 - **Doubles are as even as they can be.** Any two stretches with the same number of joins differ by one double at most, and each join is as near to its fair place as whole meshes allow (seam.stet).
-
-It isn't proved that a call never panics, or that it ends. An index, a sum or a `require` that the compiler couldn't prove safe is checked at run time.
 
 ## What's only tested
 
 - Reading other spellings, such as `24.5`, `PBB`, `1n2b` or `2b1m`, and refusing text that's wrong. The proofs start from whatever those are read as.
 - Turning the knots, twine and cut ends into SVG. Whole drawings of up to about 10 meshes each way, both chosen and generated, are read back from the page and compared with a model that shares none of its code (drawing/netting_model.tests).
 - Gathering the cut ends into the guide's cuts, in which a point or a T has two legs and a bar one. It's proved only that each has one leg or two, that the points and bars add up to the depth, and that the last cut isn't a T. The rest, such as that each T is numbered once and in its place, is tried on both edges, for every cut of up to five letters, and for generated ones.
-- That ticking the box changes no cut of points and bars, and which widths are named for an odd half.
+- That ticking "Allow sideways cuts" changes no cut of points and bars, and which widths are named for an odd half.
 - That a suggested repeat of points and bars is short, on a few usual tapers. It may not be the shortest. A bent cut is written out for the whole edge, and may not be the gentlest bend.
 - That a seam's pattern in words gives the same joins, the wording of the cuts that a join takes in, and the notes about a seam's sides and half meshes.
-- That a pair's mirror row is directly below its own and follows it, that its tallies, notes and thumbnail are shown turned, and that the box changes no other row, no seam and no saved place.
+- That a pair's mirror row is directly below its own and follows it, that its tallies, notes and thumbnail are shown turned, and that "Cut a mirror pair" changes no other row, no seam and no saved place.
 - All that the page shows and does: figures, drawings, guides, which rule each button calls, the sheet, saving, keeping a place, carrying over a job from an earlier version, Undo, two tabs at once, and fitting a phone.
 
 Printing to a PDF, and reopening a browser that was killed, have only been tried by hand. A panel of hundreds of meshes takes a moment to draw, and its knots show once you zoom in.
