@@ -24,3 +24,35 @@ Each is what a ticket or README.md asks for or allows, but could hurt a user. Th
    - Top 80, depth 20, to finish at 20½ on both edges, gets "Sideways cuts take whole meshes. Finish at 20 or 21." Typing left `1T2B` and right `39B1P` finishes at 20½.
    - Top 2, depth 4, left `4B4T4B`, to finish at 2 on the right edge only, gets "That cut would run into the other edge." Typing right `1B4T7B`, widening, finishes at 2.
 4. **Going back to the version before pairs clears the boxes, with no warning.** Tick the Wing, then open the page as it was at 7c18aa2 and rename the Belly. Back in today's page the Wing is no longer a pair. It takes a fresh load of the older page: a tab that was already open on it said "Your changes couldn't be saved on this device", and left the box alone.
+
+## 2027-01-08, at 4ba71c6
+
+**Two bugs, which both lose a saved place on a phone.** No count, cut or join was wrong.
+
+### Bugs
+
+Both start from the example net. They were seen on the built page in Chromium, with a phone's screen and touch emulated, and not on a real phone.
+
+1. **Scrolling the page can replace the saved place.** On a screen 360, 390 or 412 pixels wide, go to cut 3 on the Belly's left edge. Put a finger on that guide's slider, four fifths of the way along, and swipe straight up to scroll.
+   - Right answer: the page scrolls, and the guide stays at cut 3. README.md says that the guide keeps your place, and the finger never moved along the slider.
+   - What it did: the page scrolled, and the guide went to "Left edge, cut 18 of 21". It's still there after a reload, with no notice and no Undo, so the cutter has to find the place again on the net.
+   - Seams does the same: "Old net to Belly top" goes from join 3 to "Join 30 of 36". There the slider is nearly as wide as the screen. A swipe that starts 50 pixels higher leaves both places alone.
+2. **Tapping "Next cut" in one spot can skip many cuts.** On a screen 412 pixels wide, start at cut 1 on the Belly's left edge. Tap "Next cut" three times without moving the finger, halfway across the button and 11 pixels below its top. It's 44 high.
+   - Right answer: cuts 2, 3 and 4, since a cutter who's watching the knife taps the same spot each time.
+   - What it did: cuts 2, 3 and 14, and 14 was saved. At cut 3 the button had moved down 18 pixels, and the third tap went to the slider.
+   - At 360 wide, "Next join" on "Old net to Belly top" goes from join 10 to join 22 in the same way. Taps on the very middle of either button were right. Which widths do this will depend on the phone's fonts.
+
+### What else was tried
+
+It's what the last review left out, and none of it went wrong.
+
+- 398 random panels, with tops up to 80½ and depths up to 45½, read back from their drawings. Every leg of every knot is either twine or a cut end, once. The cut ends agree with the tallies, and the dimensions with the counts. A panel 1200 wide shows its knots when zoomed in.
+- 760 seams on those panels' tops and bottoms, 33 of them with a half mesh at each end. Each uses every drawn knot of its row, and its drawing, pattern and list of doubles agree.
+- 2,832 random actions in two tabs, with 125 Undos. In 708 comparisons, each tab showed just what a freshly loaded one did.
+- Back, with and without the browser's cache of the page, a frozen tab while another changed the job, and blocked storage, which gives a warning.
+- Leaving a cut while a keyboard is still composing it, and names with control characters or half an emoji.
+- The sheet at ten widths from 320 to 1300 pixels, and scrolling through 300 rows of it.
+
+### For the owner to decide
+
+1. **A seam's heading can give its counts in the other order from its names.** Count the old net in "Old net to Belly top" as 30. The tile and the sheet say "Old net to Belly top" and "36 onto 30", though it's the Belly that has 36. The doubles are rightly given to the Belly, but the sheet has the old net's count nowhere else. Someone who checks the tear against it would expect 36. Should each count stand beside its name?
