@@ -67,3 +67,44 @@ test "a finger drags a slider to its end, and the keys go on from there" {
   tab.press_in(guide.slider(), "left")
   expect guide.heading(tab) == "Left edge, cut 20 of 21"
 }
+
+fn saved_places(tab: BrowserTab) -> Text? { tab.stored(:unsent, "places") }
+
+type Percent = Int where 10 <= it <= 90  // A control's corners are rounded off.
+type Wobble = Int where -10 <= it <= 10
+type Slant = Int where -160 <= it <= 160
+
+// A finger lands anywhere on a control, wobbles, goes up or down at a slant, and then veers aside.
+data Swipe { along: Percent, down: Percent, wobble: Wobble, slant: Slant, is_up: Bool, veer: Slant }
+
+test "a touch that scrolls the page never saves a place, even for a moment" (swipe: Swipe) {
+  set_time_limit(120s)
+  guide = Guide.all[each(0..Guide.all.size)]
+  tab = open_phone(360)
+  guide.open(tab)
+  for target in [guide.slider(), "Next {guide.step}", "Previous {guide.step}"] {
+    tab.type(guide.slider(), "3")
+    (places, heading) = (saved_places(tab), guide.heading(tab))
+    box = tab.bounding_box(target)
+    (x, y) = (box.width * F64(swipe.along) / 100.0, box.height * F64(swipe.down) / 100.0)
+    rise = if swipe.is_up { -110.0 } else { 110.0 }
+
+    tab.finger_down(target, x, y)
+    top = page_top(tab)
+    var has_scrolled = false, has_saved = saved_places(tab) != places
+    for (dx, dy) in [(swipe.wobble, 0.0), (swipe.slant, rise), (swipe.veer, rise)] {
+      tab.finger_move(target, x + F64(dx), y + dy)
+      has_scrolled = has_scrolled or page_top(tab) != top
+      has_saved = has_saved or saved_places(tab) != places
+    }
+
+    tab.finger_up()
+    if has_scrolled {
+      expect not has_saved and saved_places(tab) == places
+      expect guide.heading(tab) == heading
+    }
+
+    // Whatever the touch was, the slider is left at the place, which its keys go on from.
+    expect guide.heading(tab).contains(" {tab.value(guide.slider())} of ")
+  }
+}
