@@ -1,4 +1,5 @@
 import icons { Icon }
+import ./place_slider { PlaceSlider }
 import ./rules/places { Route }
 import ./yard
 
@@ -7,14 +8,7 @@ pub view Stepper(route: Route, label: Str, step: Str, children: view()) {
   live number = yard.number_on(route)
 
   <div class="stepper">
-    <input
-      type="range"
-      aria-label={label}
-      min="1"
-      max={route.last}
-      value={@number}
-      on.input={yard.move_to(route, value)}
-    />
+    <PlaceSlider route={route} label={label}/>
     <button
       class="icon"
       aria-label="Previous {step}"

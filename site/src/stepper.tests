@@ -29,6 +29,12 @@ fn open_phone(width: Int) -> BrowserTab {
 
 fn page_top(tab: BrowserTab) -> F64 { tab.bounding_box(css("h1")).y }
 
+// Puts the target's top this far down the screen, or as near as the page allows.
+fn scroll_to(tab: BrowserTab, target: Str, y: F64) {
+  tab.hover(target)
+  tab.scroll_by(target, 0.0, tab.bounding_box(target).y - y)
+}
+
 test "a swipe up from a slider scrolls the page, and leaves the place" {
   set_time_limit(120s)
   (guide, heading) = each((Guide.left, "Left edge, cut 3 of 21"), (Guide.seam, "Join 3 of 36"))
@@ -68,6 +74,45 @@ test "a finger drags a slider to its end, and the keys go on from there" {
   expect guide.heading(tab) == "Left edge, cut 20 of 21"
 }
 
+test "a tap and the mouse still move the place, even after a swipe" {
+  set_time_limit(120s)
+  tab = open_phone(360)
+  guide = Guide.left
+  tab.finger_down(guide.slider(), 100.0, 10.0)
+  tab.finger_move(guide.slider(), 100.0, -100.0)
+  tab.finger_up()
+  expect guide.heading(tab) == "Left edge, cut 1 of 21"
+  if each(true, false) { tab.tap(guide.slider()) } else { tab.click(guide.slider()) }
+  expect guide.heading(tab) == "Left edge, cut 11 of 21"
+  tab.press_in(guide.slider(), "right")
+  tab.reload()
+  expect guide.heading(tab) == "Left edge, cut 12 of 21"
+}
+
+test "a drag that's interrupted leaves the place where it was" {
+  tab = open_phone(360)
+  guide = Guide.left
+  tab.finger_down(guide.slider(), 8.0, 10.0)
+  tab.finger_move(guide.slider(), 160.0, 10.0)
+  expect guide.heading(tab) == "Left edge, cut 21 of 21"
+  tab.cancel_touch()
+  expect guide.heading(tab) == "Left edge, cut 1 of 21" and tab.value(guide.slider()) == "1"
+  tab.press_in(guide.slider(), "right")
+  expect guide.heading(tab) == "Left edge, cut 2 of 21"
+}
+
+test "a second finger that lands on a slider during a scroll leaves the place" {
+  tab = open_phone(360)
+  guide = Guide.left
+  tab.hover(guide.slider())
+  tab.finger_down(css(".guide-left .close-up"), 0.0, 0.0)
+  tab.finger_move(css(".guide-left .close-up"), 0.0, -40.0)
+  tab.finger_down(guide.slider(), 100.0, 10.0, finger: 2)
+  tab.finger_move(guide.slider(), 40.0, 10.0, finger: 2)
+  for finger in [1, 2] { tab.finger_up(finger: finger) }
+  expect guide.heading(tab) == "Left edge, cut 1 of 21" and tab.value(guide.slider()) == "1"
+}
+
 fn saved_places(tab: BrowserTab) -> Text? { tab.stored(:unsent, "places") }
 
 type Percent = Int where 10 <= it <= 90  // A control's corners are rounded off.
@@ -77,34 +122,40 @@ type Slant = Int where -160 <= it <= 160
 // A finger lands anywhere on a control, wobbles, goes up or down at a slant, and then veers aside.
 data Swipe { along: Percent, down: Percent, wobble: Wobble, slant: Slant, is_up: Bool, veer: Slant }
 
-test "a touch that scrolls the page never saves a place, even for a moment" (swipe: Swipe) {
+test "a touch that scrolls the page never saves a place, even for a moment" (
+  guide: Guide,
+  is_on_slider: Bool,
+  swipe: Swipe,
+) {
   set_time_limit(120s)
-  guide = Guide.all[each(0..Guide.all.size)]
   tab = open_phone(360)
   guide.open(tab)
-  for target in [guide.slider(), "Next {guide.step}", "Previous {guide.step}"] {
-    tab.type(guide.slider(), "3")
-    (places, heading) = (saved_places(tab), guide.heading(tab))
-    box = tab.bounding_box(target)
-    (x, y) = (box.width * F64(swipe.along) / 100.0, box.height * F64(swipe.down) / 100.0)
-    rise = if swipe.is_up { -110.0 } else { 110.0 }
+  tab.type(guide.slider(), "3")
+  (places, heading) = (saved_places(tab), guide.heading(tab))
 
-    tab.finger_down(target, x, y)
-    top = page_top(tab)
-    var has_scrolled = false, has_saved = saved_places(tab) != places
-    for (dx, dy) in [(swipe.wobble, 0.0), (swipe.slant, rise), (swipe.veer, rise)] {
-      tab.finger_move(target, x + F64(dx), y + dy)
-      has_scrolled = has_scrolled or page_top(tab) != top
-      has_saved = has_saved or saved_places(tab) != places
-    }
+  target = if is_on_slider { guide.slider() } else { "Next {guide.step}" }
+  scroll_to(tab, target, 350.0)
+  (box, top) = (tab.bounding_box(target), page_top(tab))
+  (x, y) = (box.width * F64(swipe.along) / 100.0, box.height * F64(swipe.down) / 100.0)
+  rise = if swipe.is_up { -110.0 } else { 110.0 }
 
-    tab.finger_up()
-    if has_scrolled {
-      expect not has_saved and saved_places(tab) == places
-      expect guide.heading(tab) == heading
-    }
-
-    // Whatever the touch was, the slider is left at the place, which its keys go on from.
-    expect guide.heading(tab).contains(" {tab.value(guide.slider())} of ")
+  tab.finger_down(target, x, y)
+  var has_scrolled = false, has_saved = saved_places(tab) != places
+  for (dx, dy) in [(swipe.wobble, 0.0), (swipe.slant, rise), (swipe.veer, rise)] {
+    // The finger stays on the screen, while the page goes by under it.
+    (to_x, to_y) = ((box.x + x + F64(dx)).clamp(1.0, 359.0), min(box.y + y + dy, 699.0))
+    now = tab.bounding_box(target)
+    tab.finger_move(target, to_x - now.x, to_y - now.y)
+    has_scrolled = has_scrolled or page_top(tab) != top
+    has_saved = has_saved or saved_places(tab) != places
   }
+
+  tab.finger_up()
+  if has_scrolled {
+    expect not has_saved and saved_places(tab) == places
+    expect guide.heading(tab) == heading
+  }
+
+  // Whatever the touch was, the slider is left at the place, which its keys go on from.
+  expect guide.heading(tab).contains(" {tab.value(guide.slider())} of ")
 }

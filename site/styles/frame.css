@@ -100,7 +100,7 @@ strong.notation { white-space: pre-wrap; overflow-wrap: anywhere }
 .sea section h3, .whereabouts { color: var(--sea-muted); font: 400 0.85rem/1.3 var(--font-sans); letter-spacing: 0 }
 .instruction { font: 700 1.25rem/1.2 var(--font-heading) }
 .stepper { display: grid; grid-template-columns: auto 1fr; gap: 0.4rem }
-.stepper input { grid-column: 1 / -1; width: 100%; margin-block: 0.3rem }
+.stepper input { grid-column: 1 / -1; width: 100%; margin-block: 0.3rem; touch-action: pan-y }
 
 .nothing-drawn {
   display: grid;
