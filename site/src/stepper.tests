@@ -159,3 +159,36 @@ test "a touch that scrolls the page never saves a place, even for a moment" (
   // Whatever the touch was, the slider is left at the place, which its keys go on from.
   expect guide.heading(tab).contains(" {tab.value(guide.slider())} of ")
 }
+
+// Taps one spot on the screen, which starts 11 pixels below the top of Next, and reads each
+// heading.
+fn tap_one_spot(tab: BrowserTab, guide: Guide, taps: Int) -> List<Text> {
+  scroll_to(tab, "Next {guide.step}", 350.0)
+  button = tab.bounding_box("Next {guide.step}")
+  var headings = List<Text>()
+  for _ in 0..taps {
+    area = tab.bounding_box(css(guide.area))
+    tab.finger_down(
+      css(guide.area),
+      button.x + button.width / 2.0 - area.x,
+      button.y + 11.0 - area.y,
+    )
+    tab.finger_up()
+    headings.push(guide.heading(tab))
+  }
+
+  headings
+}
+
+test "taps on Next cut in one spot give each cut in turn" {
+  set_time_limit(120s)
+  expect tap_one_spot(open_phone(412), :left, 20)
+    == List.filled_by(20, at => "Left edge, cut {at + 2} of 21")
+}
+
+test "taps on Next join in one spot give each join in turn" {
+  set_time_limit(120s)
+  tab = open_phone(each(320, 360))
+  Guide.seam.open(tab)
+  expect tap_one_spot(tab, :seam, 35) == List.filled_by(35, at => "Join {at + 2} of 36")
+}
