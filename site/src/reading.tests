@@ -39,6 +39,15 @@ pub fn open_seam_of(first: Str, second: Str) -> BrowserTab {
   tab
 }
 
+// Gives the open seam these two edges. Each is a piece, and its border or its count.
+pub fn join_edges(tab: BrowserTab, first: (Str, Str), second: (Str, Str)) {
+  tab.click("Seams")
+  for (which, (piece, edge)) in [("First", first), ("Second", second)] {
+    tab.type("{which} piece", piece)
+    tab.type(if piece == "Old net" { "{which} edge, in meshes" } else { "{which} edge" }, edge)
+  }
+}
+
 // The strokes of every path in a group.
 pub fn group_strokes(tab: BrowserTab, selector: Str) -> List<List<Int>> {
   var found = List<List<Int>>()

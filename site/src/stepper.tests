@@ -1,6 +1,7 @@
 // The guides' sliders and buttons, under a finger on a phone.
 import test_tabs { BrowserTab, css, open_blank_tab, open_tab }
-import ./reading { open_tile }
+import ./reading { join_edges, open_tile, type_panel }
+import ./rules/halves
 
 with test_tabs
 
@@ -191,4 +192,84 @@ test "taps on Next join in one spot give each join in turn" {
   tab = open_phone(each(320, 360))
   Guide.seam.open(tab)
   expect tap_one_spot(tab, :seam, 35) == List.filled_by(35, at => "Join {at + 2} of 36")
+}
+
+// Goes to each of these steps, and expects the slider and both buttons to stay where they are, and
+// all of the words to show.
+fn expect_still_controls(tab: BrowserTab, guide: Guide, steps: [Int]) {
+  controls = css("{guide.area} :is(input, button)")
+  first = tab.bounding_boxes(controls)
+  for step in steps {
+    tab.type(guide.slider(), "{step}")
+    expect tab.bounding_boxes(controls) == first
+
+    lines = css("{guide.area} :is(h3, p)")
+    expect not tab.overflows_horizontally(lines)
+    boxes = tab.bounding_boxes(lines) + first
+    area = tab.bounding_box(css(guide.area))
+    for at, box in boxes {
+      expect box.x + box.width <= area.x + area.width and box.y + box.height <= area.y + area.height
+      expect not boxes[..at].any(other => other.overlaps(box))
+    }
+  }
+}
+
+fn every_step(tab: BrowserTab, guide: Guide) -> List<Int> {
+  last = tab.attribute(guide.slider(), "max")?.to_int() else panic("the slider has no end")
+  List.filled_by(last, at => at + 1)
+}
+
+test "the buttons stay still on a seam of two sides, and on one with a bottom corner" {
+  set_time_limit(120s)
+  tab = open_phone(each(320, 360, 412))
+  if each(true, false) {
+    join_edges(tab, ("Belly", "Left side"), ("Wing", "Right side"))
+  } else {
+    type_panel(tab, "10", "1½", "1B1P", "AP")
+    join_edges(tab, ("Belly", "Left side"), ("Old net", "2"))
+  }
+
+  scroll_to(tab, "Next join", 350.0)
+  expect_still_controls(tab, :seam, every_step(tab, :seam))
+}
+
+test "the buttons stay still as the numbers grow to three digits" {
+  set_time_limit(120s)
+  guide = each(Guide.left, Guide.seam)
+  tab = open_phone(each(320, 375))
+  type_panel(tab, "130", "120", "1P2B", "AP")
+  if guide == :seam { join_edges(tab, ("Belly", "Left side"), ("Old net", "101")) }
+  scroll_to(tab, "Next {guide.step}", 350.0)
+  expect_still_controls(tab, guide, [2, 3, 9, 10, 60, 88, 99, 100, 101])
+}
+
+type ExtraWidth = Int where 0 <= it <= 140
+type Height = Int where 50 <= it <= 600
+type Shallow = Int where 3 <= it <= 13
+type NameLength = Int where 1 <= it <= 24
+type Screen = phone | tablet | desktop
+type Taper = points | points_and_bars | bars_first | sideways
+
+test "a guide's buttons and slider stay in one spot from its first step to its last" (
+  guide: Guide,
+  screen: Screen,
+  extra_width: ExtraWidth,
+  height: Height,
+  taper: Taper,
+  depth: Shallow,
+  has_odd_top: Bool,
+  name_length: NameLength,
+) {
+  set_time_limit(120s)
+  tab = open_phone([320, 700, 1100][Int(screen)] + extra_width)
+  cut = ["AP", "1P2B", "1B1P", "1T3B"][Int(taper)]
+  type_panel(tab, if has_odd_top { "100½" } else { "100" }, halves.show(depth), cut, cut)
+  if guide == :seam {
+    name = "n".repeat(name_length)
+    tab.type("Name", name)
+    join_edges(tab, ("Old net", "{depth / 3 + 1}"), (name, "Right side"))
+  }
+
+  scroll_to(tab, "Next {guide.step}", F64(height))
+  expect_still_controls(tab, guide, every_step(tab, guide))
 }

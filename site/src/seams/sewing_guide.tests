@@ -1,5 +1,5 @@
 import test_tabs { BrowserTab, css, open_tab }
-import ../reading { open_seam_of, open_tile, strokes, type_panel }
+import ../reading { join_edges, open_seam_of, open_tile, strokes, type_panel }
 import ../rules/halves
 import ../rules/panel { Side }
 
@@ -34,14 +34,6 @@ test "the guide goes along a seam a join at a time, and starts again if the seam
   expect tab.is_disabled("Next join")
   tab.type("Second edge, in meshes", "10")
   expect tab.is_visible("Join 1 of 10")
-}
-
-fn join_edges(tab: BrowserTab, first: (Str, Str), second: (Str, Str)) {
-  tab.click("Seams")
-  for (which, (piece, edge)) in [("First", first), ("Second", second)] {
-    tab.type("{which} piece", piece)
-    tab.type(if piece == "Old net" { "{which} edge, in meshes" } else { "{which} edge" }, edge)
-  }
 }
 
 fn cuts_at(tab: BrowserTab, number: Int) -> List<Text> {
