@@ -17,6 +17,7 @@ It's written in Stet, whose pages are experimental. It has only been tried in Ch
 
 - **Panels.** Type the top width and the depth in meshes (`24`, `24.5` or `24½`), and a cut for each edge. Or type the width that you want to finish at, and use the cuts that it suggests. Tick "Allow sideways cuts" for a taper that's steeper than all bars. Suggested cuts are in the page's own spelling, and an edge that it's told to keep is shown as it was typed. Below the drawing, "Next cut" keeps your place along each edge. A place, on an edge or a seam, is saved and shared by every tab, and starts again if that panel's counts or cuts change, or that seam's two counts. Recutting a seam's side, or swapping it for the other side, keeps the join and names the new cuts.
 - **On a touch screen,** a tap on a guide's slider or a drag along it moves the place. A touch that scrolls the page leaves every place where it was. So does a tap that only stops the page from coasting, a second finger, or a drag that's interrupted.
+- **A guide's buttons and slider stay in one spot** from its first step to its last, on any screen from 320 pixels wide. Each line of its words keeps room for the longest that it gets, so some steps have a gap.
 - **Seams.** Choose two edges. Each is a panel's top, bottom, left side or right side, or an edge of the old net that you've counted. You get a pattern to call out, and a drawing with every mesh numbered. On a side, each join also names the cuts that it takes in, and the pattern has a note on how to count, here and on the sheet. A seam that was saved with just "Side" opens as the left side.
 - **Cutting sheet.** All the panels and seams, ready to print. Each cut is printed exactly as it stands in its field, less any spaces at its ends. Typed back in, with the same slant, it gives the same panel.
 - **Pairs.** Tick "Cut a mirror pair" on a panel, and its tile adds ", pair" to its counts, when it has any. The sheet then has a row such as "Wing, mirror" directly below the panel's own, which follows the panel as it's changed. The mirror has no tile, drawing, guide or seam of its own. The box is saved with the panel, and ticking or clearing it changes no panel's own row, no seam and no saved place.
@@ -83,7 +84,7 @@ These hold for every input. They're about the counting in site/src/rules, so wha
 - That a suggested repeat of points and bars is short, on a few usual tapers. It may not be the shortest. A bent cut is written out for the whole edge, and may not be the gentlest bend.
 - That a seam's pattern in words gives the same joins, the wording of the cuts that a join takes in, and the notes about a seam's sides and half meshes.
 - That a pair's mirror row is directly below its own and follows it, that its tallies, notes and thumbnail are shown turned, and that "Cut a mirror pair" changes no other row, no seam and no saved place.
-- All that the page shows and does: figures, drawings, guides, which rule each button calls, the sheet, saving, keeping a place, telling a scroll from a drag or a tap, carrying over a job from an earlier version, Undo, two tabs at once, and fitting a phone.
+- All that the page shows and does: figures, drawings, guides, which rule each button calls, the sheet, saving, keeping a place, telling a scroll from a drag or a tap, keeping a guide's buttons still, carrying over a job from an earlier version, Undo, two tabs at once, and fitting a phone.
 
 Printing to a PDF, reopening a browser that was killed, and a tap on a coasting page have only been tried by hand. Touch has only been emulated, and not tried on a real phone. A panel of hundreds of meshes takes a moment to draw, and its knots show once you zoom in.
 

@@ -99,6 +99,11 @@ strong.notation { white-space: pre-wrap; overflow-wrap: anywhere }
 
 .sea section h3, .whereabouts { color: var(--sea-muted); font: 400 0.85rem/1.3 var(--font-sans); letter-spacing: 0 }
 .instruction { font: 700 1.25rem/1.2 var(--font-heading) }
+/* All of a line's shapes share one cell, which is as tall as the tallest. */
+.steady-words { display: grid; font-variant-numeric: tabular-nums; font-kerning: none }
+.steady-words > * { grid-area: 1 / 1 }
+.steady-words [data-room] { visibility: hidden }
+.steady-words [data-room]::before { content: attr(data-room) }
 .stepper { display: grid; grid-template-columns: auto 1fr; gap: 0.4rem }
 .stepper input { grid-column: 1 / -1; width: 100%; margin-block: 0.3rem; touch-action: pan-y }
 

@@ -26,3 +26,11 @@
   border-top: 1px solid var(--sea-line);
 }
 .cutting-guide > div { display: grid; gap: 0.3rem; min-width: 0 }
+
+/* Half of a small phone is too narrow for the buttons, so they go below the close-up. */
+@media (width < 25rem) {
+  .cutting-guide { row-gap: 0.3rem }
+  .cutting-guide > div { display: contents }
+  .cutting-guide .close-up { grid-row: span 3 }
+  .cutting-guide .stepper { grid-column: 1 / -1 }
+}

@@ -5,19 +5,24 @@ import ../rules/halves
 import ../rules/panel { Panel, Side }
 import ../rules/places { Route }
 import ../rules/twine { KnifeCut }
+import ../steady_words { SteadyWords }
 import ../stepper { Stepper }
 import ../yard
 
 pub view CuttingGuide(panel: Panel, side: Side, cuts: [KnifeCut], route: Route) {
   live number = yard.number_on(route)
-  cut = cuts[@number - 1]
+  live headings = List.filled_by(cuts.size, at => "{side.label} edge, cut {at + 1} of {cuts.size}")
+  live instructions = cuts.map(instruction)
+  live depths = cuts.map(cut => whereabouts(panel, cut.knot.row))
 
   <section class="cutting-guide guide-{side.name}" aria-label="Cutting the {side.name} edge">
     <CloseUp side={side} plan={panel.edge(side).plan} cuts={cuts} current={@number - 1}/>
     <div>
-      <h3>"{side.label} edge, cut {@number} of {cuts.size}"</h3>
-      <p class="instruction snip-{cut.snip.name}" aria-live="polite">{instruction(cut)}</p>
-      <p class="whereabouts">{whereabouts(panel, cut.knot.row)}</p>
+      <h3><SteadyWords lines={@headings} number={@number}/></h3>
+      <p class="instruction snip-{cuts[@number - 1].snip.name}" aria-live="polite">
+        <SteadyWords lines={@instructions} number={@number}/>
+      </p>
+      <p class="whereabouts"><SteadyWords lines={@depths} number={@number}/></p>
       <Stepper route={route} label="Place on the {side.name} edge" step="cut on the {side.name}">
         <Icon name={icons.scissors}/>"Next cut"
       </Stepper>

@@ -142,6 +142,17 @@ pub fn Joining.cuts_at(self, rank: Rank, number: Int) -> CutSpan? {
   cuts_in(try @edge(rank).cuts, @meshes_at(rank, number))
 }
 
+// What every join takes in from one edge, in order, if that's a side.
+pub fn Joining.cuts_by_join(self, rank: Rank) -> List<CutSpan>? {
+  claim (result is none) == (@edge(rank).cuts is none)
+  claim if result is some(spans) {
+    spans.size == @seam.shorter and every at, span in spans { @cuts_at(rank, at + 1) == some(span) }
+  }
+
+  if @edge(rank).cuts is none { return none }
+  List.filled_by(@seam.shorter, at => @cuts_at(rank, at + 1) else panic("a side has cuts"))
+}
+
 pub type SeamOutcome = uncounted(Which) | too_unequal(TooUnequal) | ready(Joining)
 
 pub fn SeamEntry.outcome(self, panels: [PanelEntry]) -> SeamOutcome {

@@ -1,34 +1,45 @@
 // A seam's drawing, with the sewer's place kept on it.
 import ../drawing/seam_drawing { SeamDrawing }
 import ../rules/places { Route }
+import ../rules/seam { Join }
 import ../rules/seam_entry { Joining, Rank }
+import ../steady_words { SteadyWords }
 import ../stepper { Stepper }
 import ../yard
 
 pub view SewingGuide(id: Int, joining: Joining) {
   live route = Route.along_seam(id, joining.seam)
   live number = yard.number_on(@route)
-  live join = joining.seam.joins[@number - 1]
+  live headings = List.filled_by(@route.last, at => "Join {at + 1} of {@route.last}")
+  live instructions = joining.seam.joins.map(instruction)
+  live sides = Rank.all.filter_map(rank => side_lines(joining, rank))
 
   <section class="sewing-guide" aria-label="Sewing the seam">
     <div>
-      <h3>"Join {@number} of {joining.seam.shorter}"</h3>
+      <h3><SteadyWords lines={@headings} number={@number}/></h3>
       <div aria-live="polite">
-        <p class="instruction" class.double={@join.is_double()}>
-          if @join.is_double() {
-            "Double: take up {@join.first} and {@join.last} together"
-          } else {
-            "Single: take up mesh {@join.first}"
-          }
+        <p class="instruction" class.double={joining.seam.joins[@number - 1].is_double()}>
+          <SteadyWords lines={@instructions} number={@number}/>
         </p>
-        for rank in Rank.all {
-          if joining.cuts_at(rank, @number) is some(cuts) {
-            <p class="side-cuts">"{joining.edge(rank).title}: {cuts.words()}"</p>
-          }
+        for at, lines in @sides key at {
+          <p class="side-cuts"><SteadyWords lines={lines} number={@number}/></p>
         }
       </div>
     </div>
     <Stepper route={@route} label="Place on the seam" step="join">"Next join"</Stepper>
   </section>
   <SeamDrawing seam={joining.seam} current={@number}/>
+}
+
+fn instruction(join: Join) -> Text {
+  if join.is_double() {
+    "Double: take up {join.first} and {join.last} together"
+  } else {
+    "Single: take up mesh {join.first}"
+  }
+}
+
+fn side_lines(joining: Joining, rank: Rank) -> List<Text>? {
+  spans = try joining.cuts_by_join(rank)
+  spans.map(cuts => "{joining.edge(rank).title}: {cuts.words()}")
 }

@@ -94,7 +94,7 @@ test "a drag that's interrupted leaves the place where it was" {
   tab = open_phone(360)
   guide = Guide.left
   tab.finger_down(guide.slider(), 8.0, 10.0)
-  tab.finger_move(guide.slider(), 160.0, 10.0)
+  tab.finger_move(guide.slider(), tab.bounding_box(guide.slider()).width, 10.0)
   expect guide.heading(tab) == "Left edge, cut 21 of 21"
   tab.cancel_touch()
   expect guide.heading(tab) == "Left edge, cut 1 of 21" and tab.value(guide.slider()) == "1"
