@@ -53,6 +53,7 @@ test "each join of a side seam names the cuts that it takes in" {
 
 fn counting_note(title: Str) -> Text {
   "Count {title} down from the top. A point is one mesh, and two bars are one."
+    + " A cut goes with the mesh in which it starts."
 }
 
 fn notes(tab: BrowserTab) -> List<Text> { tab.texts(css(".side-note")) }
@@ -66,6 +67,34 @@ test "Seams and the sheet both say how to count each side" {
   }
 }
 
+fn cut_lists(tab: BrowserTab) -> List<Text> { tab.texts(css(".side-note + .cut-list")) }
+
+test "the sheet alone lists the cuts at each join of a side, below its note" {
+  tab = open_tab("/")
+  type_panel(tab, "36½", "14", "1P2B", "4B1P")
+  join_edges(tab, ("Belly", "Right side"), ("Old net", "14"))
+  note = counting_note("Belly right side") + " The opening half point is the first half of mesh 1."
+  expect notes(tab) == [note] and cut_lists(tab).is_empty()
+  tab.click("Cutting sheet")
+  expect notes(tab) == [note]
+  expect cut_lists(tab) == [
+    "Belly right side, cuts at each join: 1 to 2, 3 to 4, 5 to 6, 7, 8 to 9, 10 to 11, 12, "
+      + "13 to 14, 15 to 16, 17, 18 to 19, 20 to 21, 22, 23 to 24.",
+  ]
+}
+
+test "each of two sides has its list, in which a double takes the cuts of both its meshes" {
+  tab = open_tab("/")
+  join_edges(tab, ("Belly", "Left side"), ("Wing", "Right side"))
+  tab.click("Cutting sheet")
+  expect cut_lists(tab) == [
+    "Belly left side, cuts at each join: 1, 2 to 3, 4 to 6, 7, 8 to 9, 10, 11 to 12, 13, "
+      + "14 to 16, 17 to 18, 19, 20 to 21.",
+    "Wing right side, cuts at each join: 1 to 2, 3 to 4, 5 to 6, 7 to 8, 9 to 10, 11 to 12, "
+      + "13 to 14, 15 to 16, 17 to 18, 19 to 20, 21 to 22, 23 to 24.",
+  ]
+}
+
 test "a point that starts halfway down a mesh belongs to that mesh" {
   tab = open_tab("/")
   join_edges(tab, ("Wing", "Left side"), ("Old net", "12"))
@@ -75,14 +104,14 @@ test "a point that starts halfway down a mesh belongs to that mesh" {
   expect notes(tab) == [counting_note("Wing left side")]
 }
 
-test "an opening half point is tied in with mesh 1" {
+test "an opening half point is the first half of mesh 1" {
   tab = open_tab("/")
   type_panel(tab, "20½", "6", "AP", "AP")
   join_edges(tab, ("Belly", "Right side"), ("Old net", "6"))
   expect [1, 2, 6].flat_map(number => cuts_at(tab, number))
     == ["cuts 1 to 2", "cut 3", "cut 7"].map(cuts => "Belly right side: {cuts}")
   expect notes(tab)
-    == [counting_note("Belly right side") + " Tie the opening half point in with mesh 1."]
+    == [counting_note("Belly right side") + " The opening half point is the first half of mesh 1."]
 
   tab.type("First edge", "Left side")
   expect cuts_at(tab, 1) + cuts_at(tab, 6) == ["Belly left side: cut 1", "Belly left side: cut 6"]
@@ -99,6 +128,14 @@ test "a last half mesh in which no cut starts is the bottom corner, unless it's 
   tab.type("Second edge, in meshes", "1")
   expect tab.texts(css(".sewing-guide p"))
     == ["Double: take up 1 and 2 together", "Belly left side: cuts 1 to 2"]
+}
+
+test "the sheet's list has the bottom corner for a join with no cut" {
+  tab = open_tab("/")
+  type_panel(tab, "10", "1½", "1B1P", "AP")
+  join_edges(tab, ("Belly", "Left side"), ("Old net", "2"))
+  tab.click("Cutting sheet")
+  expect cut_lists(tab) == ["Belly left side, cuts at each join: 1 to 2, the bottom corner."]
 }
 
 test "an all-bars side below an odd half mesh has no half point to tie in" {
