@@ -200,7 +200,7 @@ fn numbers_in(text: Str) -> List<Int> { text.words().list().filter_map(word => w
 type Shallow = Int where 2 <= it <= 14
 data ShortCut { are_bars: List<Bool>, is_steep: Bool } where 1 <= are_bars.size <= 6
 
-test "a sewer who follows the guide takes in every cut of a side once, with its own mesh" (
+test "the guide takes in every cut of a side once, with its own mesh, and the sheet agrees" (
   written: ShortCut,
   depth: Shallow,
   side: Side,
@@ -228,11 +228,14 @@ test "a sewer who follows the guide takes in every cut of a side once, with its 
   counted = fewest + Int(extra_meshes) % (2 * deep - fewest + 1)
   join_edges(tab, ("Belly", "{side.label} side"), ("Old net", "{counted}"))
 
-  var taken = List<Int>()
+  var taken = List<Int>(), named = List<Text>()
   for number in 1..=min(deep, counted) {
     lines = cuts_at(tab, number)
     expect lines.size == 1 and lines[0].starts_with("Belly {side.name} side: ")
     meshes = if deep > counted { numbers_in(tab.texts(css(".instruction"))[0]) } else { [number] }
+    named.push(
+      lines[0].replace("Belly {side.name} side: ", "").replace("cuts ", "").replace("cut ", "")
+    )
     ends = numbers_in(lines[0])
     for cut in (ends.first() else 1)..=(ends.last() else 0) {
       expect meshes.has(mesh_of_cut[cut - 1])
@@ -241,4 +244,6 @@ test "a sewer who follows the guide takes in every cut of a side once, with its 
   }
 
   expect taken == List.filled_by(mesh_of_cut.size, at => at + 1)
+  tab.click("Cutting sheet")
+  expect cut_lists(tab) == ["Belly {side.name} side, cuts at each join: {named.join(", ")}."]
 }
