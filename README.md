@@ -18,7 +18,7 @@ It's written in Stet, whose pages are experimental. It has only been tried in Ch
 - **Panels.** Type the top width and the depth in meshes (`24`, `24.5` or `24½`), and a cut for each edge. Or type the width that you want to finish at, and use the cuts that it suggests. Tick "Allow sideways cuts" for a taper that's steeper than all bars. Suggested cuts are in the page's own spelling, and an edge that it's told to keep is shown as it was typed. Below the drawing, "Next cut" keeps your place along each edge. A place, on an edge or a seam, is saved and shared by every tab, and starts again if that panel's counts or cuts change, or that seam's two counts. Recutting a seam's side, or swapping it for the other side, keeps the join and names the new cuts.
 - **On a touch screen,** a tap on a guide's slider or a drag along it moves the place. A touch that scrolls the page leaves every place where it was. So does a tap that only stops the page from coasting, a second finger, or a drag that's interrupted.
 - **A guide's buttons and slider stay in one spot** from its first step to its last, on any screen from 320 pixels wide. Each line of its words keeps room for the longest that it gets, so some steps have a gap.
-- **Seams.** Choose two edges. Each is a panel's top, bottom, left side or right side, or an edge of the old net that you've counted. You get a pattern to call out, and a drawing with every mesh numbered. On a side, each join also names the cuts that it takes in, and the pattern has a note on how to count, here and on the sheet. A seam that was saved with just "Side" opens as the left side.
+- **Seams.** Choose two edges. Each is a panel's top, bottom, left side or right side, or an edge of the old net that you've counted. You get a pattern to call out, and a drawing with every mesh numbered. On a side, each join also names the cuts that it takes in, and the pattern has a note on how to count, here and on the sheet. Below that note, the sheet alone lists the cuts at every join, which are the guide's. A seam that was saved with just "Side" opens as the left side.
 - **Cutting sheet.** All the panels and seams, ready to print. Each cut is printed exactly as it stands in its field, less any spaces at its ends. Typed back in, with the same slant, it gives the same panel.
 - **Pairs.** Tick "Cut a mirror pair" on a panel, and its tile adds ", pair" to its counts, when it has any. The sheet then has a row such as "Wing, mirror" directly below the panel's own, which follows the panel as it's changed. The mirror has no tile, drawing, guide or seam of its own. The box is saved with the panel, and ticking or clearing it changes no panel's own row, no seam and no saved place.
 
@@ -40,7 +40,7 @@ The brief leaves these open, and a yard may have other habits.
 - A mirror row has a reason in place of its counts if the panel can't be cut, or if the top has an odd half mesh and either cut has a point. With only bars and T's, such a top does have a mirror.
 - In a seam, an odd half mesh is taken up like a whole one. Two halves at the ends of a bottom row count as one mesh, and the page says to tie the first in with the starting knot.
 - A side has as many meshes as its panel is deep, which keeps the two pieces level. They're counted down from the top, and its cuts have the numbers that "Next cut" gives them.
-- Each cut belongs to the mesh in which it starts, so an opening half point belongs to mesh 1, and a T to the same mesh as the next bar. A join takes in the cuts of its mesh, or of both in a double. If no cut starts in a last odd half mesh, a join that takes that half alone takes "the bottom corner".
+- Each cut belongs to the mesh in which it starts, so an opening half point is the first half of mesh 1, and a T belongs to the same mesh as the next bar. A join takes in the cuts of its mesh, or of both in a double. If no cut starts in a last odd half mesh, a join that takes that half alone takes "the bottom corner".
 - A join takes up two meshes at most, so a seam is refused if one edge is more than twice the other, counting an odd half as one.
 
 ## Limits
@@ -82,7 +82,7 @@ These hold for every input. They're about the counting in site/src/rules, so wha
 - Gathering the cut ends into the guide's cuts, in which a point or a T has two legs and a bar one. It's proved only that each has one leg or two, that the points and bars add up to the depth, and that the last cut isn't a T. The rest, such as that each T is numbered once and in its place, is tried on both edges, for every cut of up to five letters, and for generated ones.
 - That ticking "Allow sideways cuts" changes no cut of points and bars, and which widths are named for an odd half.
 - That a suggested repeat of points and bars is short, on a few usual tapers. It may not be the shortest. A bent cut is written out for the whole edge, and may not be the gentlest bend.
-- That a seam's pattern in words gives the same joins, the wording of the cuts that a join takes in, and the notes about a seam's sides and half meshes.
+- That a seam's pattern in words gives the same joins, the wording of the cuts that a join takes in, that the sheet and the guide show the same ones, and the notes about a seam's sides and half meshes.
 - That a pair's mirror row is directly below its own and follows it, that its tallies, notes and thumbnail are shown turned, and that "Cut a mirror pair" changes no other row, no seam and no saved place.
 - All that the page shows and does: figures, drawings, guides, which rule each button calls, the sheet, saving, keeping a place, telling a scroll from a drag or a tap, keeping a guide's buttons still, carrying over a job from an earlier version, Undo, two tabs at once, and fitting a phone.
 

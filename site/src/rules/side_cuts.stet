@@ -42,9 +42,15 @@ fn cuts_down_to(cuts: [KnifeCut], mesh: Int) -> Int {
   cuts.size
 }
 
-pub fn CutSpan.words(self) -> Text {
+// As an item in a list of cuts, such as "7" or "8 to 9".
+pub fn CutSpan.in_short(self) -> Text {
   if @last < @first { return "the bottom corner" }
-  if @last == @first { "cut {@first}" } else { "cuts {@first} to {@last}" }
+  if @last == @first { "{@first}" } else { "{@first} to {@last}" }
+}
+
+pub fn CutSpan.words(self) -> Text {
+  if @last < @first { return @in_short() }
+  if @last == @first { "cut {@in_short()}" } else { "cuts {@in_short()}" }
 }
 
 pub fn opens_with_half_point(cuts: [KnifeCut]) -> Bool {

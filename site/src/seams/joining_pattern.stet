@@ -1,9 +1,9 @@
-import ../rules/seam_entry { Joining }
+import ../rules/seam_entry { Joining, Rank }
 import ../rules/seam_pattern { Pattern }
 import ../rules/side_cuts { has_sideways, opens_with_half_point }
 
-// How to sew a seam, in words.
-pub view JoiningPattern(joining: Joining) {
+// How to sew a seam, in words. Where there's no guide to name each join's cuts, it `lists_cuts`.
+pub view JoiningPattern(joining: Joining, lists_cuts: Bool = false) {
   seam = joining.seam
 
   <div class="joining-pattern">
@@ -28,12 +28,19 @@ pub view JoiningPattern(joining: Joining) {
       pairs = seam.joins.filter(join => join.is_double()).map(join => "{join.first}+{join.last}")
       <p class="doubled">"{joining.longer.title}: take up together meshes {pairs.join(", ")}."</p>
     }
-    for at, edge in [joining.longer, joining.shorter] key at {
+    for rank in Rank.all {
+      edge = joining.edge(rank)
       if edge.cuts is some(cuts) {
         <p class="side-note">
           "Count {edge.title} down from the top. A point is one mesh, and two bars are one."
-          if opens_with_half_point(cuts) { " Tie the opening half point in with mesh 1." }
+          " A cut goes with the mesh in which it starts."
+          if opens_with_half_point(cuts) { " The opening half point is the first half of mesh 1." }
           if has_sideways(cuts) { " Tie each sideways cut in with the next bar." }
+        </p>
+      }
+      if lists_cuts and joining.cuts_by_join(rank) is some(spans) {
+        <p class="cut-list">
+          "{edge.title}, cuts at each join: {spans.map(span => span.in_short()).join(", ")}."
         </p>
       }
       if edge.length % 2 == 1 {

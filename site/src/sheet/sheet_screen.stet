@@ -130,7 +130,7 @@ view SeamNote(entry: SeamEntry) {
       if @outcome is :ready(joining) { ", {joining.seam.longer} onto {joining.seam.shorter}" }
     </h3>
     if @outcome is :ready(joining) {
-      <JoiningPattern joining={joining}/>
+      <JoiningPattern joining={joining} lists_cuts={true}/>
     } else {
       <p class="problem">"Can't be joined yet"</p>
     }
