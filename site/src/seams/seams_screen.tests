@@ -77,3 +77,33 @@ test "seams can be removed, put back and added" {
   tab.click("Seams")
   expect tab.texts(css(".tile small")) == ["40 onto 36"]
 }
+
+test "a seam's counts are in the order of its names, each with any odd half" {
+  (counted, doubled) = each(
+    (
+      "45",
+      "Old net: take up together meshes 2+3, 7+8, 12+13, 17+18, 22+23, 27+28, 32+33, 37+38, 42+43.",
+    ),
+    ("30", "Belly top: take up together meshes 3+4, 9+10, 15+16, 21+22, 27+28, 33+34."),
+    ("30½", "Belly top: take up together meshes 4+5, 11+12, 18+19, 25+26, 32+33."),
+  )
+  tab = open_tab("/")
+  tab.click("Seams")
+  open_tile(tab, "Old net to Belly top")
+  tab.type("First edge, in meshes", counted)
+  expect tab.texts(css(".tile small"))[1] == "{counted} onto 36"
+  tab.click("Cutting sheet")
+  expect tab.texts(css(".seam-note h3"))[1] == "Old net to Belly top, {counted} onto 36"
+  expect tab.texts(css(".doubled"))[1] == doubled
+}
+
+test "an odd half in a seam's counts changes no join, and no place that was saved" {
+  tab = open_tab("/")
+  tab.store(:unsent, "places", `{"by_route":{"seam 5":{"shape":"36 onto 31","number":7}}}`)
+  tab.click("Seams")
+  open_tile(tab, "Old net to Belly top")
+  tab.type("First edge, in meshes", "30½")
+  expect figures(tab) == "In 31 joins | 5 doubles | Belly top | 36 meshes | Old net | 30½ meshes"
+  expect tab.is_visible("Old net has an odd half mesh. Take it up like a whole one.")
+  expect tab.is_visible("Join 7 of 31")
+}

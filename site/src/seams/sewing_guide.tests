@@ -134,6 +134,7 @@ test "the sheet's list has the bottom corner for a join with no cut" {
   tab = open_tab("/")
   type_panel(tab, "10", "1½", "1B1P", "AP")
   join_edges(tab, ("Belly", "Left side"), ("Old net", "2"))
+  expect tab.is_visible("1½ onto 2")
   tab.click("Cutting sheet")
   expect cut_lists(tab) == ["Belly left side, cuts at each join: 1 to 2, the bottom corner."]
 }
