@@ -33,8 +33,11 @@ fn Finger.slide(edit self, event: TouchEvent) {
 
 pub view PlaceSlider(route: Route, label: Str) {
   var finger: Finger? = none
-  live thumb =
-    if @finger is some(held) and held.gesture != :scroll { held.to } else { yard.number_on(route) }
+  live thumb = if @finger is some(held) and held.gesture != :scroll {
+    held.to
+  } else {
+    yard.number_on(route)
+  }
 
   fn move_thumb(number: Int) {
     if edit @finger is some(held) { held.to = number }

@@ -17,6 +17,9 @@ view Room(lines: [Text]) {
 // No digit is wider than a 0, so one shape stands for all the lines that differ only in digits.
 fn with_zeros(line: Str) -> Text {
   var shape = ""
-  for letter in line.chars { shape.push_char(if letter.is_digit() { '0' } else { letter }) }
+  for letter in line.chars {
+    shape.push_char(if letter.is_digit() { '0' } else { letter })
+  }
+
   shape
 }

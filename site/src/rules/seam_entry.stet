@@ -1,5 +1,6 @@
 // A seam as it was entered. An edge that belongs to a panel follows that panel as it's changed.
 import json { Json }
+import ./halves
 import ./panel { Panel }
 import ./panel_entry { PanelEntry, count_in }
 import ./seam { Join, Seam, TooUnequal, meshes_to_join }
@@ -129,6 +130,9 @@ pub fn Joining.edge(self, rank: Rank) -> read Measured {
   if rank == :longer { @longer } else { @shorter }
 }
 
+// Such as "30½ onto 36", to go with the seam's title.
+pub fn Joining.counts(self) -> Text { "{@seam.longer} onto {@seam.shorter}" }
+
 // The meshes that a join takes from one of its two edges.
 fn Joining.meshes_at(self, rank: Rank, number: Int) -> Join {
   if rank == :longer { @seam.joins[number - 1] } else { Join { first: number, last: number } }
@@ -200,6 +204,15 @@ pub fn SeamEntry.outcome(self, panels: [PanelEntry]) -> SeamOutcome {
   }
 
   :ready(Joining { seam, longer, shorter })
+}
+
+// Whoever checks an edge against the seam's counts finds its own length, in its name's place.
+pub proof fn counts_follow_the_names(entry: SeamEntry, panels: [PanelEntry], joining: Joining) {
+  require entry.outcome(panels) == :ready(joining)
+  claim entry.title(panels) == "{entry.first.title(panels)} to {entry.second.title(panels)}"
+  claim entry.first.counted_length(panels) is some(first)
+    and entry.second.counted_length(panels) is some(second)
+    and joining.counts() == halves.written(first) + " onto " + halves.written(second)
 }
 
 // No knot of a side is left out, and none is sewn twice. The first join starts at the first cut,

@@ -36,5 +36,5 @@ view SeamTile(entry: SeamEntry) {
 
 fn summary(outcome: SeamOutcome) -> Text {
   :ready(joining) = outcome else return "Can't be joined yet"
-  "{joining.seam.longer} onto {joining.seam.shorter}"
+  joining.counts()
 }

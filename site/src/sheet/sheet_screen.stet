@@ -127,7 +127,7 @@ view SeamNote(entry: SeamEntry) {
   <section class="seam-note">
     <h3>
       {entry.title(yard.panels)}
-      if @outcome is :ready(joining) { ", {joining.seam.longer} onto {joining.seam.shorter}" }
+      if @outcome is :ready(joining) { ", {joining.counts()}" }
     </h3>
     if @outcome is :ready(joining) {
       <JoiningPattern joining={joining} lists_cuts={true}/>
