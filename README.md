@@ -15,10 +15,10 @@ It's written in Stet, whose pages are experimental. It has only been tried in Ch
 
 ## Using it
 
-- **Panels.** Type the top width and the depth in meshes (`24`, `24.5` or `24½`), and a cut for each edge. Or type the width that you want to finish at, and use the cuts that it suggests. Tick "Allow sideways cuts" for a taper that's steeper than all bars. Suggested cuts are in the page's own spelling, and an edge that it's told to keep is shown as it was typed. Below the drawing, "Next cut" keeps your place along each edge. A place, on an edge or a seam, is saved and shared by every tab, and starts again if that panel's counts or cuts change, or that seam's two counts. Recutting a seam's side, or swapping it for the other side, keeps the join and names the new cuts.
+- **Panels.** Type the top width and the depth in meshes (`24`, `24.5` or `24½`), and a cut for each edge. Or type the width that you want to finish at, and use the cuts that it suggests. Tick "Allow sideways cuts" for a taper that's steeper than all bars. Suggested cuts are in the page's own spelling, and an edge that it's told to keep is shown as it was typed. Below the drawing, "Next cut" keeps your place along each edge. A place, on an edge or a seam, is saved and shared by every tab, and starts again if that panel's counts or cuts change, or the number of meshes to join on either edge of that seam. Recutting a seam's side, or swapping it for the other side, keeps the join and names the new cuts.
 - **On a touch screen,** a tap on a guide's slider or a drag along it moves the place. A touch that scrolls the page leaves every place where it was. So does a tap that only stops the page from coasting, a second finger, or a drag that's interrupted.
 - **A guide's buttons and slider stay in one spot** from its first step to its last, on any screen from 320 pixels wide. Each line of its words keeps room for the longest that it gets, so some steps have a gap.
-- **Seams.** Choose two edges. Each is a panel's top, bottom, left side or right side, or an edge of the old net that you've counted. You get a pattern to call out, and a drawing with every mesh numbered. On a side, each join also names the cuts that it takes in, and the pattern has a note on how to count, here and on the sheet. Below that note, the sheet alone lists the cuts at every join, which are the guide's. A seam that was saved with just "Side" opens as the left side.
+- **Seams.** Choose two edges. Each is a panel's top, bottom, left side or right side, or an edge of the old net that you've counted. A seam's tile and the sheet give the two counts in the order of the names, each with any odd half, as in "30½ onto 36". The doubles are on the longer edge, whichever that is. You get a pattern to call out, and a drawing with every mesh numbered. On a side, each join also names the cuts that it takes in, and the pattern has a note on how to count, here and on the sheet. Below that note, the sheet alone lists the cuts at every join, which are the guide's. A seam that was saved with just "Side" opens as the left side.
 - **Cutting sheet.** All the panels and seams, ready to print. Each cut is printed exactly as it stands in its field, less any spaces at its ends. Typed back in, with the same slant, it gives the same panel.
 - **Pairs.** Tick "Cut a mirror pair" on a panel, and its tile adds ", pair" to its counts, when it has any. The sheet then has a row such as "Wing, mirror" directly below the panel's own, which follows the panel as it's changed. The mirror has no tile, drawing, guide or seam of its own. The box is saved with the panel, and ticking or clearing it changes no panel's own row, no seam and no saved place.
 
@@ -71,6 +71,7 @@ These hold for every input. They're about the counting in site/src/rules, so wha
 - **A mirror is refused just when its panel can't be cut, or has an odd half mesh in its top and a point in either cut.** In that second case, swapping the cuts wouldn't give the mirror, though a second copy of the panel, turned over, would still be one (mirror.stet).
 - **Ticking or clearing "Cut a mirror pair" changes nothing else that was typed for that panel** (panel_entry.stet).
 - **A seam joins the two edges that were chosen,** at the lengths that their panels' counts and cuts come to, or that were counted on the old net. It has no pattern if a count can't be read, or a panel is gone or can't be cut. Otherwise it's refused just when one has more than twice the other's meshes, counting an odd half as one (seam_entry.stet).
+- **A seam's counts, as in "30½ onto 36", are those two lengths, in the order of its names** (seam_entry.stet).
 - **A seam uses every counted mesh of both edges once,** in order, with one or two of the longer edge in each join (seam.stet).
 - **Every cut that "Next cut" numbers on a side is taken in by exactly one join,** in order from the top, and that's the join of the mesh in which it starts. A T is in the same join as the next bar. They're the cuts of the side that was chosen, and no other edge has any. A join takes in none only if it has a last odd half mesh to itself. That "Next cut" misses no cut knot is only tested (seam_entry.stet, side_cuts.stet).
 - **Doubles are as even as they can be.** Any two stretches with the same number of joins differ by one double at most, and each join is as near to its fair place as whole meshes allow (seam.stet).

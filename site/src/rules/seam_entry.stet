@@ -122,16 +122,23 @@ fn has_split_finish(panel: Panel) -> Bool {
   twine.knots_in(panel, panel.depth).size() > meshes_to_join(panel.finish())
 }
 
-pub data Joining { seam: Seam, longer: Measured, shorter: Measured }
+// `first` says which of the two edges was chosen first, and so is named first.
+pub data Joining { seam: Seam, longer: Measured, shorter: Measured, first: Rank }
 
 pub type Rank = longer | shorter
+
+fn Rank.other(self) -> Rank {
+  if self == :longer { :shorter } else { :longer }
+}
 
 pub fn Joining.edge(self, rank: Rank) -> read Measured {
   if rank == :longer { @longer } else { @shorter }
 }
 
 // Such as "30½ onto 36", to go with the seam's title.
-pub fn Joining.counts(self) -> Text { "{@seam.longer} onto {@seam.shorter}" }
+pub fn Joining.counts(self) -> Text {
+  "{halves.show(@edge(@first).length)} onto {halves.show(@edge(@first.other()).length)}"
+}
 
 // The meshes that a join takes from one of its two edges.
 fn Joining.meshes_at(self, rank: Rank, number: Int) -> Join {
@@ -181,8 +188,8 @@ pub fn SeamEntry.outcome(self, panels: [PanelEntry]) -> SeamOutcome {
   // Those are the two edges that were chosen, each under its own name.
   claim if result is :ready(joining) {
     joining.longer.length >= joining.shorter.length
-      and ((joining.longer.is_of(@first, panels) and joining.shorter.is_of(@second, panels))
-        or (joining.longer.is_of(@second, panels) and joining.shorter.is_of(@first, panels)))
+      and joining.edge(joining.first).is_of(@first, panels)
+      and joining.edge(joining.first.other()).is_of(@second, panels)
   }
 
   // It's refused just when one has more than twice the other's meshes, with an odd half as one.
@@ -198,12 +205,13 @@ pub fn SeamEntry.outcome(self, panels: [PanelEntry]) -> SeamOutcome {
 
   first = @first.measure(panels) else return :uncounted(:first)
   second = @second.measure(panels) else return :uncounted(:second)
-  (longer, shorter) = if first.length >= second.length { (first, second) } else { (second, first) }
+  first_rank = if first.length >= second.length { Rank.longer } else { Rank.shorter }
+  (longer, shorter) = if first_rank == :longer { (first, second) } else { (second, first) }
   seam = Seam(meshes_to_join(longer.length), meshes_to_join(shorter.length)) catch unequal {
     return :too_unequal(unequal)
   }
 
-  :ready(Joining { seam, longer, shorter })
+  :ready(Joining { seam, longer, shorter, first: first_rank })
 }
 
 // Whoever checks an edge against the seam's counts finds its own length, in its name's place.

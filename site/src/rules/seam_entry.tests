@@ -34,7 +34,12 @@ test "an odd half counts as a whole mesh when a seam is refused" {
   outcomes = ["14", "14½", "60", "60½"].map(counted => {
     (hand, top) = (SeamEdge { counted }, belly(:top))
     outcome = SeamEntry { id: 1, first: hand, second: top }.outcome(panels_of_depth("8"))
-    expect SeamEntry { id: 1, first: top, second: hand }.outcome(panels_of_depth("8")) == outcome
+    swapped = SeamEntry { id: 1, first: top, second: hand }.outcome(panels_of_depth("8"))
+    expect swapped == match outcome {
+      :ready(joining) => :ready(Joining { ..joining, first: joining.first.other() })
+      else => outcome
+    }
+
     if outcome is :too_unequal(edges) {
       "{edges.longer} to {edges.shorter}"
     } else if outcome is :ready(_) {
