@@ -124,12 +124,12 @@ test "ticking and clearing the box changes no other row, no seam and no place" {
 }
 
 // With its cuts swapped, this panel would finish at 13.
-test "a top with an odd half gets a reason if it has points, and otherwise its mirror" {
+test "a top with an odd half gets a second copy if it has points, and otherwise its mirror" {
   tab = open_pair("Wing")
   type_panel(tab, "6½", "10", "1P1B", "AB")
   tab.click("Cutting sheet")
   expect row(tab, 3).last() == "13½"
-  expect row(tab, 4) == ["Wing, mirror", "No mirror: with points, the top has to be whole meshes"]
+  expect row(tab, 4) == ["Wing, mirror", "Cut a second copy of Wing, and turn it over."]
   expect tab.count(css("tbody svg.silhouette")) == 3
 
   tab.click("Panels")
@@ -140,6 +140,20 @@ test "a top with an odd half gets a reason if it has points, and otherwise its m
     "Wing, mirror", "6½", "10", "4B1T", "Gains 14: 4 sideways, 20 bars", "AB",
     "Loses 10: 0 points, 20 bars", "10½",
   ]
+}
+
+test "the row for a second copy has no counts, and follows its panel's name" {
+  tab = open_pair("Belly")
+  type_panel(tab, "18½", "15", "AP", "AP")
+  expect tab.is_visible("18½ to 18½, 15 deep, pair")
+  sheet = open_tab("/")
+  sheet.click("Cutting sheet")
+  expect row(sheet, 2) == ["Belly, mirror", "Cut a second copy of Belly, and turn it over."]
+  tab.type("Name", "Square")
+  expect row(sheet, 2) == ["Square, mirror", "Cut a second copy of Square, and turn it over."]
+  tab.type("Top width", "18")
+  edge = "AP|Straight: 15 points, 0 bars"
+  expect row(sheet, 2).join("|") == "Square, mirror|18|15|{edge}|{edge}|18"
 }
 
 // A cell cuts off what doesn't fit, and a name without its ", mirror" would be the panel's own.
