@@ -156,6 +156,22 @@ test "the row for a second copy has no counts, and follows its panel's name" {
   expect row(sheet, 2).join("|") == "Square, mirror|18|15|{edge}|{edge}|18"
 }
 
+test "whenever a pair's panel can be cut, its mirror row says how to cut the other" {
+  set_time_limit(120s)
+  tab = open_pair("Wing")
+  cuts = ["AP", "2B1P", "AB", "1T4B"]
+  type_panel(tab, each("2", "2½", "20", "20½"), "4", cuts[each(0..4)], cuts[each(0..4)])
+  tab.click("Cutting sheet")
+  (own, mirror) = (row(tab, 3), row(tab, 4))
+  if own.has("Can't be cut yet") {
+    expect mirror == ["Wing, mirror", "Can't be cut yet"]
+  } else if mirror.size == 2 {
+    expect mirror[1] == "Cut a second copy of Wing, and turn it over."
+  } else {
+    expect mirror[1..].sorted() == own[1..].sorted()
+  }
+}
+
 // A cell cuts off what doesn't fit, and a name without its ", mirror" would be the panel's own.
 test "a mirror row's name and reason show in full" {
   tab = open_pair("Wing")
