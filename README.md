@@ -9,10 +9,6 @@ It's written in Stet, whose pages are experimental. It has only been tried in Ch
     stet test           # runs the tests
     stet release        # writes the site to site/dist
 
-## Open questions
-
-1. **May a mirror row put a top's odd half mesh at the left?** Today every row has it at the right, where it makes a cut with points open with half a point. Swapping such a panel's cuts gives a different panel: the Wing at 6½ by 10 finishes at 13½, and swapped at 13. So a top with an odd half has no mirror if either cut has a point. Giving one would take a way to type, and to print, which end has the half.
-
 ## Using it
 
 - **Panels.** Type the top width and the depth in meshes (`24`, `24.5` or `24½`), and a cut for each edge. Or type the width that you want to finish at, and use the cuts that it suggests. Tick "Allow sideways cuts" for a taper that's steeper than all bars. Suggested cuts are in the page's own spelling, and an edge that it's told to keep is shown as it was typed. Below the drawing, "Next cut" keeps your place along each edge. A place, on an edge or a seam, is saved and shared by every tab, and starts again if that panel's counts or cuts change, or the number of meshes to join on either edge of that seam. Recutting a seam's side, or swapping it for the other side, keeps the join and names the new cuts.
@@ -37,7 +33,7 @@ The brief leaves these open, and a yard may have other habits.
 - A panel is at least one mesh wide in every row, without the T knots of either edge. A typed count is from 1 to 1000 meshes, and an edge can make up to 1000 T's. A panel that breaks both rules is told of both, and "Stop at" offers the deepest panel that keeps both.
 - A taper that's steeper than all bars is refused, unless "Allow sideways cuts" is ticked. Then each edge that's being cut gets all bars, and T's for the rest, which has to be whole meshes. Two edges share the T's equally, and the left takes an odd one. Each cut is written T first, in the shortest repeat that spreads its T's evenly among its bars at exactly the edge's rate. So 3 T's in 40 bars is `(1T13B)×2 1T14B`.
 - A mirror is the same panel turned left for right, with the same top, depth and finishing width. Its edges change places, each with its cut as typed, its loss or gain, its tally and any note. It's cut like any other row, so an odd half mesh is still at its right end.
-- A mirror row has a reason in place of its counts if the panel can't be cut, or if the top has an odd half mesh and either cut has a point. With only bars and T's, such a top does have a mirror.
+- A mirror row has no counts if its panel can't be cut. Nor has it if the top has an odd half mesh and either cut has a point, since swapping those cuts gives a different panel: the Wing at 6½ by 10 finishes at 13½, and swapped at 13. That row says "Cut a second copy of Wing, and turn it over." With only bars and T's, such a top's mirror does have its counts.
 - In a seam, an odd half mesh is taken up like a whole one. Two halves at the ends of a bottom row count as one mesh, and the page says to tie the first in with the starting knot.
 - A side has as many meshes as its panel is deep, which keeps the two pieces level. They're counted down from the top, and its cuts have the numbers that "Next cut" gives them.
 - Each cut belongs to the mesh in which it starts, so an opening half point is the first half of mesh 1, and a T belongs to the same mesh as the next bar. A join takes in the cuts of its mesh, or of both in a double. If no cut starts in a last odd half mesh, a join that takes that half alone takes "the bottom corner".
@@ -47,7 +43,7 @@ The brief leaves these open, and a yard may have other habits.
 
 - Undo covers only a removal, for 10 seconds. A tap on a usual cut, "Use these cuts" or "Stop at" replaces what was typed for good.
 - The width to finish at isn't saved, and nor is "Allow sideways cuts".
-- A new edge is never bent round a kept edge that has T's. If the even cut would run into it, the taper is refused, though some other cut might fit.
+- A new edge is never bent round a kept edge that has T's. If the even cut would run into it, the taper is refused, though some other cut might fit. So is a taper that would leave an odd half mesh for the T's to make.
 - One repeat can be written with up to 2000 points and bars, and 2000 T's besides. With more T's than that, its field gives the limit on sideways cuts, even if the panel is too shallow to reach them.
 - A job lives in one browser, so clearing that browser loses it.
 - The page can't get back a save that it can't read. It keeps that text, and shows a warning until the next change. A version from before "Right side" can't read a job that uses it, and one from before pairs clears their boxes when it saves.
@@ -68,7 +64,7 @@ These hold for every input. They're about the counting in site/src/rules, so wha
 - **A count or a cut that the page writes reads back the same,** for any that could be typed. A cut of only points or only bars comes back as `AP` or `AB`, which takes the same steps (halves.stet, notation.stet).
 - **A cut as the sheet prints it, typed back into its field, gives the same panel** (panel_entry.stet).
 - **A mirror is its panel turned left for right, knot for knot.** Its counts and cuts, worked out like any other panel's, give the same top, depth and finishing width. Each edge has the other's cut as typed, and its slant, points, bars and T's, row by row (mirror.stet).
-- **A mirror is refused just when its panel can't be cut, or has an odd half mesh in its top and a point in either cut.** In that second case, swapping the cuts wouldn't give the mirror, though a second copy of the panel, turned over, would still be one (mirror.stet).
+- **A mirror has no counts just when its panel can't be cut, or has an odd half mesh in its top and a point in either cut.** In that second case, swapping the cuts wouldn't give the mirror (mirror.stet).
 - **Ticking or clearing "Cut a mirror pair" changes nothing else that was typed for that panel** (panel_entry.stet).
 - **A seam joins the two edges that were chosen,** at the lengths that their panels' counts and cuts come to, or that were counted on the old net. It has no pattern if a count can't be read, or a panel is gone or can't be cut. Otherwise it's refused just when one has more than twice the other's meshes, counting an odd half as one (seam_entry.stet).
 - **A seam's counts, as in "30½ onto 36", are those two lengths, in the order of its names** (seam_entry.stet).
@@ -84,7 +80,7 @@ These hold for every input. They're about the counting in site/src/rules, so wha
 - That ticking "Allow sideways cuts" changes no cut of points and bars, and which widths are named for an odd half.
 - That a suggested repeat of points and bars is short, on a few usual tapers. It may not be the shortest. A bent cut is written out for the whole edge, and may not be the gentlest bend.
 - That a seam's pattern in words gives the same joins, the wording of the cuts that a join takes in, that the sheet and the guide show the same ones, and the notes about a seam's sides and half meshes.
-- That a pair's mirror row is directly below its own and follows it, that its tallies, notes and thumbnail are shown turned, and that "Cut a mirror pair" changes no other row, no seam and no saved place.
+- That a pair's mirror row is directly below its own and follows it, that its tallies, notes and thumbnail are shown turned, that it asks for a second copy where it has to, and that "Cut a mirror pair" changes no other row, no seam and no saved place.
 - All that the page shows and does: figures, drawings, guides, which rule each button calls, the sheet, saving, keeping a place, telling a scroll from a drag or a tap, keeping a guide's buttons still, carrying over a job from an earlier version, Undo, two tabs at once, and fitting a phone.
 
 Printing to a PDF, reopening a browser that was killed, and a tap on a coasting page have only been tried by hand. Touch has only been emulated, and not tried on a real phone. A panel of hundreds of meshes takes a moment to draw, and its knots show once you zoom in.

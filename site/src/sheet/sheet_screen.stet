@@ -88,13 +88,13 @@ view MirrorCell(entry: PanelEntry, field: Str) {
     :cannot_be_cut => <ReasonCell title={@title} reason={cannot_be_cut} field={field}/>
     :has_points_and_odd_half => <ReasonCell
       title={@title}
-      reason="No mirror: with points, the top has to be whole meshes"
+      reason="Cut a second copy of {entry.title()}, and turn it over."
       field={field}
     />
   }
 }
 
-// A row with no counts has just its name and the reason.
+// A row with no counts has just its name, and the reason or what to do instead.
 view ReasonCell(title: Str, reason: Str, field: Str) {
   if field == "panel" {
     <span class="named-shape"><NoSilhouette/><strong>{title}</strong></span>
