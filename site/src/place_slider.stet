@@ -17,7 +17,8 @@ data Finger { x: F64, y: F64, from: Int, to: Int, gesture: Gesture }
 fn landed(event: TouchEvent, number: Int) -> Finger {
   touch = event.changed_touches[0]
 
-  // A browser doesn't let a touch be canceled if it lands on a page that's coasting.
+  // A browser doesn't let a touch be canceled if it lands on a page that's coasting, or if it
+  // has only landed near the slider. Neither is a tap on it.
   alone = if event.cancelable { Gesture.tap } else { Gesture.brake }
   gesture = if event.touches.size == 1 { alone } else { Gesture.scroll }
   Finger { x: touch.client_x, y: touch.client_y, from: number, to: number, gesture }

@@ -17,5 +17,7 @@
   .app :is([role="tablist"], .sheet > header button, .rack, .masthead p, .masthead > svg) { display: none }
   /* On paper a column shrinks to fit, which mustn't split a short cut. */
   .edge-cell { min-width: 8rem }
+  /* A second copy's row repeats its panel's name, which mustn't widen another column. */
+  .sheet tbody .problem { overflow-wrap: anywhere }
   .sea { print-color-adjust: exact }
 }

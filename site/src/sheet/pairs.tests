@@ -185,3 +185,13 @@ test "a mirror row's name and reason show in full" {
     }
   }
 }
+
+test "a long word in a name, which a second copy's row repeats, leaves every column on the paper" {
+  tab = open_pair("Wing")
+  tab.type("Name", "Thiruvananthapuram")
+  tab.type("Top width", "6½")
+  tab.click("Cutting sheet")
+  tab.resize(720, 1000)
+  tab.set_printing(true)
+  expect tab.bounding_boxes(css("th, tbody strong")).all(box => box.x + box.width <= 720.0)
+}
