@@ -44,12 +44,12 @@ test "a seam that was saved with Side opens as the left side, and keeps its plac
   tab.reload()
   tab.click("Seams")
   expect tab.texts(css(".tile strong, .tile small, .sewing-guide h3"))
-    == ["Wing left side to Belly left side", "14 onto 12", "Join 5 of 12"]
+    == ["Wing left side to Belly left side", "12 onto 14", "Join 5 of 12"]
 
   tab.type("First edge", "Right side")
   tab.reload()
   tab.click("Cutting sheet")
-  expect tab.texts(css(".seam-note h3")) == ["Wing right side to Belly left side, 14 onto 12"]
+  expect tab.texts(css(".seam-note h3")) == ["Wing right side to Belly left side, 12 onto 14"]
 }
 
 table Course  | screen: Str | tile: Str                    | slider: Str               | step: Str {
