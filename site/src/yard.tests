@@ -52,6 +52,25 @@ test "a seam that was saved with Side opens as the left side, and keeps its plac
   expect tab.texts(css(".seam-note h3")) == ["Wing right side to Belly left side, 12 onto 14"]
 }
 
+test "a saved place on an edge outlasts a respelling and a reload, but not a new slant" {
+  saved = `{"by_route":{"panel 1 left":{"shape":"72 by 28, 1P2B inward, 1P2B inward","number":9}}}`
+  tab = open_tab("/")
+  tab.type("Place on the left edge", "9")
+  expect tab.stored(:unsent, "places") == saved
+
+  later = open_tab("/", browser: "later")
+  later.store(:unsent, "places", saved)
+  later.reload()
+  expect later.is_visible("Left edge, cut 9 of 21")
+  later.type("Left edge cut", "1n2b")
+  later.type("Top width", "36.0")
+  expect later.is_visible("Left edge, cut 9 of 21")
+  later.reload()
+  expect later.is_visible("Left edge, cut 9 of 21")
+  later.type("Right edge slant", "Widens")
+  expect later.is_visible("Left edge, cut 1 of 21")
+}
+
 table Course  | screen: Str | tile: Str                    | slider: Str               | step: Str {
   belly_left  | "Panels"    | "Belly"                      | "Place on the left edge"  | "cut on the left"
   belly_right | "Panels"    | "Belly"                      | "Place on the right edge" | "cut on the right"

@@ -221,3 +221,14 @@ test "a taper says so if its kept edge outruns all bars, or has too many T's" {
   tab.type("Left edge cut", "101T2B")
   expect answer(tab, "9") == ["An edge can have up to 1000 sideways cuts."]
 }
+
+test "a steep taper on one edge names no depth, and is cut by T's in whole meshes" {
+  tab = open_tab("/")
+  tab.type("Taper on", "Left edge only")
+  expect answer(tab, "10")
+    == ["That taper can't be cut. Even all bars would finish at 15 meshes. Or allow sideways cuts."]
+
+  tab.click("Allow sideways cuts")
+  expect answer(tab, "10") == ["1T5B 1T6B 1T5B (1T6B)×2", "Loses 19", "1P2B", "Loses 7"]
+  expect answer(tab, "10½") == ["Sideways cuts take whole meshes. Finish at 10 or 11."]
+}

@@ -1,5 +1,5 @@
 import test_tabs { BrowserTab, css, open_tab, role }
-import ../reading { open_seam_of, open_tile }
+import ../reading { join_edges, open_seam_of, open_tile }
 
 with test_tabs
 
@@ -106,4 +106,41 @@ test "an odd half in a seam's counts changes no join, and no place that was save
   expect figures(tab) == "In 31 joins | 5 doubles | Belly top | 36 meshes | Old net | 30½ meshes"
   expect tab.is_visible("Old net has an odd half mesh. Take it up like a whole one.")
   expect tab.is_visible("Join 7 of 31")
+}
+
+test "only a seam's name and counts follow the order chosen, and the rest gives the longer first" {
+  tab = open_tab("/")
+  join_edges(tab, ("Wing", "Right side"), ("Belly", "Left side"))
+  expect tab.texts(css(".tile strong, .tile small"))[..2]
+    == ["Wing right side to Belly left side", "12 onto 14"]
+  expect figures(tab)
+    == "In 12 joins | 2 doubles | Belly left side | 14 meshes | Wing right side | 12 meshes"
+  expect tab.has_text(css(".key li:nth-child(1)"), "Belly left side")
+  expect tab.has_text(css(".key li:nth-child(2)"), "Wing right side")
+  expect tab.texts(css(".side-cuts")) == ["Belly left side: cut 1", "Wing right side: cuts 1 to 2"]
+  expect tab.attribute(css(".seam-drawing"), "aria-label") == "A seam of 14 meshes onto 12"
+
+  tab.click("Cutting sheet")
+  expect tab.texts(css(".side-note, .cut-list")).map(line => line.first_bytes(15))
+    == ["Count Belly lef", "Belly left side", "Count Wing righ", "Wing right side"]
+}
+
+test "edges that differ by an odd half join mesh for mesh, until one loses its count" {
+  tab = open_seam_of("10½", "11")
+  expect tab.texts(css(".tile small"))[0] == "10½ onto 11"
+  expect tab.is_visible("Join mesh for mesh, with no doubles.") and tab.is_visible("Join 1 of 11")
+  expect tab.texts(css(".half-note"))
+    == ["Old net has an odd half mesh. Take it up like a whole one."]
+
+  tab.type("Second edge, in meshes", "")
+  expect tab.texts(css(".tile small"))[0] == "Can't be joined yet"
+  expect tab.is_visible("The second edge needs a count, or a panel that can be cut.")
+}
+
+test "of two equal edges, the one that was chosen first is drawn above" {
+  tab = open_tab("/")
+  join_edges(tab, ("Old net", "18"), ("Throat", "Top"))
+  expect tab.has_text(css(".key li:nth-child(1)"), "Old net")
+  join_edges(tab, ("Throat", "Top"), ("Old net", "18"))
+  expect tab.has_text(css(".key li:nth-child(1)"), "Throat top")
 }

@@ -51,6 +51,30 @@ test "each join of a side seam names the cuts that it takes in" {
   expect cuts_at(tab, 12) == ["Belly left side: cuts 20 to 21", "Wing right side: cuts 23 to 24"]
 }
 
+test "choosing a panel's other side keeps the join, and names that side's cuts" {
+  tab = open_tab("/")
+  join_edges(tab, ("Wing", "Left side"), ("Old net", "12"))
+  expect cuts_at(tab, 5) == ["Wing left side: cuts 6 to 7"]
+  tab.type("First edge", "Right side")
+  expect tab.is_visible("Join 5 of 12")
+  expect tab.texts(css(".side-cuts")) == ["Wing right side: cuts 9 to 10"]
+}
+
+test "the deepest side has all of its joins, in the guide and on the sheet" {
+  set_time_limit(120s)
+  tab = open_tab("/")
+  for side in ["left", "right"] { tab.click("AP on the {side}") }
+  tab.type("Depth", "1000")
+  join_edges(tab, ("Belly", "Left side"), ("Old net", "500"))
+  expect cuts_at(tab, 500) == ["Belly left side: cuts 999 to 1000"]
+  expect tab.is_visible("Double: take up 999 and 1000 together")
+
+  tab.click("Cutting sheet")
+  expect tab.texts(css(".seam-note h3"))[0] == "Belly left side to Old net, 1000 onto 500"
+  joins = List.filled_by(500, at => "{2 * at + 1} to {2 * at + 2}")
+  expect cut_lists(tab) == ["Belly left side, cuts at each join: {joins.join(", ")}."]
+}
+
 fn counting_note(title: Str) -> Text {
   "Count {title} down from the top. A point is one mesh, and two bars are one."
     + " A cut goes with the mesh in which it starts."

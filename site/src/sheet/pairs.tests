@@ -195,3 +195,17 @@ test "a long word in a name, which a second copy's row repeats, leaves every col
   tab.set_printing(true)
   expect tab.bounding_boxes(css("th, tbody strong")).all(box => box.x + box.width <= 720.0)
 }
+
+test "a panel with no name is called the same in its row, its second copy's and its seams" {
+  tab = open_pair("Belly")
+  tab.type("Name", "")
+  tab.type("Top width", "36½")
+  tab.click("Cutting sheet")
+  expect row(tab, 1).first() == "Unnamed panel" and row(tab, 1).last() == "22½"
+  expect row(tab, 2)
+    == ["Unnamed panel, mirror", "Cut a second copy of Unnamed panel, and turn it over."]
+  expect tab.texts(css(".seam-note h3")) == [
+    "Unnamed panel bottom to Throat top, 22½ onto 18",
+    "Old net to Unnamed panel top, 45 onto 36½",
+  ]
+}

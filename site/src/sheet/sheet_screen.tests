@@ -83,3 +83,22 @@ test "the sheet prints sideways cuts as typed, and says when an opening T is mad
     "2P1B",
   ]
 }
+
+test "the sheet says when there are no panels, and when there are no seams" {
+  tab = open_tab("/")
+  for name in ["Belly", "Throat", "Wing"] { tab.click("Remove {name}") }
+  tab.click("Cutting sheet")
+  expect tab.is_visible("There are no panels.")
+  seams: List<Text> = [
+    "Removed panel to Removed panel",
+    "Can't be joined yet",
+    "Old net to Removed panel",
+    "Can't be joined yet",
+  ]
+  expect tab.texts(css(".seam-note h3, .seam-note p")) == seams
+
+  tab.click("Seams")
+  expect tab.texts(css(".tile strong, .tile small")) == seams
+  for button in ["Remove this seam", "Remove this seam", "Cutting sheet"] { tab.click(button) }
+  expect tab.is_visible("There are no seams.")
+}
