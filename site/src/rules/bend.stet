@@ -5,7 +5,7 @@ import ./halves { Count }
 import ./rate
 import ./straightness
 
-part proofs/bend
+part lemmas/bend
 
 // An edge that takes off `loss`, with some of its bars gathered where they leave the most room.
 // That's at the bottom of an edge that narrows, and at the top of one that widens.

@@ -6,7 +6,7 @@ import ./panel { Panel, Plan, ends_in_half_mesh }
 import ./panel_entry { PanelEntry }
 import ./twine { is_knot }
 
-part proofs/mirror
+part lemmas/mirror
 
 // A mirror that's `ready` is an entry like any other, so it's counted and cut in the same way.
 pub type Mirror = cannot_be_cut | has_points_and_odd_half | ready(PanelEntry)

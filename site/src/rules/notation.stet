@@ -3,8 +3,8 @@ import ./cut { Cut, Snip, has_sideways_with_bars_only, most_snips, number_of }
 import ./runs { Run, repeated, runs_of, spread }
 import ./sideways
 
-part proofs/notation_reading
-part proofs/notation_writing
+part lemmas/notation_reading
+part lemmas/notation_writing
 
 pub table NotationError | advice: Str {
   blank                 | "Type a cut, such as 1P2B."

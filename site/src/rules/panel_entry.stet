@@ -7,7 +7,7 @@ import ./panel { Faults, Panel, Plan, Side }
 import ./sideways { made_above }
 import ./taper { Recut, Taper }
 
-part proofs/panel_entry
+part lemmas/panel_entry
 
 pub data EdgeEntry { cut: Text, lean: Lean = :inward }
 

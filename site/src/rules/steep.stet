@@ -3,7 +3,7 @@ import ./cut { Cut, Snip, number_of }
 import ./halves { Count }
 import ./sideways { made_above, most_made, written_before }
 
-part proofs/steep
+part lemmas/steep
 
 // The T's that are made above each row are its share of them, rounded up. That leaves out the row
 // that the first bar reaches, since the T's that open the edge wait for it.

@@ -6,8 +6,8 @@ import ./cut { Snip }
 import ./panel { Panel, Side }
 import ./runs { Run, repeated, runs_of, spread }
 
-part proofs/one_piece
-part proofs/twine
+part lemmas/one_piece
+part lemmas/twine
 
 pub data Knot { x: Int, row: Int }
 
