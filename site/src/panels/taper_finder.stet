@@ -113,7 +113,7 @@ fn explain_reach(taper: Taper, reach: Reach) -> Text {
 
   limit = if taper.finish < reach.narrowest { reach.narrowest } else { reach.widest }
   reason = "Even all bars would finish at {halves.with_unit(limit)}."
-  if taper.recut is not :both { return reason }
+  if taper.keeps_an_edge() { return reason }
 
   "{reason} It needs a depth of at least {halves.show(taper.least_depth())}."
 }

@@ -5,7 +5,7 @@ import ./halves { Count }
 import ./notation
 import ./panel { Faults, Panel, Plan, Side }
 import ./sideways { made_above }
-import ./taper { Recut, Taper }
+import ./taper { Kept, Taper }
 
 part lemmas/panel_entry
 
@@ -119,24 +119,24 @@ pub fn PanelEntry.taper(self, finish: Str, edges: Edges, allows_sideways: Bool) 
   }
 
   claim if result is some(asked) {
-    match asked.recut {
-      :both => edges == :both
-      :left(keeping) => edges == :left and @right.reads_as(keeping)
-      :right(keeping) => edges == :right and @left.reads_as(keeping)
+    match asked.kept {
+      :neither => edges == :both
+      :left(keeping) => edges == :right and @left.reads_as(keeping)
+      :right(keeping) => edges == :left and @right.reads_as(keeping)
     }
   }
 
-  recut: Recut = match edges {
-    :both => :both
-    :left => :left(try @right.plan())
-    :right => :right(try @left.plan())
+  kept: Kept = match edges {
+    :both => :neither
+    :left => :right(try @right.plan())
+    :right => :left(try @left.plan())
   }
 
   Taper {
     top: try count_in(@top),
     depth: try count_in(@depth),
     finish: try count_in(finish),
-    recut,
+    kept,
     allows_sideways,
   }
 }

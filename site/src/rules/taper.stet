@@ -11,14 +11,14 @@ import ./straightness { is_straight }
 part promises/taper
 part lemmas/taper
 
-// The edges that get a new cut. If only one does, the other keeps the cut that it has.
-pub type Recut = both | left(keeping: EdgePlan) | right(keeping: EdgePlan)
+// The edge that keeps the cut that it has. Any other edge gets a new one.
+pub type Kept = neither | left(EdgePlan) | right(EdgePlan)
 
 pub data Taper {
   top: Count,
   depth: Count,
   finish: Count,
-  recut: Recut,
+  kept: Kept,
   allows_sideways: Bool = false,
 }
 
@@ -44,7 +44,7 @@ pub fn Taper.solve(self) -> Panel fails Refusal {
     succeeds == (@is_within_reach() or (@allows_sideways and @excess() % 2 == 0))
   }
 
-  claim if @recut is :both and not @allows_sideways {
+  claim if @kept is :neither and not @allows_sideways {
     succeeds == ((@top - @finish).abs() <= 2 * @depth)
   }
 
@@ -57,7 +57,7 @@ pub fn Taper.solve(self) -> Panel fails Refusal {
 
   // An edge is only bent if the even cut runs out, and never in a taper that has room to spare.
   claim if succeeds and @is_within_reach() and not @is_evenly_met_by(result.plan()) {
-    @recut is not :both
+    @keeps_an_edge()
       and not @keeps_sideways()
       and not @suggestion().can_be_cut()
       and @needs_one_edge_to_make_room()
@@ -77,8 +77,10 @@ pub fn Taper.solve(self) -> Panel fails Refusal {
   }
 }
 
+pub fn Taper.keeps_an_edge(self) -> Bool { @kept is not :neither }
+
 pub fn Taper.keeps_sideways(self) -> Bool {
-  @recut is :left(kept) | :right(kept) and kept.cut.has_sideways()
+  @kept is :left(keeping) | :right(keeping) and keeping.cut.has_sideways()
 }
 
 // The even cut for this taper, which may run into an edge that's kept.
@@ -89,8 +91,8 @@ pub fn Taper.suggestion(self) -> Plan fails Refusal {
     if @is_within_reach() { @is_evenly_met_by(result) } else { @is_steeply_met_by(result) }
   }
 
-  if @recut is :left(kept) | :right(kept)
-      and sideways.running_totals(kept.cut, @depth)[@depth] > most_made {
+  if @kept is :left(keeping) | :right(keeping)
+      and sideways.running_totals(keeping.cut, @depth)[@depth] > most_made {
     fail Refusal.too_many_sideways
   }
 
@@ -107,15 +109,15 @@ pub fn Taper.reach(self) -> Reach {
   claim @has_reach(result)
 
   uncut = @top - @kept_loss()
-  most_bars = if @recut is :both { 2 * @depth } else { @depth }
+  most_bars = if @kept is :neither { 2 * @depth } else { @depth }
   Reach { narrowest: uncut - most_bars, widest: uncut + most_bars }
 }
 
 fn Taper.kept_loss(self) -> Int {
-  match @recut {
-    :both => 0
-    :left(keeping) => Edge(keeping, @depth, ends_in_half_mesh(@top)).loss()
-    :right(keeping) => Edge(keeping, @depth, false).loss()
+  match @kept {
+    :neither => 0
+    :left(keeping) => Edge(keeping, @depth, false).loss()
+    :right(keeping) => Edge(keeping, @depth, ends_in_half_mesh(@top)).loss()
   }
 }
 
@@ -124,10 +126,10 @@ fn Taper.with_points_and_bars(self) -> Plan {
   claim @is_evenly_met_by(result)
 
   loss = @top - @finish - @kept_loss()
-  (left, right) = match @recut {
-    :both => (@left_losing(loss / 2), @right_losing(loss - loss / 2))
-    :left(keeping) => (@left_losing(loss), keeping)
-    :right(keeping) => (keeping, @right_losing(loss))
+  (left, right) = match @kept {
+    :neither => (@left_losing(loss / 2), @right_losing(loss - loss / 2))
+    :left(keeping) => (keeping, @right_losing(loss))
+    :right(keeping) => (@left_losing(loss), keeping)
   }
 
   Plan { top: @top, depth: @depth, left, right }
@@ -159,10 +161,10 @@ fn Taper.with_sideways(self, total: Size) -> Plan {
   claim @is_steeply_met_by(result)
 
   lean = if @finish < @reach().narrowest { Lean.inward } else { Lean.outward }
-  (left, right) = match @recut {
-    :both => (@steep_edge(total - total / 2, lean), @steep_edge(total / 2, lean))
-    :left(keeping) => (@steep_edge(total, lean), keeping)
-    :right(keeping) => (keeping, @steep_edge(total, lean))
+  (left, right) = match @kept {
+    :neither => (@steep_edge(total - total / 2, lean), @steep_edge(total / 2, lean))
+    :left(keeping) => (keeping, @steep_edge(total, lean))
+    :right(keeping) => (@steep_edge(total, lean), keeping)
   }
 
   Plan { top: @top, depth: @depth, left, right }
@@ -180,7 +182,7 @@ fn Taper.steep_edge(self, total: Size, lean: Lean) -> EdgePlan {
 
 // Gathers as few of the new edge's bars as will keep it clear of the other edge.
 fn Taper.bend_to_fit(self) -> Panel {
-  proved require @is_within_reach(), @recut is not :both, not @keeps_sideways()
+  proved require @is_within_reach(), @keeps_an_edge(), not @keeps_sideways()
   claim @is_met_by(result) and not @adds_sideways_in(result.plan())
 
   bars = (@top - @finish - @kept_loss()).abs()
@@ -196,7 +198,7 @@ fn Taper.bend_to_fit(self) -> Panel {
 }
 
 fn Taper.bent(self, gathered: Size) -> Plan {
-  proved require @is_within_reach(), @recut is not :both, gathered <= @new_loss().abs()
+  proved require @is_within_reach(), @keeps_an_edge(), gathered <= @new_loss().abs()
   proved require not @keeps_sideways()
   claim not @adds_sideways_in(result)
   claim @keeps_its_edge_in(result) and result.top == @top and result.depth == @depth
@@ -208,10 +210,10 @@ fn Taper.bent(self, gathered: Size) -> Plan {
   }
 
   loss = @top - @finish - @kept_loss()
-  (left, right) = match @recut {
-    :both => panic("two new edges never meet")
-    :left(keeping) => (bend.edge_losing(loss, gathered, @depth, false), keeping)
-    :right(keeping) => (keeping, bend.edge_losing(loss, gathered, @depth, ends_in_half_mesh(@top)))
+  (left, right) = match @kept {
+    :neither => panic("two new edges never meet")
+    :left(keeping) => (keeping, bend.edge_losing(loss, gathered, @depth, ends_in_half_mesh(@top)))
+    :right(keeping) => (bend.edge_losing(loss, gathered, @depth, false), keeping)
   }
 
   Plan { top: @top, depth: @depth, left, right }

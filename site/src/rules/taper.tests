@@ -1,8 +1,8 @@
 import ./notation
 import ./samples { SmallCount, short_edges, short_steep_edges }
 
-fn taper_of(top: Str, depth: Str, finish: Str, recut: Recut = :both) -> Taper {
-  Taper { top: halves.parse(top), depth: halves.parse(depth), finish: halves.parse(finish), recut }
+fn taper_of(top: Str, depth: Str, finish: Str, kept: Kept = :neither) -> Taper {
+  Taper { top: halves.parse(top), depth: halves.parse(depth), finish: halves.parse(finish), kept }
 }
 
 fn cuts_for(taper: Taper) -> Text {
@@ -22,8 +22,8 @@ expect cuts_for(taper_of("100", "60", "100")) == "AP inward, AP inward"
 expect cuts_for(taper_of("30", "10", "10")) == "AB inward, AB inward"
 
 test "one edge makes up for what the other already does" {
-  expect cuts_for(taper_of("100", "60", "20", :left(all_bars_in))) == "1P1B inward, AB inward"
-  expect cuts_for(taper_of("100", "60", "70", :right(all_bars_in))) == "AB inward, 1P2B outward"
+  expect cuts_for(taper_of("100", "60", "20", :right(all_bars_in))) == "1P1B inward, AB inward"
+  expect cuts_for(taper_of("100", "60", "70", :left(all_bars_in))) == "AB inward, 1P2B outward"
 }
 
 test "half a mesh more than all bars can do is refused" {
@@ -32,28 +32,28 @@ test "half a mesh more than all bars can do is refused" {
 }
 
 test "one edge can only do half as much" {
-  taper = taper_of("30", "10", "30½", :left(all_bars_in))
+  taper = taper_of("30", "10", "30½", :right(all_bars_in))
   expect taper.solve() fails Refusal.too_steep(Reach { narrowest: 20, widest: 60 })
 }
 
 test "a new edge bends to keep clear of the one that's kept" {
   notched = EdgePlan { cut: notation.parse("8B8P"), lean: :inward }
   bent = "2B1P (1B1P)×5 1B2P outward"
-  expect cuts_for(taper_of("3", "12", "3", :right(notched))) == "8B8P inward, {bent}"
-  expect cuts_for(taper_of("3", "12", "3", :left(notched))) == "{bent}, 8B8P inward"
+  expect cuts_for(taper_of("3", "12", "3", :left(notched))) == "8B8P inward, {bent}"
+  expect cuts_for(taper_of("3", "12", "3", :right(notched))) == "{bent}, 8B8P inward"
 
   // With half a mesh more, the narrowest row is exactly one mesh wide.
-  expect cuts_for(taper_of("3½", "12", "3½", :right(notched))) == "8B8P inward, 1P1B outward"
+  expect cuts_for(taper_of("3½", "12", "3½", :left(notched))) == "8B8P inward, 1P1B outward"
 }
 
 test "every narrow taper that bars can reach is cut, whatever short cut is kept" {
   (top, depth) = (each(2, 3, 4), each(2..=9))
-  for kept in short_edges(4) {
-    for recut in [Recut.left(kept), Recut.right(kept)] {
+  for kept_plan in short_edges(4) {
+    for kept in [Kept.left(kept_plan), Kept.right(kept_plan)] {
       for finish in 2..=5 {
-        uncut = top - Edge(kept, depth, recut is :left(_) and top == 3).loss()
+        uncut = top - Edge(kept_plan, depth, kept is :right(_) and top == 3).loss()
         expected = if (uncut - finish).abs() <= depth { some(finish) } else { none }
-        expect finish_of(Taper { top, depth, finish, recut }) == expected
+        expect finish_of(Taper { top, depth, finish, kept }) == expected
       }
     }
   }
@@ -61,8 +61,8 @@ test "every narrow taper that bars can reach is cut, whatever short cut is kept"
 
 test "so is the deepest, with the sharpest bend" {
   (cut, lean) = each(("1000B500P", edge.Lean.inward), ("500P1000B", edge.Lean.outward))
-  kept = EdgePlan { cut: notation.parse(cut), lean }
-  expect finish_of(taper_of(each("1", "1½"), "1000", "1", :right(kept))) == one_mesh
+  kept_plan = EdgePlan { cut: notation.parse(cut), lean }
+  expect finish_of(taper_of(each("1", "1½"), "1000", "1", :left(kept_plan))) == one_mesh
 }
 
 test "a taper on both edges is shared as equally as it can be" (
@@ -70,7 +70,7 @@ test "a taper on both edges is shared as equally as it can be" (
   depth: SmallCount,
   finish: SmallCount,
 ) {
-  panel = Taper { top, depth, finish, recut: :both }.solve() catch _ { return }
+  panel = Taper { top, depth, finish, kept: :neither }.solve() catch _ { return }
   expect (panel.left.loss() - panel.right.loss()).abs() <= 1
 }
 
@@ -81,7 +81,7 @@ fn kept_edge(cut: Str, lean: Lean) -> EdgePlan { EdgePlan { cut: notation.parse(
 test "a steep taper gets all bars and T's for the rest, and any other gets the cuts that it did" {
   (top, depth) = (each(2, 3, 40, 41), each(2..=7))
   for finish in 2..=80 {
-    plain = Taper { top, depth, finish, recut: :both }
+    plain = Taper { top, depth, finish, kept: :neither }
     rest = (top - finish).abs() - 2 * depth
     if rest <= 0 {
       expect allowing_sideways(plain).solve() == plain.solve()
@@ -98,10 +98,10 @@ test "a steep taper gets all bars and T's for the rest, and any other gets the c
 
 test "beside an edge with T's, a taper gets its even cut, unless that would run into it" {
   (top, depth) = (each(2, 5, 12), each(2..=6))
-  for kept in short_steep_edges(3) {
-    for recut in [Recut.left(kept), Recut.right(kept)] {
+  for kept_plan in short_steep_edges(3) {
+    for kept in [Kept.left(kept_plan), Kept.right(kept_plan)] {
       for finish in 2..=14 {
-        taper = Taper { top, depth, finish, recut, allows_sideways: true }
+        taper = Taper { top, depth, finish, kept, allows_sideways: true }
         even = taper.suggestion() catch :odd_half { continue }
         if samples.panel_of(even) is some(panel) {
           expect taper.solve() == panel and panel.finish() == finish
@@ -114,7 +114,7 @@ test "beside an edge with T's, a taper gets its even cut, unless that would run 
 }
 
 test "no taper has over 1000 T's on an edge, whether that's new or kept" {
-  widening = Recut.left(kept_edge("1T1B", :outward))
+  widening = Kept.right(kept_edge("1T1B", :outward))
   expect finish_of(allowing_sideways(taper_of("3", "500", "3", widening))) == 6
   expect allowing_sideways(taper_of("4", "500", "3", widening))
     .solve() fails Refusal.too_many_sideways

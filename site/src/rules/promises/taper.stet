@@ -25,10 +25,10 @@ pub spec fn Taper.is_met_by(self, panel: Panel) -> Bool {
 }
 
 pub spec fn Taper.keeps_its_edge_in(self, plan: Plan) -> Bool {
-  match @recut {
-    :both => true
-    :left(keeping) => plan.right == keeping
-    :right(keeping) => plan.left == keeping
+  match @kept {
+    :neither => true
+    :left(keeping) => plan.left == keeping
+    :right(keeping) => plan.right == keeping
   }
 }
 
@@ -39,10 +39,10 @@ pub spec fn Taper.is_evenly_met_by(self, plan: Plan) -> Bool {
   is_right_straight = is_straight(plan.right.cut, @depth, @top % 2 == 1)
   left_loss = plan.left.loss_above(@depth, false)
   right_loss = plan.right.loss_above(@depth, @top % 2 == 1)
-  has_its_edges = match @recut {
-    :both => is_left_straight and is_right_straight and (left_loss - right_loss).abs() <= 1
-    :left(keeping) => is_left_straight and plan.right == keeping
-    :right(keeping) => is_right_straight and plan.left == keeping
+  has_its_edges = match @kept {
+    :neither => is_left_straight and is_right_straight and (left_loss - right_loss).abs() <= 1
+    :left(keeping) => is_right_straight and plan.left == keeping
+    :right(keeping) => is_left_straight and plan.right == keeping
   }
 
   has_its_edges
@@ -57,11 +57,11 @@ pub spec fn Taper.is_evenly_met_by(self, plan: Plan) -> Bool {
 pub spec fn Taper.is_steeply_met_by(self, plan: Plan) -> Bool {
   on_left = made_above(plan.left.cut, @depth)
   on_right = made_above(plan.right.cut, @depth)
-  has_its_edges = match @recut {
-    :both =>
+  has_its_edges = match @kept {
+    :neither =>
       @is_steep_edge(plan.left) and @is_steep_edge(plan.right) and 0 <= on_left - on_right <= 1
-    :left(keeping) => @is_steep_edge(plan.left) and plan.right == keeping
-    :right(keeping) => @is_steep_edge(plan.right) and plan.left == keeping
+    :left(keeping) => @is_steep_edge(plan.right) and plan.left == keeping
+    :right(keeping) => @is_steep_edge(plan.left) and plan.right == keeping
   }
 
   has_its_edges
@@ -77,22 +77,22 @@ pub spec fn Taper.is_steep_edge(self, plan: EdgePlan) -> Bool {
 }
 
 pub spec fn Taper.adds_sideways_in(self, plan: Plan) -> Bool {
-  (@recut is not :right(_) and plan.left.cut.has_sideways())
-    or (@recut is not :left(_) and plan.right.cut.has_sideways())
+  (@kept is not :left(_) and plan.left.cut.has_sideways())
+    or (@kept is not :right(_) and plan.right.cut.has_sideways())
 }
 
 // What the edge that's kept has taken off the width by this row.
 pub spec fn Taper.kept_loss_above(self, row: Int) -> Int {
-  match @recut {
-    :both => 0
-    :left(keeping) => keeping.loss_above(row, @top % 2 == 1)
-    :right(keeping) => keeping.loss_above(row, false)
+  match @kept {
+    :neither => 0
+    :left(keeping) => keeping.loss_above(row, false)
+    :right(keeping) => keeping.loss_above(row, @top % 2 == 1)
   }
 }
 
 // How many T's the edge that's kept makes.
 pub spec fn Taper.kept_sideways(self) -> Int {
-  if @recut is :left(kept) | :right(kept) { made_above(kept.cut, @depth) } else { 0 }
+  if @kept is :left(keeping) | :right(keeping) { made_above(keeping.cut, @depth) } else { 0 }
 }
 
 // What's left for the new cuts to take off.
@@ -100,7 +100,7 @@ pub spec fn Taper.new_loss(self) -> Int { @top - @finish - @kept_loss_above(@dep
 
 // The half meshes that the new edges take off or add, if they're all bars.
 pub spec fn Taper.most_bars(self) -> Int {
-  if @recut is :both { 2 * @depth } else { @depth }
+  if @kept is :neither { 2 * @depth } else { @depth }
 }
 
 // The half meshes by which the wanted width is beyond what all bars can do.
