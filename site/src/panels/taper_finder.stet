@@ -1,14 +1,14 @@
 // Suggests the cuts for a wanted finishing width.
 import ../rules/halves { Count, one_mesh }
-import ../rules/panel { Panel, Side }
+import ../rules/panel { Side }
 import ../rules/panel_entry { EdgeEntry, Edges, PanelEntry, use_cuts_of }
 import ../rules/sideways
-import ../rules/taper { Reach, Refusal, Taper }
+import ../rules/taper { Reach, Refusal, Suggestion, Taper }
 import ../typed_fields { Field, count_problem }
 import ../wording
 import ../yard
 
-type Answer = waiting(Text) | refused(Text) | found(panel: Panel, is_bent: Bool)
+type Answer = waiting(Text) | refused(Text) | found(Suggestion)
 
 pub view TaperFinder(entry: PanelEntry) {
   var wanted = ""
@@ -39,18 +39,14 @@ pub view TaperFinder(entry: PanelEntry) {
       match @answer {
         :waiting(hint) => <p class="muted">{hint}</p>
         :refused(reason) => <p class="refusal">{reason}</p>
-        :found(panel, is_bent) => <Suggestion
-          entry={entry}
-          edges={@edges}
-          panel={panel}
-          is_bent={is_bent}
-        />
+        :found(suggestion) => <SuggestedCuts entry={entry} edges={@edges} suggestion={suggestion}/>
       }
     </div>
   </section>
 }
 
-view Suggestion(entry: PanelEntry, edges: Edges, panel: Panel, is_bent: Bool) {
+view SuggestedCuts(entry: PanelEntry, edges: Edges, suggestion: Suggestion) {
+  panel = suggestion.panel
   (left, right) = (EdgeEntry.of(panel.left.plan), EdgeEntry.of(panel.right.plan))
   is_in_use = entry.left.is_cut_like(left) and entry.right.is_cut_like(right)
 
@@ -64,7 +60,7 @@ view Suggestion(entry: PanelEntry, edges: Edges, panel: Panel, is_bent: Bool) {
         <small>{wording.loss(edge.loss())}</small>
       </p>
     }
-    if is_bent {
+    if suggestion.is_bent {
       <div class="muted">
         "This cut is shaped to keep clear of the other edge. Check its drawing."
       </div>
@@ -87,11 +83,8 @@ fn answer_for(entry: PanelEntry, wanted: Str, edges: Edges, allows_sideways: Boo
   taper = entry.taper(wanted, edges, allows_sideways)
     else return :waiting("Mend the fields that are marked first.")
 
-  (panel, even) = (taper.solve(), taper.suggestion()) catch refusal {
-    return :refused(explain(taper, refusal))
-  }
-
-  :found(panel, panel.plan() != even)
+  suggestion = taper.solve() catch refusal { return :refused(explain(taper, refusal)) }
+  :found(suggestion)
 }
 
 fn explain(taper: Taper, refusal: Refusal) -> Text {

@@ -194,7 +194,7 @@ pub proof fn used_cuts_finish_as_wanted(
 ) {
   require entry.taper(wanted, edges, allows_sideways) is some(taper)
     and taper.solve() returns solved
-    and solved == suggested
+    and solved.panel == suggested
 
   spec after = changed(entry, use_cuts_of(suggested, edges))
   claim after.outcome() is :ready(made) and reads_as(wanted, made.finish())

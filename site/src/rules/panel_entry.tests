@@ -42,7 +42,7 @@ fn finish_after_taper(
 ) -> Int? {
   asked =
     entry.taper(halves.show(wanted), edges, allows_sideways) else panic("a field can't be read")
-  suggested = asked.solve() catch _ { return none }
+  suggested = asked.solve().panel catch _ { return none }
   finish =
     finish_of(changed(entry, use_cuts_of(suggested, edges))) else panic("the cuts made no panel")
   finish

@@ -27,11 +27,19 @@ pub data Reach { narrowest: Int, widest: Int }
 
 pub type Refusal = too_steep(Reach) | odd_half | too_many_sideways | runs_into_kept_edge
 
-pub fn Taper.solve(self) -> Panel fails Refusal {
-  claim if succeeds { @is_met_by(result) }
+// What the page suggests. That's the even plan, unless its new edge had to be bent to keep clear
+// of the kept one.
+pub data Suggestion { panel: Panel, is_bent: Bool }
+
+pub fn Taper.solve(self) -> Suggestion fails Refusal {
+  claim if succeeds { @is_met_by(result.panel) }
+  claim if succeeds {
+    @even_plan() returns even and result.is_bent == (result.panel.plan() != even)
+  }
+
   claim if fails refusal {
     if refusal == :runs_into_kept_edge {
-      @keeps_sideways() and @suggestion() returns even and not even.has_room()
+      @keeps_sideways() and @even_plan() returns even and not even.has_room()
     } else {
       @has_no_even_cut_for(refusal)
     }
@@ -49,23 +57,23 @@ pub fn Taper.solve(self) -> Panel fails Refusal {
   }
 
   // A new edge has no T unless that's allowed, and points and bars can't do the job.
-  claim if succeeds and @adds_sideways_in(result.plan()) {
+  claim if succeeds and @adds_sideways_in(result.panel.plan()) {
     @allows_sideways and not @is_within_reach()
   }
 
-  claim if succeeds and not @is_within_reach() { @is_steeply_met_by(result.plan()) }
+  claim if succeeds and not @is_within_reach() { @is_steeply_met_by(result.panel.plan()) }
 
   // An edge is only bent if the even cut runs out, and never in a taper that has room to spare.
-  claim if succeeds and @is_within_reach() and not @is_evenly_met_by(result.plan()) {
+  claim if succeeds and @is_within_reach() and not @is_evenly_met_by(result.panel.plan()) {
     @keeps_an_edge()
       and not @keeps_sideways()
-      and not @suggestion().can_be_cut()
+      and not @even_plan().can_be_cut()
       and @needs_one_edge_to_make_room()
       and any row in 0..=@depth { @is_tight_at(row) }
   }
 
-  plan = @suggestion()
-  Panel(plan) catch faults {
+  plan = @even_plan()
+  panel = Panel(plan) catch faults {
     // So the plan's only fault is that its edges meet.
     prove if not @is_within_reach() { plan.most_sideways() <= most_made }
 
@@ -73,8 +81,10 @@ pub fn Taper.solve(self) -> Panel fails Refusal {
     prove if not @is_within_reach() { plan.can_be_cut() } by { a_steep_taper_has_room(self, plan) }
     spec row = faults.edges_meet_at else 0
     proof only_a_tight_taper_runs_out(self, plan, row)
-    @bend_to_fit()
+    return Suggestion { panel: @bend_to_fit(), is_bent: true }
   }
+
+  Suggestion { panel, is_bent: false }
 }
 
 pub fn Taper.keeps_an_edge(self) -> Bool { @kept is not :neither }
@@ -83,8 +93,8 @@ pub fn Taper.keeps_sideways(self) -> Bool {
   @kept is :left(keeping) | :right(keeping) and keeping.cut.has_sideways()
 }
 
-// The even cut for this taper, which may run into an edge that's kept.
-pub fn Taper.suggestion(self) -> Plan fails Refusal {
+// The plan whose new edges are cut evenly. One of those may run into an edge that's kept.
+fn Taper.even_plan(self) -> Plan fails Refusal {
   claim succeeds == @has_an_even_cut()
   claim if fails refusal { @has_no_even_cut_for(refusal) }
   claim if succeeds {

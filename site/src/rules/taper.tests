@@ -6,12 +6,12 @@ fn taper_of(top: Str, depth: Str, finish: Str, kept: Kept = :neither) -> Taper {
 }
 
 fn cuts_for(taper: Taper) -> Text {
-  plan = taper.solve().plan()
+  plan = taper.solve().panel.plan()
   [plan.left, plan.right].map(edge => "{notation.show(edge.cut)} {edge.lean.name}").join(", ")
 }
 
 fn finish_of(taper: Taper) -> Int? {
-  taper.solve().finish() catch _ { return none }
+  taper.solve().panel.finish() catch _ { return none }
 }
 
 const all_bars_in = EdgePlan { cut: notation.parse("AB"), lean: :inward }
@@ -41,9 +41,11 @@ test "a new edge bends to keep clear of the one that's kept" {
   bent = "2B1P (1B1P)×5 1B2P outward"
   expect cuts_for(taper_of("3", "12", "3", :left(notched))) == "8B8P inward, {bent}"
   expect cuts_for(taper_of("3", "12", "3", :right(notched))) == "{bent}, 8B8P inward"
+  expect taper_of("3", "12", "3", :left(notched)).solve().is_bent
 
   // With half a mesh more, the narrowest row is exactly one mesh wide.
   expect cuts_for(taper_of("3½", "12", "3½", :left(notched))) == "8B8P inward, 1P1B outward"
+  expect not taper_of("3½", "12", "3½", :left(notched)).solve().is_bent
 }
 
 test "every narrow taper that bars can reach is cut, whatever short cut is kept" {
@@ -70,7 +72,7 @@ test "a taper on both edges is shared as equally as it can be" (
   depth: SmallCount,
   finish: SmallCount,
 ) {
-  panel = Taper { top, depth, finish, kept: :neither }.solve() catch _ { return }
+  panel = Taper { top, depth, finish, kept: :neither }.solve().panel catch _ { return }
   expect (panel.left.loss() - panel.right.loss()).abs() <= 1
 }
 
@@ -88,7 +90,7 @@ test "a steep taper gets all bars and T's for the rest, and any other gets the c
     } else if rest % 2 == 1 {
       expect allowing_sideways(plain).solve() fails Refusal.odd_half
     } else {
-      panel = allowing_sideways(plain).solve()
+      panel = allowing_sideways(plain).solve().panel
       expect panel.finish() == finish
       expect (panel.left.sideways_made(), panel.right.sideways_made()) == ((rest + 2) / 4, rest / 4)
       expect plain.solve() fails Refusal.too_steep(_)
@@ -102,9 +104,9 @@ test "beside an edge with T's, a taper gets its even cut, unless that would run 
     for kept in [Kept.left(kept_plan), Kept.right(kept_plan)] {
       for finish in 2..=14 {
         taper = Taper { top, depth, finish, kept, allows_sideways: true }
-        even = taper.suggestion() catch :odd_half { continue }
+        even = taper.even_plan() catch :odd_half { continue }
         if samples.panel_of(even) is some(panel) {
-          expect taper.solve() == panel and panel.finish() == finish
+          expect taper.solve() == Suggestion { panel, is_bent: false } and panel.finish() == finish
         } else {
           expect taper.solve() fails Refusal.runs_into_kept_edge
         }
