@@ -1,4 +1,4 @@
-import ../rules/seam_entry { Joining, Rank }
+import ../rules/joining { Joining, Rank }
 import ../rules/seam_pattern { Pattern }
 import ../rules/side_cuts { has_sideways, opens_with_half_point }
 

@@ -1,5 +1,7 @@
 import icons { Icon }
-import ../rules/seam_entry { SeamEntry, SeamOutcome }
+import ../rules/joining { SeamOutcome, outcome_of }
+import ../rules/seam_entry { SeamEntry }
+import ../rules/seam_words
 import ../yard
 import ./seam_form { SeamForm }
 import ./seam_preview { SeamPreview }
@@ -28,8 +30,8 @@ view SeamTile(entry: SeamEntry) {
     on.click={yard.show_seam(entry.id)}
   >
     <span>
-      <strong>{entry.title(yard.panels)}</strong>
-      <small>{summary(entry.outcome(yard.panels))}</small>
+      <strong>{seam_words.title(entry, yard.panels)}</strong>
+      <small>{summary(outcome_of(entry, yard.panels))}</small>
     </span>
   </button>
 }

@@ -1,8 +1,8 @@
 // A seam's drawing, with the sewer's place kept on it.
 import ../drawing/seam_drawing { SeamDrawing }
+import ../rules/joining { Joining, Rank }
 import ../rules/places { Route }
 import ../rules/seam { Join }
-import ../rules/seam_entry { Joining, Rank }
 import ../steady_words { SteadyWords }
 import ../stepper { Stepper }
 import ../yard

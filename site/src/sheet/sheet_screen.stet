@@ -4,9 +4,11 @@ import icons { Icon }
 import extra/data_table
 import ../rules/edge { Edge }
 import ../rules/halves
+import ../rules/joining { outcome_of }
 import ../rules/mirror
 import ../rules/panel_entry { EdgeEntry, PanelEntry }
 import ../rules/seam_entry { SeamEntry }
+import ../rules/seam_words
 import ../drawing/silhouette { NoSilhouette, Silhouette }
 import ../seams/joining_pattern { JoiningPattern }
 import ../wording
@@ -122,11 +124,11 @@ fn opening_note(edge: Edge) -> Text? {
 }
 
 view SeamNote(entry: SeamEntry) {
-  live outcome = entry.outcome(yard.panels)
+  live outcome = outcome_of(entry, yard.panels)
 
   <section class="seam-note">
     <h3>
-      {entry.title(yard.panels)}
+      {seam_words.title(entry, yard.panels)}
       if @outcome is :ready(joining) { ", {joining.counts()}" }
     </h3>
     if @outcome is :ready(joining) {
