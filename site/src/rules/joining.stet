@@ -10,54 +10,16 @@ import ./twine { KnifeCut, go_down }
 
 part promises/joining
 
-// `first` says which of the two edges was chosen first, and so is named first.
-pub data Joining { seam: Seam, longer: Measured, shorter: Measured, first: Rank }
-
-pub type Rank = longer | shorter
-
-fn Rank.other(self) -> Rank {
-  if self == :longer { :shorter } else { :longer }
-}
-
-pub fn Joining.edge(self, rank: Rank) -> read Measured {
-  if rank == :longer { @longer } else { @shorter }
-}
-
-pub fn Joining.counts(self) -> Text {
-  seam_words.counts(@edge(@first).length, @edge(@first.other()).length)
-}
-
-// The meshes that a join takes from one of its two edges.
-fn Joining.meshes_at(self, rank: Rank, number: Int) -> Join {
-  if rank == :longer { @seam.joins[number - 1] } else { Join { first: number, last: number } }
-}
-
-// The cuts that a join takes in from one of its two edges, if that's a side.
-pub fn Joining.cuts_at(self, rank: Rank, number: Int) -> CutSpan? {
-  require 1 <= number <= @seam.shorter
-  claim (result is none) == (@edge(rank).cuts is none)
-
-  cuts_in(try @edge(rank).cuts, @meshes_at(rank, number))
-}
-
-// What every join takes in from one edge, in order, if that's a side.
-pub fn Joining.cuts_by_join(self, rank: Rank) -> List<CutSpan>? {
-  claim (result is none) == (@edge(rank).cuts is none)
-  claim if result is some(spans) {
-    spans.size == @seam.shorter and every at, span in spans { @cuts_at(rank, at + 1) == some(span) }
-  }
-
-  if @edge(rank).cuts is none { return none }
-  List.filled_by(@seam.shorter, at => @cuts_at(rank, at + 1) else panic("a side has cuts"))
-}
-
 pub type SeamOutcome = uncounted(Which) | too_unequal(TooUnequal) | ready(Joining)
 
 pub fn outcome_of(entry: SeamEntry, panels: [PanelEntry]) -> SeamOutcome {
   // The seam that's shown is the one for the two edges that it's shown with.
   claim if result is :ready(joining) {
-    joining.seam.longer == meshes_to_join(joining.longer.length)
-      and joining.seam.shorter == meshes_to_join(joining.shorter.length)
+    longer = joining.edge(joining.longer()).length
+    shorter = joining.edge(joining.shorter()).length
+    longer >= shorter
+      and joining.seam.longer == meshes_to_join(longer)
+      and joining.seam.shorter == meshes_to_join(shorter)
   }
 
   spec first_length = counted_length(entry.first, panels)
@@ -67,16 +29,14 @@ pub fn outcome_of(entry: SeamEntry, panels: [PanelEntry]) -> SeamOutcome {
 
   // A side's cuts go all the way down it.
   claim if result is :ready(joining) {
-    every rank: Rank {
-      if joining.edge(rank).cuts is some(cuts) { go_down(cuts, joining.edge(rank).length) }
+    every which: Which {
+      if joining.edge(which).cuts is some(cuts) { go_down(cuts, joining.edge(which).length) }
     }
   }
 
   // Those are the two edges that were chosen, each under its own name.
   claim if result is :ready(joining) {
-    joining.longer.length >= joining.shorter.length
-      and joining.edge(joining.first).is_of(entry.first, panels)
-      and joining.edge(joining.first.other()).is_of(entry.second, panels)
+    joining.first.is_of(entry.first, panels) and joining.second.is_of(entry.second, panels)
   }
 
   // It's refused just when one has more than twice the other's meshes, with an odd half as one.
@@ -92,11 +52,47 @@ pub fn outcome_of(entry: SeamEntry, panels: [PanelEntry]) -> SeamOutcome {
 
   first = measure(entry.first, panels) else return :uncounted(:first)
   second = measure(entry.second, panels) else return :uncounted(:second)
-  first_rank = if first.length >= second.length { Rank.longer } else { Rank.shorter }
-  (longer, shorter) = if first_rank == :longer { (first, second) } else { (second, first) }
-  seam = Seam(meshes_to_join(longer.length), meshes_to_join(shorter.length)) catch unequal {
+  seam = Seam(meshes_to_join(first.length), meshes_to_join(second.length)) catch unequal {
     return :too_unequal(unequal)
   }
 
-  :ready(Joining { seam, longer, shorter, first: first_rank })
+  :ready(Joining { seam, first, second })
+}
+
+// The edges are in the order in which they were chosen, as they are in a SeamEntry.
+pub data Joining { seam: Seam, first: Measured, second: Measured }
+
+pub fn Joining.edge(self, which: Which) -> read Measured {
+  if which == :first { @first } else { @second }
+}
+
+// The edge that has the doubles, and is drawn above. If the two are equal, that's the first.
+pub fn Joining.longer(self) -> Which {
+  if @first.length >= @second.length { :first } else { :second }
+}
+
+pub fn Joining.shorter(self) -> Which {
+  if @longer() == :first { :second } else { :first }
+}
+
+// The order in which a seam's figures, lines and notes give its edges.
+pub fn Joining.longer_then_shorter(self) -> List<Which> { [@longer(), @shorter()] }
+
+pub fn Joining.counts(self) -> Text { seam_words.counts(@first.length, @second.length) }
+
+// The cuts that each join takes in from one edge, in order, if that's a side.
+pub fn Joining.cuts_by_join(self, which: Which) -> List<CutSpan>? {
+  claim (result is none) == (@edge(which).cuts is none)
+  claim if result is some(spans) and @edge(which).cuts is some(cuts) {
+    spans.size == @seam.shorter
+      and every at, span in spans { span == cuts_in(cuts, @meshes_at(which, at + 1)) }
+  }
+
+  cuts = try @edge(which).cuts
+  List.filled_by(@seam.shorter, at => cuts_in(cuts, @meshes_at(which, at + 1)))
+}
+
+// The meshes that a join takes from one of its two edges.
+fn Joining.meshes_at(self, which: Which, number: Int) -> Join {
+  if which == @longer() { @seam.joins[number - 1] } else { Join { first: number, last: number } }
 }

@@ -4,7 +4,8 @@ import ./seam_entry { SeamEdge }
 test "the longer edge is found, whichever was entered first" {
   entry = SeamEntry { id: 1, first: belly(:top), second: SeamEdge { counted: "33½" } }
   :ready(joining) = outcome_of(entry, panels_of_depth("8")) else panic("the seam was refused")
-  expect (joining.longer.title, joining.shorter.title) == ("Old net", "Belly top")
+  expect joining.longer_then_shorter().map(which => joining.edge(which).title)
+    == ["Old net", "Belly top"]
   expect (joining.seam.longer, joining.seam.shorter) == (34, 30)
 }
 
@@ -20,7 +21,7 @@ test "an odd half counts as a whole mesh when a seam is refused" {
     outcome = outcome_of(SeamEntry { id: 1, first: hand, second: top }, panels_of_depth("8"))
     swapped = outcome_of(SeamEntry { id: 1, first: top, second: hand }, panels_of_depth("8"))
     expect swapped == match outcome {
-      :ready(joining) => :ready(Joining { ..joining, first: joining.first.other() })
+      :ready(joining) => :ready(Joining { ..joining, first: joining.second, second: joining.first })
       else => outcome
     }
 

@@ -1,4 +1,4 @@
-import ../rules/joining { Joining, Rank }
+import ../rules/joining { Joining }
 import ../rules/seam_pattern { Pattern }
 import ../rules/side_cuts { has_sideways, opens_with_half_point }
 
@@ -26,10 +26,11 @@ pub view JoiningPattern(joining: Joining, lists_cuts: Bool = false) {
         }
       </ol>
       pairs = seam.joins.filter(join => join.is_double()).map(join => "{join.first}+{join.last}")
-      <p class="doubled">"{joining.longer.title}: take up together meshes {pairs.join(", ")}."</p>
+      longer = joining.edge(joining.longer())
+      <p class="doubled">"{longer.title}: take up together meshes {pairs.join(", ")}."</p>
     }
-    for rank in Rank.all {
-      edge = joining.edge(rank)
+    for which in joining.longer_then_shorter() {
+      edge = joining.edge(which)
       if edge.cuts is some(cuts) {
         <p class="side-note">
           "Count {edge.title} down from the top. A point is one mesh, and two bars are one."
@@ -38,7 +39,7 @@ pub view JoiningPattern(joining: Joining, lists_cuts: Bool = false) {
           if has_sideways(cuts) { " Tie each sideways cut in with the next bar." }
         </p>
       }
-      if lists_cuts and joining.cuts_by_join(rank) is some(spans) {
+      if lists_cuts and joining.cuts_by_join(which) is some(spans) {
         <p class="cut-list">
           "{edge.title}, cuts at each join: {spans.map(span => span.in_short()).join(", ")}."
         </p>

@@ -22,8 +22,8 @@ pub view SeamPreview(entry: SeamEntry) {
           joining={joining}
         />
         <ul class="key">
-          <li><b>"Above"</b>{joining.longer.title}</li>
-          <li><b>"Below"</b>{joining.shorter.title}</li>
+          <li><b>"Above"</b>{joining.edge(joining.longer()).title}</li>
+          <li><b>"Below"</b>{joining.edge(joining.shorter()).title}</li>
           <li><b class="double">"Yellow"</b>"Two meshes taken up together"</li>
         </ul>
       }
@@ -44,7 +44,8 @@ view Figures(joining: Joining) {
       <dt>"In {joining.seam.shorter.with_noun("join", "joins")}"</dt>
       <dd>{joining.seam.doubles().with_noun("double", "doubles")}</dd>
     </div>
-    for at, edge in [joining.longer, joining.shorter] key at {
+    for at, which in joining.longer_then_shorter() key at {
+      edge = joining.edge(which)
       <div><dt>{edge.title}</dt><dd>{halves.with_unit(edge.length)}</dd></div>
     }
   </dl>

@@ -1,8 +1,9 @@
 // A seam's drawing, with the sewer's place kept on it.
 import ../drawing/seam_drawing { SeamDrawing }
-import ../rules/joining { Joining, Rank }
+import ../rules/joining { Joining }
 import ../rules/places { Route }
 import ../rules/seam { Join }
+import ../rules/seam_entry { Which }
 import ../steady_words { SteadyWords }
 import ../stepper { Stepper }
 import ../yard
@@ -12,7 +13,7 @@ pub view SewingGuide(id: Int, joining: Joining) {
   live number = yard.number_on(@route)
   live headings = List.filled_by(@route.last, at => "Join {at + 1} of {@route.last}")
   live instructions = joining.seam.joins.map(instruction)
-  live sides = Rank.all.filter_map(rank => side_lines(joining, rank))
+  live sides = joining.longer_then_shorter().filter_map(which => side_lines(joining, which))
 
   <section class="sewing-guide" aria-label="Sewing the seam">
     <div>
@@ -39,7 +40,7 @@ fn instruction(join: Join) -> Text {
   }
 }
 
-fn side_lines(joining: Joining, rank: Rank) -> List<Text>? {
-  spans = try joining.cuts_by_join(rank)
-  spans.map(cuts => "{joining.edge(rank).title}: {cuts.words()}")
+fn side_lines(joining: Joining, which: Which) -> List<Text>? {
+  spans = try joining.cuts_by_join(which)
+  spans.map(cuts => "{joining.edge(which).title}: {cuts.words()}")
 }

@@ -17,35 +17,34 @@ pub proof fn every_cut_is_taken_in_once(
   entry: SeamEntry,
   panels: [PanelEntry],
   joining: Joining,
-  rank: Rank,
+  which: Which,
   cuts: List<KnifeCut>,
+  spans: List<CutSpan>,
   number: Int,
 ) {
-  require outcome_of(entry, panels) == :ready(joining), joining.edge(rank).cuts == some(cuts)
-  require 1 <= number <= joining.seam.shorter
+  require outcome_of(entry, panels) == :ready(joining), joining.edge(which).cuts == some(cuts)
+  require joining.cuts_by_join(which) == some(spans), 1 <= number <= joining.seam.shorter
 
-  claim joining.cuts_at(rank, number) is some(taken)
-    and 1 <= taken.first <= taken.last + 1 <= cuts.size + 1
-    and (number > 1 or taken.first == 1)
-    and if number == joining.seam.shorter {
-      taken.last == cuts.size
-    } else {
-      joining.cuts_at(rank, number + 1) is some(next) and next.first == taken.last + 1
-    }
+  spec taken = spans[number - 1]
+  spec meshes = joining.meshes_at(which, number)
+  claim 1 <= taken.first <= taken.last + 1 <= cuts.size + 1
+  claim number > 1 or taken.first == 1
+  claim if number == joining.seam.shorter {
+    taken.last == cuts.size
+  } else {
+    spans[number].first == taken.last + 1
+  }
 
   // Each is taken in with the mesh that it starts in.
-  claim joining.cuts_at(rank, number) is some(taken) and every cut in 1..=cuts.size {
-    meshes = joining.meshes_at(rank, number)
+  claim every cut in 1..=cuts.size {
     taken.has(cut) == (meshes.first <= mesh_of(cuts, cut) <= meshes.last)
   }
 
   // A T goes with the cut after it, and so with the next bar.
-  claim joining.cuts_at(rank, number) is some(taken) and every cut in 1..=cuts.size {
+  claim every cut in 1..=cuts.size {
     if cuts[cut - 1].snip == :sideways { cut < cuts.size and taken.has(cut) == taken.has(cut + 1) }
   }
 
   // A join takes in no cut only if it has a last odd half mesh to itself.
-  claim if joining.cuts_at(rank, number) is some(taken) and taken.last < taken.first {
-    2 * joining.meshes_at(rank, number).first - 1 == joining.edge(rank).length
-  }
+  claim if taken.last < taken.first { 2 * meshes.first - 1 == joining.edge(which).length }
 }
