@@ -41,10 +41,10 @@ view JoinDrawing(join: Join, number: Int, left: Int, is_current: Bool) {
   <g class="join" class.double={join.is_double()}>
     <g class="longer-edge">
       width = if join.is_double() { half_width } else { mesh_width }
-      for mesh in join.first..=join.last {
+      for mesh in join.from..=join.to {
         <Mesh
           number={mesh}
-          left={left + (mesh - join.first) * width}
+          left={left + (mesh - join.from) * width}
           width={width}
           knot={(middle, upper_row)}
           away={-half_height}

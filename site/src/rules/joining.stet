@@ -2,10 +2,10 @@
 import ./halves
 import ./measured { Measured, counted_length, measure }
 import ./panel_entry { PanelEntry }
-import ./seam { Join, Seam, TooUnequal, meshes_to_join }
+import ./seam { Seam, TooUnequal, meshes_to_join }
 import ./seam_entry { SeamEntry, Which }
 import ./seam_words { edge_title }
-import ./side_cuts { CutSpan, cuts_in, mesh_of }
+import ./side_cuts { CutSpan, MeshSpan, cuts_in, mesh_of }
 import ./twine { KnifeCut, go_down }
 
 part promises/joining
@@ -93,6 +93,8 @@ pub fn Joining.cuts_by_join(self, which: Which) -> List<CutSpan>? {
 }
 
 // The meshes that a join takes from one of its two edges.
-fn Joining.meshes_at(self, which: Which, number: Int) -> Join {
-  if which == @longer() { @seam.joins[number - 1] } else { Join { first: number, last: number } }
+fn Joining.meshes_at(self, which: Which, number: Int) -> MeshSpan {
+  if which != @longer() { return MeshSpan { from: number, to: number } }
+  join = @seam.joins[number - 1]
+  MeshSpan { from: join.from, to: join.to }
 }

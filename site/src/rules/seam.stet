@@ -11,10 +11,10 @@ pub fn meshes_to_join(halves: Size) -> Meshes {
   (halves + 1) / 2
 }
 
-// The first and last meshes that one join takes from the longer edge.
-pub data Join { first: Int, last: Int }
+// What one join takes from the longer edge. In a single, `from` and `to` are the same mesh.
+pub data Join { from: Int, to: Int }
 
-pub fn Join.is_double(self) -> Bool { @last > @first }
+pub fn Join.is_double(self) -> Bool { @to > @from }
 
 pub type Seam {
   pub readonly longer: Meshes,
@@ -23,14 +23,14 @@ pub type Seam {
 }
   // Each mesh of the shorter edge has one join, which takes one mesh or two of the longer.
   claim @joins.size == @shorter
-  claim every join in @joins { join.last == join.first or join.last == join.first + 1 }
+  claim every join in @joins { join.to == join.from or join.to == join.from + 1 }
   // The longer edge is used from end to end, with no mesh skipped and none taken twice.
-  claim @joins[0].first == 1 and @joins[@shorter - 1].last == @longer
-  claim every at in 1..@shorter { @joins[at].first == @joins[at - 1].last + 1 }
+  claim @joins[0].from == 1 and @joins[@shorter - 1].to == @longer
+  claim every at in 1..@shorter { @joins[at].from == @joins[at - 1].to + 1 }
   // Each join is as near to its fair place on the longer edge as whole meshes allow.
   claim every at, join in @joins {
-    is_nearest(join.first - 1, at * @longer, @shorter)
-      and is_nearest(join.last, (at + 1) * @longer, @shorter)
+    is_nearest(join.from - 1, at * @longer, @shorter)
+      and is_nearest(join.to, (at + 1) * @longer, @shorter)
   }
 
 // Whether `whole` is the fraction above / below, rounded to the nearest whole number.
@@ -51,8 +51,8 @@ pub fn Seam.new(one: Meshes, other: Meshes) -> Seam fails TooUnequal {
   if longer > 2 * shorter { fail TooUnequal { longer, shorter } }
 
   joins = List.filled_by(shorter, at => Join {
-    first: used_by(at, longer, shorter) + 1,
-    last: used_by(at + 1, longer, shorter),
+    from: used_by(at, longer, shorter) + 1,
+    to: used_by(at + 1, longer, shorter),
   })
 
   Seam { longer, shorter, joins }
@@ -73,7 +73,7 @@ pub fn Seam.doubles(self) -> Int {
   @longer - @shorter
 }
 
-spec fn doubles_in(joins: [Join]) -> Int { joins.count(join => join.last == join.first + 1) }
+spec fn doubles_in(joins: [Join]) -> Int { joins.count(join => join.to == join.from + 1) }
 
 // This is what "as evenly as possible" means. Take any two stretches of a seam that have the same
 // number of joins, and one has at most one double more than the other.
@@ -103,7 +103,7 @@ proof fn doubles_are_fair(seam: Seam, from: Size, length: Size) {
 proof fn doubles_take_up_the_slack(seam: Seam, from: Size, length: Size) {
   require length >= 1, from + length <= seam.shorter
   claim doubles_in(seam.joins[from..from + length])
-    == seam.joins[from + length - 1].last - seam.joins[from].first + 1 - length
+    == seam.joins[from + length - 1].to - seam.joins[from].from + 1 - length
 
   if length > 1 { doubles_take_up_the_slack(seam, from, length - 1) }
 }

@@ -19,7 +19,7 @@ test "every mesh is used once, and the gaps between doubles differ by one at mos
     for longer in shorter..=2 * shorter {
       var used = List<Int>(), doubles = List<Int>()
       for at, join in Seam(longer, shorter).joins {
-        for mesh in join.first..=join.last { used.push(mesh) }
+        for mesh in join.from..=join.to { used.push(mesh) }
         if join.is_double() { doubles.push(at) }
       }
 

@@ -1,5 +1,6 @@
 import ../rules/joining { Joining }
 import ../rules/seam_pattern { Pattern }
+import ../rules/seam_words { cuts_in_short }
 import ../rules/side_cuts { has_sideways, opens_with_half_point }
 
 // How to sew a seam, in words. Where there's no guide to name each join's cuts, it `lists_cuts`.
@@ -25,7 +26,7 @@ pub view JoiningPattern(joining: Joining, lists_cuts: Bool = false) {
           </li>
         }
       </ol>
-      pairs = seam.joins.filter(join => join.is_double()).map(join => "{join.first}+{join.last}")
+      pairs = seam.joins.filter(join => join.is_double()).map(join => "{join.from}+{join.to}")
       longer = joining.edge(joining.longer())
       <p class="doubled">"{longer.title}: take up together meshes {pairs.join(", ")}."</p>
     }
@@ -41,7 +42,7 @@ pub view JoiningPattern(joining: Joining, lists_cuts: Bool = false) {
       }
       if lists_cuts and joining.cuts_by_join(which) is some(spans) {
         <p class="cut-list">
-          "{edge.title}, cuts at each join: {spans.map(span => span.in_short()).join(", ")}."
+          "{edge.title}, cuts at each join: {spans.map(cuts_in_short).join(", ")}."
         </p>
       }
       if edge.length % 2 == 1 {

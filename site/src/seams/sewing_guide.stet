@@ -4,6 +4,7 @@ import ../rules/joining { Joining }
 import ../rules/places { Route }
 import ../rules/seam { Join }
 import ../rules/seam_entry { Which }
+import ../rules/seam_words { cuts_in_full }
 import ../steady_words { SteadyWords }
 import ../stepper { Stepper }
 import ../yard
@@ -34,13 +35,13 @@ pub view SewingGuide(id: Int, joining: Joining) {
 
 fn instruction(join: Join) -> Text {
   if join.is_double() {
-    "Double: take up {join.first} and {join.last} together"
+    "Double: take up {join.from} and {join.to} together"
   } else {
-    "Single: take up mesh {join.first}"
+    "Single: take up mesh {join.from}"
   }
 }
 
 fn side_lines(joining: Joining, which: Which) -> List<Text>? {
   spans = try joining.cuts_by_join(which)
-  spans.map(cuts => "{joining.edge(which).title}: {cuts.words()}")
+  spans.map(span => "{joining.edge(which).title}: {cuts_in_full(span)}")
 }

@@ -27,17 +27,17 @@ pub proof fn every_cut_is_taken_in_once(
 
   spec taken = spans[number - 1]
   spec meshes = joining.meshes_at(which, number)
-  claim 1 <= taken.first <= taken.last + 1 <= cuts.size + 1
-  claim number > 1 or taken.first == 1
+  claim 1 <= taken.from <= taken.to + 1 <= cuts.size + 1
+  claim number > 1 or taken.from == 1
   claim if number == joining.seam.shorter {
-    taken.last == cuts.size
+    taken.to == cuts.size
   } else {
-    spans[number].first == taken.last + 1
+    spans[number].from == taken.to + 1
   }
 
   // Each is taken in with the mesh that it starts in.
   claim every cut in 1..=cuts.size {
-    taken.has(cut) == (meshes.first <= mesh_of(cuts, cut) <= meshes.last)
+    taken.has(cut) == (meshes.from <= mesh_of(cuts, cut) <= meshes.to)
   }
 
   // A T goes with the cut after it, and so with the next bar.
@@ -46,5 +46,5 @@ pub proof fn every_cut_is_taken_in_once(
   }
 
   // A join takes in no cut only if it has a last odd half mesh to itself.
-  claim if taken.last < taken.first { 2 * meshes.first - 1 == joining.edge(which).length }
+  claim if taken.to < taken.from { 2 * meshes.from - 1 == joining.edge(which).length }
 }
