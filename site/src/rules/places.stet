@@ -6,6 +6,10 @@ import ./seam { Seam }
 
 // An edge or a seam, whose steps are numbered from 1 to `last`. Its `shape` changes with its counts
 // or cuts, and then the work starts again.
+//
+// A route's name and shape are saved text, which is never shown. A place is found by comparing
+// them, so they mustn't change, and nor must the names and the notation that they're written with.
+// Any other spelling would send everyone who has a saved place back to the start.
 pub data Route { name: Text, shape: Text, last: Size } where last >= 1
 
 pub fn Route.down_edge(panel_id: Int, plan: Plan, side: Side, cuts: Size) -> Route {
@@ -17,6 +21,8 @@ pub fn Route.down_edge(panel_id: Int, plan: Plan, side: Side, cuts: Size) -> Rou
   }
 }
 
+// This shape isn't the counts that the page shows. It has the longer edge first, in whole meshes,
+// so a seam keeps its place for as long as it has the same joins.
 pub fn Route.along_seam(seam_id: Int, planned: Seam) -> Route {
   Route {
     name: "seam {seam_id}",
