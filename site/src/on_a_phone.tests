@@ -1,24 +1,9 @@
 // The guides' sliders and buttons, under a finger on a phone.
 import test_tabs { BrowserTab, css, open_blank_tab, open_tab }
-import ./reading { join_edges, open_tile, type_panel }
+import ./test_helpers/driving { Guide, join_edges, type_panel }
 import ./rules/halves
 
 with test_tabs
-
-table Guide | screen: Str | tile: Str              | area: Str       | step: Str {
-  left      | "Panels"    | "Belly"                | ".guide-left"   | "cut on the left"
-  right     | "Panels"    | "Belly"                | ".guide-right"  | "cut on the right"
-  seam      | "Seams"     | "Old net to Belly top" | ".sewing-guide" | "join"
-}
-
-fn Guide.slider(self) -> Text { css("{@area} input") }
-
-fn Guide.open(self, tab: BrowserTab) {
-  tab.click(@screen)
-  open_tile(tab, @tile)
-}
-
-fn Guide.heading(self, tab: BrowserTab) -> Text { tab.texts(css("{@area} h3"))[0] }
 
 fn open_phone(width: Int) -> BrowserTab {
   tab = open_blank_tab()
@@ -41,16 +26,16 @@ test "a swipe up from a slider scrolls the page, and leaves the place" {
   (guide, heading) = each((Guide.left, "Left edge, cut 3 of 21"), (Guide.seam, "Join 3 of 36"))
   tab = open_phone(each(360, 390, 412))
   guide.open(tab)
-  tab.type(guide.slider(), "3")
+  tab.type(guide.slider, "3")
 
-  slider = tab.bounding_box(guide.slider())
+  slider = tab.bounding_box(guide.slider)
   (x, y) = (0.8 * slider.width, slider.height / 2.0)
-  tab.finger_down(guide.slider(), x, y)
+  tab.finger_down(guide.slider, x, y)
   before = page_top(tab)
-  tab.finger_move(guide.slider(), x, y - 150.0)
+  tab.finger_move(guide.slider, x, y - 150.0)
   tab.finger_up()
   expect page_top(tab) < before
-  expect guide.heading(tab) == heading and tab.value(guide.slider()) == "3"
+  expect guide.heading(tab) == heading and tab.value(guide.slider) == "3"
 
   tab.reload()
   for reader in [tab, open_tab("/")] {
@@ -63,15 +48,15 @@ test "a finger drags a slider to its end, and the keys go on from there" {
   set_time_limit(120s)
   tab = open_phone(each(360, 390, 412))
   guide = Guide.left
-  slider = tab.bounding_box(guide.slider())
-  tab.finger_down(guide.slider(), 8.0, slider.height / 2.0)
-  tab.finger_move(guide.slider(), slider.width, slider.height / 2.0)
+  slider = tab.bounding_box(guide.slider)
+  tab.finger_down(guide.slider, 8.0, slider.height / 2.0)
+  tab.finger_move(guide.slider, slider.width, slider.height / 2.0)
   expect guide.heading(tab) == "Left edge, cut 21 of 21"
   tab.finger_up()
   expect guide.heading(tab) == "Left edge, cut 21 of 21"
   tab.reload()
   expect guide.heading(tab) == "Left edge, cut 21 of 21"
-  tab.press_in(guide.slider(), "left")
+  tab.press_in(guide.slider, "left")
   expect guide.heading(tab) == "Left edge, cut 20 of 21"
 }
 
@@ -79,13 +64,13 @@ test "a tap and the mouse still move the place, even after a swipe" {
   set_time_limit(120s)
   tab = open_phone(360)
   guide = Guide.left
-  tab.finger_down(guide.slider(), 100.0, 10.0)
-  tab.finger_move(guide.slider(), 100.0, -100.0)
+  tab.finger_down(guide.slider, 100.0, 10.0)
+  tab.finger_move(guide.slider, 100.0, -100.0)
   tab.finger_up()
   expect guide.heading(tab) == "Left edge, cut 1 of 21"
-  if each(true, false) { tab.tap(guide.slider()) } else { tab.click(guide.slider()) }
+  if each(true, false) { tab.tap(guide.slider) } else { tab.click(guide.slider) }
   expect guide.heading(tab) == "Left edge, cut 11 of 21"
-  tab.press_in(guide.slider(), "right")
+  tab.press_in(guide.slider, "right")
   tab.reload()
   expect guide.heading(tab) == "Left edge, cut 12 of 21"
 }
@@ -93,25 +78,25 @@ test "a tap and the mouse still move the place, even after a swipe" {
 test "a drag that's interrupted leaves the place where it was" {
   tab = open_phone(360)
   guide = Guide.left
-  tab.finger_down(guide.slider(), 8.0, 10.0)
-  tab.finger_move(guide.slider(), tab.bounding_box(guide.slider()).width, 10.0)
+  tab.finger_down(guide.slider, 8.0, 10.0)
+  tab.finger_move(guide.slider, tab.bounding_box(guide.slider).width, 10.0)
   expect guide.heading(tab) == "Left edge, cut 21 of 21"
   tab.cancel_touch()
-  expect guide.heading(tab) == "Left edge, cut 1 of 21" and tab.value(guide.slider()) == "1"
-  tab.press_in(guide.slider(), "right")
+  expect guide.heading(tab) == "Left edge, cut 1 of 21" and tab.value(guide.slider) == "1"
+  tab.press_in(guide.slider, "right")
   expect guide.heading(tab) == "Left edge, cut 2 of 21"
 }
 
 test "a second finger that lands on a slider during a scroll leaves the place" {
   tab = open_phone(360)
   guide = Guide.left
-  tab.hover(guide.slider())
+  tab.hover(guide.slider)
   tab.finger_down(css(".guide-left .close-up"), 0.0, 0.0)
   tab.finger_move(css(".guide-left .close-up"), 0.0, -40.0)
-  tab.finger_down(guide.slider(), 100.0, 10.0, finger: 2)
-  tab.finger_move(guide.slider(), 40.0, 10.0, finger: 2)
+  tab.finger_down(guide.slider, 100.0, 10.0, finger: 2)
+  tab.finger_move(guide.slider, 40.0, 10.0, finger: 2)
   for finger in [1, 2] { tab.finger_up(finger: finger) }
-  expect guide.heading(tab) == "Left edge, cut 1 of 21" and tab.value(guide.slider()) == "1"
+  expect guide.heading(tab) == "Left edge, cut 1 of 21" and tab.value(guide.slider) == "1"
 }
 
 fn saved_places(tab: BrowserTab) -> Text? { tab.stored(:unsent, "places") }
@@ -131,10 +116,10 @@ test "a touch that scrolls the page never saves a place, even for a moment" (
   set_time_limit(120s)
   tab = open_phone(360)
   guide.open(tab)
-  tab.type(guide.slider(), "3")
+  tab.type(guide.slider, "3")
   (places, heading) = (saved_places(tab), guide.heading(tab))
 
-  target = if is_on_slider { guide.slider() } else { "Next {guide.step}" }
+  target = if is_on_slider { guide.slider } else { "Next {guide.step}" }
   scroll_to(tab, target, 350.0)
   (box, top) = (tab.bounding_box(target), page_top(tab))
   (x, y) = (box.width * F64(swipe.along) / 100.0, box.height * F64(swipe.down) / 100.0)
@@ -158,7 +143,7 @@ test "a touch that scrolls the page never saves a place, even for a moment" (
   }
 
   // Whatever the touch was, the slider is left at the place, which its keys go on from.
-  expect guide.heading(tab).contains(" {tab.value(guide.slider())} of ")
+  expect guide.heading(tab).contains(" {tab.value(guide.slider)} of ")
 }
 
 // Taps one spot on the screen, which starts 11 pixels below the top of Next, and reads each
@@ -200,7 +185,7 @@ fn expect_still_controls(tab: BrowserTab, guide: Guide, steps: [Int]) {
   controls = css("{guide.area} :is(input, button)")
   first = tab.bounding_boxes(controls)
   for step in steps {
-    tab.type(guide.slider(), "{step}")
+    tab.type(guide.slider, "{step}")
     expect tab.bounding_boxes(controls) == first
 
     lines = css("{guide.area} :is(h3, p)")
@@ -215,7 +200,7 @@ fn expect_still_controls(tab: BrowserTab, guide: Guide, steps: [Int]) {
 }
 
 fn every_step(tab: BrowserTab, guide: Guide) -> List<Int> {
-  last = tab.attribute(guide.slider(), "max")?.to_int() else panic("the slider has no end")
+  last = tab.attribute(guide.slider, "max")?.to_int() else panic("the slider has no end")
   List.filled_by(last, at => at + 1)
 }
 

@@ -1,5 +1,5 @@
 import test_tabs { BrowserTab, css, open_blank_tab, open_tab }
-import ./reading { open_tile }
+import ./test_helpers/driving { Guide }
 
 with test_tabs
 
@@ -71,31 +71,27 @@ test "a saved place on an edge outlasts a respelling and a reload, but not a new
   expect later.is_visible("Left edge, cut 1 of 21")
 }
 
-table Course  | screen: Str | tile: Str                    | slider: Str               | step: Str {
-  belly_left  | "Panels"    | "Belly"                      | "Place on the left edge"  | "cut on the left"
-  belly_right | "Panels"    | "Belly"                      | "Place on the right edge" | "cut on the right"
-  wing_left   | "Panels"    | "Wing"                       | "Place on the left edge"  | "cut on the left"
-  throat_seam | "Seams"     | "Belly bottom to Throat top" | "Place on the seam"       | "join"
-  old_seam    | "Seams"     | "Old net to Belly top"       | "Place on the seam"       | "join"
-}
-
-fn go_to(tab: BrowserTab, course: Course) {
-  tab.click(course.screen)
-  open_tile(tab, course.tile)
-}
+// Each guide, with the tile of a panel or a seam that has it.
+const guides: List<(Guide, Text)> = [
+  (:left, "Belly"),
+  (:right, "Belly"),
+  (:left, "Wing"),
+  (:seam, "Belly bottom to Throat top"),
+  (:seam, "Old net to Belly top"),
+]
 
 type Absence = on_the_sheet | reloaded | in_another_tab | removed_and_put_back | mistyped
 
 test "every guide keeps its own place, however it's left" {
   set_time_limit(120s)
   var tab = open_tab("/")
-  for at, course in Course.all {
-    go_to(tab, course)
-    tab.type(course.slider, "{3 * at + 3}")
-    tab.click("{if at % 2 == 0 { "Next" } else { "Previous" }} {course.step}")
+  for at, (guide, tile) in guides {
+    guide.open(tab, tile)
+    tab.type(guide.slider, "{3 * at + 3}")
+    tab.click("{if at % 2 == 0 { "Next" } else { "Previous" }} {guide.step}")
   }
 
-  go_to(tab, :belly_left)
+  Guide.left.open(tab)
   match Absence.all[each(0..Absence.all.size)] {
     :on_the_sheet => tab.click("Cutting sheet")
     :reloaded => tab.reload()
@@ -104,9 +100,9 @@ test "every guide keeps its own place, however it's left" {
     :mistyped => for depth in ["", "1", "14"] { tab.type("Depth", depth) }
   }
 
-  for at, course in Course.all {
-    go_to(tab, course)
-    expect tab.value(course.slider) == ["4", "5", "10", "11", "16"][at]
+  for at, (guide, tile) in guides {
+    guide.open(tab, tile)
+    expect tab.value(guide.slider) == ["4", "5", "10", "11", "16"][at]
   }
 
   expect tab.stored_keys(:local).is_empty()

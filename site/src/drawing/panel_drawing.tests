@@ -1,5 +1,6 @@
 import test_tabs { BrowserTab, css, open_tab }
-import ../reading { group_strokes, strokes, type_panel }
+import ../test_helpers/driving { type_panel }
+import ../test_helpers/reading { group_strokes, strokes }
 import ./netting_model { ModelEdge, ModelPanel }
 
 with test_tabs

@@ -1,5 +1,6 @@
 import test_tabs { BrowserTab, css, open_tab }
-import ../reading { open_tile, strokes, type_panel }
+import ../test_helpers/driving { open_tile, type_panel }
+import ../test_helpers/reading { strokes }
 
 with test_tabs
 

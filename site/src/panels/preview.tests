@@ -1,5 +1,6 @@
 import test_tabs { css, open_tab, role, wait }
-import ../reading { group_strokes, open_tile, strokes, type_panel }
+import ../test_helpers/driving { open_tile, type_panel }
+import ../test_helpers/reading { group_strokes, strokes }
 
 with test_tabs
 

@@ -1,5 +1,5 @@
 import test_tabs { BrowserTab, css, open_tab }
-import ../reading { open_tile, type_panel }
+import ../test_helpers/driving { open_tile, type_panel }
 
 with test_tabs
 

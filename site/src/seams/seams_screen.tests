@@ -1,5 +1,5 @@
 import test_tabs { BrowserTab, css, open_tab, role }
-import ../reading { join_edges, open_seam_of, open_tile }
+import ../test_helpers/driving { join_edges, open_seam_of, open_tile }
 
 with test_tabs
 

@@ -1,5 +1,6 @@
 import test_tabs { BrowserTab, css, open_tab }
-import ../reading { join_edges, open_seam_of, open_tile, strokes, type_panel }
+import ../test_helpers/driving { join_edges, open_seam_of, open_tile, type_panel }
+import ../test_helpers/reading { strokes }
 import ../rules/halves
 import ../rules/panel { Side }
 

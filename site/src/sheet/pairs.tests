@@ -1,6 +1,7 @@
 // The mirror rows of the cutting sheet.
 import test_tabs { BrowserTab, css, open_tab }
-import ../reading { open_pair, open_tile, strokes, type_panel }
+import ../test_helpers/driving { open_pair, open_tile, type_panel }
+import ../test_helpers/reading { strokes }
 
 with test_tabs
 
