@@ -1,4 +1,5 @@
 import test_tabs { BrowserTab, css, open_tab }
+import ../test_helpers/any_cut { ShortCut }
 import ../test_helpers/driving { type_panel }
 import ../test_helpers/reading { group_strokes, strokes }
 import ./netting_model { ModelEdge, ModelPanel }
@@ -94,22 +95,19 @@ test "so is each kind of sideways cut, narrowing or widening" {
 }
 
 type Few = Int where 2 <= it <= 20
-data ShortEdge { are_bars: List<Bool>, is_steep: Bool, widens: Bool } where 1 <= are_bars.size <= 8
-
-fn ShortEdge.model(self) -> ModelEdge {
-  other = if @is_steep and @are_bars.has(true) { "T" } else { "P" }
-  letters = @are_bars.map(is_bar => if is_bar { "B" } else { other }).join("")
-  ModelEdge { letters, widens: @widens }
-}
 
 test "any small panel is drawn as the model has it, or as far down as it can be cut" (
   top: Few,
   depth: Few,
-  left: ShortEdge,
-  right: ShortEdge,
+  left_cut: ShortCut,
+  left_widens: Bool,
+  right_cut: ShortCut,
+  right_widens: Bool,
 ) {
   set_time_limit(120s)
-  var model = ModelPanel { top, depth, left: left.model(), right: right.model() }
+  left = ModelEdge { letters: left_cut.letters(), widens: left_widens }
+  right = ModelEdge { letters: right_cut.letters(), widens: right_widens }
+  var model = ModelPanel { top, depth, left, right }
   tab = open_tab("/")
   type_model(tab, model)
 

@@ -1,4 +1,5 @@
 // Panels for other files' tests. Sizes are in meshes, and cuts are in notation.
+import ../test_helpers/any_cut { AnyCut }
 import ./cut { Cut, Snip }
 import ./edge { EdgePlan, Lean }
 import ./halves
@@ -23,14 +24,10 @@ pub fn plan_of(
 
 pub type SmallCount = Int where 2 <= it <= 40
 
-// Few long lists of any three snips make a cut, so tests draw this in place of one.
-pub data AnyEdge { are_bars: List<Bool>, is_steep: Bool, lean: Lean }
-  where 1 <= are_bars.size <= 2000
+pub data AnyEdge { cut: AnyCut, lean: Lean }
 
 pub fn AnyEdge.plan(self) -> EdgePlan {
-  other = if @is_steep and @are_bars.has(true) { Snip.sideways } else { Snip.point }
-  snips = @are_bars.map(is_bar => if is_bar { Snip.bar } else { other })
-  EdgePlan { cut: Cut { snips }, lean: @lean }
+  EdgePlan { cut: notation.parse(@cut.letters()), lean: @lean }
 }
 
 // A plan that's small enough to check a knot at a time.
@@ -62,10 +59,7 @@ pub fn short_steep_edges(most_snips: Size) -> List<EdgePlan> {
   mixed =
     short_edges(most_snips).filter(edge => edge.cut.snips.has(:point) and edge.cut.snips.has(:bar))
   mixed.map(edge => {
-    AnyEdge {
-      are_bars: edge.cut.snips.map(snip => snip == :bar),
-      is_steep: true,
-      lean: edge.lean,
-    }.plan()
+    steep = AnyCut { are_bars: edge.cut.snips.map(snip => snip == :bar), is_steep: true }
+    AnyEdge { cut: steep, lean: edge.lean }.plan()
   })
 }

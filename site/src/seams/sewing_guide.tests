@@ -1,4 +1,5 @@
 import test_tabs { BrowserTab, css, open_tab }
+import ../test_helpers/any_cut { ShortCut }
 import ../test_helpers/driving { join_edges, open_seam_of, open_tile, type_panel }
 import ../test_helpers/reading { strokes }
 import ../rules/halves
@@ -224,7 +225,6 @@ fn meshes_of_cuts(tab: BrowserTab, side: Side) -> List<Int> {
 fn numbers_in(text: Str) -> List<Int> { text.words().list().filter_map(word => word.to_int()) }
 
 type Shallow = Int where 2 <= it <= 14
-data ShortCut { are_bars: List<Bool>, is_steep: Bool } where 1 <= are_bars.size <= 6
 
 test "the guide takes in every cut of a side once, with its own mesh, and the sheet agrees" (
   written: ShortCut,
@@ -239,13 +239,8 @@ test "the guide takes in every cut of a side once, with its own mesh, and the sh
   if has_odd_top { tab.type("Top width", "20½") }
 
   // A steep edge widens, so that it can't run out of netting.
-  is_steep = written.is_steep and written.are_bars.has(true)
-  if is_steep { tab.type("{side.label} edge slant", "Widens") }
-  other = if is_steep { "T" } else { "P" }
-  tab.type(
-    "{side.label} edge cut",
-    written.are_bars.map(is_bar => if is_bar { "B" } else { other }).join(""),
-  )
+  if written.has_sideways() { tab.type("{side.label} edge slant", "Widens") }
+  tab.type("{side.label} edge cut", written.letters())
   mesh_of_cut = meshes_of_cuts(tab, side)
 
   // The old net is anything from half as long as the side to twice as long.
