@@ -77,7 +77,7 @@ test "each kind of edge is drawn as the model has it, on both sides and from a k
   }
 }
 
-test "so is each kind of sideways cut, narrowing or widening" {
+test "each kind of sideways cut is drawn as the model has it, narrowing or widening" {
   set_time_limit(120s)
   (top, widens) = (each(30, 31), each(false, true))
   tab = open_tab("/")

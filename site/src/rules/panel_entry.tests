@@ -62,12 +62,12 @@ test "every small taper that bars can reach finishes as wanted, once its cuts ar
   }
 }
 
-test "so do the largest" {
+test "a taper of the largest panels finishes as wanted, once its cuts are used" {
   wanted = each(2, 3, 777, 1998, 2000)
   expect finish_after_taper(sized(each(1999, 2000), each(1999, 2000)), wanted, :both) == wanted
 }
 
-test "so do the steepest, and the deepest edge that has a T" {
+test "the steepest tapers, and the deepest that has a T, finish as wanted once their cuts are used" {
   expect finish_after_taper(sized(2000, 2), 2, :both, allows_sideways: true) == 2
   expect finish_after_taper(sized(2, 3), 2000, :both, allows_sideways: true) == 2000
 
@@ -78,7 +78,7 @@ test "so do the steepest, and the deepest edge that has a T" {
 
 // The top is too wide for either cut to run into the other, unless so many T's would take a count
 // past what can be typed.
-test "so does a taper on one edge, whatever the other's cut" (
+test "a taper on one edge finishes as wanted once its cut is used, whatever the other's cut" (
   plan: SmallPlan,
   bars: SmallCount,
   lean: Lean,

@@ -34,6 +34,6 @@ test "a suggested edge keeps within a mesh of a straight line" {
   }
 }
 
-test "so does the deepest edge" {
+test "the deepest suggested edge keeps within a mesh of a straight line" {
   expect furthest_from_straight(each(1, 3, 667, 1001, 1999), 2000, false) < 2 * 2000
 }

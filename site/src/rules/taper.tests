@@ -61,7 +61,7 @@ test "every narrow taper that bars can reach is cut, whatever short cut is kept"
   }
 }
 
-test "so is the deepest, with the sharpest bend" {
+test "the deepest narrow taper is cut, even with the sharpest bend" {
   (cut, lean) = each(("1000B500P", edge.Lean.inward), ("500P1000B", edge.Lean.outward))
   kept_plan = EdgePlan { cut: notation.parse(cut), lean }
   expect finish_of(taper_of(each("1", "1½"), "1000", "1", :left(kept_plan))) == one_mesh

@@ -71,7 +71,7 @@ test "a point or a T cuts two legs of its knot, and a bar cuts one" (small: Smal
   expect_legs_cut(small.plan(), side)
 }
 
-test "that holds for every short cut, and from a knot too" {
+test "in every short cut a point or a T cuts two legs and a bar one, from a knot too" {
   (top, depth, side) = (each(39, 40), each(17, 18), each(Side.left, Side.right))
   for edge in short_edges(5) {
     expect_legs_cut(Plan { top, depth, left: edge, right: edge }, side)
