@@ -3,6 +3,9 @@ import ./rules/cut { bars_in }
 import ./rules/edge { Edge }
 import ./rules/halves
 
+pub const cannot_be_cut = "Can't be cut yet"
+pub const cannot_be_joined = "Can't be joined yet"
+
 // Such as "3½ points, 6 bars", or "14 sideways, 28 bars".
 pub fn tally(edge: Edge) -> Text {
   bars = bars_in(edge.steps)

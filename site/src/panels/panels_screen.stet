@@ -1,7 +1,8 @@
 import icons { Icon }
-import ../drawing/silhouette { Silhouette }
+import ../drawing/silhouette { NoSilhouette, Silhouette }
 import ../rules/halves
 import ../rules/panel_entry { Outcome, PanelEntry }
+import ../wording
 import ../yard
 import ./panel_form { PanelForm }
 import ./preview { Preview }
@@ -39,13 +40,13 @@ view PanelTile(entry: PanelEntry) {
     aria-pressed={yard.open_panel?.id == entry.id}
     on.click={yard.show_panel(entry.id)}
   >
-    <Silhouette outcome={@outcome}/>
+    if @outcome is :ready(panel) { <Silhouette panel={panel}/> } else { <NoSilhouette/> }
     <span><strong>{entry.title()}</strong><small>{summary(@outcome, entry.is_pair)}</small></span>
   </button>
 }
 
 fn summary(outcome: Outcome, is_pair: Bool) -> Text {
-  :ready(panel) = outcome else return "Can't be cut yet"
+  :ready(panel) = outcome else return wording.cannot_be_cut
   counts =
     "{halves.show(panel.top)} to {halves.show(panel.finish())}, {halves.show(panel.depth)} deep"
   if is_pair { "{counts}, pair" } else { counts }

@@ -2,6 +2,7 @@ import icons { Icon }
 import ../rules/joining { SeamOutcome, outcome_of }
 import ../rules/seam_entry { SeamEntry }
 import ../rules/seam_words
+import ../wording
 import ../yard
 import ./seam_form { SeamForm }
 import ./seam_preview { SeamPreview }
@@ -37,6 +38,6 @@ view SeamTile(entry: SeamEntry) {
 }
 
 fn summary(outcome: SeamOutcome) -> Text {
-  :ready(joining) = outcome else return "Can't be joined yet"
+  :ready(joining) = outcome else return wording.cannot_be_joined
   joining.counts()
 }
