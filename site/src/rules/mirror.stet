@@ -9,14 +9,15 @@ import ./twine { is_knot }
 part lemmas/mirror
 
 // A mirror that's `ready` is an entry like any other, so it's counted and cut in the same way.
-pub type Mirror = cannot_be_cut | has_points_and_odd_half | ready(PanelEntry)
+// If swapping the cuts would give a different panel, a second copy is cut and turned over.
+pub type Mirror = cannot_be_cut | needs_second_copy | ready(PanelEntry)
 
 pub fn title(entry: PanelEntry) -> Text { "{entry.title()}, mirror" }
 
 pub fn of(entry: PanelEntry) -> Mirror {
   claim (result is :cannot_be_cut) == (entry.outcome() is not :ready(_))
   claim if entry.outcome() is :ready(panel) {
-    (result is :has_points_and_odd_half)
+    (result is :needs_second_copy)
       == (panel.top % 2 == 1
         and (panel.left.plan.cut.snips.has(:point) or panel.right.plan.cut.snips.has(:point)))
   }
@@ -26,7 +27,7 @@ pub fn of(entry: PanelEntry) -> Mirror {
   // An odd half mesh stays at the right, where a cut with points opens with half a point. So such
   // a cut would take different steps on the other side.
   has_points = panel.left.plan.cut.snips.has(:point) or panel.right.plan.cut.snips.has(:point)
-  if has_points and ends_in_half_mesh(panel.top) { return :has_points_and_odd_half }
+  if has_points and ends_in_half_mesh(panel.top) { return :needs_second_copy }
 
   :ready(PanelEntry { ..entry, name: title(entry), left: entry.right, right: entry.left })
 }
@@ -51,9 +52,9 @@ pub proof fn is_the_panel_turned(entry: PanelEntry, turned: PanelEntry, panel: P
   if turned.outcome() is :ready(made) { swapped_panel_mirrors(panel, made) }
 }
 
-// Where a mirror is refused for an odd half mesh, no panel at all would be that mirror.
-pub proof fn is_refused_only_if_there_is_none(entry: PanelEntry, panel: Panel, other: Panel) {
-  require entry.outcome() == :ready(panel), of(entry) is :has_points_and_odd_half
+// Where the sheet asks for a second copy, no counts and cuts would give the mirror directly.
+pub proof fn second_copy_is_the_only_way(entry: PanelEntry, panel: Panel, other: Panel) {
+  require entry.outcome() == :ready(panel), of(entry) is :needs_second_copy
   claim not mirrors(other, panel)
 
   opens_with_half_a_point(panel.left.plan.cut, panel.depth)

@@ -16,14 +16,13 @@ test "a mirror has the edges swapped, as they were typed" {
     == :ready(PanelEntry { ..wing, name: "Wing, mirror", left: wing.right, right: wing.left })
 }
 
-test "a top with an odd half has no mirror if either cut has a point, reached or not" {
+test "a top with an odd half needs a second copy if either cut has a point, reached or not" {
   (left, right) = each(("1P1B", "AB"), ("AB", "1P1B"), ("AP", "AP"), ("40B1P", "1T2B"))
   entry = PanelEntry { ..wing, top: "16½" }
-  expect of(changed(changed(entry, :cut(:left, left)), :cut(:right, right)))
-    == :has_points_and_odd_half
+  expect of(changed(changed(entry, :cut(:left, left)), :cut(:right, right))) == :needs_second_copy
 }
 
-test "a panel that can't be cut has no mirror, even if its cuts would fit once swapped" {
+test "a mirror can't be cut while its panel can't, even if the cuts would fit once swapped" {
   narrow = EdgeEntry { cut: "1B1P" }
   entry = PanelEntry { ..wing, top: "1½", depth: "2", left: narrow, right: EdgeEntry { cut: "AP" } }
   expect PanelEntry { ..entry, left: entry.right, right: entry.left }.outcome() is :ready(_)
@@ -44,7 +43,7 @@ fn knots_of(panel: Panel, is_turned: Bool) -> List<(Int, Int)> {
   })
 }
 
-test "for every short cut, there's a mirror just when swapping the cuts turns the knots over" {
+test "every short cut is swapped if that turns the knots over, and otherwise needs a second copy" {
   (top, depth) = (each("60", "60½"), each("4", "4½"))
   edges = (short_edges(3) + short_steep_edges(3)).map(EdgeEntry.of)
   for left in edges {
@@ -54,7 +53,7 @@ test "for every short cut, there's a mirror just when swapping the cuts turns th
       :ready(panel) = entry.outcome() else panic("there's no panel")
       :ready(other) = swapped.outcome() else panic("there's no swapped panel")
       is_turned_over = knots_of(panel, true) == knots_of(other, false)
-      expect of(entry) == if is_turned_over { :ready(swapped) } else { :has_points_and_odd_half }
+      expect of(entry) == if is_turned_over { :ready(swapped) } else { :needs_second_copy }
     }
   }
 }

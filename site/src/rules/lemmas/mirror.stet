@@ -1,14 +1,14 @@
 // Why swapping a panel's cuts turns it over, unless an odd half mesh changes how one of them opens.
 part of mirror
 
-spec fn has_a_mirror(plan: Plan) -> Bool {
+spec fn swaps_cleanly(plan: Plan) -> Bool {
   plan.top % 2 == 0 or not (plan.left.cut.snips.has(:point) or plan.right.cut.snips.has(:point))
 }
 
 spec fn swapped(plan: Plan) -> Plan { Plan { ..plan, left: plan.right, right: plan.left } }
 
 proof fn swapped_can_be_cut(plan: Plan) {
-  require plan.can_be_cut(), has_a_mirror(plan)
+  require plan.can_be_cut(), swaps_cleanly(plan)
   claim swapped(plan).can_be_cut()
 
   prove every row in 0..=plan.depth { swapped(plan).bare_width(row) == plan.bare_width(row) } by {
@@ -28,7 +28,7 @@ proof fn bars_ignore_the_knot(written: Cut, row: Int) {
 }
 
 proof fn swapped_panel_mirrors(one: Panel, other: Panel) {
-  require has_a_mirror(one.plan()), other.plan() == swapped(one.plan())
+  require swaps_cleanly(one.plan()), other.plan() == swapped(one.plan())
   claim mirrors(other, one)
 
   prove other.left.steps == one.right.steps and other.right.steps == one.left.steps
@@ -55,7 +55,7 @@ proof fn opens_with_half_a_point(written: Cut, depth: Count) {
 }
 
 proof fn knots_turn_over(one: Panel, other: Panel) {
-  require mirrors(other, one), has_a_mirror(one.plan())
+  require mirrors(other, one), swaps_cleanly(one.plan())
   claim every x: Int {
     every row: Int {
       is_knot(one, x, row) == is_knot(other, one.top + one.top % 2 - x, row)
