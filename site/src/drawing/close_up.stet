@@ -1,7 +1,7 @@
 // A few meshes of an edge, enlarged, with a letter at each cut.
 import ../rules/edge { EdgePlan }
+import ../rules/knife { KnifeCut }
 import ../rules/panel { Side }
-import ../rules/twine { KnifeCut }
 import ./paths { across, down }
 
 const rows_in_sight = 8

@@ -2,9 +2,9 @@
 import icons { Icon }
 import ../drawing/close_up { CloseUp }
 import ../rules/halves
+import ../rules/knife { KnifeCut }
 import ../rules/panel { Panel, Side }
 import ../rules/places { Route }
-import ../rules/twine { KnifeCut }
 import ../steady_words { SteadyWords }
 import ../stepper { Stepper }
 import ../yard

@@ -2,11 +2,11 @@
 import icons { Icon }
 import ../drawing/panel_drawing { PanelDrawing }
 import ../rules/halves
+import ../rules/knife { knife_cuts }
 import ../rules/panel { Faults, Panel, Side, ends_in_half_mesh }
 import ../rules/panel_entry { PanelEntry, stop_at }
 import ../rules/places { Route }
 import ../rules/sideways
-import ../rules/twine
 import ../wording
 import ../yard
 import ./cutting_guide { CuttingGuide }
@@ -61,8 +61,8 @@ view Legend(panel: Panel) {
 }
 
 view CuttingFloor(id: Int, panel: Panel) {
-  live left_cuts = twine.knife_cuts(panel, :left)
-  live right_cuts = twine.knife_cuts(panel, :right)
+  live left_cuts = knife_cuts(panel, :left)
+  live right_cuts = knife_cuts(panel, :right)
   live left_route = Route.down_edge(id, panel.plan(), :left, @left_cuts.size)
   live right_route = Route.down_edge(id, panel.plan(), :right, @right_cuts.size)
   live left_number = yard.number_on(@left_route)

@@ -1,12 +1,12 @@
 // What a seam's two edges come to: how they're joined, or why they can't be.
 import ./halves
+import ./knife { KnifeCut, go_down }
 import ./measured { Measured, counted_length, measure }
 import ./panel_entry { PanelEntry }
 import ./seam { Seam, TooUnequal, meshes_to_join }
 import ./seam_entry { SeamEntry, Which }
 import ./seam_words { edge_title }
 import ./side_cuts { CutSpan, MeshSpan, cuts_in, mesh_of }
-import ./twine { KnifeCut, go_down }
 
 part promises/joining
 

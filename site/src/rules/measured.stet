@@ -1,10 +1,11 @@
 // How long one edge of a seam is, and which cuts lie along it.
+import ./knife { KnifeCut, go_down, knife_cuts }
 import ./panel { Panel }
 import ./panel_entry { PanelEntry, count_in }
 import ./seam { meshes_to_join }
 import ./seam_entry { SeamEdge }
 import ./seam_words { edge_title }
-import ./twine { KnifeCut, go_down }
+import ./twine
 
 part promises/measured
 
@@ -34,8 +35,8 @@ pub fn measure(edge: SeamEdge, panels: [PanelEntry]) -> Measured? {
   :ready(panel) = entry.outcome() else return none
   match edge.border {
     :top => Measured { title, length: panel.top }
-    :left_side => Measured { title, length: panel.depth, cuts: twine.knife_cuts(panel, :left) }
-    :right_side => Measured { title, length: panel.depth, cuts: twine.knife_cuts(panel, :right) }
+    :left_side => Measured { title, length: panel.depth, cuts: knife_cuts(panel, :left) }
+    :right_side => Measured { title, length: panel.depth, cuts: knife_cuts(panel, :right) }
     :bottom => Measured { title, length: panel.finish(), has_split_mesh: has_split_finish(panel) }
   }
 }

@@ -1,5 +1,5 @@
 // Which of a side's cuts belong to which of its meshes. Both are numbered from 1 at the top.
-import ./twine { KnifeCut, depth_of, go_down }
+import ./knife { KnifeCut, depth_of, go_down }
 
 // A cut belongs to the mesh of depth in which it starts. A T starts where the next bar does.
 pub spec fn mesh_of(cuts: [KnifeCut], number: Int) -> Int { depth_of(cuts[..number - 1]) / 2 + 1 }

@@ -1,22 +1,14 @@
-// The knots and the twine of a panel, which is all that its drawing shows.
+// The knots, the twine and the cut ends of a panel, which is all that its drawing shows.
 //
 // Places are in half meshes from the top left corner. Diamond netting has a knot at every other
 // place in a row, and each row is shifted by one from the row above.
 import ./cut { Snip }
 import ./panel { Panel, Side }
-import ./runs { Run, repeated, runs_of, spread }
 
-part lemmas/one_piece
-part lemmas/twine
+part promises/twine, promises/one_piece
+part lemmas/twine, lemmas/one_piece
 
 pub data Knot { x: Int, row: Int }
-
-// The top row and every second one below it have their knots at the odd places.
-pub spec fn is_knot(panel: Panel, x: Int, row: Int) -> Bool {
-  0 <= row <= panel.depth
-    and x.floor_mod(2) != row % 2
-    and panel.left.insets[row] <= x <= panel.top - panel.right.insets[row]
-}
 
 fn has_knot(panel: Panel, x: Int, row: Int) -> Bool {
   claim result == is_knot(panel, x, row)
@@ -55,29 +47,6 @@ pub type Slant = Int where it == 1 or it == -1
 
 // The place for one bar, going down from `top`. It has twine if there's a knot at both of its ends.
 pub data Leg { top: Knot, slant: Slant }
-
-pub spec fn has_twine(panel: Panel, leg: Leg) -> Bool {
-  is_knot(panel, leg.top.x, leg.top.row) and is_knot(panel, leg.top.x + leg.slant, leg.top.row + 1)
-}
-
-pub spec fn is_down_from(top: Knot, knot: Knot, slant: Int) -> Bool {
-  knot.row >= top.row
-    and knot.row - top.row == if slant == 1 { knot.x - top.x } else { top.x - knot.x }
-}
-
-pub spec fn Strand.is_diagonal(self) -> Bool {
-  @top != @bottom and (is_down_from(@top, @bottom, 1) or is_down_from(@top, @bottom, -1))
-}
-
-pub spec fn Strand.draws(self, leg: Leg) -> Bool {
-  is_down_from(@top, leg.top, leg.slant)
-    and is_down_from(leg.top, @bottom, leg.slant)
-    and leg.top != @bottom
-}
-
-pub spec fn times_drawn(drawn: [Strand], leg: Leg) -> Int {
-  drawn.count(strand => strand.draws(leg))
-}
 
 pub fn strands(panel: Panel) -> List<Strand> {
   // Every bar between two knots is drawn once, and nothing else is drawn.
@@ -166,70 +135,8 @@ fn follow(panel: Panel, top: Knot, slant: Slant) -> Knot {
   end
 }
 
-// The top left knot can be reached from this one along so many bars, or fewer. There's twine
-// between any two knots that are half a mesh apart each way, and `strands` draws just that.
-pub spec fn leads_to_corner(panel: Panel, x: Int, row: Int, bars: Int) -> Bool {
-  decreases max(bars, 0)
-
-  if not is_knot(panel, x, row) { return false }
-  if x == 1 and row == 0 { return true }
-  bars > 0
-    and (leads_to_corner(panel, x - 1, row - 1, bars - 1)
-      or leads_to_corner(panel, x + 1, row - 1, bars - 1)
-      or leads_to_corner(panel, x - 1, row + 1, bars - 1)
-      or leads_to_corner(panel, x + 1, row + 1, bars - 1))
-}
-
-pub spec data Way { bars: Int }
-
-// A panel is one piece of netting, with no loose knot.
-pub proof fn every_knot_is_tied_in(panel: Panel, knot: Knot) {
-  require is_knot(panel, knot.x, knot.row)
-  claim any way: Way { leads_to_corner(panel, knot.x, knot.row, way.bars) }
-
-  no_knot_is_loose(panel, knot)
-  spec upper = if is_tied_to(panel, knot.x, knot.row - 1) { knot.row - 1 } else { knot.row }
-  follow_zigzag(panel, knot.x, knot.row, upper)
-
-  // The way goes along each zigzag in turn, from this knot's up to the top one.
-  prove leads_to_corner(panel, knot.x, knot.row, bars_to_corner(panel, knot.x, upper))
-}
-
 // A leg of twine that the knife went through. It hangs from `knot`, and used to reach `lost_knot`.
 pub data LooseEnd { knot: Knot, lost_knot: Knot, snip: Snip }
-
-// This leg leads out of the panel on this side, from a knot to a place that's past the edge.
-pub spec fn is_cut_through(panel: Panel, side: Side, knot: Knot, lost: Knot) -> Bool {
-  is_knot(panel, knot.x, knot.row)
-    and 0 <= lost.row <= panel.depth
-    and (lost.x - knot.x).abs() == 1
-    and (lost.row - knot.row).abs() == 1
-    and if side == :left {
-      lost.x < panel.left_at(lost.row)
-    } else {
-      lost.x > panel.right_at(lost.row)
-    }
-}
-
-// A row's T knots are those past where its edge would be without them.
-pub spec fn is_sideways_knot(panel: Panel, side: Side, knot: Knot) -> Bool {
-  is_knot(panel, knot.x, knot.row)
-    and if side == :left {
-      knot.x < panel.left.bare_inset(knot.row)
-    } else {
-      knot.x > panel.top - panel.right.bare_inset(knot.row)
-    }
-}
-
-// It's cut through, and marked as a T's if its knot is one, or else with the edge's step there.
-pub spec fn LooseEnd.is_on(self, panel: Panel, side: Side) -> Bool {
-  if not is_cut_through(panel, side, @knot, @lost_knot) { return false }
-  if is_sideways_knot(panel, side, @knot) { return @snip == :sideways }
-  steps = if side == :left { panel.left.steps } else { panel.right.steps }
-  @snip == if steps[@upper_row()] == :bar { Snip.bar } else { Snip.point }
-}
-
-pub spec fn LooseEnd.upper_row(self) -> Int { min(@knot.row, @lost_knot.row) }
 
 pub fn loose_ends(panel: Panel, side: Side) -> List<LooseEnd> {
   claim every end: LooseEnd { result.count_of(end) == Int(end.is_on(panel, side)) }
@@ -276,7 +183,7 @@ fn sideways_ends(panel: Panel, side: Side, row: Int) -> List<LooseEnd> {
 }
 
 // Each step of an edge cuts one leg, which belongs to whichever of its two rows sticks out further.
-fn loose_end_below(panel: Panel, side: Side, row: Int) -> LooseEnd {
+internal fn loose_end_below(panel: Panel, side: Side, row: Int) -> LooseEnd {
   require 0 <= row < panel.depth
   claim result.is_on(panel, side) and result.upper_row() == row and result.snip != :sideways
   claim every end: LooseEnd {
@@ -298,7 +205,7 @@ fn loose_end_below(panel: Panel, side: Side, row: Int) -> LooseEnd {
 }
 
 // A row's T knots, in the order that the knife reaches them, going the way that the edge slants.
-fn sideways_knots(panel: Panel, side: Side, row: Int) -> List<Knot> {
+internal fn sideways_knots(panel: Panel, side: Side, row: Int) -> List<Knot> {
   require 0 <= row < panel.depth
   claim every knot: Knot {
     result.count_of(knot) == Int(is_sideways_knot(panel, side, knot) and knot.row == row)
@@ -320,47 +227,4 @@ fn sideways_knots(panel: Panel, side: Side, row: Int) -> List<Knot> {
 fn knot_from_end(panel: Panel, side: Side, row: Int, skipped: Int) -> Knot {
   ends = knots_in(panel, row)
   Knot { x: if side == :left { ends.first + 2 * skipped } else { ends.last - 2 * skipped }, row }
-}
-
-// One use of the knife. A point at a corner has only one leg to cut, so it's half a point.
-pub type KnifeCut { pub readonly knot: Knot, pub readonly snip: Snip, pub readonly legs: Int }
-  claim 1 <= @legs <= 2
-
-// Each leg of a point or a bar takes the knife half a mesh down.
-pub fn KnifeCut.depth(self) -> Int {
-  if @snip == :sideways { 0 } else { @legs }
-}
-
-pub spec fn depth_of(cuts: [KnifeCut]) -> Int { cuts.sum(cut => cut.depth()) }
-
-// The cuts go all the way down, and no T is left without a bar after it.
-pub spec fn go_down(cuts: [KnifeCut], depth: Int) -> Bool {
-  depth_of(cuts) == depth and cuts.last() is some(last) and last.snip != :sideways
-}
-
-// An edge's cuts, from the top down.
-pub fn knife_cuts(panel: Panel, side: Side) -> List<KnifeCut> {
-  claim go_down(result, panel.depth)
-
-  ends = List.filled_by(panel.depth, row => loose_end_below(panel, side, row))
-  legs = ends.map(end => (end.knot, end.snip))
-  at_each_knot = runs_of(legs)
-  proof each_knot_loses_two_legs_at_most(at_each_knot, legs)
-
-  var cuts = List<KnifeCut>(), row = 0
-  for at, run in at_each_knot {
-    invariant depth_of(cuts) == row and row == at_each_knot[..at].sum(done => done.times)
-    invariant at == 0 or (cuts.last() is some(last) and last.snip != :sideways)
-
-    for knot in sideways_knots(panel, side, row) {
-      invariant depth_of(cuts) == row
-
-      cuts.push(KnifeCut { knot, snip: :sideways, legs: 2 })
-    }
-
-    cuts.push(KnifeCut { knot: run.item.0, snip: run.item.1, legs: run.times })
-    row += run.times
-  }
-
-  cuts
 }

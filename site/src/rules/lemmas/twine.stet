@@ -1,5 +1,5 @@
 // Why the strands draw each bar once: going up from a bar leads to just one knot, which is on the
-// rim. And why the knife's cuts go all the way down an edge.
+// rim. And which legs a T cuts.
 part of twine
 
 // A knot of the top row, or a T's, or one that has no other kind of knot on one side.
@@ -79,27 +79,4 @@ proof fn row_has_each_once(knots: [Knot], first: Int, row: Int) {
   }
 
   if knots.size > 0 { row_has_each_once(knots[..knots.size - 1], first, row) }
-}
-
-// A leg hangs from the row above it or the row below, so no three can hang from the same knot.
-proof fn each_knot_loses_two_legs_at_most(runs: [Run<(Knot, Snip)>], legs: [(Knot, Snip)]) {
-  require spread(runs) == legs, every run in runs { run.times >= 1 }
-  require every row, leg in legs { row <= leg.0.row <= row + 1 }
-  claim runs.sum(run => run.times) == legs.size
-  claim every run in runs { run.times <= 2 }
-
-  if runs.last() is some(last) {
-    earlier = runs[..runs.size - 1]
-    repeats_are_alike(last.item, last.times)
-
-    // The last run's first leg and its last leg hang from the same knot.
-    prove legs[legs.size - 1] == last.item and legs[legs.size - last.times] == last.item
-    each_knot_loses_two_legs_at_most(earlier, legs[..legs.size - last.times])
-  }
-}
-
-proof fn repeats_are_alike(leg: (Knot, Snip), times: Int) {
-  claim every other in repeated([leg], times) { other == leg }
-
-  if times > 0 { repeats_are_alike(leg, times - 1) }
 }

@@ -28,7 +28,7 @@ pub spec fn has_cuts(edge: SeamEdge, panels: [PanelEntry], cuts: List<KnifeCut>?
   :ready(panel) = entry.outcome() else return false
   match edge.border {
     :top | :bottom => cuts is none
-    :left_side => cuts == some(twine.knife_cuts(panel, :left))
-    :right_side => cuts == some(twine.knife_cuts(panel, :right))
+    :left_side => cuts == some(knife_cuts(panel, :left))
+    :right_side => cuts == some(knife_cuts(panel, :right))
   }
 }
