@@ -1,9 +1,10 @@
 // Cuts that leave the straight line, to keep clear of a panel's other edge.
-import ./cut { Cut, Snip, Step, steps_of }
+import ./cut {
+  Cut, Snip, first_repeat_is_as_written, points_take_two_rows, steps_are_counted, steps_of,
+}
 import ./edge { EdgePlan, Lean }
 import ./halves { Count }
 import ./rate
-import ./straightness
 
 part lemmas/bend
 

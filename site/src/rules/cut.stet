@@ -1,6 +1,8 @@
 // A cut is a sequence of snips, which is repeated from the top of an edge to the bottom.
 import ./halves { Count }
 
+part lemmas/cut
+
 // No edge is deep enough to use a longer repeat.
 pub const most_snips = halves.most_meshes * halves.one_mesh
 
@@ -71,38 +73,12 @@ pub spec fn Cut.bars_above(self, row: Int, starts_on_knot: Bool) -> Int {
   range_list(0, row).count(above => @step_below(above, starts_on_knot) == :bar)
 }
 
-pub proof fn Cut.bars_add_up(self, upper: Int, lower: Int, starts_on_knot: Bool) {
-  require 0 <= upper <= lower
-  claim 0 <= @bars_above(upper, starts_on_knot) <= @bars_above(lower, starts_on_knot)
-  claim @bars_above(lower, starts_on_knot) - @bars_above(upper, starts_on_knot) <= lower - upper
-
-  if upper < lower { @bars_add_up(upper, lower - 1, starts_on_knot) }
-}
-
-pub proof fn Cut.only_bars(self, row: Int, starts_on_knot: Bool) {
-  require row >= 0, not @snips.has(:point)
-  claim @bars_above(row, starts_on_knot) == row
-
-  prove every step in @written_steps() { step == :bar }
-
-  if row > 0 { @only_bars(row - 1, starts_on_knot) }
-}
-
 // An odd half mesh at the top never changes a cut's shape. It moves no row by more than that half.
 pub proof fn Cut.keeps_its_shape_from_a_knot(self, row: Int) {
   require row >= 0
   claim (@bars_above(row, true) - @bars_above(row, false)).abs() <= 1
 
   @only_shifts_from_a_knot(row)
-}
-
-pub proof fn Cut.only_shifts_from_a_knot(self, row: Int) {
-  require row >= 0
-  claim @bars_above(row, true) == @bars_above(max(0, row + @head_start(true)), false)
-
-  prove @written_steps() == steps_of(@snips[0]) + @snips[1..].flat_map(steps_of)
-
-  if row > 0 { @only_shifts_from_a_knot(row - 1) }
 }
 
 // The steps of one repeat.

@@ -3,6 +3,8 @@ import ./cut { Cut, Step, bars_in }
 import ./halves { Count, one_mesh }
 import ./sideways { made_above }
 
+part lemmas/edge
+
 // Which way the cuts slant: into the panel, which narrows it, or out of it, which widens it.
 pub type Lean = inward | outward
 
@@ -28,24 +30,6 @@ pub spec fn EdgePlan.sideways_in(self, row: Int, depth: Int) -> Int {
 pub spec fn EdgePlan.loss_at(self, row: Int, depth: Int, starts_on_knot: Bool) -> Int {
   added = if @lean == :outward { @sideways_in(row, depth) } else { 0 }
   @loss_above(row, starts_on_knot) - one_mesh * added
-}
-
-// An edge's bars and T's only add up as it goes down, and with no points it has a bar in every row.
-pub proof fn EdgePlan.goes_one_way(self, row: Int, depth: Int, starts_on_knot: Bool) {
-  require 0 <= row <= depth
-
-  spec above = @cut.bars_above(row, starts_on_knot)
-  spec in_all = @cut.bars_above(depth, starts_on_knot)
-  claim 0 <= above <= row and 0 <= in_all - above <= depth - row
-  claim if not @cut.snips.has(:point) { above == row and in_all == depth }
-  claim 0 <= made_above(@cut, row) and 0 <= @sideways_in(row, depth)
-  claim made_above(@cut, row) + @sideways_in(row, depth) <= made_above(@cut, depth)
-
-  @cut.bars_add_up(0, row, starts_on_knot)
-  @cut.bars_add_up(row, depth, starts_on_knot)
-  if not @cut.snips.has(:point) { @cut.only_bars(depth, starts_on_knot) }
-
-  if row < depth { sideways.made_adds_up(@cut, row + 1, depth) }
 }
 
 pub type Edge {
@@ -95,18 +79,3 @@ pub fn Edge.sideways_in(self, row: Int) -> Int {
 
 // How far in the edge would be without this row's T knots.
 pub fn Edge.bare_inset(self, row: Int) -> Int { @insets[row] + one_mesh * @sideways_in(row) }
-
-// Between two rows, an edge goes from the last knot that the knife reaches to the next row's first.
-pub proof fn Edge.moves_by_halves(self, row: Int) {
-  require 0 <= row < @steps.size
-
-  spec bar = Int(@steps[row] == :bar)
-  claim if @plan.lean == :inward {
-    @insets[row + 1] == @bare_inset(row) + bar
-  } else {
-    @bare_inset(row + 1) == @insets[row] - bar
-  }
-
-  claim 0 <= @sideways_in(row) and 0 <= @sideways_in(row + 1) and @sideways_in(0) == 0
-  claim bar == 1 or (@sideways_in(row) == 0 and @sideways_in(row + 1) == 0)
-}

@@ -1,7 +1,6 @@
 // The other panel of a pair, which is the same one turned left for right.
-import ./cut { Cut }
-import ./edge { Edge }
-import ./halves { Count }
+import ./cut { bars_ignore_the_knot, opens_with_half_a_point }
+import ./edge { same_steps_make_the_same_edge }
 import ./panel { Panel, Plan, ends_in_half_mesh }
 import ./panel_entry { PanelEntry }
 import ./twine { is_knot }

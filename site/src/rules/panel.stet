@@ -3,6 +3,8 @@ import ./edge { Edge, EdgePlan }
 import ./halves { Count, one_mesh }
 import ./sideways { made_above, most_made }
 
+part lemmas/panel
+
 // `outward` is the way that leads out of the panel, where 1 is to the right.
 pub table Side | label: Str | outward: Int {
   left         | "Left"     | -1
@@ -82,17 +84,6 @@ pub fn Plan.depth_to_stop_at(self) -> Count? {
   Count.of(fits)
 }
 
-// A row that becomes the bottom one only gains by it, since its T's are no longer made.
-proof fn shallower_can_be_cut(plan: Plan, depth: Count) {
-  require plan.can_be_cut(), depth <= plan.depth
-  claim Plan { ..plan, depth }.can_be_cut()
-
-  sideways.made_adds_up(plan.left.cut, depth, plan.depth)
-  sideways.made_adds_up(plan.right.cut, depth, plan.depth)
-  sideways.made_adds_up(plan.left.cut, depth, depth + 1)
-  sideways.made_adds_up(plan.right.cut, depth, depth + 1)
-}
-
 fn Plan.makes_a_panel(self) -> Bool {
   claim result == @can_be_cut()
 
@@ -156,7 +147,3 @@ pub fn Panel.right_at(self, row: Int) -> Int { @top - @right.insets[row] }
 pub fn Panel.width_at(self, row: Int) -> Int { @right_at(row) - @left_at(row) }
 
 pub fn Panel.finish(self) -> Int { @width_at(@depth) }
-
-pub proof fn every_panel_is_cut_to_its_plan(panel: Panel) {
-  claim panel.is_cut_to(panel.plan()) and panel.plan().can_be_cut()
-}

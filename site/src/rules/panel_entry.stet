@@ -1,5 +1,5 @@
 // A panel as it was typed. The text is kept, right or wrong, and everything else is worked out.
-import ./cut { Cut, Snip, Step, steps_of }
+import ./cut { one_kind_of_snip }
 import ./edge { EdgePlan, Lean }
 import ./halves { Count }
 import ./notation

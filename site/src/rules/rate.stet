@@ -1,7 +1,9 @@
 // Finds a repeating cut that has a given number of bars in a given depth.
-import ./cut { Cut, Snip, bars_in }
-import ./halves { Count }
-import ./straightness { Band, even_cut_is_straight, is_evenly_mixed, is_straight }
+import ./cut { Cut, Snip, Step, bars_in, steps_are_counted, steps_of }
+import ./halves { Count, one_mesh }
+
+part promises/rate
+part lemmas/rate
 
 // A short repeat is the easiest to keep in mind, so this tries those first. A repeat that's as deep
 // as the whole edge always works.

@@ -1,6 +1,8 @@
 // A seam between two edges. Each mesh of the shorter edge is joined to the next mesh of the longer
 // one, or to its next two together. The meshes of each edge are numbered from 1.
 
+part lemmas/seam
+
 pub type Meshes = Size where it >= 1
 
 // An odd half mesh at the end of an edge is taken up like a whole one, so that it isn't left loose.
@@ -85,25 +87,4 @@ pub proof fn doubles_are_even(seam: Seam, one: Size, other: Size, length: Size) 
   // Both stretches are less than one away from the same share, so they're less than two apart.
   doubles_are_fair(seam, one, length)
   doubles_are_fair(seam, other, length)
-}
-
-// Every stretch is less than one double away from its share of them.
-proof fn doubles_are_fair(seam: Seam, from: Size, length: Size) {
-  require length >= 1, from + length <= seam.shorter
-
-  spec doubles = doubles_in(seam.joins[from..from + length])
-  claim -seam.shorter
-    < doubles * seam.shorter - length * (seam.longer - seam.shorter)
-    < seam.shorter
-
-  doubles_take_up_the_slack(seam, from, length)
-}
-
-// A stretch has a double for each mesh by which its longer side exceeds its shorter.
-proof fn doubles_take_up_the_slack(seam: Seam, from: Size, length: Size) {
-  require length >= 1, from + length <= seam.shorter
-  claim doubles_in(seam.joins[from..from + length])
-    == seam.joins[from + length - 1].to - seam.joins[from].from + 1 - length
-
-  if length > 1 { doubles_take_up_the_slack(seam, from, length - 1) }
 }

@@ -2,6 +2,8 @@
 import ./cut { Cut, Snip, most_snips, number_of }
 import ./halves { Count }
 
+part lemmas/sideways
+
 // The most that one edge can make.
 pub const most_made = 1000
 
@@ -28,26 +30,6 @@ pub spec fn made_above(written: Cut, row: Int) -> Int {
   if row <= 1 or not written.has_sideways() { return 0 }
   bars = written.count(:bar)
   (row - 1) / bars * written.count(:sideways) + written_before(written.snips, (row - 1) % bars + 1)
-}
-
-pub proof fn made_adds_up(written: Cut, upper: Int, lower: Int) {
-  require upper <= lower
-  claim 0 <= made_above(written, upper) <= made_above(written, lower)
-
-  // The lower row is either further into the same repeat, or in a later one.
-  if written.has_sideways() and upper > 1 {
-    spec bars = written.count(:bar)
-    written_adds_up(written.snips, (upper - 1) % bars + 1, (lower - 1) % bars + 1)
-    prove (upper - 1) / bars <= (lower - 1) / bars
-  }
-}
-
-proof fn written_adds_up(snips: [Snip], earlier: Int, later: Int) {
-  claim if earlier <= later {
-    written_before(snips, earlier) <= written_before(snips, later)
-  }
-
-  if snips.size > 0 { written_adds_up(snips[..snips.size - 1], earlier, later) }
 }
 
 // For each row of an edge, how many T's are made above it.

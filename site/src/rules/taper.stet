@@ -3,10 +3,9 @@ import ./bend
 import ./edge { Edge, EdgePlan, Lean }
 import ./halves { Count, one_mesh }
 import ./panel { Panel, Plan, ends_in_half_mesh }
-import ./rate
+import ./rate { is_straight }
 import ./sideways { made_above, most_made }
 import ./steep { is_evenly_spread }
-import ./straightness { is_straight }
 
 part promises/taper
 part lemmas/taper

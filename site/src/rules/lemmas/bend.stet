@@ -1,4 +1,4 @@
-// Where the bars of a bent cut fall, and where any cut's half points do.
+// Where the bars of a bent cut fall.
 part of bend
 
 spec fn bars_of(snips: [Snip]) -> Int { snips.count(snip => snip == :bar) }
@@ -30,17 +30,10 @@ proof fn bars_after(written: Cut, first: [Snip], rest: [Snip], on_knot: Bool) {
   require rows_of(first) >= Int(on_knot)
   claim written.bars_above(rows_of(first) - Int(on_knot), on_knot) == bars_of(first)
 
-  straightness.steps_are_counted(first)
+  steps_are_counted(first)
   prove written.written_steps() == first.flat_map(steps_of) + rest.flat_map(steps_of)
   first_repeat_is_as_written(written, rows_of(first))
   written.only_shifts_from_a_knot(rows_of(first) - Int(on_knot))
-}
-
-proof fn first_repeat_is_as_written(written: Cut, row: Int) {
-  require 0 <= row <= written.written_steps().size
-  claim written.bars_above(row, false) == written.written_steps()[..row].count(step => step == :bar)
-
-  if row > 0 { first_repeat_is_as_written(written, row - 1) }
 }
 
 proof fn one_corner_sets_every_row(plan: EdgePlan, loss: Int, depth: Int, on_knot: Bool) {
@@ -68,7 +61,7 @@ proof fn one_corner_sets_every_row(plan: EdgePlan, loss: Int, depth: Int, on_kno
   }
 }
 
-pub proof fn an_odd_half_point_is_last(written: Cut, depth: Int, on_knot: Bool) {
+internal proof fn an_odd_half_point_is_last(written: Cut, depth: Int, on_knot: Bool) {
   require depth >= 0
 
   spec bars = written.bars_above(depth, on_knot)
@@ -80,36 +73,4 @@ pub proof fn an_odd_half_point_is_last(written: Cut, depth: Int, on_knot: Bool) 
   } else if depth > 0 {
     points_take_two_rows(written, depth - 1, on_knot)
   }
-}
-
-// An edge is in the middle of a point just when it has had an odd number of half points.
-proof fn points_take_two_rows(written: Cut, row: Int, on_knot: Bool) {
-  require row >= 0, written.snips.has(:point)
-
-  spec half_points = Int(on_knot) + row - written.bars_above(row, on_knot)
-  claim half_points.floor_mod(2) == Int(written.step_below(row, on_knot) == :off_point)
-
-  if row > 0 {
-    points_take_two_rows(written, row - 1, on_knot)
-    a_point_is_finished(written, row - 1, on_knot)
-  } else {
-    prove written.written_steps()
-      == steps_of(written.snips[0]) + written.snips[1..].flat_map(steps_of)
-  }
-}
-
-proof fn a_point_is_finished(written: Cut, row: Int, on_knot: Bool) {
-  require row >= 0
-  claim (written.step_below(row, on_knot) == :onto_point)
-    == (written.step_below(row + 1, on_knot) == :off_point)
-
-  points_are_whole(written.snips)
-}
-
-proof fn points_are_whole(snips: [Snip]) {
-  spec steps = snips.flat_map(steps_of)
-  claim steps.first() != :off_point and steps.last() != :onto_point
-  claim every at in 1..steps.size { (steps[at - 1] == :onto_point) == (steps[at] == :off_point) }
-
-  if snips.size > 0 { points_are_whole(snips[..snips.size - 1]) }
 }

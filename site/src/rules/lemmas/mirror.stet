@@ -22,11 +22,6 @@ proof fn swapped_can_be_cut(plan: Plan) {
   }
 }
 
-proof fn bars_ignore_the_knot(written: Cut, row: Int) {
-  require row >= 0, not written.snips.has(:point)
-  claim written.bars_above(row, true) == written.bars_above(row, false)
-}
-
 proof fn swapped_panel_mirrors(one: Panel, other: Panel) {
   require swaps_cleanly(one.plan()), other.plan() == swapped(one.plan())
   claim mirrors(other, one)
@@ -37,21 +32,6 @@ proof fn swapped_panel_mirrors(one: Panel, other: Panel) {
 
   // The same goes for the other side.
   same_steps_make_the_same_edge(other.right, one.left)
-}
-
-proof fn same_steps_make_the_same_edge(one: Edge, other: Edge) {
-  require one.plan == other.plan, one.steps == other.steps
-  claim one == other
-}
-
-// A cut with a point opens with half of one just when it starts on a knot.
-proof fn opens_with_half_a_point(written: Cut, depth: Count) {
-  claim if written.snips.has(:point) {
-    written.steps(depth, true)[0] == :off_point and written.steps(depth, false)[0] != :off_point
-  }
-
-  prove written.written_steps()
-    == cut.steps_of(written.snips[0]) + written.snips[1..].flat_map(cut.steps_of)
 }
 
 proof fn knots_turn_over(one: Panel, other: Panel) {

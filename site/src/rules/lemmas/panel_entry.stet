@@ -60,25 +60,3 @@ proof fn edge_reads_back(plan: EdgePlan) {
     }
   }
 }
-
-// If a cut is all points or all bars, it doesn't matter how many of them are in its repeat.
-proof fn one_kind_of_snip(written: Cut, kind: Snip, row: Int, on_knot: Bool) {
-  require row >= 0, kind != :sideways, every snip in written.snips { snip == kind }
-  claim written.step_below(row, on_knot) == step_of_only(kind, row + Int(on_knot))
-  claim written.bars_above(row, on_knot) == if kind == :bar { row } else { 0 }
-
-  steps_alternate(written.snips, kind)
-  if row > 0 { one_kind_of_snip(written, kind, row - 1, on_knot) }
-}
-
-spec fn step_of_only(kind: Snip, at: Int) -> Step {
-  if kind == :bar { :bar } else if at % 2 == 0 { :onto_point } else { :off_point }
-}
-
-proof fn steps_alternate(snips: [Snip], kind: Snip) {
-  require kind != :sideways, every snip in snips { snip == kind }
-  claim snips.flat_map(steps_of).size == if kind == :bar { snips.size } else { 2 * snips.size }
-  claim every at, step in snips.flat_map(steps_of) { step == step_of_only(kind, at) }
-
-  if snips.size > 0 { steps_alternate(snips[..snips.size - 1], kind) }
-}

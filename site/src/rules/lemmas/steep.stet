@@ -17,17 +17,10 @@ proof fn add_share(snips: [Snip], run: [Snip], total: Int, bars: Int, done: Int)
   prove every bar in 1..=done {
     written_before(snips + run + [:bar], bar) == written_before(snips, bar)
   } by {
-    later_snips_come_after(snips, run + [:bar], bar)
+    sideways.later_snips_come_after(snips, run + [:bar], bar)
   }
 
   prove written_before(snips + run, done + 1) == snips.count(snip => snip == :sideways) + run.size
-}
-
-proof fn later_snips_come_after(snips: [Snip], later: [Snip], bar: Int) {
-  require bar <= snips.count(snip => snip == :bar)
-  claim written_before(snips + later, bar) == written_before(snips, bar)
-
-  if later.size > 0 { later_snips_come_after(snips, later[..later.size - 1], bar) }
 }
 
 proof fn repeats_keep_their_share(written: Cut, row: Int) {

@@ -1,15 +1,5 @@
-// What it means for an edge to be straight, and why an evenly mixed cut is. Only proofs use this.
-import ./cut { Cut, Snip, Step, steps_of }
-import ./halves { one_mesh }
-
-// In every row, the edge is less than a mesh from the straight line between its two corners. Both
-// sides are multiplied by the depth, so that they're whole numbers.
-pub spec fn is_straight(cut: Cut, depth: Int, starts_on_knot: Bool) -> Bool {
-  bars = cut.bars_above(depth, starts_on_knot)
-  every row in 0..=depth {
-    (cut.bars_above(row, starts_on_knot) * depth - row * bars).abs() < one_mesh * depth
-  }
-}
+// Why an evenly mixed cut is straight, and why `mix` makes one.
+part of rate
 
 // How far these steps get ahead of a slope of so many bars in so many rows, multiplied by the rows.
 spec fn drift(steps: [Step], bars: Int, rows: Int) -> Int {
@@ -21,7 +11,7 @@ spec fn drift_within(repeat: [Step], done: Int) -> Int {
 }
 
 // Along one repeat, the edge's drift from the repeat's own slope varies by less than a mesh.
-pub spec fn is_even(repeat: [Step]) -> Bool {
+spec fn is_even(repeat: [Step]) -> Bool {
   every one in 0..=repeat.size {
     every other in 0..=repeat.size {
       drift_within(repeat, one) - drift_within(repeat, other) < one_mesh * repeat.size
@@ -29,7 +19,7 @@ pub spec fn is_even(repeat: [Step]) -> Bool {
   }
 }
 
-pub spec fn is_evenly_mixed(cut: Cut) -> Bool {
+spec fn is_evenly_mixed(cut: Cut) -> Bool {
   is_even(cut.written_steps()) and never_leaves_its_repeat(cut)
 }
 
@@ -38,7 +28,7 @@ spec fn never_leaves_its_repeat(cut: Cut) -> Bool {
   cut.snips[0] == :point or cut.snips.last() == :point or not cut.snips.has(:point)
 }
 
-pub proof fn even_cut_is_straight(cut: Cut, depth: Int, starts_on_knot: Bool) {
+proof fn even_cut_is_straight(cut: Cut, depth: Int, starts_on_knot: Bool) {
   require depth > 0, is_evenly_mixed(cut)
   claim is_straight(cut, depth, starts_on_knot)
 
@@ -97,24 +87,24 @@ proof fn near_both_corners(row: Int, inset: Int, depth: Int, loss: Int, rows: In
 }
 
 // Limits on the drift of a repeat that's being built, which will have this many points and bars.
-pub spec data Band { points: Int, bars: Int, least: Int, most: Int }
+spec data Band { points: Int, bars: Int, least: Int, most: Int }
 
 spec fn Band.drift(self, steps: [Step]) -> Int { drift(steps, @bars, 2 * @points + @bars) }
 
-pub spec fn Band.drift_after(self, snips: [Snip]) -> Int { @drift(snips.flat_map(steps_of)) }
+spec fn Band.drift_after(self, snips: [Snip]) -> Int { @drift(snips.flat_map(steps_of)) }
 
-pub spec fn Band.holds(self, snips: [Snip]) -> Bool {
+spec fn Band.holds(self, snips: [Snip]) -> Bool {
   steps = snips.flat_map(steps_of)
   every done in 0..=steps.size { @least <= @drift(steps[..done]) <= @most }
 }
 
-pub proof fn Band.add_point(self, snips: [Snip]) {
+proof fn Band.add_point(self, snips: [Snip]) {
   require @bars >= 0
   claim @drift_after(snips + [:point]) == @drift_after(snips) - 2 * @bars
   claim if @holds(snips) and @drift_after(snips + [:point]) >= @least { @holds(snips + [:point]) }
 }
 
-pub proof fn Band.add_bars(self, snips: [Snip], run: [Snip]) {
+proof fn Band.add_bars(self, snips: [Snip], run: [Snip]) {
   require @points >= 0, every snip in run { snip == :bar }
   claim @drift_after(snips + run) == @drift_after(snips) + 2 * @points * run.size
   claim if @holds(snips) and @drift_after(snips + run) <= @most { @holds(snips + run) }
@@ -126,18 +116,10 @@ pub proof fn Band.add_bars(self, snips: [Snip], run: [Snip]) {
   }
 }
 
-pub proof fn Band.makes_even(self, snips: [Snip]) {
+proof fn Band.makes_even(self, snips: [Snip]) {
   require @holds(snips), @most - @least < one_mesh * (2 * @points + @bars)
   require snips.count(snip => snip == :point) == @points, snips.count(snip => snip == :bar) == @bars
   claim is_even(snips.flat_map(steps_of))
 
   steps_are_counted(snips)
-}
-
-pub proof fn steps_are_counted(snips: [Snip]) {
-  spec bars = snips.count(snip => snip == :bar)
-  claim snips.flat_map(steps_of).size == 2 * snips.count(snip => snip == :point) + bars
-  claim snips.flat_map(steps_of).count(step => step == :bar) == bars
-
-  if snips.size > 0 { steps_are_counted(snips[..snips.size - 1]) }
 }
