@@ -6,6 +6,7 @@ import ./edge { EdgePlan, Lean }
 import ./halves { Count }
 import ./rate
 
+part promises/bend
 part lemmas/bend
 
 // An edge that takes off `loss`, with some of its bars gathered where they leave the most room.
@@ -51,22 +52,4 @@ fn spread_out(points: Size, bars: Size) -> List<Snip> {
   claim not result.has(:sideways)
 
   if points == 0 { List.filled(bars, Snip.bar) } else { rate.mix(points, bars, true).snips }
-}
-
-// What an edge has taken off by this row, if all of its bars are gathered.
-pub spec fn gathered_loss(row: Int, loss: Int, depth: Int, starts_on_knot: Bool) -> Int {
-  if loss < 0 {
-    return max(loss, min(0, first_bar_row(-loss, depth, starts_on_knot) - row))
-  }
-
-  min(loss, max(0, loss + row - last_bar_row(loss, depth, starts_on_knot)))
-}
-
-// An edge's bars all lie between these two rows, which leave out half a point at either corner.
-pub spec fn first_bar_row(bars: Int, depth: Int, starts_on_knot: Bool) -> Int {
-  Int(starts_on_knot and bars < depth)
-}
-
-pub spec fn last_bar_row(bars: Int, depth: Int, starts_on_knot: Bool) -> Int {
-  depth - (depth - bars - first_bar_row(bars, depth, starts_on_knot)) % 2
 }

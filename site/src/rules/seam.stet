@@ -1,6 +1,7 @@
 // A seam between two edges. Each mesh of the shorter edge is joined to the next mesh of the longer
 // one, or to its next two together. The meshes of each edge are numbered from 1.
 
+part promises/seam
 part lemmas/seam
 
 pub type Meshes = Size where it >= 1
@@ -35,11 +36,6 @@ pub type Seam {
       and is_nearest(join.to, (at + 1) * @longer, @shorter)
   }
 
-// Whether `whole` is the fraction above / below, rounded to the nearest whole number.
-spec fn is_nearest(whole: Int, above: Int, below: Int) -> Bool {
-  -below < 2 * (whole * below - above) <= below
-}
-
 // Even with every join doubled, some of the longer edge would be left over.
 pub data TooUnequal { longer: Int, shorter: Int }
 
@@ -73,18 +69,4 @@ pub fn Seam.doubles(self) -> Int {
 
   proof doubles_take_up_the_slack(self, 0, @shorter)
   @longer - @shorter
-}
-
-spec fn doubles_in(joins: [Join]) -> Int { joins.count(join => join.to == join.from + 1) }
-
-// This is what "as evenly as possible" means. Take any two stretches of a seam that have the same
-// number of joins, and one has at most one double more than the other.
-pub proof fn doubles_are_even(seam: Seam, one: Size, other: Size, length: Size) {
-  require length >= 1, one + length <= seam.shorter, other + length <= seam.shorter
-  claim doubles_in(seam.joins[one..one + length])
-    <= doubles_in(seam.joins[other..other + length]) + 1
-
-  // Both stretches are less than one away from the same share, so they're less than two apart.
-  doubles_are_fair(seam, one, length)
-  doubles_are_fair(seam, other, length)
 }

@@ -1,16 +1,13 @@
 // Which of a side's cuts belong to which of its meshes. Both are numbered from 1 at the top.
 import ./knife { KnifeCut, depth_of, go_down }
 
-// A cut belongs to the mesh of depth in which it starts. A T starts where the next bar does.
-pub spec fn mesh_of(cuts: [KnifeCut], number: Int) -> Int { depth_of(cuts[..number - 1]) / 2 + 1 }
+part promises/side_cuts
 
 // A run of meshes down a side.
 pub data MeshSpan { from: Int, to: Int }
 
 // A run of cuts. If it has none, `to` is one less than `from`.
 pub data CutSpan { from: Int, to: Int }
-
-pub spec fn CutSpan.has(self, number: Int) -> Bool { @from <= number <= @to }
 
 pub fn cuts_in(cuts: [KnifeCut], meshes: MeshSpan) -> CutSpan {
   require 1 <= meshes.from <= meshes.to

@@ -3,14 +3,8 @@ import ./cut { Cut, Snip, number_of }
 import ./halves { Count }
 import ./sideways { made_above, most_made, written_before }
 
+part promises/steep
 part lemmas/steep
-
-// The T's that are made above each row are its share of them, rounded up. That leaves out the row
-// that the first bar reaches, since the T's that open the edge wait for it.
-pub spec fn is_evenly_spread(written: Cut, depth: Int) -> Bool {
-  total = made_above(written, depth)
-  every row in 2..=depth { 0 <= made_above(written, row) * depth - row * total < depth }
-}
 
 pub fn cut_with(total: Size, depth: Count) -> Cut {
   require total <= most_made
