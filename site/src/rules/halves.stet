@@ -1,5 +1,7 @@
 // Every width and depth is a whole number of half meshes, so nothing is ever rounded.
 
+part promises/halves
+
 // The largest count that can be typed. It keeps the drawing quick, and catches a slipped finger.
 pub const most_meshes = 1000
 
@@ -16,11 +18,6 @@ pub table CountError | advice: Str {
 }
 
 const half_endings: List<Text> = ["½", ".5", ".50", " 1/2"]
-
-// The whole meshes in digits, and then a sign for the odd half.
-pub spec fn written(halves: Int) -> [u8] {
-  signed_decimal(halves / 2) + if halves % 2 == 1 { "½" } else { "" }
-}
 
 // Reads a number of meshes, such as "24", "24.5", "24½" or "24 1/2".
 pub fn parse(typed: Str) -> Count fails CountError {

@@ -3,6 +3,7 @@ import ./cut { Cut, Snip, has_sideways_with_bars_only, most_snips, number_of }
 import ./runs { Run, repeated, runs_of, spread }
 import ./sideways
 
+part promises/notation
 part lemmas/notation_reading
 part lemmas/notation_writing
 
@@ -15,18 +16,6 @@ pub table NotationError | advice: Str {
   too_long              | "One repeat can have up to {most_snips} points and bars."
   too_many_sideways     | sideways.limit_advice
   sideways_without_bars | "A sideways cut goes with bars only, as in 1T2B."
-}
-
-spec fn sideways_among(snips: [Snip]) -> Int { snips.count(snip => snip == :sideways) }
-
-spec fn is_short_enough(snips: [Snip]) -> Bool {
-  sideways_among(snips) <= most_snips and snips.size - sideways_among(snips) <= most_snips
-}
-
-spec fn is_cut(snips: [Snip]) -> Bool {
-  snips.size >= 1
-    and is_short_enough(snips)
-    and (not snips.has(:sideways) or (snips.has(:bar) and not snips.has(:point)))
 }
 
 // Capitals, and spaces at the ends, make no difference.
@@ -166,12 +155,6 @@ fn Reader.read_group_end(edit self) -> Int {
   // With no space, "x31P" could mean three repeats or thirty-one.
   if @rest.first() is some('P' | 'N' | 'B' | 'T' | 'M') { fail NotationError.brackets }
   times
-}
-
-// A cut of only points or only bars is written as if its repeat had just one.
-pub spec fn as_written(cut: Cut) -> [Snip] {
-  if cut.count(:bar) == 0 { return [:point] }
-  if cut.count(:bar) == cut.snips.size { [:bar] } else { cut.snips }
 }
 
 pub fn show(cut: Cut) -> Text {

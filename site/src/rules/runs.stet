@@ -1,14 +1,8 @@
+// Lists in which equal neighbors are gathered.
+
+part promises/runs
+
 pub data Run<T> { item: T, times: Int }
-
-pub spec fn repeated<T>(items: [T], times: Int) -> [T] {
-  claim result.size == items.size * max(times, 0)
-
-  if times <= 0 { [] } else { repeated(items, times - 1) + items }
-}
-
-pub spec fn spread<T>(runs: [Run<T>]) -> [T] {
-  runs.flat_map(run => repeated([run.item], run.times))
-}
 
 // Gathers equal neighbors, so a, a, b becomes two of a and one of b.
 pub fn runs_of<T: Equal + Copy + Owned>(items: [T]) -> List<Run<T>> {
