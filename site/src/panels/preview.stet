@@ -1,6 +1,7 @@
 // What a panel's counts and cuts come to: its drawing and its figures, or why it can't be cut.
 import icons { Icon }
 import ../drawing/panel_drawing { PanelDrawing }
+import ../guides/cutting_guide { CuttingGuide }
 import ../rules/halves
 import ../rules/knife { knife_cuts }
 import ../rules/panel { Faults, Panel, Side, ends_in_half_mesh }
@@ -9,7 +10,6 @@ import ../rules/places { Route }
 import ../rules/sideways
 import ../wording
 import ../yard
-import ./cutting_guide { CuttingGuide }
 
 pub view Preview(entry: PanelEntry) {
   live outcome = entry.outcome()

@@ -1,12 +1,12 @@
 // What a seam's two edges come to: its figures and its pattern, or why it can't be sewn.
 import icons { Icon }
+import ../guides/sewing_guide { SewingGuide }
 import ../rules/halves
 import ../rules/joining { Joining, outcome_of }
 import ../rules/seam { TooUnequal }
 import ../rules/seam_entry { SeamEntry }
 import ../yard
 import ./joining_pattern { JoiningPattern }
-import ./sewing_guide { SewingGuide }
 
 pub view SeamPreview(entry: SeamEntry) {
   live outcome = outcome_of(entry, yard.panels)

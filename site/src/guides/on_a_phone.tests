@@ -1,7 +1,7 @@
 // The guides' sliders and buttons, under a finger on a phone.
 import test_tabs { BrowserTab, css, open_blank_tab, open_tab }
-import ./test_helpers/driving { Guide, join_edges, type_panel }
-import ./rules/halves
+import ../rules/halves
+import ../test_helpers/driving { Guide, join_edges, type_panel }
 
 with test_tabs
 

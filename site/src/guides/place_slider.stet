@@ -1,8 +1,8 @@
 // The slider that moves a saved place. A browser's slider jumps to a finger as soon as that lands,
 // even if it has come to scroll, so a touch moves the place only once it's a drag or a tap.
 import browser
-import ./rules/places { Route }
-import ./yard
+import ../rules/places { Route }
+import ../yard
 
 // How far a finger goes, in pixels, before its direction counts. A browser has chosen by then.
 const tap_reach = 20.0

@@ -5,9 +5,9 @@ import ../rules/halves
 import ../rules/knife { KnifeCut }
 import ../rules/panel { Panel, Side }
 import ../rules/places { Route }
-import ../steady_words { SteadyWords }
-import ../stepper { Stepper }
 import ../yard
+import ./steady_words { SteadyWords }
+import ./stepper { Stepper }
 
 pub view CuttingGuide(panel: Panel, side: Side, cuts: [KnifeCut], route: Route) {
   live number = yard.number_on(route)

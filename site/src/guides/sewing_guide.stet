@@ -5,9 +5,9 @@ import ../rules/places { Route }
 import ../rules/seam { Join }
 import ../rules/seam_entry { Which }
 import ../rules/seam_words { cuts_in_full }
-import ../steady_words { SteadyWords }
-import ../stepper { Stepper }
 import ../yard
+import ./steady_words { SteadyWords }
+import ./stepper { Stepper }
 
 pub view SewingGuide(id: Int, joining: Joining) {
   live route = Route.along_seam(id, joining.seam)

@@ -1,7 +1,7 @@
 import icons { Icon }
+import ../rules/places { Route }
+import ../yard
 import ./place_slider { PlaceSlider }
-import ./rules/places { Route }
-import ./yard
 
 // Moves the saved place along a route. `step` names one move, as in "cut on the left".
 pub view Stepper(route: Route, label: Str, step: Str, children: view()) {
