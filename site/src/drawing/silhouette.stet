@@ -6,7 +6,11 @@ import ./paths
 pub view Silhouette(panel: Panel) {
   bounds = paths.bounds(panel)
 
-  <svg class="silhouette" viewBox="{bounds.left} 0 {bounds.width} {bounds.height}" aria-hidden="true">
+  <svg
+    class="silhouette"
+    viewBox="{bounds.left} 0 {bounds.width} {bounds.height}"
+    aria-hidden="true"
+  >
     <path d={paths.outline(panel)}/>
   </svg>
 }

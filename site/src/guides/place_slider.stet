@@ -7,8 +7,12 @@ import ../yard
 // How far a finger goes, in pixels, before its direction counts. A browser has chosen by then.
 const tap_reach = 20.0
 
-// A `brake` is a tap that stops the page from coasting.
-type Gesture = tap | brake | drag | scroll
+// What a touch has come to so far.
+// - A `tap` moves the place when it lifts.
+// - A `stray_tap` stopped the page from coasting, or only landed near the slider, so it doesn't.
+// - A `drag` moves the place as it goes. Either kind of tap can become one.
+// - An `ignored` touch is a scroll, a second finger or an interrupted drag, and stays ignored.
+type Gesture = tap | stray_tap | drag | ignored
 
 // A finger that landed at `x` and `y` while the place was `from`, and has taken the thumb `to`.
 data Finger { x: F64, y: F64, from: Int, to: Int, gesture: Gesture }
@@ -19,22 +23,22 @@ fn landed(event: TouchEvent, number: Int) -> Finger {
 
   // A browser doesn't let a touch be canceled if it lands on a page that's coasting, or if it
   // has only landed near the slider. Neither is a tap on it.
-  alone = if event.cancelable { Gesture.tap } else { Gesture.brake }
-  gesture = if event.touches.size == 1 { alone } else { Gesture.scroll }
+  alone = if event.cancelable { Gesture.tap } else { Gesture.stray_tap }
+  gesture = if event.touches.size == 1 { alone } else { Gesture.ignored }
   Finger { x: touch.client_x, y: touch.client_y, from: number, to: number, gesture }
 }
 
 fn Finger.slide(edit self, event: TouchEvent) {
   touch = event.changed_touches[0]
   (along, across) = ((touch.client_x - @x).abs(), (touch.client_y - @y).abs())
-  if @gesture is :tap | :brake and max(along, across) > tap_reach {
-    @gesture = if along > across { :drag } else { :scroll }
+  if @gesture is :tap | :stray_tap and max(along, across) > tap_reach {
+    @gesture = if along > across { :drag } else { :ignored }
   }
 }
 
 pub view PlaceSlider(route: Route, label: Str) {
   var finger: Finger? = none
-  live thumb = if @finger is some(held) and held.gesture != :scroll {
+  live thumb = if @finger is some(held) and held.gesture != :ignored {
     held.to
   } else {
     yard.number_on(route)
@@ -45,11 +49,12 @@ pub view PlaceSlider(route: Route, label: Str) {
     if @finger is none or @finger?.gesture == :drag { yard.move_to(route, number) }
   }
 
-  // The browser has taken the touch, to scroll with or because it was interrupted.
+  // The browser has taken the touch, to scroll with or because it was interrupted. The finger is
+  // kept until it lifts, since a move of the thumb with no finger is taken for the mouse or a key,
+  // and is saved.
   fn give_up() {
-    held = @finger.take() else return
-    if held.gesture == :drag { yard.move_to(route, held.from) }
-    @finger = Finger { ..held, gesture: :scroll }
+    if @finger is some(held) and held.gesture == :drag { yard.move_to(route, held.from) }
+    if edit @finger is some(held) { held.gesture = :ignored }
   }
 
   fn lift() {

@@ -25,8 +25,7 @@ pub fn Piece.row(self) -> Row {
   match mirror.of(@entry) {
     :ready(turned) => row_of(turned)
     :cannot_be_cut => :note(title, wording.cannot_be_cut)
-    :needs_second_copy =>
-      :note(title, "Cut a second copy of {@entry.title()}, and turn it over.")
+    :needs_second_copy => :note(title, "Cut a second copy of {@entry.title()}, and turn it over.")
   }
 }
 
