@@ -1,12 +1,9 @@
 // What a panel's counts and cuts come to: its drawing and its figures, or why it can't be cut.
 import icons { Icon }
-import ../drawing/panel_drawing { PanelDrawing }
-import ../guides/cutting_guide { CuttingGuide }
+import ../guides/cutting_floor { CuttingFloor }
 import ../rules/halves
-import ../rules/knife { knife_cuts }
 import ../rules/panel { Faults, Panel, Side, ends_in_half_mesh }
 import ../rules/panel_entry { PanelEntry, stop_at }
-import ../rules/places { Route }
 import ../rules/sideways
 import ../wording
 import ../yard
@@ -58,24 +55,6 @@ view Legend(panel: Panel) {
       <li><b>"½"</b>"The odd half mesh is at the top right, so that edge starts on a knot."</li>
     }
   </ul>
-}
-
-view CuttingFloor(id: Int, panel: Panel) {
-  live left_cuts = knife_cuts(panel, :left)
-  live right_cuts = knife_cuts(panel, :right)
-  live left_route = Route.down_edge(id, panel.plan(), :left, @left_cuts.size)
-  live right_route = Route.down_edge(id, panel.plan(), :right, @right_cuts.size)
-  live left_number = yard.number_on(@left_route)
-  live right_number = yard.number_on(@right_route)
-
-  <PanelDrawing
-    panel={panel}
-    knives={[@left_cuts[@left_number - 1].knot, @right_cuts[@right_number - 1].knot]}
-  />
-  <div class="cutting-guides">
-    <CuttingGuide panel={panel} side={:left} cuts={@left_cuts} route={@left_route}/>
-    <CuttingGuide panel={panel} side={:right} cuts={@right_cuts} route={@right_route}/>
-  </div>
 }
 
 view Refusal(entry: PanelEntry, faults: Faults) {
