@@ -1,4 +1,4 @@
-// A slow, plain panel to compare the drawing with. It follows "How it counts" in README.md, and
+// A slow, plain panel to compare the drawing with. It follows the rules in README.md, and
 // uses none of the page's code. Places are in half meshes, as (x, row).
 
 // `letters` is one repeat, such as "PBB" or "TBB".
